@@ -1,0 +1,16 @@
+# Notes
+
+## Open questions
+- **How long is a slot, and how much does it hold?** The spec doesn't say, and with no limit every case could go in the first slot. A slot is 30 minutes. The morning runs from 9:00 to 12:00 with four hearings in a slot, until the clerk says otherwise. Co-defendants count as one hearing, however many they are.
+- **What is "before its deadline"?** A case may be called at any time in its slot, so the slot has to *end* by the deadline. A deadline of 10:00 allows the 9:30 slot, and one of 9:59 doesn't. A deadline is a time on the calendar's own day.
+- **Can a co-defendant be moved?** Not alone. The console offers to move them all, and refuses the move if the clerk says no.
+- **What does publishing do?** It saves the calendar as a text file. Nothing else is kept between runs.
+
+## Rules that must always hold
+1. Every case appears in exactly one slot.
+2. Co-defendants are heard in one slot.
+3. Each slot has an interpreter booked for every language that its cases need.
+4. Each in-custody case is heard before its deadline.
+5. A move that would break a rule is refused, and the calendar stays as it was.
+6. The calendar is never out of date: it has the cases as they stand now.
+7. Nothing is published unless the clerk has said yes.
