@@ -1,0 +1,123 @@
+// The day's cases, as the clerk has entered them.
+import ./morning { Minute }
+
+// A case with no `language` needs no interpreter, and only one that's in custody has a `deadline`.
+// Co-defendants share a `hearing`, and any other case has one to itself.
+pub data Case { number: Text, language: Text? = none, deadline: Minute? = none, hearing: Int }
+
+// The methods name a case by its position in `cases`, which `find` gives.
+pub type Docket { pub readonly cases: List<Case> = [], next_hearing: Int = 0 }
+  // No case is entered twice.
+  claim every i in 0..@cases.size {
+    every j in 0..i { @cases[i].number != @cases[j].number }
+  }
+  claim every case in @cases { case.hearing < @next_hearing }
+
+pub fn Docket.new() -> Docket { Docket {} }
+
+pub fn Docket.find(self, number: Str) -> Size? {
+  claim if result is some(at) { at < @cases.size and @cases[at].number == number }
+  claim (result is none) == @cases.all(case => case.number != number)
+
+  @cases.find_where(case => case.number == number)
+}
+
+// Returns false if the docket already has a case with this number.
+pub fn Docket.add(edit self, number: Str, take language: Text?) -> Bool {
+  claim result == ((old self).find(number) is none)
+  claim if not result { self == old self }
+  claim if result {
+    @cases.size == (old @cases).size + 1 and @cases[..@cases.size - 1] == old @cases
+  }
+
+  if @find(number) is not none { return false }
+  @cases.push(Case { number, language, hearing: @next_hearing })
+  @next_hearing += 1
+  true
+}
+
+pub fn Docket.remove(edit self, at: Size) {
+  require at < @cases.size
+
+  _ = @cases.remove(at)
+}
+
+pub fn Docket.set_language(edit self, at: Size, take language: Text?) {
+  require at < @cases.size
+
+  @cases[at].language = language
+}
+
+pub fn Docket.set_deadline(edit self, at: Size, deadline: Minute?) {
+  require at < @cases.size
+
+  @cases[at].deadline = deadline
+}
+
+// Makes two cases co-defendants, along with any co-defendants that either already has.
+pub fn Docket.join(edit self, first: Size, second: Size) {
+  require first < @cases.size and second < @cases.size
+  claim @cases.size == (old @cases).size
+  claim @cases[first].hearing == @cases[second].hearing
+
+  // Nobody is parted from a co-defendant by it.
+  claim every i in 0..@cases.size {
+    every j in 0..@cases.size {
+      if (old @cases)[i].hearing == (old @cases)[j].hearing {
+        @cases[i].hearing == @cases[j].hearing
+      }
+    }
+  }
+
+  kept = @cases[first].hearing
+  merged = @cases[second].hearing
+  for edit case in @cases {
+    if case.hearing == merged { case.hearing = kept }
+  }
+}
+
+// Gives a case a hearing of its own. Its former co-defendants stay together.
+pub fn Docket.sever(edit self, at: Size) {
+  require at < @cases.size
+  claim every i, case in @cases {
+    if i != at {
+      case == (old @cases)[i] and case.hearing != @cases[at].hearing
+    }
+  }
+
+  @cases[at].hearing = @next_hearing
+  @next_hearing += 1
+}
+
+// Returns the positions of the cases in each hearing, in the order that they were entered.
+pub fn hearings(cases: [Case]) -> List<List<Size>> {
+  var members = Map<Int, List<Size>>()
+  for at, case in cases { members.get_or_insert(case.hearing, []).push(at) }
+  members.values()
+}
+
+// Returns the positions of a case and its co-defendants.
+pub fn heard_with(cases: [Case], at: Size) -> List<Size> {
+  require at < cases.size
+
+  var members = List<Size>()
+  for other, case in cases {
+    if case.hearing == cases[at].hearing { members.push(other) }
+  }
+
+  members
+}
+
+// Returns each language that the cases need, once, in alphabetical order.
+pub fn languages_needed(cases: [Case]) -> List<Text> {
+  claim every case in cases {
+    if case.language is some(language) { result.has(language) }
+  }
+
+  var languages = List<Text>()
+  for case in cases {
+    if case.language is some(language) { languages.push_unique(language) }
+  }
+
+  languages.sorted()
+}

@@ -1,0 +1,51 @@
+// The court's morning, which is a run of half-hour slots.
+
+pub const slot_minutes = 30
+pub const slots_per_hour = 2
+const minutes_per_day = 24 * 60
+
+// A time of day, in minutes since midnight.
+pub type Minute = Int where 0 <= it < minutes_per_day
+
+// A slot's position in the morning, from 0.
+pub type Slot = Int where 0 <= it < minutes_per_day / slot_minutes
+
+pub type Capacity = u32 where it >= 1
+
+// `capacity` is the number of hearings that one slot holds.
+pub data Morning { start: Minute, slot_count: Slot, capacity: Capacity }
+  where slot_count >= 1 and start + slot_count * slot_minutes < minutes_per_day
+
+pub const usual_morning = Morning { start: 9 * 60, slot_count: 6, capacity: 4 }
+
+// Returns none unless the time from `start` to `end` is one or more whole slots.
+pub fn Morning.between(start: Minute, end: Minute, capacity: Capacity) -> Morning? {
+  claim (result is not none) == (start < end and (end - start) % 30 == 0)
+  claim if result is some(morning) { morning.start == start and morning.end() == end }
+
+  if end <= start or (end - start) % slot_minutes != 0 { return none }
+  Morning { start, slot_count: (end - start) / slot_minutes, capacity }
+}
+
+pub fn Morning.start_of(self, slot: Slot) -> Int { @start + slot * slot_minutes }
+pub fn Morning.end_of(self, slot: Slot) -> Int { @start_of(slot) + slot_minutes }
+pub fn Morning.end(self) -> Int { @start_of(@slot_count) }
+
+// Reads a time on the 24-hour clock, such as 9:30 or 13:00.
+pub fn parse_time(text: Str) -> Minute? {
+  (hour_digits, some(minute_digits)) = text.cut(':') else return none
+  if hour_digits.size > 2 or minute_digits.size != 2 { return none }
+  hour = try hour_digits.parse_digits(10)
+  minute = try minute_digits.parse_digits(10)
+  if hour >= 24 or minute >= 60 { return none }
+  Minute.of(hour * 60 + minute)
+}
+
+// An interpreter's last hour can run past midnight, where the clock starts again.
+pub fn format_time(minutes: Int) -> Text {
+  "{(minutes / 60 % 24).zero_pad(2)}:{(minutes % 60).zero_pad(2)}"
+}
+
+pub fn format_period(start: Int, end: Int) -> Text { "{format_time(start)}-{format_time(end)}" }
+
+pub fn Morning.slot_name(self, slot: Slot) -> Text { format_period(@start_of(slot), @end_of(slot)) }

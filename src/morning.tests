@@ -1,0 +1,19 @@
+expect parse_time("9:30") == 570
+expect parse_time("23:59") == 1439
+expect usual_morning.slot_name(5) == "11:30-12:00"
+
+test "every time reads back as it was printed" {
+  minute = each(0..minutes_per_day)
+  expect parse_time(format_time(minute)) == minute
+}
+
+test "anything else isn't a time" {
+  text =
+    each("", "9", "9:5", "9:60", "24:00", "-1:00", "9:+5", ":30", "009:00", "9:00pm", "9:00:00")
+  expect parse_time(text) is none
+}
+
+test "a morning is made of whole slots" {
+  expect Morning.between(540, 720, 4) == usual_morning
+  expect Morning.between(540, each(500, 540, 569, 571), 4) is none
+}
