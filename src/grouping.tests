@@ -1,0 +1,100 @@
+import ./interpreters
+import ./morning { Minute, Slot, usual_morning }
+
+// There are few of each, so that cases often share a language, a hearing or a deadline.
+table Language | text: Str? {
+  english      | none
+  korean       | "Korean"
+  spanish      | "Spanish"
+  tagalog      | "Tagalog"
+}
+
+type Small = Int where 1 <= it <= 3
+type HearingId = Int where 0 <= it <= 5
+type QuarterHours = Int where 1 <= it <= 9
+data Entry { language: Language, hearing: HearingId, due_after: QuarterHours? }
+
+fn cases_of(entries: [Entry]) -> List<Case> {
+  List.filled_by(entries.size, at => Case {
+    number: "C{at}",
+    language: entries[at].language.text,
+    deadline: entries[at].due_after.map(quarters => Minute(9 * 60 + 15 * quarters)),
+    hearing: entries[at].hearing,
+  })
+}
+
+// Tries every slot for every hearing, and returns the fewest interpreter hours of any calendar that
+// keeps the rules. It's written from the rules, and calls none of the program's code.
+fn fewest_hours(morning: Morning, cases: [Case]) -> Int? {
+  ids = Set.of(cases.map(case => case.hearing)).keys()
+  slot_count = Int(morning.slot_count)
+  var fewest: Int? = none
+  for choice in 0..slot_count.pow(ids.size) {
+    slots = List.filled_by(ids.size, index => choice / slot_count.pow(index) % slot_count)
+    if slots.any(slot => slots.count(other => other == slot) > morning.capacity) { continue }
+
+    var is_late = false, booked_until = Map<Text, Int>(), hours = 0
+    for slot in 0..slot_count {
+      start = morning.start + 30 * slot
+      for case in cases {
+        if slots[ids.find(case.hearing) else panic("it's listed")] != slot { continue }
+        if case.deadline is some(deadline) and start + 30 > deadline { is_late = true }
+        if case.language is some(language) and (booked_until.get(language) else 0) <= start {
+          booked_until[language] = start + 60
+          hours += 1
+        }
+      }
+    }
+
+    if not is_late { fewest = min(fewest else hours, hours) }
+  }
+
+  fewest
+}
+
+fn hours_of(calendar: Calendar) -> Int { interpreters.total_hours(interpreters.book(calendar)) }
+
+test "a calendar is found whenever there is one" (
+  entries: List<Entry>,
+  slot_count: Small,
+  capacity: Small,
+) {
+  morning = Morning { start: 9 * 60, slot_count, capacity: u32(capacity) }
+  cases = cases_of(entries)
+  calendar = group(morning, cases) catch _ {
+    expect fewest_hours(morning, cases) is none
+    return
+  }
+
+  expect fewest_hours(morning, cases) is some(fewest) and fewest <= hours_of(calendar)
+}
+
+test "cases in one language are heard together, however they were entered" {
+  cases = List.filled_by(12, at => {
+    Case { number: "C{at}", language: Language.all[at % 4].text, hearing: at }
+  })
+
+  calendar = group(Morning { ..usual_morning, capacity: 3 }, cases)
+  for at in 4..12 { expect calendar.slots[at] == calendar.slots[at % 4] }
+  expect hours_of(calendar) == 3
+}
+
+test "a deadline comes before the grouping" {
+  cases = [
+    Case { number: "A", language: "Spanish", hearing: 0 },
+    Case { number: "B", deadline: 10 * 60, hearing: 1 },
+    Case { number: "C", language: "Spanish", deadline: 9 * 60 + 30, hearing: 2 },
+  ]
+  expect group(Morning { ..usual_morning, capacity: 1 }, cases).slots == [2, 1, 0]
+}
+
+test "a shortage says which cases don't fit" {
+  morning = Morning { start: 9 * 60, slot_count: 2, capacity: 1 }
+  free = List.filled_by(3, at => Case { number: "C{at}", hearing: at })
+  expect group(morning, free) fails :morning_full(3)
+  expect group(morning, [free[0], Case { ..free[1], deadline: 569 }]) fails :too_early(1)
+  urgent = free.map(case => Case { ..case, deadline: 599 })
+  expect group(morning, [free[0], urgent[1], urgent[2]]) fails :too_many_due([1, 2], 0)
+}
+
+expect group(usual_morning, []).cases.is_empty()

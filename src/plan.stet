@@ -1,0 +1,155 @@
+// A calendar in the making. Hearings are placed one at a time, and never where that would leave
+// another with no slot before its deadline. So a plan that can be started can always be finished.
+import ./calendar { Calendar, is_in_time }
+import ./docket { Case }
+import ./interpreters
+import ./morning { Morning, Slot }
+
+// Why the cases can't have a calendar. Cases are named by their positions.
+pub type Shortage =
+  | too_early(case: Size)                             // It's due before the first slot ends.
+  | too_many_due(cases: List<Size>, last_slot: Slot)  // They don't all fit by that slot.
+  | morning_full(hearings: Size)
+
+// One case, or a set of co-defendants. Languages are numbered from 0.
+pub data Hearing { cases: List<Size>, languages: List<Size>, last_slot: Slot }
+
+// What a plan's interpreters cost, where less is better. `spread` counts the slots from each
+// language's first hearing to its last.
+pub data Cost { hours: Int, spread: Int }
+
+// The methods name a hearing by its position in `hearings`.
+pub type Plan {
+  pub readonly morning: Morning,
+  pub readonly hearings: List<Hearing>,
+  pub readonly slots: List<Slot?>,  // each hearing's slot, once it's placed
+  load: List<Int>,                  // the hearings that are placed in each slot
+  due: List<Int>,                   // the unplaced hearings, by their last slot
+  demand: List<List<Int>>,          // the placed hearings, by language and then by slot
+}
+
+fn last_slot_for(morning: Morning, cases: [Case], members: [Size]) -> Slot {
+  var last_slot: Slot = morning.slot_count - 1
+  for at in members {
+    while not is_in_time(morning, cases[at], last_slot) {
+      if last_slot == 0 { fail Shortage.too_early(at) }
+      last_slot -= 1
+    }
+  }
+
+  last_slot
+}
+
+// Returns a plan with nothing placed.
+pub fn Plan.new(morning: Morning, cases: [Case]) -> Plan fails Shortage {
+  languages = docket.languages_needed(cases)
+  var hearings = List<Hearing>(), due = List.filled(morning.slot_count, 0)
+  for members in docket.hearings(cases) {
+    var needed = List<Size>()
+    for at in members {
+      if cases[at].language is some(language) {
+        needed.push_unique(languages.find(language) else panic("every language is listed"))
+      }
+    }
+
+    last_slot = last_slot_for(morning, cases, members)
+    hearings.push(Hearing { cases: members, languages: needed, last_slot })
+    due[last_slot] += 1
+  }
+
+  plan = Plan {
+    morning,
+    slots: List.filled(hearings.size, none),
+    hearings,
+    load: List.filled(morning.slot_count, 0),
+    due,
+    demand: List.filled(languages.size, List.filled(morning.slot_count, 0)),
+  }
+
+  if plan.shortage() is some(shortage) { fail shortage }
+  plan
+}
+
+// Returns, for each slot, the places up to it that no unplaced hearing is counting on.
+fn Plan.slack(self) -> List<Int> {
+  var slack = List<Int>(), spare = 0
+  for slot, load in @load {
+    spare += Int(@morning.capacity) - load - @due[slot]
+    slack.push(spare)
+  }
+
+  slack
+}
+
+fn Plan.shortage(self) -> Shortage? {
+  last_slot = try @slack().find_where(spare => spare < 0)
+  if last_slot == @morning.slot_count - 1 { return :morning_full(@hearings.size) }
+  urgent = @hearings.filter(hearing => hearing.last_slot <= last_slot)
+  :too_many_due(urgent.flat_map(hearing => hearing.cases), last_slot)
+}
+
+// Returns the slots where an unplaced hearing may go. There's always at least one.
+pub fn Plan.open_slots(self, hearing: Size) -> List<Slot> {
+  last_slot = @hearings[hearing].last_slot
+  slack = @slack()
+  var open = List<Slot>()
+  for slot in reverse 0..=last_slot {
+    // Every place from here back is needed by a hearing that's due sooner.
+    if slot < last_slot and slack[slot] == 0 { break }
+    if @load[slot] < @morning.capacity { open.push(slot) }
+  }
+
+  open
+}
+
+// `slot` has to be one of the hearing's open slots.
+pub fn Plan.place(edit self, hearing: Size, slot: Slot) {
+  require @slots[hearing] is none
+
+  @slots[hearing] = slot
+  @tally(hearing, slot, 1)
+}
+
+fn Plan.tally(edit self, hearing: Size, slot: Slot, change: Int) {
+  @load[slot] += change
+  @due[@hearings[hearing].last_slot] -= change
+  for language in @hearings[hearing].languages { @demand[language][slot] += change }
+}
+
+// Returns what some languages would cost, if they were also needed in the slot `extra`.
+fn Plan.cost_of(self, languages: [Size], extra: Slot?) -> Cost {
+  var cost = Cost { hours: 0, spread: 0 }
+  for language in languages {
+    var is_needed = @demand[language].map(count => count > 0)
+    if extra is some(slot) { is_needed[slot] = true }
+    first = is_needed.find(true) else continue
+    last = is_needed.find_last_where(needed => needed) else panic("there's a first")
+    cost.hours += interpreters.blocks_for(is_needed).sum(block => block.hours)
+    cost.spread += last - first + 1
+  }
+
+  cost
+}
+
+// Places a hearing in the open slot that costs the least, and of those, the nearest to `near`.
+pub fn Plan.place_cheaply(edit self, hearing: Size, near: Slot) {
+  best = @open_slots(hearing).min_by(slot => {
+    cost = @cost_of(@hearings[hearing].languages, slot)
+    (cost.hours, cost.spread, (slot - near).abs(), slot)
+  })
+
+  @place(hearing, best else panic("a plan can always be finished"))
+}
+
+// Returns the calendar for the cases that the plan was made from, once every hearing is placed.
+pub fn Plan.finish(self, cases: [Case]) -> Calendar {
+  claim result.morning == @morning and result.cases == cases
+
+  var slots = List<Slot>.filled(cases.size, 0)
+  for index, hearing in @hearings {
+    slot = @slots[index] else panic("every hearing is placed")
+    for at in hearing.cases { slots[at] = slot }
+  }
+
+  Calendar.new(@morning, cases, slots) catch _ { panic("a plan keeps the rules") }
+}
