@@ -1,24 +1,71 @@
 // Chooses a slot for each case, so that few interpreter hours are booked.
+//
+// Finding the very fewest is a packing problem, so this is a search: it lifts a few languages out
+// of the plan, puts them back another way, and keeps the result unless it's worse.
+import random
 import ./calendar { Calendar }
 import ./docket { Case }
 import ./morning { Morning }
 import ./plan { Plan, Shortage }
 
-// Places one language after another, and then the hearings that need no interpreter.
-fn first_plan(morning: Morning, cases: [Case]) -> Plan {
-  var plan = Plan.new(morning, cases)
-  order = List<Size>.filled_by(plan.hearings.size, index => index).sorted_by(index => {
-    hearing = plan.hearings[index]
-    (hearing.languages.min() else Int.max_value(), hearing.last_slot)
-  })
+// The seed is fixed, so that the same cases always get the same calendar.
+const seed = 1
 
-  for hearing in order { plan.place_cheaply(hearing, near: 0) }
-  plan
+// A large docket gets fewer rounds, so that the clerk isn't kept waiting.
+fn round_count(plan: Plan) -> Int {
+  round_size = (plan.hearings.size + 1) * plan.morning.slot_count
+  (2_000_000 / round_size).clamp(10, 3_000)
+}
+
+// Less is better: fewer hours, then each language closer together, and then less waiting.
+fn score(plan: Plan) -> (Int, Int, Int) {
+  cost = plan.cost()
+  (cost.hours, cost.spread, plan.slots.sum(slot => slot else panic("every hearing is placed")))
+}
+
+// Places these languages afresh, one after another, each around a random slot. The hearings that
+// need no interpreter then fill the gaps.
+fn rearrange(edit plan: Plan, languages: [Size], edit rng: random.Rng) {
+  var by_language = List.filled(languages.size, List<Size>())
+  for index in 0..plan.hearings.size {
+    needed = plan.hearings[index].languages
+    turn = languages.find_where(language => needed.has(language))
+    if turn is not none or needed.is_empty() { plan.lift(index) }
+    if turn is some(at) { by_language[at].push(index) }
+  }
+
+  for edit hearings in by_language {
+    near = if rng.chance(0.5) { 0 } else { rng.below(plan.morning.slot_count) }
+    rng.shuffle(edit hearings)
+
+    // It usually pays to place the urgent ones first, and gather the others around them.
+    if rng.chance(0.75) { hearings.sort_by(index => plan.hearings[index].last_slot) }
+    for index in hearings { plan.place_cheaply(index, near) }
+  }
+
+  plan.place_the_rest()
+}
+
+fn improve(take first: Plan) -> Plan {
+  claim result.morning == old first.morning
+
+  var best = first, rng = random.new(seed)
+  languages = best.languages()
+  rearrange(edit best, languages, edit rng)
+  for _ in 0..round_count(best) {
+    most = if rng.chance(0.2) { languages.size } else { min(languages.size, 3) }
+    chosen = rng.sample(languages, rng.between(min(most, 1), most))
+    var trial = copy best
+    rearrange(edit trial, chosen, edit rng)
+    if score(trial) <= score(best) { best = trial }
+  }
+
+  best
 }
 
 // Fails only if no calendar could keep the rules.
 pub fn group(morning: Morning, cases: [Case]) -> Calendar fails Shortage {
   claim if succeeds { result.morning == morning and result.cases == cases }
 
-  first_plan(morning, cases).finish(cases)
+  improve(Plan.new(morning, cases)).finish(cases)
 }

@@ -1,3 +1,4 @@
+import random
 import ./interpreters
 import ./morning { Minute, Slot, usual_morning }
 
@@ -98,3 +99,49 @@ test "a shortage says which cases don't fit" {
 }
 
 expect group(usual_morning, []).cases.is_empty()
+
+fn random_entries(edit rng: random.Rng) -> List<Entry> {
+  var entries = List<Entry>()
+  for _ in 0..8 {
+    entries.push(Entry {
+      language: Language.all[rng.below(4)],
+      hearing: rng.below(6),
+      due_after: if rng.chance(0.25) { rng.between(2, 9) } else { none },
+    })
+  }
+
+  entries
+}
+
+// The search doesn't promise the fewest hours, so this measures it on a fixed sample.
+test "small dockets get the fewest hours possible" {
+  var rng = random.new(each(0..100))
+  cases = cases_of(random_entries(edit rng))
+  morning = Morning {
+    start: 9 * 60,
+    slot_count: rng.between(4, 5),
+    capacity: u32(rng.between(1, 2)),
+  }
+
+  hours: Int? = hours_of(group(morning, cases)) catch _ { none }
+  expect hours == fewest_hours(morning, cases)
+}
+
+test "a full morning is packed so that no language needs a second hour" {
+  sizes = [8, 5, 3, 4, 2, 2]
+  var cases = List<Case>()
+  for turn in 0..8 {
+    for language, size in sizes {
+      if turn >= size { continue }
+      deadline: Minute? = if language >= 4 and turn == 0 { 10 * 60 } else { none }
+      cases.push(Case {
+        number: "C{cases.size}",
+        language: "L{language}",
+        deadline,
+        hearing: cases.size,
+      })
+    }
+  }
+
+  expect hours_of(group(usual_morning, cases)) == sizes.size
+}

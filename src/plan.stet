@@ -110,6 +110,11 @@ pub fn Plan.place(edit self, hearing: Size, slot: Slot) {
   @tally(hearing, slot, 1)
 }
 
+// Takes a hearing out of its slot, if it has one.
+pub fn Plan.lift(edit self, hearing: Size) {
+  if @slots[hearing].take() is some(slot) { @tally(hearing, slot, -1) }
+}
+
 fn Plan.tally(edit self, hearing: Size, slot: Slot, change: Int) {
   @load[slot] += change
   @due[@hearings[hearing].last_slot] -= change
@@ -131,6 +136,9 @@ fn Plan.cost_of(self, languages: [Size], extra: Slot?) -> Cost {
   cost
 }
 
+pub fn Plan.languages(self) -> List<Size> { List.filled_by(@demand.size, language => language) }
+pub fn Plan.cost(self) -> Cost { @cost_of(@languages(), none) }
+
 // Places a hearing in the open slot that costs the least, and of those, the nearest to `near`.
 pub fn Plan.place_cheaply(edit self, hearing: Size, near: Slot) {
   best = @open_slots(hearing).min_by(slot => {
@@ -139,6 +147,13 @@ pub fn Plan.place_cheaply(edit self, hearing: Size, near: Slot) {
   })
 
   @place(hearing, best else panic("a plan can always be finished"))
+}
+
+// Places the hearings that have no slot yet, each as cheaply and then as early as it can.
+pub fn Plan.place_the_rest(edit self) {
+  for hearing in 0..@hearings.size {
+    if @slots[hearing] is none { @place_cheaply(hearing, near: 0) }
+  }
 }
 
 // Returns the calendar for the cases that the plan was made from, once every hearing is placed.
