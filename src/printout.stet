@@ -1,0 +1,86 @@
+// The docket and the calendar as text, for the console and for the published file.
+import unicode
+import ./calendar { Calendar }
+import ./docket { Case }
+import ./interpreters { Booking }
+import ./morning { Morning, Slot, format_period, format_time }
+
+// Returns a row of cells for each case. Co-defendants are named after the first of them.
+fn case_rows(cases: [Case]) -> List<List<Text>> {
+  var rows = List.filled(cases.size, List<Text>())
+  for members in docket.hearings(cases) {
+    for at in members {
+      case = cases[at]
+      var notes = List<Text>()
+      if members.size > 1 {
+        notes.push("co-defendant in {cases[members[0]].number} et al.")
+      }
+
+      if case.deadline is some(deadline) { notes.push("in custody, by {format_time(deadline)}") }
+      rows[at] = [case.number, case.language else "English", notes.join("; ")]
+    }
+  }
+
+  rows
+}
+
+// Returns one line for each case, in columns.
+pub fn case_lines(cases: [Case]) -> List<Text> {
+  unicode.format_table(case_rows(cases), []).lines().map(line => Text(line.trim_end()))
+}
+
+pub fn describe_morning(morning: Morning) -> Text {
+  hearings = Int(morning.capacity).with_noun("hearing", "hearings")
+  "{format_period(morning.start, morning.end())}, up to {hearings} in a slot"
+}
+
+pub fn slot_heading(calendar: Calendar, slot: Slot) -> Text {
+  cases = calendar.cases_in(slot).map(at => calendar.cases[at])
+  languages = docket.languages_needed(cases)
+  summary = if cases.is_empty() {
+    "open"
+  } else if languages.is_empty() {
+    "no interpreter"
+  } else {
+    "interpreters: {languages.join(", ")}"
+  }
+
+  "{calendar.morning.slot_name(slot)}  {summary}"
+}
+
+fn format_hours(hours: Int) -> Text { hours.with_noun("hour", "hours") }
+
+fn block_lines(morning: Morning, bookings: [Booking]) -> List<Text> {
+  var blocks = List<(Slot, List<Text>)>()
+  for booking in bookings {
+    for block in booking.blocks {
+      start = morning.start_of(block.first_slot)
+      period = format_period(start, start + 60 * block.hours)
+      blocks.push((block.first_slot, [period, booking.language, format_hours(block.hours)]))
+    }
+  }
+
+  blocks.sort_by(block => block.0)
+  unicode.format_table(blocks.map(block => block.1), []).lines().map(line => "  {line}")
+}
+
+// The text doesn't end with a newline.
+pub fn calendar_text(calendar: Calendar) -> Text {
+  morning = calendar.morning
+  case_line = case_lines(calendar.cases)
+  var lines: List<Text> = ["Morning calendar, {format_period(morning.start, morning.end())}", ""]
+  for slot in 0..morning.slot_count {
+    lines.push(slot_heading(calendar, slot))
+
+    // Co-defendants are listed next to each other.
+    for at in calendar.cases_in(slot).sorted_by(at => calendar.cases[at].hearing) {
+      lines.push("  {case_line[at]}")
+    }
+  }
+
+  bookings = interpreters.book(calendar)
+  lines.push("")
+  lines.push("Interpreter blocks: {format_hours(interpreters.total_hours(bookings))}")
+  lines.append(block_lines(morning, bookings))
+  lines.join("\n")
+}
