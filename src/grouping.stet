@@ -5,7 +5,7 @@
 import random
 import ./calendar { Calendar }
 import ./docket { Case }
-import ./morning { Morning }
+import ./morning { Morning, Slot }
 import ./plan { Plan, Shortage }
 
 // The seed is fixed, so that the same cases always get the same calendar.
@@ -68,4 +68,23 @@ pub fn group(morning: Morning, cases: [Case]) -> Calendar fails Shortage {
   claim if succeeds { result.morning == morning and result.cases == cases }
 
   improve(Plan.new(morning, cases)).finish(cases)
+}
+
+// Makes a calendar for cases that have changed since `earlier`, without undoing the clerk's moves.
+// A hearing keeps its slot unless that's now too late, gone, or needed by another.
+pub fn adjust(earlier: Calendar, morning: Morning, cases: [Case]) -> Calendar fails Shortage {
+  claim if succeeds { result.morning == morning and result.cases == cases }
+
+  var earlier_slots = Map<Text, Slot>()
+  for at, case in earlier.cases { earlier_slots[case.number] = earlier.slots[at] }
+
+  var plan = Plan.new(morning, cases)
+  for index in 0..plan.hearings.size {
+    had = plan.hearings[index].cases.filter_map(at => earlier_slots.get(cases[at].number))
+    open = plan.open_slots(index)
+    if had.first_where(slot => open.has(slot)) is some(slot) { plan.place(index, slot) }
+  }
+
+  plan.place_the_rest()
+  plan.finish(cases)
 }

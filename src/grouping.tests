@@ -1,6 +1,6 @@
 import random
 import ./interpreters
-import ./morning { Minute, Slot, usual_morning }
+import ./morning { Minute, usual_morning }
 
 // There are few of each, so that cases often share a language, a hearing or a deadline.
 table Language | text: Str? {

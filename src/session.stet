@@ -1,0 +1,67 @@
+// What the clerk is working on: the cases, the morning, and the calendar that follows from them.
+import ./calendar { Breach, Calendar }
+import ./docket { Docket }
+import ./grouping
+import ./morning { Morning, Slot, usual_morning }
+import ./plan { Shortage }
+
+// A calendar is withdrawn while the cases don't fit. It's kept so that it can come back, with the
+// clerk's moves, once they do.
+pub type Draft = ungrouped | current(Calendar) | withdrawn(last: Calendar, Shortage)
+
+pub type Session {
+  pub readonly docket: Docket,
+  pub readonly morning: Morning = usual_morning,
+  pub readonly draft: Draft = :ungrouped,
+  pub readonly has_moves: Bool = false,  // whether a case was moved by hand since the last grouping
+}
+  // The calendar is never out of date.
+  claim if @draft is :current(calendar) {
+    calendar.cases == @docket.cases and calendar.morning == @morning
+  }
+
+pub fn Session.new() -> Session { Session { docket: Docket.new() } }
+
+fn adjusted(draft: Draft, morning: Morning, docket: Docket) -> Draft {
+  claim if result is :current(calendar) {
+    calendar.cases == docket.cases and calendar.morning == morning
+  }
+
+  match draft {
+    :ungrouped => :ungrouped
+    :current(last) | :withdrawn(last, _) => {
+      calendar = grouping.adjust(last, morning, docket.cases) catch shortage {
+        return :withdrawn(copy last, shortage)
+      }
+
+      :current(calendar)
+    }
+  }
+}
+
+// A change to a case is a fact, so it's recorded even if no calendar can then keep the rules.
+pub fn Session.edit_docket(edit self, change: fn(edit Docket)) {
+  change(edit @docket)
+  @draft = adjusted(@draft, @morning, @docket)
+}
+
+pub fn Session.set_morning(edit self, morning: Morning) {
+  @morning = morning
+  @draft = adjusted(@draft, @morning, @docket)
+}
+
+pub fn Session.group(edit self) fails Shortage {
+  @draft = :current(grouping.group(@morning, @docket.cases))
+  @has_moves = false
+}
+
+// Gives each case the slot at its position in `slots`.
+pub fn Session.move_cases(edit self, slots: [Slot]) fails Breach {
+  require @draft is :current(_) and slots.size == @docket.cases.size
+  claim if fails { self == old self }
+  claim if succeeds { @draft is :current(moved) and moved.slots == slots }
+  claim @docket == old @docket and @morning == old @morning
+
+  if edit @draft is :current(calendar) { calendar.move_cases(slots) }
+  @has_moves = true
+}

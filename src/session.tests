@@ -1,0 +1,63 @@
+fn Session.add(edit self, number: Str, language: Text?) {
+  @edit_docket((edit docket) => { _ = docket.add(number, language) })
+}
+
+fn Session.slots(self) -> List<Slot>? {
+  if @draft is :current(calendar) { calendar.slots } else { none }
+}
+
+// Each slot holds two hearings, and the clerk has placed the cases by hand.
+fn arranged() -> Session {
+  var session = Session.new()
+  session.set_morning(Morning { ..usual_morning, capacity: 2 })
+  session.add("A", none)
+  session.add("B", none)
+  session.add("C", "Spanish")
+  session.group()
+  session.move_cases([0, 0, 4])
+  session
+}
+
+test "a late case joins its interpreter, and the clerk's moves stand" {
+  var session = arranged()
+  session.add("D", "Spanish")
+  expect session.slots() == [0, 0, 4, 4]
+  session.edit_docket((edit docket) => docket.remove(0))
+  expect session.slots() == [0, 4, 4]
+}
+
+test "a new deadline makes room for itself" {
+  var session = arranged()
+  session.edit_docket((edit docket) => docket.set_deadline(2, 9 * 60 + 30))
+  expect session.slots() == [0, 1, 0]
+}
+
+test "new co-defendants come together" {
+  var session = arranged()
+  session.edit_docket((edit docket) => docket.join(1, 2))
+  expect session.slots() == [0, 0, 0]
+}
+
+test "a shorter morning brings its last cases forward" {
+  var session = arranged()
+  session.set_morning(Morning { ..session.morning, slot_count: 2 })
+  expect session.slots() == [0, 0, 1]
+}
+
+test "a calendar is withdrawn while a deadline can't be met, and then comes back" {
+  var session = arranged()
+  session.edit_docket((edit docket) => docket.set_deadline(2, 90))
+  expect session.draft is :withdrawn(_, :too_early(2))
+  session.edit_docket((edit docket) => docket.set_deadline(2, 13 * 60 + 30))
+  expect session.slots() == [0, 0, 4]
+}
+
+type UsualSlot = Int where 0 <= it < 6
+
+test "a change that breaks no rule moves nobody" (first: UsualSlot, second: UsualSlot) {
+  var session = arranged()
+  session.move_cases([first, second, (second + 1) % 6])
+  session.edit_docket((edit docket) => docket.set_language(0, "Korean"))
+  session.edit_docket((edit docket) => docket.set_deadline(1, 9 * 60 + 30 * (second + 1)))
+  expect session.slots() == [first, second, (second + 1) % 6]
+}
