@@ -1,0 +1,52 @@
+// The commands that the clerk can type, and how their words are read.
+import unicode
+import ./morning { Minute }
+
+// Why a command wasn't carried out, in words for the clerk.
+pub data Refusal { reason: Text }
+
+pub table Command | operands: Str     | summary: Str {
+  add             | "CASE [LANGUAGE]" | "add a case, and the language that it needs"
+  language        | "CASE LANGUAGE"   | "change a case's language; English needs no interpreter"
+  join            | "CASE CASE..."    | "mark cases as co-defendants"
+  sever           | "CASE"            | "part a case from its co-defendants"
+  custody         | "CASE TIME"       | "mark a case as in custody, to be heard by TIME"
+  release         | "CASE"            | "mark a case as not in custody"
+  remove          | "CASE"            | "take a case off the docket"
+  list            | ""                | "print the cases"
+  help            | ""                | "print this list"
+  quit            | ""                | "leave"
+}
+
+pub fn Command.usage(self) -> Text { Text("{@name} {@operands}".trim_end()) }
+pub fn Command.misused(self) -> Refusal { Refusal { reason: "Usage: {@usage()}" } }
+
+pub fn help_text() -> Text {
+  rows: List<List<Text>> = Command.all.map(command => [command.usage(), Text(command.summary)])
+  Text(unicode.format_table(rows, []).trim_end())
+}
+
+pub fn read_command(word: Str) -> Command {
+  Command.from_name(word.lower_ascii())
+    else fail Refusal { reason: "There's no command \"{word}\". Type help for a list." }
+}
+
+// Splits a line into words, which are all safe to print.
+pub fn read_words(line: [u8]) -> List<Text> {
+  text = line.utf8() else fail Refusal { reason: "That line isn't UTF-8 text." }
+  words = unicode.words(text).map(word => Text(word))
+  if words.any(word => word.char_list().any(char => char.is_unsafe_to_print())) {
+    fail Refusal { reason: "That line has a control character in it." }
+  }
+
+  words
+}
+
+// Case numbers are kept in capitals, so that cr-1 and CR-1 are one case.
+pub fn case_number(word: Str) -> Text { unicode.upper(word) }
+
+pub fn read_time(word: Str) -> Minute {
+  morning.parse_time(word) else fail Refusal {
+    reason: "\"{word}\" isn't a time. Use the 24-hour clock, as in 9:30 or 13:00.",
+  }
+}

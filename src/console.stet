@@ -1,0 +1,100 @@
+// Carries out the clerk's commands, and prints what came of them.
+import ./commands { Command, Refusal, read_time }
+import ./docket
+import ./languages
+import ./morning { Minute }
+import ./printout
+import ./session { Session }
+
+pub type Desk { session: Session, pub readonly is_closed: Bool = false }
+
+pub fn Desk.new() -> Desk { Desk { session: Session.new() } }
+
+pub fn Desk.run(edit self, line: [u8]) {
+  words = commands.read_words(line)
+  first = words.first() else return
+  command = commands.read_command(first)
+  match (command, words[1..]) {
+    (:add, [number, ..]) => @add(number, words[2..])
+    (:language, [number, _, ..]) => @set_language(@find(number), words[2..])
+    (:join, [_, _, ..]) => @join(words[1..])
+    (:sever, [number]) => @sever(@find(number))
+    (:custody, [number, time]) => @set_deadline(@find(number), read_time(time))
+    (:release, [number]) => @set_deadline(@find(number), none)
+    (:remove, [number]) => @remove(@find(number))
+    (:list, []) => @list()
+    (:help, []) => Console.print(commands.help_text())
+    (:quit, []) => @is_closed = true
+    else => fail command.misused()
+  }
+}
+
+fn Desk.find(self, typed: Str) -> Size {
+  number = commands.case_number(typed)
+  @session.docket.find(number) else fail Refusal { reason: "There's no case {number}." }
+}
+
+// Prints a case and its co-defendants as they now stand.
+fn Desk.print_hearing(self, at: Size) {
+  cases = @session.docket.cases
+  members = docket.heard_with(cases, at).map(member => cases[member])
+  for line in printout.case_lines(members) { Console.print(line) }
+}
+
+fn Desk.add(edit self, typed: Str, language_words: [Text]) {
+  number = commands.case_number(typed)
+  language = if language_words.is_empty() {
+    none
+  } else {
+    languages.read_language(language_words.join(" "), @session.docket.cases)
+  }
+
+  var is_new = false
+  @session.edit_docket((edit docket) => is_new = docket.add(number, language))
+  if not is_new {
+    fail Refusal { reason: "{number} is already on the docket." }
+  }
+
+  @print_hearing(@session.docket.cases.size - 1)
+}
+
+fn Desk.set_language(edit self, at: Size, words: [Text]) {
+  language = languages.read_language(words.join(" "), @session.docket.cases)
+  @session.edit_docket((edit docket) => docket.set_language(at, language))
+  @print_hearing(at)
+}
+
+fn Desk.join(edit self, numbers: [Text]) {
+  var members = List<Size>()
+  for number in numbers { members.push_unique(@find(number)) }
+  if members.size < 2 {
+    fail Refusal { reason: "Name at least two different cases." }
+  }
+
+  @session.edit_docket((edit docket) => {
+    for other in members[1..] { docket.join(members[0], other) }
+  })
+
+  @print_hearing(members[0])
+}
+
+fn Desk.sever(edit self, at: Size) {
+  @session.edit_docket((edit docket) => docket.sever(at))
+  @print_hearing(at)
+}
+
+fn Desk.set_deadline(edit self, at: Size, deadline: Minute?) {
+  @session.edit_docket((edit docket) => docket.set_deadline(at, deadline))
+  @print_hearing(at)
+}
+
+fn Desk.remove(edit self, at: Size) {
+  Console.print("{@session.docket.cases[at].number} is off the docket.")
+  @session.edit_docket((edit docket) => docket.remove(at))
+}
+
+fn Desk.list(self) {
+  cases = @session.docket.cases
+  for line in printout.case_lines(cases) { Console.print(line) }
+  Console.print("{cases.size.with_noun("case", "cases")} on the docket.")
+}
