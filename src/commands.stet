@@ -1,6 +1,6 @@
 // The commands that the clerk can type, and how their words are read.
 import unicode
-import ./morning { Minute }
+import ./morning { Capacity, Minute }
 
 // Why a command wasn't carried out, in words for the clerk.
 pub data Refusal { reason: Text }
@@ -14,6 +14,9 @@ pub table Command | operands: Str     | summary: Str {
   release         | "CASE"            | "mark a case as not in custody"
   remove          | "CASE"            | "take a case off the docket"
   list            | ""                | "print the cases"
+  morning         | "[START END [N]]" | "set the morning's hours, and N hearings to a slot"
+  group           | ""                | "make a calendar, with the cases grouped by language"
+  show            | ""                | "print the calendar"
   help            | ""                | "print this list"
   quit            | ""                | "leave"
 }
@@ -49,4 +52,12 @@ pub fn read_time(word: Str) -> Minute {
   morning.parse_time(word) else fail Refusal {
     reason: "\"{word}\" isn't a time. Use the 24-hour clock, as in 9:30 or 13:00.",
   }
+}
+
+pub fn read_capacity(word: Str) -> Capacity {
+  if word.parse_digits(10) is some(number) and Capacity.of(number) is some(capacity) {
+    return capacity
+  }
+
+  fail Refusal { reason: "\"{word}\" isn't a number of hearings that a slot can hold." }
 }

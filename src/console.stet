@@ -1,10 +1,12 @@
 // Carries out the clerk's commands, and prints what came of them.
-import ./commands { Command, Refusal, read_time }
+import ./calendar { Calendar }
+import ./commands { Command, Refusal, read_capacity, read_time }
 import ./docket
 import ./languages
-import ./morning { Minute }
+import ./morning { Capacity, Minute, Morning, slot_minutes }
+import ./plan { Shortage }
 import ./printout
-import ./session { Session }
+import ./session { Draft, Session }
 
 pub type Desk { session: Session, pub readonly is_closed: Bool = false }
 
@@ -14,18 +16,56 @@ pub fn Desk.run(edit self, line: [u8]) {
   words = commands.read_words(line)
   first = words.first() else return
   command = commands.read_command(first)
-  match (command, words[1..]) {
-    (:add, [number, ..]) => @add(number, words[2..])
-    (:language, [number, _, ..]) => @set_language(@find(number), words[2..])
-    (:join, [_, _, ..]) => @join(words[1..])
+  before = @session.draft
+  @dispatch(command, words[1..])
+  if command is not :group { @report_changes(before) }
+}
+
+fn Desk.dispatch(edit self, command: Command, operands: [Text]) {
+  match (command, operands) {
+    (:add, [number, ..]) => @add(number, operands[1..])
+    (:language, [number, _, ..]) => @set_language(@find(number), operands[1..])
+    (:join, [_, _, ..]) => @join(operands)
     (:sever, [number]) => @sever(@find(number))
     (:custody, [number, time]) => @set_deadline(@find(number), read_time(time))
     (:release, [number]) => @set_deadline(@find(number), none)
     (:remove, [number]) => @remove(@find(number))
     (:list, []) => @list()
+    (:morning, []) => @print_morning()
+    (:morning, [start, end]) => @set_morning(start, end, @session.morning.capacity)
+    (:morning, [start, end, capacity]) => @set_morning(start, end, read_capacity(capacity))
+    (:group, []) => @group()
+    (:show, []) => @show()
     (:help, []) => Console.print(commands.help_text())
     (:quit, []) => @is_closed = true
     else => fail command.misused()
+  }
+}
+
+// Tells the clerk what a command did to the calendar, so that no case moves unnoticed.
+fn Desk.report_changes(self, before: Draft) {
+  match (before, @session.draft) {
+    (:current(was), :current(now)) => for line in printout.changes(was, now) { Console.print(line) }
+    (:current(_), :withdrawn(_, shortage)) => {
+      Console.print("The calendar is withdrawn until the cases fit.\n{@explain(shortage)}")
+    }
+    (:withdrawn(was, _), :current(now)) => {
+      Console.print("The cases fit again, so the calendar is back.")
+      for line in printout.changes(was, now) { Console.print(line) }
+    }
+    else => {}
+  }
+}
+
+fn Desk.explain(self, shortage: Shortage) -> Text {
+  printout.explain_shortage(@session.morning, @session.docket.cases, shortage)
+}
+
+fn Desk.calendar(self) -> Calendar {
+  match @session.draft {
+    :current(calendar) => calendar
+    :ungrouped => fail Refusal { reason: "There's no calendar yet. Type group to make one." }
+    :withdrawn(_, shortage) => fail Refusal { reason: @explain(shortage) }
   }
 }
 
@@ -98,3 +138,22 @@ fn Desk.list(self) {
   for line in printout.case_lines(cases) { Console.print(line) }
   Console.print("{cases.size.with_noun("case", "cases")} on the docket.")
 }
+
+fn Desk.print_morning(self) {
+  Console.print("The morning is {printout.describe_morning(@session.morning)}.")
+}
+
+fn Desk.set_morning(edit self, start: Str, end: Str, capacity: Capacity) {
+  morning = Morning.between(read_time(start), read_time(end), capacity)
+    else fail Refusal { reason: "The morning has to be one or more {slot_minutes}-minute slots." }
+  @session.set_morning(morning)
+  @print_morning()
+}
+
+fn Desk.group(edit self) {
+  if @session.docket.cases.is_empty() { fail Refusal { reason: "There are no cases to group." } }
+  @session.group() catch shortage { fail Refusal { reason: @explain(shortage) } }
+  @show()
+}
+
+fn Desk.show(self) { Console.print(printout.calendar_text(@calendar())) }

@@ -42,16 +42,19 @@ test "cases are added, marked and listed" with scenarios {
   })
 }
 
-table Mistake  | line: Str        | message: Str {
-  repeated     | "add a Thai"     | "A is already on the docket."
-  unknown_case | "join A B C"     | "There's no case C."
-  one_case     | "join A a"       | "Name at least two different cases."
-  no_deadline  | "custody A"      | "Usage: custody CASE TIME"
-  bad_time     | "custody A 9.30" | "\"9.30\" isn't a time. Use the 24-hour clock, as in 9:30 or 13:00."
-  extra_word   | "remove A B"     | "Usage: remove CASE"
-  no_command   | "ad C"           | "There's no command \"ad\". Type help for a list."
-  escape       | "add \u{1b}[2J"  | "That line has a control character in it."
-  bad_language | "add C Xx"       | "\"Xx\" isn't a known language. For a new one, type +Xx."
+table Mistake  | line: Str              | message: Str {
+  repeated     | "add a Thai"           | "A is already on the docket."
+  unknown_case | "join A B C"           | "There's no case C."
+  one_case     | "join A a"             | "Name at least two different cases."
+  no_deadline  | "custody A"            | "Usage: custody CASE TIME"
+  bad_time     | "custody A 9.30"       | "\"9.30\" isn't a time. Use the 24-hour clock, as in 9:30 or 13:00."
+  extra_word   | "remove A B"           | "Usage: remove CASE"
+  no_command   | "ad C"                 | "There's no command \"ad\". Type help for a list."
+  escape       | "add \u{1b}[2J"        | "That line has a control character in it."
+  odd_morning  | "morning 9:00 9:45"    | "The morning has to be one or more 30-minute slots."
+  no_room      | "morning 9:00 10:00 0" | "\"0\" isn't a number of hearings that a slot can hold."
+  ungrouped    | "show"                 | "There's no calendar yet. Type group to make one."
+  bad_language | "add C Xx"             | "\"Xx\" isn't a known language. For a new one, type +Xx."
 }
 
 test "a mistake is explained, and changes nothing" with scenarios {
@@ -67,5 +70,71 @@ test "a line that isn't text is refused" with scenarios {
   with_tool(() => {
     expect run_command("", input: [0xff, '\n'])
       == CommandResult { exit_code: 1, stderr: "That line isn't UTF-8 text.\n" }
+  })
+}
+
+const busy_morning = """
+  morning 9:00 10:30 2
+  add A Spanish
+  add B Korean
+  add C Spanish
+  add D Korean
+  add E
+  join A B
+  custody C 9:45
+  custody E 9:30
+  group
+  """
+
+fn after_grouping(lines: [Str]) -> CommandResult { typing([busy_morning, lines.join("\n")]) }
+
+const busy_calendar = """
+  Morning calendar, 09:00-10:30
+
+  09:00-09:30  interpreters: Spanish
+    C  Spanish  in custody, by 09:45
+    E  English  in custody, by 09:30
+  09:30-10:00  interpreters: Korean, Spanish
+    A  Spanish  co-defendant in A et al.
+    B  Korean   co-defendant in A et al.
+    D  Korean
+  10:00-10:30  open
+
+  Interpreter blocks: 2 hours
+    09:00-10:00  Spanish  1 hour
+    09:30-10:30  Korean   1 hour
+  """
+
+test "group prints the calendar" with scenarios {
+  with_tool(() => expect_ending(after_grouping([]), busy_calendar))
+}
+
+test "the clerk is told where a late case went" with scenarios {
+  with_tool(() => {
+    expect_ending(after_grouping(["add F Thai"]), "F  Thai\nF is now in the 10:00-10:30 slot.")
+  })
+}
+
+test "there's no calendar to show while a deadline can't be met" with scenarios {
+  with_tool(() => {
+    problem = """
+      C has to be heard by 01:30, but the first slot ends at 09:30.
+      To make room, use: morning START END N
+      """
+    result = after_grouping(["custody C 1:30", "show", "custody C 13:30"])
+    expect result.stderr == "{problem}\n"
+    expect result.stdout.contains("The calendar is withdrawn until the cases fit.\n{problem}")
+    expect result.stdout.ends_with("The cases fit again, so the calendar is back.\n")
+  })
+}
+
+test "group says why the cases don't fit" with scenarios {
+  with_tool(() => {
+    expect typing(["group"]).stderr == "There are no cases to group.\n"
+    expect typing(["morning 9:00 9:30 1", "add A", "add B", "group"]).stderr
+      .starts_with("There are 2 hearings, but the morning only has room for 1.")
+    urgent = ["morning 9:00 12:00 1", "add A", "add B", "custody A 9:30", "custody B 9:45", "group"]
+    expect typing(urgent).stderr
+      .starts_with("A, B have to be heard by 09:30, but there's only room for 1 hearing by then.")
   })
 }

@@ -4,6 +4,7 @@ import ./calendar { Calendar }
 import ./docket { Case }
 import ./interpreters { Booking }
 import ./morning { Morning, Slot, format_period, format_time }
+import ./plan { Shortage }
 
 // Returns a row of cells for each case. Co-defendants are named after the first of them.
 fn case_rows(cases: [Case]) -> List<List<Text>> {
@@ -29,8 +30,10 @@ pub fn case_lines(cases: [Case]) -> List<Text> {
   unicode.format_table(case_rows(cases), []).lines().map(line => Text(line.trim_end()))
 }
 
+fn format_hearings(count: Int) -> Text { count.with_noun("hearing", "hearings") }
+
 pub fn describe_morning(morning: Morning) -> Text {
-  hearings = Int(morning.capacity).with_noun("hearing", "hearings")
+  hearings = format_hearings(morning.capacity)
   "{format_period(morning.start, morning.end())}, up to {hearings} in a slot"
 }
 
@@ -83,4 +86,48 @@ pub fn calendar_text(calendar: Calendar) -> Text {
   lines.push("Interpreter blocks: {format_hours(interpreters.total_hours(bookings))}")
   lines.append(block_lines(morning, bookings))
   lines.join("\n")
+}
+
+pub fn case_numbers(cases: [Case], positions: [Size]) -> Text {
+  positions.map(at => cases[at].number).join(", ")
+}
+
+fn format_deadline(case: Case) -> Text { format_time(case.deadline else panic("it's in custody")) }
+
+pub fn explain_shortage(morning: Morning, cases: [Case], shortage: Shortage) -> Text {
+  problem = match shortage {
+    :too_early(at) => {
+      due = "{cases[at].number} has to be heard by {format_deadline(cases[at])}"
+      "{due}, but the first slot ends at {format_time(morning.end_of(0))}."
+    }
+    :too_many_due(urgent, last_slot) => {
+      room = format_hearings(Int(morning.capacity) * (last_slot + 1))
+      due =
+        "{case_numbers(cases, urgent)} have to be heard by {format_time(morning.end_of(last_slot))}"
+      "{due}, but there's only room for {room} by then."
+    }
+    :morning_full(hearings) => {
+      room = Int(morning.capacity) * morning.slot_count
+      "There are {hearings} hearings, but the morning only has room for {room}."
+    }
+  }
+
+  "{problem}\nTo make room, use: morning START END N"
+}
+
+// Returns a line for each case that's new to the calendar, or is now heard at another time.
+pub fn changes(before: Calendar, after: Calendar) -> List<Text> {
+  var starts = Map<Text, Int>(), lines = List<Text>()
+  for at, case in before.cases {
+    starts[case.number] = before.morning.start_of(before.slots[at])
+  }
+
+  for at, case in after.cases {
+    slot = after.slots[at]
+    if starts.get(case.number) != after.morning.start_of(slot) {
+      lines.push("{case.number} is now in the {after.morning.slot_name(slot)} slot.")
+    }
+  }
+
+  lines
 }
