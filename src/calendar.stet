@@ -117,6 +117,14 @@ pub fn Calendar.move_cases(edit self, slots: [Slot]) fails Breach {
   self = Calendar.new(@morning, @cases, slots)
 }
 
+// Returns why `move_cases` would refuse a move. A full slot is only given if no rule is broken.
+pub fn Calendar.would_refuse(self, slots: [Slot]) -> Breach? {
+  require slots.size == @cases.size
+
+  _ = Calendar.new(@morning, @cases, slots) catch breach { return breach }
+  none
+}
+
 // Returns the positions of the cases that are heard in a slot.
 pub fn Calendar.cases_in(self, slot: Slot) -> List<Size> {
   // A case is listed in its own slot and in no other, and just once.

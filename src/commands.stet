@@ -17,6 +17,7 @@ pub table Command | operands: Str     | summary: Str {
   morning         | "[START END [N]]" | "set the morning's hours, and N hearings to a slot"
   group           | ""                | "make a calendar, with the cases grouped by language"
   show            | ""                | "print the calendar"
+  move            | "[CASE [TIME]]"   | "move a case to another slot; menus ask for the rest"
   help            | ""                | "print this list"
   quit            | ""                | "leave"
 }

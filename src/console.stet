@@ -1,27 +1,31 @@
 // Carries out the clerk's commands, and prints what came of them.
 import ./calendar { Calendar }
+import ./clerk { Clerk }
 import ./commands { Command, Refusal, read_capacity, read_time }
 import ./docket
 import ./languages
-import ./morning { Capacity, Minute, Morning, slot_minutes }
+import ./morning { Capacity, Minute, Morning, Slot, format_time, slot_minutes }
+import ./moves
 import ./plan { Shortage }
 import ./printout
 import ./session { Draft, Session }
+
+const unchanged = "The calendar is unchanged."
 
 pub type Desk { session: Session, pub readonly is_closed: Bool = false }
 
 pub fn Desk.new() -> Desk { Desk { session: Session.new() } }
 
-pub fn Desk.run(edit self, line: [u8]) {
+pub fn Desk.run(edit self, edit clerk: Clerk, line: [u8]) {
   words = commands.read_words(line)
   first = words.first() else return
   command = commands.read_command(first)
   before = @session.draft
-  @dispatch(command, words[1..])
+  @dispatch(edit clerk, command, words[1..])
   if command is not :group { @report_changes(before) }
 }
 
-fn Desk.dispatch(edit self, command: Command, operands: [Text]) {
+fn Desk.dispatch(edit self, edit clerk: Clerk, command: Command, operands: [Text]) {
   match (command, operands) {
     (:add, [number, ..]) => @add(number, operands[1..])
     (:language, [number, _, ..]) => @set_language(@find(number), operands[1..])
@@ -34,8 +38,11 @@ fn Desk.dispatch(edit self, command: Command, operands: [Text]) {
     (:morning, []) => @print_morning()
     (:morning, [start, end]) => @set_morning(start, end, @session.morning.capacity)
     (:morning, [start, end, capacity]) => @set_morning(start, end, read_capacity(capacity))
-    (:group, []) => @group()
+    (:group, []) => @group(edit clerk)
     (:show, []) => @show()
+    (:move, []) => @move(edit clerk, none, none)
+    (:move, [number]) => @move(edit clerk, @find(number), none)
+    (:move, [number, time]) => @move(edit clerk, @find(number), @find_slot(time))
     (:help, []) => Console.print(commands.help_text())
     (:quit, []) => @is_closed = true
     else => fail command.misused()
@@ -72,6 +79,12 @@ fn Desk.calendar(self) -> Calendar {
 fn Desk.find(self, typed: Str) -> Size {
   number = commands.case_number(typed)
   @session.docket.find(number) else fail Refusal { reason: "There's no case {number}." }
+}
+
+fn Desk.find_slot(self, typed: Str) -> Slot {
+  time = read_time(typed)
+  @session.morning.slot_starting(time)
+    else fail Refusal { reason: "No slot starts at {format_time(time)}." }
 }
 
 // Prints a case and its co-defendants as they now stand.
@@ -150,10 +163,31 @@ fn Desk.set_morning(edit self, start: Str, end: Str, capacity: Capacity) {
   @print_morning()
 }
 
-fn Desk.group(edit self) {
+fn Desk.group(edit self, edit clerk: Clerk) {
   if @session.docket.cases.is_empty() { fail Refusal { reason: "There are no cases to group." } }
+  if @session.has_moves and not clerk.confirm("Group again, and undo your moves?") {
+    return Console.print(unchanged)
+  }
+
   @session.group() catch shortage { fail Refusal { reason: @explain(shortage) } }
   @show()
 }
 
 fn Desk.show(self) { Console.print(printout.calendar_text(@calendar())) }
+
+// Asks for the case and the slot, where the clerk hasn't typed them.
+fn Desk.move(edit self, edit clerk: Clerk, typed_case: Size?, typed_slot: Slot?) {
+  calendar = @calendar()
+  if calendar.cases.is_empty() { fail Refusal { reason: "There are no cases to move." } }
+  at = typed_case else moves.pick_case(edit clerk, calendar) else return Console.print(unchanged)
+  slot =
+    typed_slot else moves.pick_slot(edit clerk, calendar, at) else return Console.print(unchanged)
+  if slot == calendar.slots[at] {
+    return Console.print("{calendar.cases[at].number} is already in that slot.")
+  }
+
+  slots = moves.propose(edit clerk, calendar, at, slot) else return Console.print(unchanged)
+  @session.move_cases(slots) catch breach {
+    fail Refusal { reason: "Refused: {printout.explain_breach(calendar, breach)} {unchanged}" }
+  }
+}

@@ -1,6 +1,7 @@
 // Reads the clerk's commands, a line at a time, until quit or the end of the input.
 import cli
 import io
+import ./clerk { Clerk }
 import ./commands { Refusal }
 import ./console { Desk }
 
@@ -11,10 +12,10 @@ Options is cli.Cli
 
 // Returns false if any command was refused.
 fn serve() -> Bool {
-  var desk = Desk.new(), input = io.stdin(), all_done = true
+  var desk = Desk.new(), clerk = Clerk.new(), all_done = true
   while not desk.is_closed {
-    line = input.read_line() else break
-    desk.run(line) catch Refusal(refusal) {
+    line = clerk.next_command() else break
+    desk.run(edit clerk, line) catch Refusal(refusal) {
       _ = Stdout.flush()
       io.print_error(refusal.reason)
       all_done = false

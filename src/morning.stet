@@ -31,6 +31,14 @@ pub fn Morning.start_of(self, slot: Slot) -> Int { @start + slot * slot_minutes 
 pub fn Morning.end_of(self, slot: Slot) -> Int { @start_of(slot) + slot_minutes }
 pub fn Morning.end(self) -> Int { @start_of(@slot_count) }
 
+pub fn Morning.slot_starting(self, time: Minute) -> Slot? {
+  for slot in 0..@slot_count {
+    if @start_of(slot) == time { return slot }
+  }
+
+  none
+}
+
 // Reads a time on the 24-hour clock, such as 9:30 or 13:00.
 pub fn parse_time(text: Str) -> Minute? {
   (hour_digits, some(minute_digits)) = text.cut(':') else return none

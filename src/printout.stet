@@ -1,6 +1,6 @@
 // The docket and the calendar as text, for the console and for the published file.
 import unicode
-import ./calendar { Calendar }
+import ./calendar { Breach, Calendar }
 import ./docket { Case }
 import ./interpreters { Booking }
 import ./morning { Morning, Slot, format_period, format_time }
@@ -113,6 +113,19 @@ pub fn explain_shortage(morning: Morning, cases: [Case], shortage: Shortage) -> 
   }
 
   "{problem}\nTo make room, use: morning START END N"
+}
+
+pub fn explain_breach(calendar: Calendar, breach: Breach) -> Text {
+  cases = calendar.cases
+  match breach {
+    :outside_morning(at) => "{cases[at].number} has to be heard in the morning."
+    :split(at, other) => {
+      "{cases[at].number} and {cases[other].number} are co-defendants, and have to be heard in one slot."
+    }
+    :late(at) =>
+      "{cases[at].number} is in custody, and its slot has to end by {format_deadline(cases[at])}."
+    :overfull(slot) => "The {calendar.morning.slot_name(slot)} slot is full."
+  }
 }
 
 // Returns a line for each case that's new to the calendar, or is now heard at another time.
