@@ -18,6 +18,7 @@ pub table Command | operands: Str     | summary: Str {
   group           | ""                | "make a calendar, with the cases grouped by language"
   show            | ""                | "print the calendar"
   move            | "[CASE [TIME]]"   | "move a case to another slot; menus ask for the rest"
+  publish         | ""                | "save the calendar to its file, after asking"
   help            | ""                | "print this list"
   quit            | ""                | "leave"
 }

@@ -8,13 +8,14 @@ import ./morning { Capacity, Minute, Morning, Slot, format_time, slot_minutes }
 import ./moves
 import ./plan { Shortage }
 import ./printout
+import ./publishing
 import ./session { Draft, Session }
 
 const unchanged = "The calendar is unchanged."
 
-pub type Desk { session: Session, pub readonly is_closed: Bool = false }
+pub type Desk { session: Session, out: Path, pub readonly is_closed: Bool = false }
 
-pub fn Desk.new() -> Desk { Desk { session: Session.new() } }
+pub fn Desk.new(take out: Path) -> Desk { Desk { session: Session.new(), out } }
 
 pub fn Desk.run(edit self, edit clerk: Clerk, line: [u8]) {
   words = commands.read_words(line)
@@ -43,6 +44,7 @@ fn Desk.dispatch(edit self, edit clerk: Clerk, command: Command, operands: [Text
     (:move, []) => @move(edit clerk, none, none)
     (:move, [number]) => @move(edit clerk, @find(number), none)
     (:move, [number, time]) => @move(edit clerk, @find(number), @find_slot(time))
+    (:publish, []) => @publish(edit clerk)
     (:help, []) => Console.print(commands.help_text())
     (:quit, []) => @is_closed = true
     else => fail command.misused()
@@ -190,4 +192,9 @@ fn Desk.move(edit self, edit clerk: Clerk, typed_case: Size?, typed_slot: Slot?)
   @session.move_cases(slots) catch breach {
     fail Refusal { reason: "Refused: {printout.explain_breach(calendar, breach)} {unchanged}" }
   }
+}
+
+fn Desk.publish(edit self, edit clerk: Clerk) {
+  is_published = publishing.publish(edit clerk, @calendar(), @out)
+  Console.print(if is_published { "Published to {@out}." } else { "Nothing was published." })
 }

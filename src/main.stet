@@ -4,15 +4,22 @@ import io
 import ./clerk { Clerk }
 import ./commands { Refusal }
 import ./console { Desk }
+import ./publishing
+
+// Publishing is the only way that the program changes a file.
+claim never uses files except [files.read, publishing.publish]
 
 // Builds a court's morning calendar, with cases grouped by language. Type help at its prompt.
-data Options {}
+data Options {
+  out: cli.File?,  // publish to FILE, and not to calendar.txt
+}
 
-Options is cli.Cli
+Options is cli.Cli { out as "-o --out FILE" }
 
 // Returns false if any command was refused.
-fn serve() -> Bool {
-  var desk = Desk.new(), clerk = Clerk.new(), all_done = true
+fn serve(options: Options) -> Bool {
+  out: Path = options.out?.path() else "calendar.txt"
+  var desk = Desk.new(out), clerk = Clerk.new(), all_done = true
   while not desk.is_closed {
     line = clerk.next_command() else break
     desk.run(edit clerk, line) catch Refusal(refusal) {
@@ -26,7 +33,7 @@ fn serve() -> Bool {
 }
 
 fn main() -> u8 {
-  _ = cli.read<Options>("docket") catch e { return cli.report(e) }
-  all_done = serve() catch e { return io.report(2, "docket: {e}") }
+  options = cli.read<Options>("docket") catch e { return cli.report(e) }
+  all_done = serve(options) catch e { return io.report(2, "docket: {e}") }
   if all_done { 0 } else { 1 }
 }

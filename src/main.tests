@@ -1,5 +1,5 @@
 // These tests run the real main on a simulated machine.
-import server/scenarios { CommandResult, run_command }
+import server/scenarios { CommandResult, check_all_or_nothing, read_file, run_command, write_file }
 
 fn with_tool(scene: fn()) { scenarios.run(main, autostart: false, scene) }
 
@@ -210,5 +210,45 @@ test "grouping again asks before it undoes a move" with scenarios {
     expect_ending(after_grouping(["move D 10:00", "group", "y"]), busy_calendar)
     expect after_grouping(["move D 10:00", "group", "n", "show"]).stdout
       .contains("10:00-10:30  interpreters: Korean\n  D")
+  })
+}
+
+test "a yes publishes the calendar that was shown" with scenarios {
+  with_tool(() => {
+    question = "Publish this calendar to calendar.txt? [y/N]"
+    result = after_grouping(["publish", each("y", "YES")])
+    expect_ending(result, "{busy_calendar}\n{question}\nPublished to calendar.txt.")
+    expect read_file("calendar.txt") == "{busy_calendar}\n"
+  })
+}
+
+test "nothing else publishes it" with scenarios {
+  with_tool(() => {
+    write_file("calendar.txt", "yesterday's")
+    result = after_grouping(["publish", each("", "\n", "n", "no", "yes please", "quit")])
+    expect result.stdout.contains("to calendar.txt, replacing what's there?")
+    expect read_file("calendar.txt") == "yesterday's"
+  })
+}
+
+test "a withdrawn calendar isn't published" with scenarios {
+  with_tool(() => {
+    expect after_grouping(["custody D 9:30", "publish", "y"]).exit_code == 1
+    expect read_file("calendar.txt") is none
+  })
+}
+
+test "the session goes on if the file can't be saved" with scenarios {
+  with_tool(() => {
+    result = run_command("--out nowhere/monday.txt", input: "{busy_morning}\npublish\ny\nshow")
+    expect result.exit_code == 1 and result.stderr.starts_with("Couldn't publish: ")
+    expect result.stdout.ends_with("[y/N]\n{busy_calendar}\n")
+  })
+}
+
+test "whatever fails, the file holds the old calendar or the new one" with scenarios {
+  with_tool(() => {
+    write_file("monday.txt", "yesterday's")
+    check_all_or_nothing("--out monday.txt", input: "add A Thai\ngroup\npublish\ny\n")
   })
 }
