@@ -1,13 +1,70 @@
-// Asks the clerk for commands and answers, which are read as plain lines.
+// Asks the clerk for commands and answers. At a terminal there's a line editor with completion, and
+// there are menus. Anywhere else, as in a pipe, it reads plain lines.
 import io
+import screen_io { Interrupted, ScreenIo }
+import terminal { NoTerminal }
+import extra/prompt
+import extra/term_ui { Completions }
 import ./commands { Refusal }
 
-pub type Clerk { input: io.Reader }
+// `pending` has the lines of a pasted list of commands that have yet to run.
+pub type Clerk {
+  pub readonly is_at_terminal: Bool,
+  input: io.Reader,
+  editor: prompt.Input,
+  pending: Deque<Text>,
+}
 
-pub fn Clerk.new() -> Clerk { Clerk { input: io.stdin() } }
+const label = "docket> "
+
+pub fn Clerk.new() -> Clerk {
+  Clerk {
+    is_at_terminal: Terminal.is_terminal(:input),
+    input: io.stdin(),
+    editor: prompt.Input.new(label, []),
+    pending: Deque(),
+  }
+}
+
+// Runs `ask` on the terminal's screen. Returns none if there's no screen that it can draw on.
+fn on_screen<R: Owned, E>(ask: fn(terminal.PromptIo) -> R fails E) -> R? {
+  if not Terminal.is_terminal(:input) { return none }
+  terminal.prompt(ask) catch NoTerminal(_) { return none }
+}
 
 // Returns none at the end of the input.
-pub fn Clerk.next_command(edit self) -> List<u8>? { @input.read_line() }
+pub fn Clerk.next_command(edit self, complete: fn(Str) -> Completions) -> List<u8>? {
+  while @pending.is_empty() {
+    match on_screen(screen => with ScreenIo = screen { @editor.read(complete) }) {
+      some(:text(typed)) => for line in typed.lines() { @pending.push_back(line) }
+      some(:interrupted) => {}
+      some(:eof) => return none
+      none => {
+        if @is_at_terminal { io.write_stdout(label) }
+        return @input.read_line()
+      }
+    }
+  }
+
+  @pending.pop_front().map(line => line.into_bytes())
+}
+
+// Returns the position of a choice, or none if the clerk cancels.
+pub fn Clerk.choose(edit self, question: Str, choices: [Text]) -> Size? {
+  var menu = prompt.Menu.new(question, choices)
+  on_screen(screen => with ScreenIo = screen {
+    menu.select() catch Interrupted(_) { none }
+  }) else @choose_by_number(question, choices)
+}
+
+// Only a yes returns true.
+pub fn Clerk.confirm(edit self, question: Str) -> Bool {
+  on_screen(screen => {
+    with ScreenIo = screen {
+      prompt.confirm(question, false) catch Interrupted(_) { false }
+    }
+  }) else @confirm_by_line(question)
+}
 
 // Returns "" at the end of the input, which cancels as an empty line does.
 fn Clerk.read_answer(edit self) -> Text {
@@ -15,8 +72,7 @@ fn Clerk.read_answer(edit self) -> Text {
   commands.read_words(line).join(" ")
 }
 
-// Returns the position of a choice, or none if the clerk cancels.
-pub fn Clerk.choose(edit self, question: Str, choices: [Text]) -> Size? {
+fn Clerk.choose_by_number(edit self, question: Str, choices: [Text]) -> Size? {
   for at, choice in choices { Console.print("{"{at + 1}".pad_start(3)}. {choice}") }
   Console.print("{question} [1-{choices.size}]")
   answer = @read_answer()
@@ -25,8 +81,7 @@ pub fn Clerk.choose(edit self, question: Str, choices: [Text]) -> Size? {
   fail Refusal { reason: "Expected a number from 1 to {choices.size}, but got \"{answer}\"." }
 }
 
-// Only a yes returns true.
-pub fn Clerk.confirm(edit self, question: Str) -> Bool {
+fn Clerk.confirm_by_line(edit self, question: Str) -> Bool {
   Console.print("{question} [y/N]")
   answer = @read_answer()
   match answer.lower_ascii() {

@@ -13,7 +13,7 @@ import ./session { Draft, Session }
 
 const unchanged = "The calendar is unchanged."
 
-pub type Desk { session: Session, out: Path, pub readonly is_closed: Bool = false }
+pub type Desk { pub readonly session: Session, out: Path, pub readonly is_closed: Bool = false }
 
 pub fn Desk.new(take out: Path) -> Desk { Desk { session: Session.new(), out } }
 

@@ -3,6 +3,7 @@ import cli
 import io
 import ./clerk { Clerk }
 import ./commands { Refusal }
+import ./completion
 import ./console { Desk }
 import ./publishing
 
@@ -16,12 +17,15 @@ data Options {
 
 Options is cli.Cli { out as "-o --out FILE" }
 
-// Returns false if any command was refused.
+const greeting = "Type help for the commands. Tab completes case numbers and languages."
+
+// Returns false if a command from a pipe or a file was refused, since nobody may have seen that.
 fn serve(options: Options) -> Bool {
   out: Path = options.out?.path() else "calendar.txt"
   var desk = Desk.new(out), clerk = Clerk.new(), all_done = true
+  if clerk.is_at_terminal { Console.print(greeting) }
   while not desk.is_closed {
-    line = clerk.next_command() else break
+    line = clerk.next_command(typed => completion.complete(typed, desk.session.docket)) else break
     desk.run(edit clerk, line) catch Refusal(refusal) {
       _ = Stdout.flush()
       io.print_error(refusal.reason)
@@ -29,7 +33,7 @@ fn serve(options: Options) -> Bool {
     }
   }
 
-  all_done
+  all_done or clerk.is_at_terminal
 }
 
 fn main() -> u8 {

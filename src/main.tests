@@ -1,5 +1,9 @@
 // These tests run the real main on a simulated machine.
-import server/scenarios { CommandResult, check_all_or_nothing, read_file, run_command, write_file }
+import extra/tui
+import server/scenarios {
+  CommandResult, HostProcess, becomes_true, check_all_or_nothing, read_file, run_command,
+  start_command, write_file,
+}
 
 fn with_tool(scene: fn()) { scenarios.run(main, autostart: false, scene) }
 
@@ -250,5 +254,73 @@ test "whatever fails, the file holds the old calendar or the new one" with scena
   with_tool(() => {
     write_file("monday.txt", "yesterday's")
     check_all_or_nothing("--out monday.txt", input: "add A Thai\ngroup\npublish\ny\n")
+  })
+}
+
+fn screen(app: HostProcess) -> Text {
+  var pane = tui.Pane.new(80, 24, 0)
+  _ = pane.push(app.terminal_output().bytes)
+  pane.frame(0).text()
+}
+
+// Types the keys, and waits for the screen to show the text.
+fn press(app: HostProcess, keys: Str, expected: Str) {
+  app.type_text(keys)
+  _ = becomes_true(1s, () => screen(app).contains(expected))
+  expect screen(app).contains(expected)
+}
+
+fn start_at_terminal(arguments: Str) -> HostProcess {
+  app = start_command(arguments, has_terminal: true)
+  press(app, "", "docket>")
+  app
+}
+
+test "at a terminal, names complete, a menu moves a case, and a yes publishes" with scenarios {
+  with_tool(() => {
+    app = start_at_terminal("")
+    press(app, "add cr-107 viet\t\r", "CR-107  Vietnamese")
+    press(app, "add tr-9\r", "TR-9  English")
+    press(app, "cus\t 17\t 10:00\r", "CR-107  Vietnamese  in custody, by 10:00")
+    press(app, "group\r", "Interpreter blocks: 1 hour")
+    press(app, "move\r", "> 09:00-09:30  CR-107")
+    press(app, "\r", "Move CR-107 to which slot?")
+    press(app, "11:30-\r", "Refused: CR-107 is in custody")
+    press(app, "move\rtr\r", "Move TR-9 to which slot?")
+    press(app, "\u{1b}[B\r", "TR-9 is now in the 09:30-10:00 slot.")
+    press(app, "publish\r", "Publish this calendar to calendar.txt?")
+    expect read_file("calendar.txt") is none
+    press(app, "y\r", "Published to calendar.txt.")
+    app.type_text("\u{4}")
+    expect app.wait_for_exit(1s) == 0
+    expect read_file("calendar.txt") is some(text)
+      and text.contains("09:30-10:00  no interpreter\n  TR-9")
+  })
+}
+
+test "Ctrl-C cancels a question, and not the session" with scenarios {
+  with_tool(() => {
+    app = start_at_terminal("")
+    press(app, "add A\rgroup\rmove\r", "Move which case?")
+    press(app, "\u{3}", "The calendar is unchanged.")
+    press(app, "publish\r", "Publish this calendar")
+    press(app, "\u{3}", "Nothing was published.")
+    press(app, "remove A\u{3}list\r", "1 case on the docket.")
+    expect read_file("calendar.txt") is none
+  })
+}
+
+test "each line of a paste is a command" with scenarios {
+  with_tool(() => {
+    app = start_at_terminal("")
+    press(app, "\u{1b}[200~add A Thai\radd B\rlist\u{1b}[201~\r", "2 cases on the docket.")
+  })
+}
+
+test "a terminal that can't be drawn on gets plain lines" with scenarios {
+  with_tool(() => {
+    app = start_at_terminal("TERM=dumb")
+    press(app, "add A\rgroup\rmove\r", "Move which case? [1-1]")
+    press(app, "1\r2\r", "A is now in the 09:30-10:00 slot.")
   })
 }

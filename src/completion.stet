@@ -1,0 +1,52 @@
+// Completes the command, case number or language name that the clerk is typing.
+import unicode
+import extra/fuzzy
+import extra/term_ui { Completions }
+import ./commands { Command }
+import ./docket { Docket }
+import ./languages
+
+// Returns the names that match what's typed from `start` on, with the best first.
+fn ranked(typed: Str, start: Size, names: [Text]) -> Completions {
+  best = fuzzy.query(unicode.lower(typed[start..])).best_match_indexes(names, names.size)
+  Completions { start, candidates: best.map(at => names[at]) }
+}
+
+// Returns where each word on the last line starts, counting one that's about to be typed.
+fn word_starts(typed: Str) -> List<Size> {
+  var starts = List<Size>(), is_after_space = true
+  for (at, char) in unicode.char_indices(typed) {
+    if char == '\n' { starts.clear() }
+    if is_after_space and not char.is_space() { starts.push(at) }
+    is_after_space = char.is_space()
+  }
+
+  if is_after_space { starts.push(typed.size) }
+  starts
+}
+
+// `typed` is the text before the cursor.
+pub fn complete(typed: Str, docket: Docket) -> Completions {
+  starts = word_starts(typed)
+  position = starts.size - 1
+  start = starts[position]
+  if position == 0 {
+    return ranked(typed, start, Command.all.map(command => Text(command.name)))
+  }
+
+  words = unicode.words(typed[starts[0]..start])
+  nothing = Completions { start, candidates: [] }
+  command = commands.read_command(words[0]) catch _ { return nothing }
+  numbers = docket.cases.map(case => case.number)
+  match (command, position) {
+    // A language's name runs to the end of the line.
+    (:add | :language, _) if position >= 2 =>
+      ranked(typed, starts[2], languages.known(docket.cases))
+    (:join, _) => {
+      named = words[1..].map(word => commands.case_number(word))
+      ranked(typed, start, numbers.filter(number => not named.has(number)))
+    }
+    (:language | :sever | :custody | :release | :remove | :move, 1) => ranked(typed, start, numbers)
+    else => nothing
+  }
+}

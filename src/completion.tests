@@ -1,0 +1,29 @@
+fn sample() -> Docket {
+  var docket = Docket.new()
+  for number in ["CR-107", "CR-170", "TR-9"] { _ = docket.add(number, none) }
+  docket.set_language(2, "Zapotec")
+  docket
+}
+
+fn candidates(typed: Str) -> List<Text> { complete(typed, sample()).candidates }
+
+expect candidates("cus") == ["custody"]
+expect candidates("custody tr") == ["TR-9"]
+expect candidates("move 17") == ["CR-170", "CR-107"]
+expect candidates("join cr-107 ") == ["CR-170", "TR-9"]
+expect candidates("add CR-2 VIET") == ["Vietnamese"]
+expect candidates("language TR-9 zap") == ["Zapotec"]
+expect candidates("add CR-2 man")[0] == "Mandarin"
+expect candidates("custody TR-9 ").is_empty()
+expect candidates("nonsense ").is_empty()
+expect candidates("list\nremove tr") == ["TR-9"]
+
+test "a language of several words is replaced as a whole" {
+  expect complete(" add  É-1 haitian cr", sample())
+    == Completions { start: 11, candidates: ["Haitian Creole"] }
+}
+
+test "any text can be completed" (command: Command, rest: Text) {
+  typed = each("", "{command.name} ") + rest
+  expect complete(typed, sample()).start <= typed.size
+}
