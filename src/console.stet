@@ -13,7 +13,13 @@ import ./session { Draft, Session }
 
 const unchanged = "The calendar is unchanged."
 
-pub type Desk { pub readonly session: Session, out: Path, pub readonly is_closed: Bool = false }
+pub type Desk {
+  pub readonly session: Session,
+  pub readonly is_closed: Bool = false,
+  out: Path,
+  published: Calendar? = none,
+  was_warned: Bool = false,  // whether the last command was a quit that only gave a warning
+}
 
 pub fn Desk.new(take out: Path) -> Desk { Desk { session: Session.new(), out } }
 
@@ -21,6 +27,7 @@ pub fn Desk.run(edit self, edit clerk: Clerk, line: [u8]) {
   words = commands.read_words(line)
   first = words.first() else return
   command = commands.read_command(first)
+  if command is not :quit { @was_warned = false }
   before = @session.draft
   @dispatch(edit clerk, command, words[1..])
   if command is not :group { @report_changes(before) }
@@ -46,7 +53,7 @@ fn Desk.dispatch(edit self, edit clerk: Clerk, command: Command, operands: [Text
     (:move, [number, time]) => @move(edit clerk, @find(number), @find_slot(time))
     (:publish, []) => @publish(edit clerk)
     (:help, []) => Console.print(commands.help_text())
-    (:quit, []) => @is_closed = true
+    (:quit, []) => @quit(clerk)
     else => fail command.misused()
   }
 }
@@ -195,6 +202,26 @@ fn Desk.move(edit self, edit clerk: Clerk, typed_case: Size?, typed_slot: Slot?)
 }
 
 fn Desk.publish(edit self, edit clerk: Clerk) {
-  is_published = publishing.publish(edit clerk, @calendar(), @out)
-  Console.print(if is_published { "Published to {@out}." } else { "Nothing was published." })
+  calendar = @calendar()
+  if not publishing.publish(edit clerk, calendar, @out) {
+    return Console.print("Nothing was published.")
+  }
+
+  @published = calendar
+  Console.print("Published to {@out}.")
+}
+
+fn Desk.has_unpublished_work(self) -> Bool {
+  if @session.draft is :current(calendar) { return @published != calendar }
+  not @session.docket.cases.is_empty()
+}
+
+// This warns and doesn't ask, since a terminal that has closed could never answer.
+pub fn Desk.quit(edit self, clerk: Clerk) {
+  if clerk.is_at_terminal and @has_unpublished_work() and not @was_warned {
+    @was_warned = true
+    Console.print("Your latest changes aren't published. Quit again to discard them.")
+  } else {
+    @is_closed = true
+  }
 }

@@ -25,7 +25,11 @@ fn serve(options: Options) -> Bool {
   var desk = Desk.new(out), clerk = Clerk.new(), all_done = true
   if clerk.is_at_terminal { Console.print(greeting) }
   while not desk.is_closed {
-    line = clerk.next_command(typed => completion.complete(typed, desk.session.docket)) else break
+    line = clerk.next_command(typed => completion.complete(typed, desk.session.docket)) else {
+      desk.quit(clerk)
+      continue
+    }
+
     desk.run(edit clerk, line) catch Refusal(refusal) {
       _ = Stdout.flush()
       io.print_error(refusal.reason)

@@ -324,3 +324,26 @@ test "a terminal that can't be drawn on gets plain lines" with scenarios {
     press(app, "1\r2\r", "A is now in the 09:30-10:00 slot.")
   })
 }
+
+test "at a terminal, it takes two quits in a row to discard work" with scenarios {
+  quit = each("quit\r", "\u{4}")
+  with_tool(() => {
+    app = start_at_terminal("")
+    press(app, "add A\rgroup\rpublish\ry\rcustody A 11:00\r", "in custody, by 11:00")
+    press(app, quit, "Quit again to discard them.")
+    press(app, "list\r", "1 case on the docket.")
+    app.type_text(quit)
+    expect app.wait_for_exit(1s) is none
+    app.type_text(quit)
+    expect app.wait_for_exit(1s) == 0
+  })
+}
+
+test "a terminal that closes ends the program" with scenarios {
+  with_tool(() => {
+    app = start_at_terminal("")
+    press(app, "add A\r", "A  English")
+    app.close_input()
+    expect app.wait_for_exit(10s) is not none
+  })
+}
