@@ -5,6 +5,7 @@ import extra/term_ui { Completions }
 import ./commands { Command }
 import ./docket { Docket }
 import ./languages
+import ./roster { Roster }
 
 // Returns the names that match what's typed from `start` on, with the best first.
 fn ranked(typed: Str, start: Size, names: [Text]) -> Completions {
@@ -26,7 +27,7 @@ fn word_starts(typed: Str) -> List<Size> {
 }
 
 // `typed` is the text before the cursor.
-pub fn complete(typed: Str, docket: Docket) -> Completions {
+pub fn complete(typed: Str, docket: Docket, roster: Roster) -> Completions {
   starts = word_starts(typed)
   position = starts.size - 1
   start = starts[position]
@@ -39,6 +40,8 @@ pub fn complete(typed: Str, docket: Docket) -> Completions {
   command = commands.read_command(words[0]) catch _ { return nothing }
   numbers = docket.cases.map(case => case.number)
   match (command, position) {
+    (:add, 1) => ranked(typed, start, roster.missing_from(docket))
+
     // A language's name runs to the end of the line.
     (:add | :language, _) if position >= 2 =>
       ranked(typed, starts[2], languages.known(docket.cases))

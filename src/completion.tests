@@ -5,9 +5,12 @@ fn sample() -> Docket {
   docket
 }
 
-fn candidates(typed: Str) -> List<Text> { complete(typed, sample()).candidates }
+fn roster() -> Roster { Roster.parse("CR-107\ncr-200\r\nCR-200\n\nFL-1\n") }
+
+fn candidates(typed: Str) -> List<Text> { complete(typed, sample(), roster()).candidates }
 
 expect candidates("cus") == ["custody"]
+expect candidates("add cr") == ["CR-200"]
 expect candidates("custody tr") == ["TR-9"]
 expect candidates("move 17") == ["CR-170", "CR-107"]
 expect candidates("join cr-107 ") == ["CR-170", "TR-9"]
@@ -19,11 +22,11 @@ expect candidates("nonsense ").is_empty()
 expect candidates("list\nremove tr") == ["TR-9"]
 
 test "a language of several words is replaced as a whole" {
-  expect complete(" add  É-1 haitian cr", sample())
+  expect complete(" add  É-1 haitian cr", sample(), roster())
     == Completions { start: 11, candidates: ["Haitian Creole"] }
 }
 
 test "any text can be completed" (command: Command, rest: Text) {
   typed = each("", "{command.name} ") + rest
-  expect complete(typed, sample()).start <= typed.size
+  expect complete(typed, sample(), roster()).start <= typed.size
 }

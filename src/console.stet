@@ -1,7 +1,9 @@
 // Carries out the clerk's commands, and prints what came of them.
+import extra/term_ui { Completions }
 import ./calendar { Calendar }
 import ./clerk { Clerk }
 import ./commands { Command, Refusal, read_capacity, read_time }
+import ./completion
 import ./docket
 import ./languages
 import ./morning { Capacity, Minute, Morning, Slot, format_time, slot_minutes }
@@ -9,19 +11,27 @@ import ./moves
 import ./plan { Shortage }
 import ./printout
 import ./publishing
+import ./roster { Roster }
 import ./session { Draft, Session }
 
 const unchanged = "The calendar is unchanged."
 
 pub type Desk {
-  pub readonly session: Session,
+  session: Session,
   pub readonly is_closed: Bool = false,
+  roster: Roster,
   out: Path,
   published: Calendar? = none,
   was_warned: Bool = false,  // whether the last command was a quit that only gave a warning
 }
 
-pub fn Desk.new(take out: Path) -> Desk { Desk { session: Session.new(), out } }
+pub fn Desk.new(take roster: Roster, take out: Path) -> Desk {
+  Desk { session: Session.new(), roster, out }
+}
+
+pub fn Desk.complete(self, typed: Str) -> Completions {
+  completion.complete(typed, @session.docket, @roster)
+}
 
 pub fn Desk.run(edit self, edit clerk: Clerk, line: [u8]) {
   words = commands.read_words(line)
@@ -159,6 +169,12 @@ fn Desk.list(self) {
   cases = @session.docket.cases
   for line in printout.case_lines(cases) { Console.print(line) }
   Console.print("{cases.size.with_noun("case", "cases")} on the docket.")
+  if @reminder() is some(reminder) { Console.print(reminder) }
+}
+
+fn Desk.reminder(self) -> Text? {
+  missing = @roster.missing_from(@session.docket)
+  if missing.is_empty() { none } else { "On the day's list, but not added: {missing.join(", ")}" }
 }
 
 fn Desk.print_morning(self) {
@@ -203,7 +219,7 @@ fn Desk.move(edit self, edit clerk: Clerk, typed_case: Size?, typed_slot: Slot?)
 
 fn Desk.publish(edit self, edit clerk: Clerk) {
   calendar = @calendar()
-  if not publishing.publish(edit clerk, calendar, @out) {
+  if not publishing.publish(edit clerk, calendar, @out, @reminder()) {
     return Console.print("Nothing was published.")
   }
 

@@ -347,3 +347,28 @@ test "a terminal that closes ends the program" with scenarios {
     expect app.wait_for_exit(10s) is not none
   })
 }
+
+test "the day's list completes new cases, and shows those left out" with scenarios {
+  with_tool(() => {
+    write_file("today.txt", "\u{feff}CR-107\nTR-9\n")
+    app = start_at_terminal("--cases today.txt")
+    press(app, "add 17\t thai\r", "CR-107  Thai")
+    press(app, "group\rpublish\r", "On the day's list, but not added: TR-9")
+  })
+}
+
+test "a list that can't be used stops the program at the start" with scenarios {
+  with_tool(() => {
+    write_file("today.txt", "CR-107\n")
+    write_file("binary", "\u{0}")
+    expect run_command("-c today.txt -o today.txt") == CommandResult {
+      exit_code: 2,
+      stderr: "docket: publishing would replace the list of cases\n",
+    }
+
+    expect run_command("-c binary")
+      == CommandResult { exit_code: 2, stderr: "docket: the list of cases isn't plain text\n" }
+    expect run_command("-c nothing")
+      == CommandResult { exit_code: 2, stderr: "docket: \"nothing\": no such file or folder\n" }
+  })
+}

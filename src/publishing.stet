@@ -7,13 +7,15 @@ import ./printout
 
 fn file_text(calendar: Calendar) -> Text { printout.calendar_text(calendar) + "\n" }
 
-// Shows the calendar, and asks before saving it. Returns false if the clerk says no.
-pub fn publish(edit clerk: Clerk, calendar: Calendar, file: Path) -> Bool {
+// Shows the calendar and any reminder, and asks before saving it. Returns false if the clerk says
+// no.
+pub fn publish(edit clerk: Clerk, calendar: Calendar, file: Path, reminder: Text?) -> Bool {
   claim before io.save(_, _) { last Clerk.confirm returned true }
   claim before io.save(_, saved) { saved == file_text(calendar).bytes }
   claim if succeeds and result { io.save returned _ }
 
   Console.print(printout.calendar_text(calendar))
+  if reminder is some(text) { Console.print(text) }
   is_replacing = io.exists(file) catch e { fail not_published(e) }
   warning = if is_replacing { ", replacing what's there" } else { "" }
   if not clerk.confirm("Publish this calendar to {file}{warning}?") { return false }
