@@ -1,0 +1,26 @@
+#!/bin/sh
+# Groups and publishes far more cases than a court hears in a morning, over the longest day.
+set -eu
+
+count=5000
+awk -v count="$count" 'BEGIN {
+  print "morning 0:00 23:30 100"
+  for (n = 1; n <= count; n++) {
+    print "add CR-" n " +Language" n % 40
+    if (n % 10 == 0) print "join CR-" n " CR-" n - 1
+    if (n % 7 == 0) print "custody CR-" n " " 1 + n % 23 ":00"
+  }
+  print "group"
+  print "add CR-LATE Thai"
+  print "publish"
+  print "y"
+}' > commands
+
+"$PROGRAM" < commands > out
+
+awk '/^  CR-/ { print $1 }' calendar.txt > listed
+[ "$(wc -l < listed)" -eq $((count + 1)) ]
+[ "$(sort -u listed | wc -l)" -eq $((count + 1)) ]
+
+# No in-custody case is in a slot that ends after its deadline.
+awk '/^[0-9]/ { end = substr($1, 7) } /in custody/ && end > $NF { exit 1 }' calendar.txt
