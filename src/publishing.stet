@@ -13,6 +13,7 @@ pub fn publish(edit clerk: Clerk, calendar: Calendar, file: Path, reminder: Text
   claim before io.save(_, _) { last Clerk.confirm returned true }
   claim before io.save(_, saved) { saved == file_text(calendar).bytes }
   claim if succeeds and result { io.save returned _ }
+  claim never uses files except [files.read, io.save]
 
   Console.print(printout.calendar_text(calendar))
   if reminder is some(text) { Console.print(text) }
