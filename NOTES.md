@@ -14,3 +14,16 @@
 5. A move that would break a rule is refused, and the calendar stays as it was.
 6. The calendar is never out of date: it has the cases as they stand now.
 7. Nothing is published unless the clerk has said yes.
+
+## Other rules
+- A case needs at most one language. A case number is one word, and is kept in capitals.
+- A co-defendant's co-defendants are all heard together.
+- An interpreter's hour may start with any slot, and may run past the end of the morning. Hours that touch are printed as one block.
+- Grouping prefers fewer interpreter hours, then each language closer together, then earlier slots. The same cases, entered in the same order, get the same calendar.
+- Grouping again asks first if it would undo the clerk's moves.
+- A move to a full slot trades places with a hearing that the clerk picks. The rules apply to both.
+- A change to the cases or the morning adjusts the calendar, and says which cases moved. A hearing keeps its slot unless that's now too late, gone, or needed by another. If the morning's start changes, the slots shift with it.
+- A change is recorded even if the cases then don't fit. The calendar is withdrawn, and can't be shown, changed or published, until they fit again.
+- A case that's on the `--cases` list but wasn't added doesn't stop publishing, and one that isn't on it can still be added.
+- At a terminal, it takes two quits in a row to leave with changes that aren't published.
+- Each line of a paste is a command.
