@@ -13,7 +13,53 @@ pub type Docket { pub readonly cases: List<Case> = [], next_hearing: Int = 0 }
   }
   claim every case in @cases { case.hearing < @next_hearing }
 
-pub fn Docket.new() -> Docket { Docket {} }
+pub fn Docket.new() -> Docket {
+  claim result.cases.is_empty()
+
+  Docket {}
+}
+
+// Whether `after` is `before` with one more case at its end, which isn't in custody and is nobody's
+// co-defendant.
+pub spec fn is_added(before: [Case], after: [Case], number: Str, language: Text?) -> Bool {
+  after.size == before.size + 1
+    and after[..before.size] == before
+    and after[before.size].number == number
+    and after[before.size].language == language
+    and after[before.size].deadline is none
+    and before.all(case => case.hearing != after[before.size].hearing)
+}
+
+// Whether the two lists have the same cases, apart from who is heard with whom.
+pub spec fn has_same_facts(before: [Case], after: [Case]) -> Bool {
+  after.size == before.size
+    and every at, case in after { case == Case { ..before[at], hearing: case.hearing } }
+}
+
+pub spec fn are_together(cases: [Case], first: Int, second: Int) -> Bool {
+  0 <= first < cases.size
+    and 0 <= second < cases.size
+    and cases[first].hearing == cases[second].hearing
+}
+
+// Whether the hearings of the `named` cases have become one, and nothing else has changed.
+pub spec fn is_joined(before: [Case], after: [Case], named: [Size]) -> Bool {
+  has_same_facts(before, after) and every i in 0..before.size {
+    every j in 0..before.size {
+      are_together(after, i, j)
+        == (are_together(before, i, j)
+          or (named.any(at => are_together(before, i, at))
+            and named.any(at => are_together(before, j, at))))
+    }
+  }
+}
+
+// Whether one case now has a hearing to itself, and nothing else has changed.
+pub spec fn is_severed(before: [Case], after: [Case], at: Size) -> Bool {
+  has_same_facts(before, after) and every other, case in after {
+    if other != at { case == before[other] and not are_together(after, other, at) }
+  }
+}
 
 pub fn Docket.find(self, number: Str) -> Size? {
   claim if result is some(at) { at < @cases.size and @cases[at].number == number }
@@ -26,9 +72,7 @@ pub fn Docket.find(self, number: Str) -> Size? {
 pub fn Docket.add(edit self, number: Str, take language: Text?) -> Bool {
   claim result == ((old self).find(number) is none)
   claim if not result { self == old self }
-  claim if result {
-    @cases.size == (old @cases).size + 1 and @cases[..@cases.size - 1] == old @cases
-  }
+  claim if result { is_added(old @cases, @cases, number, old language) }
 
   if @find(number) is not none { return false }
   @cases.push(Case { number, language, hearing: @next_hearing })
@@ -38,18 +82,21 @@ pub fn Docket.add(edit self, number: Str, take language: Text?) -> Bool {
 
 pub fn Docket.remove(edit self, at: Size) {
   require at < @cases.size
+  claim @cases == (old @cases).without(at)
 
   _ = @cases.remove(at)
 }
 
 pub fn Docket.set_language(edit self, at: Size, take language: Text?) {
   require at < @cases.size
+  claim @cases == (old @cases).with_item_at(at, Case { ..(old @cases)[at], language: old language })
 
   @cases[at].language = language
 }
 
 pub fn Docket.set_deadline(edit self, at: Size, deadline: Minute?) {
   require at < @cases.size
+  claim @cases == (old @cases).with_item_at(at, Case { ..(old @cases)[at], deadline })
 
   @cases[at].deadline = deadline
 }
@@ -57,7 +104,7 @@ pub fn Docket.set_deadline(edit self, at: Size, deadline: Minute?) {
 // Makes two cases co-defendants, along with any co-defendants that either already has.
 pub fn Docket.join(edit self, first: Size, second: Size) {
   require first < @cases.size and second < @cases.size
-  claim @cases.size == (old @cases).size
+  claim is_joined(old @cases, @cases, [first, second])
   claim @cases[first].hearing == @cases[second].hearing
 
   // Nobody is parted from a co-defendant by it.
@@ -79,11 +126,7 @@ pub fn Docket.join(edit self, first: Size, second: Size) {
 // Gives a case a hearing of its own. Its former co-defendants stay together.
 pub fn Docket.sever(edit self, at: Size) {
   require at < @cases.size
-  claim every i, case in @cases {
-    if i != at {
-      case == (old @cases)[i] and case.hearing != @cases[at].hearing
-    }
-  }
+  claim is_severed(old @cases, @cases, at)
 
   @cases[at].hearing = @next_hearing
   @next_hearing += 1
