@@ -4,7 +4,7 @@ import ./calendar { Calendar }
 import ./clerk { Clerk }
 import ./commands { Command, Refusal, read_capacity, read_time }
 import ./completion
-import ./docket
+import ./docket { Case, is_added, is_joined, is_severed }
 import ./languages
 import ./morning { Capacity, Minute, Morning, Slot, format_time, slot_minutes }
 import ./moves
@@ -44,10 +44,19 @@ pub fn Desk.run(edit self, edit clerk: Clerk, line: [u8]) {
 }
 
 fn Desk.dispatch(edit self, edit clerk: Clerk, command: Command, operands: [Text]) {
+  // A command that's refused changes nothing, and only the commands for cases change the docket.
+  claim if fails { @session == old @session }
+  claim if command is not (:add | :language | :join | :sever | :custody | :release | :remove) {
+    @session.docket == old @session.docket
+  }
+
+  claim if command is not :morning { @session.morning == old @session.morning }
+
   match (command, operands) {
-    (:add, [number, ..]) => @add(number, operands[1..])
-    (:language, [number, _, ..]) => @set_language(@find(number), operands[1..])
-    (:join, [_, _, ..]) => @join(operands)
+    (:add, [number]) => @add(number, none)
+    (:add, [number, _, ..]) => @add(number, @read_language(operands[1..]))
+    (:language, [number, _, ..]) => @set_language(@find(number), @read_language(operands[1..]))
+    (:join, [_, _, ..]) => @join(operands.map(number => @find(number)))
     (:sever, [number]) => @sever(@find(number))
     (:custody, [number, time]) => @set_deadline(@find(number), read_time(time))
     (:release, [number]) => @set_deadline(@find(number), none)
@@ -95,7 +104,14 @@ fn Desk.calendar(self) -> Calendar {
   }
 }
 
+spec fn Desk.cases(self) -> [Case] { @session.docket.cases }
+
 fn Desk.find(self, typed: Str) -> Size {
+  claim succeeds == @cases().any(case => case.number == commands.case_number(typed))
+  claim if succeeds {
+    result < @cases().size and @cases()[result].number == commands.case_number(typed)
+  }
+
   number = commands.case_number(typed)
   @session.docket.find(number) else fail Refusal { reason: "There's no case {number}." }
 }
@@ -106,6 +122,10 @@ fn Desk.find_slot(self, typed: Str) -> Slot {
     else fail Refusal { reason: "No slot starts at {format_time(time)}." }
 }
 
+fn Desk.read_language(self, words: [Text]) -> Text? {
+  languages.read_language(words.join(" "), @session.docket.cases)
+}
+
 // Prints a case and its co-defendants as they now stand.
 fn Desk.print_hearing(self, at: Size) {
   cases = @session.docket.cases
@@ -113,54 +133,57 @@ fn Desk.print_hearing(self, at: Size) {
   for line in printout.case_lines(members) { Console.print(line) }
 }
 
-fn Desk.add(edit self, typed: Str, language_words: [Text]) {
-  number = commands.case_number(typed)
-  language = if language_words.is_empty() {
-    none
-  } else {
-    languages.read_language(language_words.join(" "), @session.docket.cases)
+fn Desk.add(edit self, typed: Str, language: Text?) {
+  claim fails == (old @cases()).any(case => case.number == commands.case_number(typed))
+  claim if succeeds {
+    is_added(old @cases(), @cases(), commands.case_number(typed), language)
   }
 
-  var is_new = false
-  @session.edit_docket((edit docket) => is_new = docket.add(number, language))
-  if not is_new {
+  number = commands.case_number(typed)
+  if @session.docket.find(number) is not none {
     fail Refusal { reason: "{number} is already on the docket." }
   }
 
+  @session.edit_docket((edit docket) => { _ = docket.add(number, language) })
   @print_hearing(@session.docket.cases.size - 1)
 }
 
-fn Desk.set_language(edit self, at: Size, words: [Text]) {
-  language = languages.read_language(words.join(" "), @session.docket.cases)
+fn Desk.set_language(edit self, at: Size, language: Text?) {
+  claim @cases() == (old @cases()).with_item_at(at, Case { ..(old @cases())[at], language })
+
   @session.edit_docket((edit docket) => docket.set_language(at, language))
   @print_hearing(at)
 }
 
-fn Desk.join(edit self, numbers: [Text]) {
-  var members = List<Size>()
-  for number in numbers { members.push_unique(@find(number)) }
-  if members.size < 2 {
+fn Desk.join(edit self, members: [Size]) {
+  claim fails == members.all(member => member == members[0])
+  claim if succeeds { is_joined(old @cases(), @cases(), members) }
+
+  if members.all(member => member == members[0]) {
     fail Refusal { reason: "Name at least two different cases." }
   }
 
-  @session.edit_docket((edit docket) => {
-    for other in members[1..] { docket.join(members[0], other) }
-  })
-
+  @session.edit_docket((edit docket) => docket.join_all(members))
   @print_hearing(members[0])
 }
 
 fn Desk.sever(edit self, at: Size) {
+  claim is_severed(old @cases(), @cases(), at)
+
   @session.edit_docket((edit docket) => docket.sever(at))
   @print_hearing(at)
 }
 
 fn Desk.set_deadline(edit self, at: Size, deadline: Minute?) {
+  claim @cases() == (old @cases()).with_item_at(at, Case { ..(old @cases())[at], deadline })
+
   @session.edit_docket((edit docket) => docket.set_deadline(at, deadline))
   @print_hearing(at)
 }
 
 fn Desk.remove(edit self, at: Size) {
+  claim @cases() == (old @cases()).without(at)
+
   Console.print("{@session.docket.cases[at].number} is off the docket.")
   @session.edit_docket((edit docket) => docket.remove(at))
 }

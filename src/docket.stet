@@ -123,6 +123,18 @@ pub fn Docket.join(edit self, first: Size, second: Size) {
   }
 }
 
+// Makes all of these cases co-defendants.
+pub fn Docket.join_all(edit self, named: [Size]) {
+  require named.all(at => at < @cases.size)
+  claim is_joined(old @cases, @cases, named)
+
+  for done, at in named {
+    invariant is_joined(old @cases, @cases, named[..done])
+
+    @join(named[0], at)
+  }
+}
+
 // Gives a case a hearing of its own. Its former co-defendants stay together.
 pub fn Docket.sever(edit self, at: Size) {
   require at < @cases.size
