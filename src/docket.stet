@@ -169,6 +169,9 @@ pub fn languages_needed(cases: [Case]) -> List<Text> {
     if case.language is some(language) { result.has(language) }
   }
 
+  claim every language in result { cases.any(case => case.language == language) }
+  claim result.all_distinct(language => language)
+
   var languages = List<Text>()
   for case in cases {
     if case.language is some(language) { languages.push_unique(language) }

@@ -1,4 +1,6 @@
 // Books interpreters for a calendar. They are booked by the hour, from the start of any slot.
+part proofs/interpreters
+
 import ./calendar { Calendar }
 import ./docket
 import ./morning { Slot, slots_per_hour }
@@ -13,6 +15,21 @@ pub spec fn covers(blocks: [Block], slot: Int) -> Bool {
   }
 }
 
+pub spec fn hours_in(blocks: [Block]) -> Int { blocks.sum(block => block.hours) }
+
+// Whether each block is at least an hour long, and starts some time after the earlier ones end.
+pub spec fn are_apart(blocks: [Block]) -> Bool {
+  blocks.all(block => block.hours >= 1) and every i in 0..blocks.size {
+    every j in 0..i {
+      blocks[j].first_slot + 2 * blocks[j].hours < blocks[i].first_slot
+    }
+  }
+}
+
+pub spec fn needs(calendar: Calendar, language: Str, slot: Int) -> Bool {
+  any at, case in calendar.cases { case.language == language and calendar.slots[at] == slot }
+}
+
 fn Block.end_slot(self) -> Int { @first_slot + @hours * slots_per_hour }
 
 // Returns the blocks that cover the slots in which one language is needed. Each hour starts as late
@@ -20,6 +37,11 @@ fn Block.end_slot(self) -> Int { @first_slot + @hours * slots_per_hour }
 pub fn blocks_for(is_needed: [Bool]) -> List<Block> {
   claim every slot, needed in is_needed {
     if needed { covers(result, slot) }
+  }
+
+  claim are_apart(result)
+  claim every block in result {
+    every hour in 0..block.hours { is_needed.get(block.first_slot + 2 * hour) == true }
   }
 
   var blocks = List<Block>(), slot = 0
@@ -40,9 +62,7 @@ pub fn blocks_for(is_needed: [Bool]) -> List<Block> {
 
 fn slots_needing(calendar: Calendar, language: Str) -> List<Bool> {
   claim result.size == calendar.morning.slot_count
-  claim every at, case in calendar.cases {
-    if case.language == language { result[calendar.slots[at]] }
-  }
+  claim every slot, needed in result { needed == needs(calendar, language, slot) }
 
   var is_needed = List.filled(calendar.morning.slot_count, false)
   for at, case in calendar.cases {
@@ -63,11 +83,43 @@ pub fn book(calendar: Calendar) -> List<Booking> {
     }
   }
 
+  // Each language is booked once, and each of its hours starts with a case that needs it.
+  claim result.all_distinct(booking => booking.language)
+  claim every booking in result { not booking.blocks.is_empty() and are_apart(booking.blocks) }
+  claim every booking in result {
+    every block in booking.blocks {
+      every hour in 0..block.hours {
+        needs(calendar, booking.language, block.first_slot + 2 * hour)
+      }
+    }
+  }
+
   docket.languages_needed(calendar.cases).map(language => {
     Booking { language, blocks: blocks_for(slots_needing(calendar, language)) }
   })
 }
 
+// Whether a slot is in one of the hours that begin at `starts`.
+pub spec fn is_within_an_hour(starts: [Int], slot: Int) -> Bool {
+  starts.any(start => start <= slot < start + 2)
+}
+
+// The court pays for no hour that it could do without: any other hours that serve a language's
+// cases, in the slots that they have, are at least as many.
+pub proof fn books_the_fewest_hours(calendar: Calendar, booking: Booking, starts: [Int]) {
+  require book(calendar).has(booking)
+  require every at, case in calendar.cases {
+    if case.language == booking.language { is_within_an_hour(starts, calendar.slots[at]) }
+  }
+
+  claim hours_in(booking.blocks) <= starts.size
+
+  last = booking.blocks[booking.blocks.size - 1]
+  blocks_need_their_hours(booking.blocks, starts, last.first_slot + 2 * last.hours)
+}
+
 pub fn total_hours(bookings: [Booking]) -> Int {
+  claim result == bookings.sum(booking => hours_in(booking.blocks))
+
   bookings.sum(booking => booking.blocks.sum(block => block.hours))
 }
