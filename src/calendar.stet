@@ -1,5 +1,5 @@
 // A calendar gives each case a slot. Every calendar keeps the rules, whoever proposed it.
-import ./docket { Case }
+import ./docket { Case, are_together }
 import ./morning { Morning, Slot }
 
 // The case at `cases[at]` is heard in `slots[at]`.
@@ -24,6 +24,9 @@ pub type Calendar {
     if case.deadline is some(deadline) { @morning.start + 30 * (@slots[at] + 1) <= deadline }
   }
 
+  // No slot has more hearings than it holds.
+  claim has_room(@morning, @cases, @slots)
+
 // The rule that a calendar would break. `case` and `other` are positions in its cases.
 pub type Breach =
   | outside_morning(case: Size)
@@ -43,6 +46,22 @@ pub spec fn keeps_rules(morning: Morning, cases: [Case], slots: [Slot]) -> Bool 
     and (every at, case in cases {
       if case.deadline is some(deadline) { morning.start + 30 * (slots[at] + 1) <= deadline }
     })
+}
+
+// Whether a case is in a slot, and is the first of its co-defendants there.
+pub spec fn opens_hearing(cases: [Case], slots: [Slot], slot: Int, at: Int) -> Bool {
+  slots.get(at) == slot and every other in 0..at {
+    not (are_together(cases, other, at) and slots.get(other) == slot)
+  }
+}
+
+// Co-defendants count as one hearing.
+pub spec fn hearings_in(cases: [Case], slots: [Slot], slot: Int) -> Int {
+  range_list(0, cases.size).count(at => opens_hearing(cases, slots, slot, at))
+}
+
+pub spec fn has_room(morning: Morning, cases: [Case], slots: [Slot]) -> Bool {
+  every slot in 0..morning.slot_count { hearings_in(cases, slots, slot) <= morning.capacity }
 }
 
 pub fn is_in_time(morning: Morning, case: Case, slot: Slot) -> Bool {
@@ -69,9 +88,15 @@ fn find_broken_rule(morning: Morning, cases: [Case], slots: [Slot]) -> Breach? {
 
 fn count_hearings(cases: [Case], slots: [Slot], slot: Slot) -> Size {
   require slots.size == cases.size
+  claim result == hearings_in(cases, slots, slot)
 
   var hearings = Set<Int>()
   for at, case in cases {
+    invariant hearings.size == range_list(0, at).count(i => opens_hearing(cases, slots, slot, i))
+    invariant every id: Int {
+      hearings.has(id) == any i in 0..at { slots[i] == slot and cases[i].hearing == id }
+    }
+
     if slots[at] == slot { hearings.add(case.hearing) }
   }
 
@@ -80,6 +105,7 @@ fn count_hearings(cases: [Case], slots: [Slot], slot: Slot) -> Size {
 
 fn find_overfull_slot(morning: Morning, cases: [Case], slots: [Slot]) -> Slot? {
   require slots.size == cases.size
+  claim (result is none) == has_room(morning, cases, slots)
 
   for slot in 0..morning.slot_count {
     if count_hearings(cases, slots, slot) > morning.capacity { return slot }
@@ -90,8 +116,7 @@ fn find_overfull_slot(morning: Morning, cases: [Case], slots: [Slot]) -> Slot? {
 
 pub fn Calendar.new(morning: Morning, cases: [Case], slots: [Slot]) -> Calendar fails Breach {
   require slots.size == cases.size
-  claim succeeds
-    == (keeps_rules(morning, cases, slots) and find_overfull_slot(morning, cases, slots) is none)
+  claim succeeds == (keeps_rules(morning, cases, slots) and has_room(morning, cases, slots))
   claim if succeeds {
     result.morning == morning and result.cases == cases and result.slots == slots
   }
@@ -107,9 +132,7 @@ pub fn Calendar.move_cases(edit self, slots: [Slot]) fails Breach {
   require slots.size == @cases.size
 
   // A move is refused only if it breaks a rule or overfills a slot, and then nothing changes.
-  claim succeeds
-    == (keeps_rules(@morning, @cases, slots)
-      and find_overfull_slot(@morning, @cases, slots) is none)
+  claim succeeds == (keeps_rules(@morning, @cases, slots) and has_room(@morning, @cases, slots))
   claim if fails { self == old self }
   claim if succeeds { @slots == slots }
   claim @morning == old @morning and @cases == old @cases

@@ -21,7 +21,12 @@ pub const usual_morning = Morning { start: 9 * 60, slot_count: 6, capacity: 4 }
 // Returns none unless the time from `start` to `end` is one or more whole slots.
 pub fn Morning.between(start: Minute, end: Minute, capacity: Capacity) -> Morning? {
   claim (result is not none) == (start < end and (end - start) % 30 == 0)
-  claim if result is some(morning) { morning.start == start and morning.end() == end }
+  claim if result is some(morning) {
+    morning.start == start
+      and morning.start + 30 * morning.slot_count == end
+      and morning.end() == end
+      and morning.capacity == capacity
+  }
 
   if end <= start or (end - start) % slot_minutes != 0 { return none }
   Morning { start, slot_count: (end - start) / slot_minutes, capacity }
@@ -32,6 +37,10 @@ pub fn Morning.end_of(self, slot: Slot) -> Int { @start_of(slot) + slot_minutes 
 pub fn Morning.end(self) -> Int { @start_of(@slot_count) }
 
 pub fn Morning.slot_starting(self, time: Minute) -> Slot? {
+  claim every slot: Slot {
+    (result == slot) == (slot < @slot_count and @start + 30 * slot == time)
+  }
+
   for slot in 0..@slot_count {
     if @start_of(slot) == time { return slot }
   }
