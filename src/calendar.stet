@@ -72,6 +72,7 @@ pub fn is_in_time(morning: Morning, case: Case, slot: Slot) -> Bool {
 fn find_broken_rule(morning: Morning, cases: [Case], slots: [Slot]) -> Breach? {
   require slots.size == cases.size
   claim (result is none) == keeps_rules(morning, cases, slots)
+  claim result is not some(:overfull(_))
 
   for at, case in cases {
     if slots[at] >= morning.slot_count { return :outside_morning(at) }
@@ -121,6 +122,8 @@ pub fn Calendar.new(morning: Morning, cases: [Case], slots: [Slot]) -> Calendar 
     result.morning == morning and result.cases == cases and result.slots == slots
   }
 
+  claim if fails { (fails :overfull(_)) == keeps_rules(morning, cases, slots) }
+
   if find_broken_rule(morning, cases, slots) is some(breach) { fail breach }
   if find_overfull_slot(morning, cases, slots) is some(slot) { fail Breach.overfull(slot) }
   Calendar { morning, cases, slots }
@@ -143,6 +146,8 @@ pub fn Calendar.move_cases(edit self, slots: [Slot]) fails Breach {
 // Returns why `move_cases` would refuse a move. A full slot is only given if no rule is broken.
 pub fn Calendar.would_refuse(self, slots: [Slot]) -> Breach? {
   require slots.size == @cases.size
+  claim (result is some(:overfull(_)))
+    == (keeps_rules(@morning, @cases, slots) and not has_room(@morning, @cases, slots))
 
   _ = Calendar.new(@morning, @cases, slots) catch breach { return breach }
   none

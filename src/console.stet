@@ -225,6 +225,13 @@ fn Desk.show(self) { Console.print(printout.calendar_text(@calendar())) }
 
 // Asks for the case and the slot, where the clerk hasn't typed them.
 fn Desk.move(edit self, edit clerk: Clerk, typed_case: Size?, typed_slot: Slot?) {
+  claim before Desk.move_to(_, _, _, case, target) {
+    (typed_case == case or (typed_case is none and moves.pick_case returned some(case)))
+      and (typed_slot == target or (typed_slot is none and moves.pick_slot returned some(target)))
+  }
+
+  claim if Desk.move_to never called { @session == old @session }
+
   calendar = @calendar()
   if calendar.cases.is_empty() { fail Refusal { reason: "There are no cases to move." } }
   at = typed_case else moves.pick_case(edit clerk, calendar) else return Console.print(unchanged)
@@ -233,6 +240,19 @@ fn Desk.move(edit self, edit clerk: Clerk, typed_case: Size?, typed_slot: Slot?)
   if slot == calendar.slots[at] {
     return Console.print("{calendar.cases[at].number} is already in that slot.")
   }
+
+  @move_to(edit clerk, calendar, at, slot)
+}
+
+fn Desk.move_to(edit self, edit clerk: Clerk, calendar: Calendar, at: Size, slot: Slot) {
+  proved require @session.draft is :current(shown) and shown == calendar
+
+  // Unless the move is canceled or refused, it's made, and it changes nothing else.
+  claim if succeeds and not (moves.propose returned none) {
+    @session.draft is :current(moved) and moves.is_move(calendar, at, slot, moved.slots)
+  }
+
+  claim if fails or moves.propose returned none { @session == old @session }
 
   slots = moves.propose(edit clerk, calendar, at, slot) else return Console.print(unchanged)
   @session.move_cases(slots) catch breach {

@@ -144,16 +144,43 @@ pub fn Docket.sever(edit self, at: Size) {
   @next_hearing += 1
 }
 
+// Whether `groups` has each hearing once, as the positions of all of its cases.
+pub spec fn are_hearings(cases: [Case], groups: [List<Size>]) -> Bool {
+  groups.all(group => is_hearing(cases, group))
+    and (every i in 0..groups.size {
+      every j in 0..i { not are_together(cases, groups[i][0], groups[j][0]) }
+    })
+    and every at in 0..cases.size { groups.any(group => are_together(cases, group[0], at)) }
+}
+
+// Whether `members` are the positions of one case and all of its co-defendants.
+pub spec fn is_hearing(cases: [Case], members: [Size]) -> Bool {
+  not members.is_empty()
+    and every at: Size { members.has(at) == are_together(cases, members[0], at) }
+}
+
 // Returns the positions of the cases in each hearing, in the order that they were entered.
 pub fn hearings(cases: [Case]) -> List<List<Size>> {
+  claim are_hearings(cases, result)
+
   var members = Map<Int, List<Size>>()
-  for at, case in cases { members.get_or_insert(case.hearing, []).push(at) }
+  for at, case in cases {
+    invariant every done in 0..at { members.has(cases[done].hearing) }
+    invariant every hearing, group in members {
+      not group.is_empty()
+        and every i: Size { group.has(i) == (i < at and cases[i].hearing == hearing) }
+    }
+
+    members.get_or_insert(case.hearing, []).push(at)
+  }
+
   members.values()
 }
 
 // Returns the positions of a case and its co-defendants.
 pub fn heard_with(cases: [Case], at: Size) -> List<Size> {
   require at < cases.size
+  claim every other: Size { result.has(other) == are_together(cases, at, other) }
 
   var members = List<Size>()
   for other, case in cases {
