@@ -64,6 +64,13 @@ pub spec fn has_room(morning: Morning, cases: [Case], slots: [Slot]) -> Bool {
   every slot in 0..morning.slot_count { hearings_in(cases, slots, slot) <= morning.capacity }
 }
 
+// Whether there's any way to give these cases slots in this morning.
+pub spec fn can_fit(morning: Morning, cases: [Case]) -> Bool {
+  any slots: List<Slot> {
+    keeps_rules(morning, cases, slots) and has_room(morning, cases, slots)
+  }
+}
+
 pub fn is_in_time(morning: Morning, case: Case, slot: Slot) -> Bool {
   deadline = case.deadline else return true
   morning.end_of(slot) <= deadline

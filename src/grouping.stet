@@ -3,7 +3,7 @@
 // Finding the very fewest is a packing problem, so this is a search: it lifts a few languages out
 // of the plan, puts them back another way, and keeps the result unless it's worse.
 import random
-import ./calendar { Calendar }
+import ./calendar { Calendar, can_fit }
 import ./docket { Case }
 import ./morning { Morning, Slot }
 import ./plan { Plan, Shortage }
@@ -66,6 +66,7 @@ fn improve(take first: Plan) -> Plan {
 // Fails only if no calendar could keep the rules.
 pub fn group(morning: Morning, cases: [Case]) -> Calendar fails Shortage {
   claim if succeeds { result.morning == morning and result.cases == cases }
+  claim succeeds == can_fit(morning, cases)
 
   improve(Plan.new(morning, cases)).finish(cases)
 }
@@ -74,6 +75,7 @@ pub fn group(morning: Morning, cases: [Case]) -> Calendar fails Shortage {
 // A hearing keeps its slot unless that's now too late, gone, or needed by another.
 pub fn adjust(earlier: Calendar, morning: Morning, cases: [Case]) -> Calendar fails Shortage {
   claim if succeeds { result.morning == morning and result.cases == cases }
+  claim succeeds == can_fit(morning, cases)
 
   var earlier_slots = Map<Text, Slot>()
   for at, case in earlier.cases { earlier_slots[case.number] = earlier.slots[at] }

@@ -1,7 +1,11 @@
 // A calendar in the making. Hearings are placed one at a time, and never where that would leave
 // another with no slot before its deadline. So a plan that can be started can always be finished.
-import ./calendar { Calendar, is_in_time }
-import ./docket { Case }
+part proofs/plan
+
+import ./calendar {
+  Calendar, can_fit, has_room, hearings_in, is_in_time, keeps_rules, opens_hearing,
+}
+import ./docket { Case, are_together, is_hearing }
 import ./interpreters
 import ./morning { Morning, Slot }
 
@@ -29,9 +33,19 @@ pub type Plan {
 }
 
 fn last_slot_for(morning: Morning, cases: [Case], members: [Size]) -> Slot {
+  claim if succeeds {
+    result < morning.slot_count and is_due_by(morning, cases, members, result)
+  }
+
+  claim if fails { not can_fit(morning, cases) }
+
   var last_slot: Slot = morning.slot_count - 1
   for at in members {
+    invariant last_slot < morning.slot_count and is_due_by(morning, cases, members, last_slot)
+
     while not is_in_time(morning, cases[at], last_slot) {
+      invariant last_slot < morning.slot_count and is_due_by(morning, cases, members, last_slot)
+
       if last_slot == 0 { fail Shortage.too_early(at) }
       last_slot -= 1
     }
@@ -42,9 +56,21 @@ fn last_slot_for(morning: Morning, cases: [Case], members: [Size]) -> Slot {
 
 // Returns a plan with nothing placed.
 pub fn Plan.new(morning: Morning, cases: [Case]) -> Plan fails Shortage {
+  claim if fails { not can_fit(morning, cases) }
+
   languages = docket.languages_needed(cases)
   var hearings = List<Hearing>(), due = List.filled(morning.slot_count, 0)
-  for members in docket.hearings(cases) {
+  groups = docket.hearings(cases)
+  for done, members in groups {
+    invariant hearings.size == done and due.size == morning.slot_count
+    invariant every i, hearing in hearings {
+      hearing.cases == groups[i] and is_due_by(morning, cases, hearing.cases, hearing.last_slot)
+    }
+
+    invariant every slot, count in due {
+      count == hearings.count(hearing => hearing.last_slot == slot)
+    }
+
     var needed = List<Size>()
     for at in members {
       if cases[at].language is some(language) {
@@ -66,14 +92,28 @@ pub fn Plan.new(morning: Morning, cases: [Case]) -> Plan fails Shortage {
     demand: List.filled(languages.size, List.filled(morning.slot_count, 0)),
   }
 
+  prove are_due(morning, cases, plan.hearings)
+  prove every slot in 0..morning.slot_count {
+    if plan.slack_at(slot) < 0 { not can_fit(morning, cases) }
+  } by {
+    prove plan.load[..slot + 1].sum() == 0
+    due_adds_up(plan.hearings, plan.due, slot + 1)
+    too_many_are_due(morning, cases, plan.hearings, slot + 1)
+  }
+
   if plan.shortage() is some(shortage) { fail shortage }
   plan
 }
 
 // Returns, for each slot, the places up to it that no unplaced hearing is counting on.
 fn Plan.slack(self) -> List<Int> {
+  claim result.size == @load.size and every slot, spare in result { spare == @slack_at(slot) }
+
   var slack = List<Int>(), spare = 0
   for slot, load in @load {
+    invariant slack.size == slot and slot <= @due.size and spare == @slack_at(slot - 1)
+    invariant every earlier, had in slack { had == @slack_at(earlier) }
+
     spare += Int(@morning.capacity) - load - @due[slot]
     slack.push(spare)
   }
@@ -82,6 +122,8 @@ fn Plan.slack(self) -> List<Int> {
 }
 
 fn Plan.shortage(self) -> Shortage? {
+  claim (result is none) == every slot in 0..@load.size { @slack_at(slot) >= 0 }
+
   last_slot = try @slack().find_where(spare => spare < 0)
   if last_slot == @morning.slot_count - 1 { return :morning_full(@hearings.size) }
   urgent = @hearings.filter(hearing => hearing.last_slot <= last_slot)

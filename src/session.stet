@@ -1,5 +1,5 @@
 // What the clerk is working on: the cases, the morning, and the calendar that follows from them.
-import ./calendar { Breach, Calendar }
+import ./calendar { Breach, Calendar, can_fit }
 import ./docket { Docket }
 import ./grouping
 import ./morning { Morning, Slot, usual_morning }
@@ -20,12 +20,23 @@ pub type Session {
     calendar.cases == @docket.cases and calendar.morning == @morning
   }
 
+  // It's only withdrawn if no calendar could keep the rules.
+  claim if @draft is :withdrawn(_, _) { not can_fit(@morning, @docket.cases) }
+
+  // Once there's a calendar, no change discards it.
+  claim every method {
+    if old @draft is not :ungrouped { @draft is not :ungrouped }
+  }
+
 pub fn Session.new() -> Session { Session { docket: Docket.new() } }
 
 fn adjusted(draft: Draft, morning: Morning, docket: Docket) -> Draft {
   claim if result is :current(calendar) {
     calendar.cases == docket.cases and calendar.morning == morning
   }
+
+  claim if result is :withdrawn(_, _) { not can_fit(morning, docket.cases) }
+  claim (result is :ungrouped) == (draft is :ungrouped)
 
   match draft {
     :ungrouped => :ungrouped
@@ -46,11 +57,17 @@ pub fn Session.edit_docket(edit self, change: fn(edit Docket)) {
 }
 
 pub fn Session.set_morning(edit self, morning: Morning) {
+  claim @morning == morning and @docket == old @docket
+
   @morning = morning
   @draft = adjusted(@draft, @morning, @docket)
 }
 
 pub fn Session.group(edit self) fails Shortage {
+  claim succeeds == can_fit(@morning, @docket.cases)
+  claim if succeeds { @draft is :current(_) } else { self == old self }
+  claim @docket == old @docket and @morning == old @morning
+
   @draft = :current(grouping.group(@morning, @docket.cases))
   @has_moves = false
 }
