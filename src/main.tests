@@ -1,9 +1,11 @@
 // These tests run the real main on a simulated machine.
+import random
 import extra/tui
 import server/scenarios {
   CommandResult, HostProcess, becomes_true, check_all_or_nothing, read_file, run_command,
   start_command, write_file,
 }
+import ./model { Hours, Model, Number, Spoken, Step, random_step }
 
 fn with_tool(scene: fn()) { scenarios.run(main, autostart: false, scene) }
 
@@ -373,134 +375,25 @@ test "a list that can't be used stops the program at the start" with scenarios {
   })
 }
 
-// Few cases, languages and times, so that the steps often meet.
-table Number | text: Str {
-  a          | "A"
-  b          | "B"
-  c          | "C"
-  d          | "D"
-  e          | "E"
+fn check_against_model(first_cases: [Spoken], steps: [Step]) {
+  with_tool(() => {
+    var model = Model.start(Hours { quarters_after_nine: 0, slot_count: 4, capacity: 2 })
+    for at, spoken in first_cases { model.take_step(:add(Number.all[at], spoken)) }
+    model.take_step(:group(:yes))
+    for step in steps { model.take_step(step) }
+    model.take_step(:publish(:yes))
+  })
 }
 
-table Spoken | text: Str {
-  english    | "English"
-  korean     | "Korean"
-  thai       | "Thai"
-}
-
-type SlotNumber = Int where 0 <= it <= 3
-
-type Step =
-  | add(Number, Spoken)
-  | language(Number, Spoken)
-  | join(Number, Number)
-  | sever(Number)
-  | custody(Number, SlotNumber)
-  | release(Number)
-  | remove(Number)
-  | move(Number, SlotNumber, answers: Answers)
-  | group
-
-table Answers | text: Str {
-  yes         | "y\n1"
-  no          | "n"
-  first       | "1"
-  second      | "2"
-}
-
-// What the clerk has said about a case. `party` is shared by co-defendants.
-data Facts { language: Text, deadline: Text? = none, party: Int }
-
-const slot_starts: List<Text> = ["09:00", "09:30", "10:00", "10:30"]
-const deadlines: List<Text> = ["09:30", "09:59", "10:30", "10:45"]
-
-// Records a step in the model, and returns what the clerk types. Blank lines cancel any question.
-fn take_step(edit facts: Map<Text, Facts>, step: Step, fresh_party: Int) -> Text {
-  match step {
-    :add(case, spoken) => {
-      _ = facts.get_or_insert(case.text, Facts { language: spoken.text, party: fresh_party })
-      "add {case.text} {spoken.text}"
-    }
-    :language(case, spoken) => {
-      if edit facts.get(case.text) is some(known) { known.language = spoken.text }
-      "language {case.text} {spoken.text}"
-    }
-    :join(case, other) => {
-      if facts.get(case.text)?.party is some(kept) and facts.get(other.text)?.party is some(gone) {
-        for _, edit known in facts {
-          if known.party == gone { known.party = kept }
-        }
-      }
-
-      "join {case.text} {other.text}"
-    }
-    :sever(case) => {
-      if edit facts.get(case.text) is some(known) { known.party = fresh_party }
-      "sever {case.text}"
-    }
-    :custody(case, time) => {
-      if edit facts.get(case.text) is some(known) { known.deadline = deadlines[time] }
-      "custody {case.text} {deadlines[time]}"
-    }
-    :release(case) => {
-      if edit facts.get(case.text) is some(known) { known.deadline = none }
-      "release {case.text}"
-    }
-    :remove(case) => {
-      _ = facts.swap_remove(case.text)
-      "remove {case.text}"
-    }
-    :move(case, slot, answers) => "move {case.text} {slot_starts[slot]}\n{answers.text}\n"
-    :group => "group\ny"
-  }
-}
-
-// Checks the spec's rules against the published text. Its times sort as text does.
-fn expect_rules_kept(published: Str, facts: Map<Text, Facts>) {
-  (slot_part, some(block_part)) = published.cut_text("Interpreter blocks") else panic("no blocks")
-  blocks = block_part.lines()[1..].map(line => line.words().list())
-  var heading = "", seen = List<Text>(), party_slots = Map<Int, Text>()
-  for line in slot_part.lines() {
-    if not line.starts_with(" ") {
-      heading = line
-      continue
-    }
-
-    number = line.words().list()[0]
-    known = facts.get(number) else panic("{number} isn't on the docket")
-    (start, end) = (heading[..5], heading[6..11])
-    seen.push(number)
-    expect party_slots.get_or_insert(known.party, start) == start
-    if known.deadline is some(deadline) { expect end <= deadline }
-    if known.language != "English" {
-      expect heading.contains(known.language)
-      expect blocks.any(block => {
-        block[1] == known.language and block[0][..5] <= start and end <= block[0][6..]
-      })
-    }
-  }
-
-  expect seen.sorted() == facts.keys().sorted()
-}
-
-test "whatever the clerk does, what's published keeps the rules" (
+test "whatever the clerk does, each step agrees with the model" (
   first_cases: [Spoken; 4],
   steps: List<Step>,
 ) with scenarios {
-  var facts = Map<Text, Facts>(), lines: List<Text> = ["morning 9:00 11:00 2"]
-  for at, spoken in first_cases {
-    lines.push(take_step(edit facts, :add(Number.all[at], spoken), lines.size))
-  }
+  check_against_model(first_cases, steps)
+}
 
-  lines.push("group")
-  for step in steps { lines.push(take_step(edit facts, step, lines.size)) }
-
-  // There's room for every case, unless three hearings are all due in the first slot.
-  urgent = facts.values().filter(known => known.deadline is some(time) and time < "10:00")
-  can_fit = Set.of(urgent.map(known => known.party)).size <= 2
-  with_tool(() => {
-    _ = typing([lines.join("\n"), "publish", "y"])
-    expect (read_file("calendar.txt") is not none) == can_fit
-    if read_file("calendar.txt") is some(published) { expect_rules_kept(published, facts) }
-  })
+test "long, crowded runs agree with the model too" with scenarios {
+  var rng = random.new(each(0..30)), steps = List<Step>()
+  for _ in 0..60 { steps.push(random_step(edit rng)) }
+  check_against_model([:thai, :korean, :english, :thai, :korean], steps)
 }

@@ -1,0 +1,422 @@
+// A plain model of the console, written from SPEC.md and NOTES.md. It types each step into the
+// running program and checks the reply, the docket, the calendar and the published file. It calls
+// none of the program's code. Times are minutes since midnight.
+import random
+import server/scenarios { HostProcess, read_file, start_command }
+
+// Few cases, languages and times, so that the steps often meet.
+pub table Number | text: Str {
+  a              | "A"
+  b              | "B"
+  c              | "C"
+  d              | "D"
+  e              | "E"
+}
+
+pub table Spoken | text: Str {
+  english        | "English"
+  korean         | "Korean"
+  thai           | "Thai"
+}
+
+pub table Deadline  | minute: Int {
+  first_slot        | 9 * 60 + 30
+  almost_ten        | 9 * 60 + 59
+  half_past_ten     | 10 * 60 + 30
+  quarter_to_eleven | 10 * 60 + 45
+}
+
+pub table Answer | text: Str {
+  yes            | "y"
+  no             | "n"
+  blank          | ""
+  unclear        | "1"
+}
+
+pub type Position = Int where 0 <= it <= 3
+pub type Count = Int where 1 <= it <= 4
+pub data Hours { quarters_after_nine: Position, slot_count: Count, capacity: Count }
+
+// A move answers whether co-defendants go too, and picks from the menu of trades, where 0 cancels.
+pub type Step =
+  | add(Number, Spoken)
+  | language(Number, Spoken)
+  | join(Number, Number)
+  | sever(Number)
+  | custody(Number, Deadline)
+  | release(Number)
+  | remove(Number)
+  | morning(Hours)
+  | move(Number, slot: Position, Answer, trade: Position)
+  | group(Answer)
+  | publish(Answer)
+
+// Generated lists of steps are short, and seldom fill a slot. This is for long and crowded runs.
+pub fn random_step(edit rng: random.Rng) -> Step {
+  case = Number.all[rng.below(5)]
+  spoken = Spoken.all[rng.below(3)]
+  answer = if rng.chance(0.6) { Answer.yes } else { Answer.all[rng.below(4)] }
+  match rng.below(20) {
+    0..=2 => :add(case, spoken)
+    3 => :language(case, spoken)
+    4 => :join(case, Number.all[rng.below(5)])
+    5 => :sever(case)
+    6 | 7 => :custody(case, Deadline.all[rng.below(4)])
+    8 => :release(case)
+    9 => :remove(case)
+    10 | 11 => :morning(Hours {
+      quarters_after_nine: if rng.chance(0.6) { 0 } else { rng.below(4) },
+      slot_count: rng.between(2, 4),
+      capacity: rng.between(1, 2),
+    })
+    12 => :group(answer)
+    13 => :publish(answer)
+    else => :move(case, rng.below(4), answer, if rng.chance(0.6) { 1 } else { rng.below(4) })
+  }
+}
+
+// What the clerk has said about a case. `party` is shared by co-defendants.
+data Facts { number: Text, language: Text, deadline: Int? = none, party: Int }
+
+// A calendar that the clerk has seen. `slots` has each case's slot, by its number.
+data Seen { text: Text, hours: Hours, slots: Map<Text, Int> }
+
+data Reply { output: Text, error: Text }
+
+pub type Model {
+  app: HostProcess,
+  cases: List<Facts> = [],
+  hours: Hours,
+  parties: Int = 0,
+  latest: Seen? = none,
+  has_moves: Bool = false,
+  published: Text? = none,
+}
+
+fn clock(minute: Int) -> Text { "{(minute / 60).zero_pad(2)}:{(minute % 60).zero_pad(2)}" }
+fn Hours.start_of(self, slot: Int) -> Int { 9 * 60 + 15 * @quarters_after_nine + 30 * slot }
+
+fn Hours.period(self, from: Int, to: Int) -> Text {
+  "{clock(@start_of(from))}-{clock(@start_of(to))}"
+}
+
+// The columns' widths don't matter here.
+fn squeezed(text: Str) -> List<Text> { text.lines().map(line => line.words().list().join(" ")) }
+
+pub fn Model.start(hours: Hours) -> Model {
+  var model = Model { app: start_command(""), hours }
+  model.take_step(:morning(hours))
+  model
+}
+
+// Returns what the program prints in reply to some lines.
+fn Model.enter(self, lines: [Str]) -> Reply {
+  (output_size, error_size) = (@app.stdout().size, @app.stderr().size)
+  for line in lines { @app.type_text("{line}\n") }
+  expect @app.wait_for_exit(1s) is none
+  Reply { output: @app.stdout()[output_size..], error: @app.stderr()[error_size..] }
+}
+
+fn Model.find(self, case: Number) -> Size? { @cases.find_where(known => known.number == case.text) }
+
+fn Model.is_in_time(self, case: Facts, slot: Int) -> Bool {
+  slot < @hours.slot_count and @hours.start_of(slot + 1) <= (case.deadline else (24 * 60))
+}
+
+// The cases fit unless more hearings are due by the end of some slot than there's room for by then.
+fn Model.can_fit(self) -> Bool {
+  for slots in 0..=@hours.slot_count {
+    due = @cases.filter(case => not @is_in_time(case, slots))
+    if Set.of(due.map(case => case.party)).size > slots * @hours.capacity { return false }
+  }
+
+  true
+}
+
+fn Model.current(self) -> Seen? {
+  if @can_fit() { @latest } else { none }
+}
+
+fn Model.parties_in(self, slots: Map<Text, Int>, slot: Int) -> List<Int> {
+  Set.of(@cases.filter(case => slots.get(case.number) == slot).map(case => case.party)).keys()
+}
+
+// Judges the cases that have a slot.
+fn Model.keeps_rules(self, slots: Map<Text, Int>) -> Bool {
+  @cases.all(case => {
+    slot = slots.get(case.number) else return true
+    @is_in_time(case, slot)
+      and @parties_in(slots, slot).size <= @hours.capacity
+      and @cases.all(other => other.party != case.party or slots.get(other.number) == slot)
+  })
+}
+
+fn Model.case_line(self, case: Facts) -> Text {
+  party = @cases.filter(other => other.party == case.party)
+  var notes = List<Text>()
+  if party.size > 1 { notes.push("co-defendant in {party[0].number} et al.") }
+  if case.deadline is some(deadline) { notes.push("in custody, by {clock(deadline)}") }
+  Text("{case.number} {case.language} {notes.join("; ")}".trim_end())
+}
+
+// Reads a printed calendar, and checks it against the rules and what the clerk has entered.
+fn Model.read_calendar(self, text: Str) -> Seen {
+  (slot_part, some(block_part)) = text.cut_text("Interpreter blocks: ") else panic("no blocks")
+  var slots = Map<Text, Int>(), headings = List<Text>()
+  for line in squeezed(slot_part)[1..].filter(line => not line.is_empty()) {
+    if line[0].is_digit() {
+      headings.push(line)
+      continue
+    }
+
+    case = @cases.first_where(known => @case_line(known) == line) else panic("unknown: {line}")
+    expect not slots.has(case.number)
+    slots[case.number] = headings.size - 1
+  }
+
+  expect slots.size == @cases.size and @keeps_rules(slots)
+  expect headings == List.filled_by(@hours.slot_count, slot => @heading(slots, slot))
+  (hours, blocks) = @blocks(slots)
+  expect squeezed(block_part) == [hours.with_noun("hour", "hours")] + blocks
+  Seen { text, hours: @hours, slots }
+}
+
+fn Model.languages_in(self, slots: Map<Text, Int>, slot: Int) -> List<Text> {
+  heard = @cases.filter(case => slots.get(case.number) == slot and case.language != "English")
+  Set.of(heard.map(case => case.language)).keys().sorted()
+}
+
+fn Model.heading(self, slots: Map<Text, Int>, slot: Int) -> Text {
+  period = @hours.period(slot, slot + 1)
+  languages = @languages_in(slots, slot)
+  if @parties_in(slots, slot).is_empty() { return "{period} open" }
+  if languages.is_empty() { return "{period} no interpreter" }
+  "{period} interpreters: {languages.join(", ")}"
+}
+
+// Books an hour whenever a case finds its interpreter gone. Returns the hours, and the blocks'
+// lines.
+fn Model.blocks(self, slots: Map<Text, Int>) -> (Int, List<Text>) {
+  var blocks = List<(Text, Int, Int)>(), hours = 0
+  for slot in 0..@hours.slot_count {
+    for language in @languages_in(slots, slot) {
+      if blocks.any(((booked, _, end)) => booked == language and end > slot) { continue }
+      hours += 1
+      match blocks.find_where(((booked, _, end)) => booked == language and end == slot) {
+        some(at) => blocks[at].2 += 2
+        none => blocks.push((language, slot, slot + 2))
+      }
+    }
+  }
+
+  (
+    hours,
+    blocks.map(((language, from, to)) => {
+      "{@hours.period(from, to)} {language} {((to - from) / 2).with_noun("hour", "hours")}"
+    }),
+  )
+}
+
+// Enters a change to the cases or the morning, which is recorded whether or not they then fit.
+fn Model.change(edit self, line: Str, is_valid: Bool, record: fn(edit Model)) -> Reply {
+  if is_valid { record(edit self) }
+  reply = @enter([line])
+  expect reply.error.is_empty() == is_valid
+  reply
+}
+
+fn Model.change_case(edit self, line: Str, case: Number, record: fn(edit Facts)) -> Reply {
+  at = @find(case)
+  @change(line, at is not none, (edit model) => if at is some(found) {
+    record(edit model.cases[found])
+  })
+}
+
+// Returns the reply, and the slots that the move has to leave.
+fn Model.move(
+  edit self,
+  case: Number,
+  slot: Int,
+  answer: Answer,
+  trade: Int,
+) -> (Reply, Map<Text, Int>?) {
+  var lines: List<Text> = ["move {case.text} {clock(@hours.start_of(slot))}"]
+  before = @current()?.slots
+  var is_refused = true, after = before
+  if before is some(slots) and @find(case) is some(at) and slot < @hours.slot_count {
+    (is_refused, after) = @decide_move(slots, @cases[at], slot, answer, trade, edit lines)
+  }
+
+  reply = @enter(lines.map(line => line[..]))
+  expect reply.error.is_empty() == not is_refused
+  if after != before { @has_moves = true }
+  (reply, after)
+}
+
+// Adds the answers to the questions that should be asked. Returns whether the move is refused, and
+// the slots afterward.
+fn Model.decide_move(
+  self,
+  before: Map<Text, Int>,
+  case: Facts,
+  slot: Int,
+  answer: Answer,
+  trade: Int,
+  edit lines: List<Text>,
+) -> (Bool, Map<Text, Int>) {
+  if before[case.number] == slot { return (false, before) }
+  party = @cases.filter(other => other.party == case.party)
+  if party.size > 1 {
+    lines.push(answer.text)
+    if answer is not :yes { return (true, before) }
+  }
+
+  if party.any(member => not @is_in_time(member, slot)) { return (true, before) }
+  var after = copy before
+  for member in party { after[member.number] = slot }
+  there = @parties_in(before, slot)
+  if there.size == @hours.capacity {
+    lines.push(if trade == 0 { "" } else { "{trade}" })
+    if trade == 0 { return (false, before) }
+    traded = there.get(trade - 1) else return (true, before)
+    for other in @cases.filter(other => other.party == traded) {
+      after[other.number] = before[case.number]
+    }
+  }
+
+  if @keeps_rules(after) { (false, after) } else { (true, before) }
+}
+
+fn Model.group(edit self, answer: Answer) -> Reply {
+  is_asked = @has_moves and not @cases.is_empty()
+  reply = if is_asked { @enter(["group", answer.text]) } else { @enter(["group"]) }
+  is_declined = is_asked and answer is :no | :blank
+  is_grouped = not @cases.is_empty() and @can_fit() and (not is_asked or answer is :yes)
+  expect reply.error.is_empty() == (is_grouped or is_declined)
+  if is_grouped {
+    @has_moves = false
+    @latest = @read_calendar(reply.output[reply.output.find_bytes("Morning") else 0..])
+  }
+
+  reply
+}
+
+fn Model.publish(edit self, answer: Answer) -> Reply {
+  calendar = @current() else {
+    reply = @enter(["publish"])
+    expect reply.output.is_empty() and not reply.error.is_empty()
+    return reply
+  }
+
+  reply = @enter(["publish", answer.text])
+  expect reply.output.starts_with(calendar.text)
+  expect reply.error.is_empty() == (answer is not :unclear)
+  if answer is :yes { @published = calendar.text }
+  reply
+}
+
+pub fn Model.take_step(edit self, step: Step) {
+  had_calendar = @current() is not none
+  @parties += 1
+  party = @parties
+  var required = @current()?.slots, is_adjusted = true
+  reply = match step {
+    :add(case, spoken) => @change(
+      "add {case.text} {spoken.text}",
+      @find(case) is none,
+      (edit model) => {
+        model.cases.push(Facts { number: case.text, language: spoken.text, party })
+      },
+    )
+    :language(case, spoken) => @change_case(
+      "language {case.text} {spoken.text}",
+      case,
+      (edit facts) => facts.language = spoken.text,
+    )
+    :join(case, other) => {
+      named = [case, other].filter_map(number => @find(number)).map(at => @cases[at].party)
+      @change("join {case.text} {other.text}", named.size == 2 and case != other, (edit model) => {
+        for edit facts in model.cases {
+          if named.has(facts.party) { facts.party = party }
+        }
+      })
+    }
+    :sever(case) => @change_case("sever {case.text}", case, (edit facts) => facts.party = party)
+    :custody(case, by) => @change_case(
+      "custody {case.text} {clock(by.minute)}",
+      case,
+      (edit facts) => facts.deadline = by.minute,
+    )
+    :release(case) =>
+      @change_case("release {case.text}", case, (edit facts) => facts.deadline = none)
+    :remove(case) => @change("remove {case.text}", @find(case) is not none, (edit model) => {
+      model.cases.retain(facts => facts.number != case.text)
+    })
+    :morning(hours) => {
+      period = "{clock(hours.start_of(0))} {clock(hours.start_of(hours.slot_count))}"
+      @change("morning {period} {hours.capacity}", true, (edit model) => model.hours = hours)
+    }
+    :move(case, slot, answer, trade) => {
+      (moved, slots) = @move(case, slot, answer, trade)
+      (required, is_adjusted) = (slots, false)
+      moved
+    }
+    :group(answer) => {
+      grouped = @group(answer)
+      return @check(grouped, @current() is not none, @current()?.slots)
+    }
+    :publish(answer) => {
+      is_adjusted = false
+      @publish(answer)
+    }
+  }
+
+  @check(reply, had_calendar, if is_adjusted and reply.error.is_empty() { none } else { required })
+}
+
+// Looks at everything after a step. `required` has the slots, unless the program may adjust them.
+fn Model.check(edit self, reply: Reply, had_calendar: Bool, required: Map<Text, Int>?) {
+  count = "{@cases.size.with_noun("case", "cases")} on the docket."
+  expect squeezed(@enter(["list"]).output) == @cases.map(case => @case_line(case)) + [count]
+  expect read_file("calendar.txt") == @published
+
+  shown = @enter(["show"])
+  has_calendar = @current() is not none
+  expect shown.error.is_empty() == has_calendar and shown.output.is_empty() != has_calendar
+  expect reply.output.contains("is withdrawn") == (had_calendar and not has_calendar)
+  expect reply.output.contains("is back") == (has_calendar and not had_calendar)
+
+  before = @current() else return
+  after = @read_calendar(shown.output)
+  match required {
+    some(slots) => expect after.slots == slots
+    none => @expect_no_needless_move(before.slots, after.slots)
+  }
+
+  // The clerk is told of each case that has a new time, and of no other.
+  news = @cases.filter_map(case => {
+    slot = after.slots[case.number]
+    was = before.slots.get(case.number).map(earlier => before.hours.start_of(earlier))
+    if was == @hours.start_of(slot) { return none }
+    "{case.number} is now in the {@hours.period(slot, slot + 1)} slot."
+  })
+
+  expect squeezed(reply.output).filter(line => line.contains("is now in")) == news
+  @latest = after
+}
+
+fn Model.expect_no_needless_move(self, before: Map<Text, Int>, after: Map<Text, Int>) {
+  is_urgent_case_new = @cases.any(case => not before.has(case.number) and case.deadline is not none)
+  could_all_stay = @keeps_rules(before) and not is_urgent_case_new
+  for case in @cases {
+    was = before.get(case.number) else continue
+    if after[case.number] == was { continue }
+    expect not could_all_stay
+
+    // It has joined a co-defendant, or its slot is too late, gone, or full without it.
+    party = @cases.filter(other => other.party == case.party)
+    expect party.any(other => before.get(other.number) == after[case.number])
+      or party.any(other => not @is_in_time(other, was))
+      or @parties_in(after, was).size == @hours.capacity
+  }
+}
