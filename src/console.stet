@@ -22,7 +22,7 @@ pub type Desk {
   roster: Roster,
   out: Path,
   published: Calendar? = none,
-  was_warned: Bool = false,  // whether the last command was a quit that only gave a warning
+  was_warned: Bool = false,  // whether the last line was a quit that only gave a warning
 }
 
 pub fn Desk.new(take roster: Roster, take out: Path) -> Desk {
@@ -34,10 +34,13 @@ pub fn Desk.complete(self, typed: Str) -> Completions {
 }
 
 pub fn Desk.run(edit self, edit clerk: Clerk, line: [u8]) {
+  claim if fails { @session == old @session and not @was_warned }
+
+  was_warned = replace(edit @was_warned, false)
   words = commands.read_words(line)
   first = words.first() else return
   command = commands.read_command(first)
-  if command is not :quit { @was_warned = false }
+  if command is :quit and words.size == 1 { @was_warned = was_warned }
   before = @session.draft
   @dispatch(edit clerk, command, words[1..])
   if command is not :group { @report_changes(before) }

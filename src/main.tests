@@ -341,6 +341,17 @@ test "at a terminal, it takes two quits in a row to discard work" with scenarios
   })
 }
 
+test "a mistyped command between two quits means that they aren't in a row" with scenarios {
+  mistake = each(("pubish\r", "There's no command"), ("quit now\r", "Usage: quit"))
+  with_tool(() => {
+    app = start_at_terminal("")
+    press(app, "add A\rquit\r", "Quit again to discard them.")
+    press(app, mistake.0, mistake.1)
+    app.type_text("quit\r")
+    expect app.wait_for_exit(1s) is none
+  })
+}
+
 test "a terminal that closes ends the program" with scenarios {
   with_tool(() => {
     app = start_at_terminal("")
