@@ -55,6 +55,10 @@ fn Desk.dispatch(edit self, edit clerk: Clerk, command: Command, operands: [Text
 
   claim if command is not :morning { @session.morning == old @session.morning }
 
+  // Looking at the calendar or publishing it doesn't change it.
+  claim if command is :list | :show | :publish | :help | :quit { @session == old @session }
+  claim if command is not :publish { publishing.publish never called }
+
   match (command, operands) {
     (:add, [number]) => @add(number, none)
     (:add, [number, _, ..]) => @add(number, @read_language(operands[1..]))
@@ -264,6 +268,10 @@ fn Desk.move_to(edit self, edit clerk: Clerk, calendar: Calendar, at: Size, slot
 }
 
 fn Desk.publish(edit self, edit clerk: Clerk) {
+  claim before publishing.publish(_, published, file, _) {
+    old @session.draft is :current(calendar) and published == calendar and file == old @out
+  }
+
   calendar = @calendar()
   if not publishing.publish(edit clerk, calendar, @out, @reminder()) {
     return Console.print("Nothing was published.")

@@ -8,8 +8,9 @@ import ./console { Desk }
 import ./publishing
 import ./roster { Roster }
 
-// Publishing is the only way that the program changes a file.
+// Publishing is the only way that the program changes a file, and only the desk publishes.
 claim never uses files except [files.read, publishing.publish]
+claim never uses publishing.publish except [Desk.publish]
 
 // Builds a court's morning calendar, with cases grouped by language. Type help at its prompt.
 data Options {

@@ -11,8 +11,9 @@ fn file_text(calendar: Calendar) -> Text { printout.calendar_text(calendar) + "\
 // no.
 pub fn publish(edit clerk: Clerk, calendar: Calendar, file: Path, reminder: Text?) -> Bool {
   claim before io.save(_, _) { last Clerk.confirm returned true }
-  claim before io.save(_, saved) { saved == file_text(calendar).bytes }
-  claim if succeeds and result { io.save returned _ }
+  claim before io.save(path, saved) { path == file and saved == file_text(calendar).bytes }
+  claim if succeeds { result == io.save returned _ }
+  claim if succeeds { result == last Clerk.confirm returned true }
   claim never uses files except [files.read, io.save]
 
   Console.print(printout.calendar_text(calendar))
