@@ -127,6 +127,22 @@ test "small dockets get the fewest hours possible" {
   expect hours == fewest_hours(morning, cases)
 }
 
+test "the same cases always get the same calendar" (entries: List<Entry>) {
+  morning = Morning { ..usual_morning, capacity: 2 }
+  cases = cases_of(entries)
+  calendar = group(morning, cases) catch _ { return }
+  expect group(morning, cases) == calendar
+}
+
+test "for the same hours, a language is kept together, and then heard early" {
+  cases = [
+    Case { number: "A", hearing: 0 },
+    Case { number: "B", language: "Spanish", hearing: 1 },
+    Case { number: "C", language: "Spanish", hearing: 2 },
+  ]
+  expect group(Morning { ..usual_morning, capacity: 2 }, cases).slots == [1, 0, 0]
+}
+
 test "a full morning is packed so that no language needs a second hour" {
   sizes = [8, 5, 3, 4, 2, 2]
   var cases = List<Case>()

@@ -79,6 +79,19 @@ test "a line that isn't text is refused" with scenarios {
   })
 }
 
+test "help lists every command, and morning prints the hours" with scenarios {
+  with_tool(() => {
+    listed = typing(["help"]).stdout.lines().map(line => line.cut(' ').0).join(" ")
+    expect listed
+      == "add language join sever custody release remove list morning group show move publish help quit"
+    expect_ending(typing(["morning"]), "The morning is 09:00-12:00, up to 4 hearings in a slot.")
+    expect_ending(
+      typing(["morning 8:00 9:00 1", "morning 13:15 14:45"]),
+      "The morning is 13:15-14:45, up to 1 hearing in a slot.",
+    )
+  })
+}
+
 const busy_morning = """
   morning 9:00 10:30 2
   add A Spanish
@@ -211,6 +224,19 @@ test "so does a move that's canceled, or goes nowhere" with scenarios {
   with_tool(() => expect_ending(after_grouping([lines, "show"]), busy_calendar))
 }
 
+test "each line of the menu moves the case that it names" with scenarios {
+  (choice, number) = each((1, "C"), (2, "E"), (3, "A"), (4, "B"), (5, "D"))
+  with_tool(() => {
+    expect after_grouping(["move", "{choice}"]).stdout.contains("Move {number} to which slot?")
+  })
+}
+
+test "a calendar that has lost all of its cases has none to move" with scenarios {
+  with_tool(() => {
+    expect typing(["add A", "group", "remove A", "move"]).stderr == "There are no cases to move.\n"
+  })
+}
+
 test "grouping again asks before it undoes a move" with scenarios {
   with_tool(() => {
     expect_ending(after_grouping(["move D 10:00", "group", "y"]), busy_calendar)
@@ -234,6 +260,16 @@ test "nothing else publishes it" with scenarios {
     result = after_grouping(["publish", each("", "\n", "n", "no", "yes please", "quit")])
     expect result.stdout.contains("to calendar.txt, replacing what's there?")
     expect read_file("calendar.txt") == "yesterday's"
+  })
+}
+
+test "at a terminal, Enter alone doesn't publish, and nor does a pasted yes" with scenarios {
+  keys = each("publish\r", "\u{1b}[200~publish\ry\u{1b}[201~\r")
+  with_tool(() => {
+    app = start_at_terminal("")
+    press(app, "add A\rgroup\r{keys}", "Publish this calendar")
+    press(app, "\r", "Nothing was published.")
+    expect read_file("calendar.txt") is none
   })
 }
 
@@ -341,6 +377,16 @@ test "at a terminal, it takes two quits in a row to discard work" with scenarios
   })
 }
 
+test "a move, or a calendar that's withdrawn, is work that a quit warns about" with scenarios {
+  change = each(("move A 10:00\r", "A is now in"), ("custody A 9:00\r", "is withdrawn"))
+  with_tool(() => {
+    app = start_at_terminal("")
+    press(app, "add A\rgroup\rpublish\ry\r", "Published to calendar.txt.")
+    press(app, change.0, change.1)
+    press(app, "quit\r", "Quit again to discard them.")
+  })
+}
+
 test "a mistyped command between two quits means that they aren't in a row" with scenarios {
   mistake = each(("pubish\r", "There's no command"), ("quit now\r", "Usage: quit"))
   with_tool(() => {
@@ -367,6 +413,19 @@ test "the day's list completes new cases, and shows those left out" with scenari
     app = start_at_terminal("--cases today.txt")
     press(app, "add 17\t thai\r", "CR-107  Thai")
     press(app, "group\rpublish\r", "On the day's list, but not added: TR-9")
+  })
+}
+
+test "the day's list doesn't limit what's added or published" with scenarios {
+  with_tool(() => {
+    write_file("today.txt", "CR-107\nTR-9\n")
+    result = run_command("--cases today.txt", input: "add tr-9\nadd X\nlist\ngroup\npublish\ny")
+    expect result.stdout.contains(
+      "2 cases on the docket.\nOn the day's list, but not added: CR-107\n"
+    )
+    expect_ending(result, "Published to calendar.txt.")
+    expect read_file("calendar.txt") is some(text)
+      and text.contains("  TR-9  English\n  X     English")
   })
 }
 
