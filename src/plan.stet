@@ -1,6 +1,6 @@
 // A calendar in the making. Hearings are placed one at a time, and never where that would leave
 // another with no slot before its deadline. So a plan that can be started can always be finished.
-part proofs/plan
+part proofs/plan, proofs/plan_finishes
 
 import ./calendar {
   Calendar, can_fit, has_room, hearings_in, is_in_time, keeps_rules, opens_hearing,
@@ -30,6 +30,30 @@ pub type Plan {
   load: List<Int>,                  // the hearings that are placed in each slot
   due: List<Int>,                   // the unplaced hearings, by their last slot
   demand: List<List<Int>>,          // the placed hearings, by language and then by slot
+}
+  claim @slots.size == @hearings.size
+  claim @load.size == @morning.slot_count and @due.size == @morning.slot_count
+  claim every hearing in @hearings { hearing.last_slot < @morning.slot_count }
+
+  // The tallies are right.
+  claim every slot, load in @load { load == @slots.count(placed => placed == slot) }
+  claim every slot, due in @due { due == count_waiting(@hearings, @slots, slot) }
+
+  // No placed hearing is late, no slot is overfull, and there's room in time for all the rest.
+  claim every index, placed in @slots {
+    if placed is some(slot) { slot <= @hearings[index].last_slot }
+  }
+  claim every load in @load { load <= @morning.capacity }
+  claim every slot in 0..@morning.slot_count { slack_at(@morning, @load, @due, slot) >= 0 }
+
+// Whether a slot is in time for a hearing, and has a place that no more urgent one needs.
+pub spec fn Plan.is_open(self, hearing: Size, slot: Slot) -> Bool {
+  hearing < @hearings.size
+    and slot <= @hearings[hearing].last_slot
+    and @load[slot] < @morning.capacity
+    and every later in slot..@hearings[hearing].last_slot {
+      slack_at(@morning, @load, @due, later) > 0
+    }
 }
 
 fn last_slot_for(morning: Morning, cases: [Case], members: [Size]) -> Slot {
@@ -64,7 +88,9 @@ pub fn Plan.new(morning: Morning, cases: [Case]) -> Plan fails Shortage {
   for done, members in groups {
     invariant hearings.size == done and due.size == morning.slot_count
     invariant every i, hearing in hearings {
-      hearing.cases == groups[i] and is_due_by(morning, cases, hearing.cases, hearing.last_slot)
+      hearing.last_slot < morning.slot_count
+        and hearing.cases == groups[i]
+        and is_due_by(morning, cases, hearing.cases, hearing.last_slot)
     }
 
     invariant every slot, count in due {
@@ -83,59 +109,80 @@ pub fn Plan.new(morning: Morning, cases: [Case]) -> Plan fails Shortage {
     due[last_slot] += 1
   }
 
-  plan = Plan {
-    morning,
-    slots: List.filled(hearings.size, none),
-    hearings,
-    load: List.filled(morning.slot_count, 0),
-    due,
-    demand: List.filled(languages.size, List.filled(morning.slot_count, 0)),
-  }
-
-  prove are_due(morning, cases, plan.hearings)
+  load = List.filled(morning.slot_count, 0)
+  prove are_due(morning, cases, hearings)
   prove every slot in 0..morning.slot_count {
-    if plan.slack_at(slot) < 0 { not can_fit(morning, cases) }
+    if slack_at(morning, load, due, slot) < 0 { not can_fit(morning, cases) }
   } by {
-    prove plan.load[..slot + 1].sum() == 0
-    due_adds_up(plan.hearings, plan.due, slot + 1)
-    too_many_are_due(morning, cases, plan.hearings, slot + 1)
+    prove load[..slot + 1].sum() == 0
+    due_adds_up(hearings, due, slot + 1)
+    too_many_are_due(morning, cases, hearings, slot + 1)
   }
 
-  if plan.shortage() is some(shortage) { fail shortage }
-  plan
+  if find_slack(morning, load, due).find_where(spare => spare < 0) is some(last_slot) {
+    fail shortage_by(morning, hearings, last_slot)
+  }
+
+  slots = List<Slot?>.filled(hearings.size, none)
+  prove every slot, count in due { count == count_waiting(hearings, slots, slot) } by {
+    all_are_waiting(hearings, slots, slot, hearings.size)
+  }
+
+  demand = List.filled(languages.size, List.filled(morning.slot_count, 0))
+  Plan { morning, hearings, slots, load, due, demand }
 }
 
 // Returns, for each slot, the places up to it that no unplaced hearing is counting on.
-fn Plan.slack(self) -> List<Int> {
-  claim result.size == @load.size and every slot, spare in result { spare == @slack_at(slot) }
+fn find_slack(morning: Morning, load: [Int], due: [Int]) -> List<Int> {
+  claim result.size == load.size
+  claim every slot, spare in result { spare == slack_at(morning, load, due, slot) }
 
   var slack = List<Int>(), spare = 0
-  for slot, load in @load {
-    invariant slack.size == slot and slot <= @due.size and spare == @slack_at(slot - 1)
-    invariant every earlier, had in slack { had == @slack_at(earlier) }
+  for slot, placed in load {
+    invariant slack.size == slot
+      and slot <= due.size
+      and spare == slack_at(morning, load, due, slot - 1)
+    invariant every earlier, had in slack { had == slack_at(morning, load, due, earlier) }
 
-    spare += Int(@morning.capacity) - load - @due[slot]
+    spare += Int(morning.capacity) - placed - due[slot]
     slack.push(spare)
   }
 
   slack
 }
 
-fn Plan.shortage(self) -> Shortage? {
-  claim (result is none) == every slot in 0..@load.size { @slack_at(slot) >= 0 }
-
-  last_slot = try @slack().find_where(spare => spare < 0)
-  if last_slot == @morning.slot_count - 1 { return :morning_full(@hearings.size) }
-  urgent = @hearings.filter(hearing => hearing.last_slot <= last_slot)
+// Describes the hearings that don't all fit by `last_slot`.
+fn shortage_by(morning: Morning, hearings: [Hearing], last_slot: Slot) -> Shortage {
+  if last_slot == morning.slot_count - 1 { return :morning_full(hearings.size) }
+  urgent = hearings.filter(hearing => hearing.last_slot <= last_slot)
   :too_many_due(urgent.flat_map(hearing => hearing.cases), last_slot)
 }
 
 // Returns the slots where an unplaced hearing may go. There's always at least one.
 pub fn Plan.open_slots(self, hearing: Size) -> List<Slot> {
+  claim every slot in result { @is_open(hearing, slot) }
+  claim if @slots[hearing] is none { not result.is_empty() }
+
   last_slot = @hearings[hearing].last_slot
-  slack = @slack()
+  slack = find_slack(@morning, @load, @due)
+  prove if @slots[hearing] is none {
+    is_waiting(@hearings, @slots, hearing, last_slot) and @due[last_slot] >= 1
+  }
+
+  prove every slot in 0..@morning.slot_count {
+    @due[slot] >= 0
+      and slack_at(@morning, @load, @due, slot - 1)
+        == slack[slot] - @morning.capacity + @load[slot] + @due[slot]
+  }
+
   var open = List<Slot>()
-  for slot in reverse 0..=last_slot {
+  for slot in reverse 0..last_slot + 1 {
+    invariant every found in open { @is_open(hearing, found) }
+    invariant every later in slot..last_slot { slack[later] > 0 }
+    invariant if @slots[hearing] is none and open.is_empty() and slot <= last_slot {
+      slack_at(@morning, @load, @due, slot - 1) > 0
+    }
+
     // Every place from here back is needed by a hearing that's due sooner.
     if slot < last_slot and slack[slot] == 0 { break }
     if @load[slot] < @morning.capacity { open.push(slot) }
@@ -144,23 +191,41 @@ pub fn Plan.open_slots(self, hearing: Size) -> List<Slot> {
   open
 }
 
-// `slot` has to be one of the hearing's open slots.
 pub fn Plan.place(edit self, hearing: Size, slot: Slot) {
   require @slots[hearing] is none
+  proved require @is_open(hearing, slot)
+  claim @slots == (old @slots).with_item_at(hearing, slot)
 
+  proof slack_changes(@morning, @load, @due, slot, @hearings[hearing].last_slot, 1)
   @slots[hearing] = slot
-  @tally(hearing, slot, 1)
+  tally(edit @load, edit @due, edit @demand, @hearings[hearing], slot, 1)
+  proof waiting_changes(@hearings, old @slots, @slots, hearing)
 }
 
 // Takes a hearing out of its slot, if it has one.
 pub fn Plan.lift(edit self, hearing: Size) {
-  if @slots[hearing].take() is some(slot) { @tally(hearing, slot, -1) }
+  claim @slots == (old @slots).with_item_at(hearing, none)
+
+  slot = @slots[hearing].take() else return
+  proof slack_changes(@morning, @load, @due, slot, @hearings[hearing].last_slot, -1)
+  tally(edit @load, edit @due, edit @demand, @hearings[hearing], slot, -1)
+  proof waiting_changes(@hearings, old @slots, @slots, hearing)
 }
 
-fn Plan.tally(edit self, hearing: Size, slot: Slot, change: Int) {
-  @load[slot] += change
-  @due[@hearings[hearing].last_slot] -= change
-  for language in @hearings[hearing].languages { @demand[language][slot] += change }
+fn tally(
+  edit load: [Int],
+  edit due: [Int],
+  edit demand: [List<Int>],
+  hearing: Hearing,
+  slot: Slot,
+  change: Int,
+) {
+  claim load == (old load).with_item_at(slot, (old load)[slot] + change)
+  claim due == (old due).with_item_at(hearing.last_slot, (old due)[hearing.last_slot] - change)
+
+  load[slot] += change
+  due[hearing.last_slot] -= change
+  for language in hearing.languages { demand[language][slot] += change }
 }
 
 // Returns what some languages would cost, if they were also needed in the slot `extra`.

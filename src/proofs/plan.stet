@@ -11,11 +11,6 @@ spec fn is_due_by(morning: Morning, cases: [Case], members: [Size], last_slot: I
   })
 }
 
-spec fn Plan.slack_at(self, slot: Int) -> Int {
-  if slot < 0 or slot >= @load.size or slot >= @due.size { return 0 }
-  @morning.capacity * (slot + 1) - @load[..slot + 1].sum() - @due[..slot + 1].sum()
-}
-
 spec fn count_due(hearings: [Hearing], end: Int) -> Int {
   hearings.count(hearing => hearing.last_slot < end)
 }
