@@ -47,7 +47,8 @@ fn rearrange(edit plan: Plan, languages: [Size], edit rng: random.Rng) {
 }
 
 fn improve(take first: Plan) -> Plan {
-  claim result.morning == old first.morning
+  claim result.morning == old first.morning and result.hearings == old first.hearings
+  claim result.is_complete()
 
   var best = first, rng = random.new(seed)
   languages = best.languages()

@@ -56,18 +56,38 @@ pub spec fn Plan.is_open(self, hearing: Size, slot: Slot) -> Bool {
     }
 }
 
+// Whether these are the hearings of `cases`, and each one's last slot is in time for its cases.
+pub spec fn are_hearings_of(morning: Morning, cases: [Case], hearings: [Hearing]) -> Bool {
+  docket.are_hearings(cases, hearings.map(hearing => hearing.cases))
+    and hearings.all(hearing => is_in_time_for(morning, cases, hearing.cases, hearing.last_slot))
+}
+
+pub spec fn is_in_time_for(morning: Morning, cases: [Case], members: [Size], slot: Int) -> Bool {
+  every at in members {
+    if cases.get(at) is some(case) and case.deadline is some(deadline) {
+      morning.start + 30 * (slot + 1) <= deadline
+    }
+  }
+}
+
+pub spec fn Plan.is_complete(self) -> Bool { @slots.all(slot => slot is not none) }
+
 fn last_slot_for(morning: Morning, cases: [Case], members: [Size]) -> Slot {
   claim if succeeds {
-    result < morning.slot_count and is_due_by(morning, cases, members, result)
+    result < morning.slot_count
+      and is_due_by(morning, cases, members, result)
+      and is_in_time_for(morning, cases, members, result)
   }
 
   claim if fails { not can_fit(morning, cases) }
 
   var last_slot: Slot = morning.slot_count - 1
-  for at in members {
+  for done, at in members {
+    invariant is_in_time_for(morning, cases, members[..done], last_slot)
     invariant last_slot < morning.slot_count and is_due_by(morning, cases, members, last_slot)
 
     while not is_in_time(morning, cases[at], last_slot) {
+      invariant is_in_time_for(morning, cases, members[..done], last_slot)
       invariant last_slot < morning.slot_count and is_due_by(morning, cases, members, last_slot)
 
       if last_slot == 0 { fail Shortage.too_early(at) }
@@ -80,6 +100,12 @@ fn last_slot_for(morning: Morning, cases: [Case], members: [Size]) -> Slot {
 
 // Returns a plan with nothing placed.
 pub fn Plan.new(morning: Morning, cases: [Case]) -> Plan fails Shortage {
+  claim if succeeds {
+    result.morning == morning
+      and are_hearings_of(morning, cases, result.hearings)
+      and result.slots.all(slot => slot is none)
+  }
+
   claim if fails { not can_fit(morning, cases) }
 
   languages = docket.languages_needed(cases)
@@ -90,6 +116,7 @@ pub fn Plan.new(morning: Morning, cases: [Case]) -> Plan fails Shortage {
     invariant every i, hearing in hearings {
       hearing.last_slot < morning.slot_count
         and hearing.cases == groups[i]
+        and is_in_time_for(morning, cases, hearing.cases, hearing.last_slot)
         and is_due_by(morning, cases, hearing.cases, hearing.last_slot)
     }
 
@@ -110,6 +137,7 @@ pub fn Plan.new(morning: Morning, cases: [Case]) -> Plan fails Shortage {
   }
 
   load = List.filled(morning.slot_count, 0)
+  prove hearings.map(hearing => hearing.cases) == groups
   prove are_due(morning, cases, hearings)
   prove every slot in 0..morning.slot_count {
     if slack_at(morning, load, due, slot) < 0 { not can_fit(morning, cases) }
@@ -258,6 +286,8 @@ pub fn Plan.place_cheaply(edit self, hearing: Size, near: Slot) {
 
 // Places the hearings that have no slot yet, each as cheaply and then as early as it can.
 pub fn Plan.place_the_rest(edit self) {
+  claim @is_complete()
+
   for hearing in 0..@hearings.size {
     if @slots[hearing] is none { @place_cheaply(hearing, near: 0) }
   }
@@ -265,13 +295,24 @@ pub fn Plan.place_the_rest(edit self) {
 
 // Returns the calendar for the cases that the plan was made from, once every hearing is placed.
 pub fn Plan.finish(self, cases: [Case]) -> Calendar {
+  proved require @is_complete() and are_hearings_of(@morning, cases, @hearings)
+  claim never panics
   claim result.morning == @morning and result.cases == cases
 
   var slots = List<Slot>.filled(cases.size, 0)
   for index, hearing in @hearings {
+    invariant slots.size == cases.size and has_slots_of(slots, @hearings, @slots, index)
+
     slot = @slots[index] else panic("every hearing is placed")
-    for at in hearing.cases { slots[at] = slot }
+    proof hearings_are_apart(@morning, cases, @hearings)
+    for done, at in hearing.cases {
+      invariant slots.size == cases.size and has_slots_of(slots, @hearings, @slots, index)
+      invariant every member in hearing.cases[..done] { slots.get(member) == slot }
+
+      slots[at] = slot
+    }
   }
 
+  proof complete_plan_keeps_rules(self, cases, slots)
   Calendar.new(@morning, cases, slots) catch _ { panic("a plan keeps the rules") }
 }

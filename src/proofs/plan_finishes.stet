@@ -64,3 +64,107 @@ proof fn slack_changes(
     ) == slack_at(morning, load, due, at) - if slot <= at < last_slot { change } else { 0 }
   }
 }
+
+// Whether the cases of the first `count` hearings have their hearing's slot.
+spec fn has_slots_of(slots: [Slot], hearings: [Hearing], placed: [Slot?], count: Int) -> Bool {
+  every index, hearing in hearings {
+    if index < count {
+      every at in hearing.cases { index < placed.size and slots.get(at) == placed[index] }
+    }
+  }
+}
+
+proof fn hearings_are_apart(morning: Morning, cases: [Case], hearings: [Hearing]) {
+  require are_hearings_of(morning, cases, hearings)
+  claim every hearing in hearings { is_hearing(cases, hearing.cases) }
+  claim every i in 0..hearings.size {
+    every j in 0..i {
+      every at in hearings[i].cases { not hearings[j].cases.has(at) }
+    }
+  }
+}
+
+spec fn hearing_of(hearings: [Hearing], at: Int) -> Int {
+  hearings.find_where(hearing => hearing.cases.any(member => member == at)) else -1
+}
+
+proof fn has_a_hearing(morning: Morning, cases: [Case], hearings: [Hearing], at: Size) {
+  require are_hearings_of(morning, cases, hearings), at < cases.size
+  claim 0 <= hearing_of(hearings, at) < hearings.size
+  claim every other: Size {
+    hearings[hearing_of(hearings, at)].cases.has(other) == are_together(cases, at, other)
+  }
+
+  hearings_are_apart(morning, cases, hearings)
+  prove hearings.any(hearing => are_together(cases, hearing.cases[0], at))
+  prove hearings.any(hearing => hearing.cases.has(at))
+}
+
+proof fn count_by_index(placed: [Slot?], slot: Slot, end: Int) {
+  require 0 <= end <= placed.size
+  claim range_list(0, end).count(index => placed[index] == slot)
+    == placed[..end].count(each => each == slot)
+
+  if end > 0 { count_by_index(placed, slot, end - 1) }
+}
+
+proof fn slot_is_within_its_load(plan: Plan, cases: [Case], slots: [Slot], slot: Slot) {
+  require are_hearings_of(plan.morning, cases, plan.hearings),
+    slots.size == cases.size,
+    cases.size <= 1 << 48
+  require has_slots_of(slots, plan.hearings, plan.slots, plan.hearings.size)
+  claim hearings_in(cases, slots, slot) <= plan.slots.count(placed => placed == slot)
+
+  openers = range_list(0, cases.size).filter(at => opens_hearing(cases, slots, slot, at))
+  here = range_list(0, plan.slots.size).filter(index => plan.slots[index] == slot)
+  prove every at in openers { here.has(hearing_of(plan.hearings, at)) } by {
+    has_a_hearing(plan.morning, cases, plan.hearings, at)
+    prove plan.hearings[hearing_of(plan.hearings, at)].cases.has(at)
+    prove plan.slots[hearing_of(plan.hearings, at)] == slot
+    prove range_list(0, plan.slots.size)[hearing_of(plan.hearings, at)]
+      == hearing_of(plan.hearings, at)
+  }
+
+  prove every at in openers {
+    every other in openers {
+      if other < at {
+        hearing_of(plan.hearings, at) != hearing_of(plan.hearings, other)
+      }
+    }
+  } by {
+    has_a_hearing(plan.morning, cases, plan.hearings, at)
+    has_a_hearing(plan.morning, cases, plan.hearings, other)
+    prove plan.hearings[hearing_of(plan.hearings, other)].cases.has(other)
+  }
+
+  prove openers.all_distinct(at => at)
+  pigeonhole(openers, at => hearing_of(plan.hearings, at), here)
+  count_by_index(plan.slots, slot, plan.slots.size)
+}
+
+proof fn complete_plan_keeps_rules(plan: Plan, cases: [Case], slots: [Slot]) {
+  require are_hearings_of(plan.morning, cases, plan.hearings),
+    slots.size == cases.size,
+    cases.size <= 1 << 48
+  require has_slots_of(slots, plan.hearings, plan.slots, plan.hearings.size)
+  claim keeps_rules(plan.morning, cases, slots) and has_room(plan.morning, cases, slots)
+
+  prove every at, case in cases {
+    slots[at] < plan.morning.slot_count
+      and (if case.deadline is some(deadline) {
+        plan.morning.start + 30 * (slots[at] + 1) <= deadline
+      })
+      and every other in 0..cases.size {
+        if are_together(cases, at, other) { slots[other] == slots[at] }
+      }
+  } by {
+    has_a_hearing(plan.morning, cases, plan.hearings, at)
+    prove plan.hearings[hearing_of(plan.hearings, at)].cases.has(at)
+  }
+
+  prove every slot in 0..plan.morning.slot_count {
+    hearings_in(cases, slots, slot) <= plan.load[slot]
+  } by {
+    slot_is_within_its_load(plan, cases, slots, slot)
+  }
+}
