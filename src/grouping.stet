@@ -19,28 +19,65 @@ fn round_count(plan: Plan) -> Int {
 
 // Less is better: fewer hours, then each language closer together, and then less waiting.
 fn score(plan: Plan) -> (Int, Int, Int) {
+  proved require plan.is_complete()
+  claim never panics
+
+  prove every slot in plan.slots { slot is not none }
   cost = plan.cost()
   (cost.hours, cost.spread, plan.slots.sum(slot => slot else panic("every hearing is placed")))
+}
+
+// Whether these hearings have no slot, and each is put back just once, in this turn.
+spec fn are_lifted(plan: Plan, languages: [Size], turn: Int, hearings: [Size]) -> Bool {
+  hearings.all_distinct(index => index) and every index in hearings {
+    index < plan.hearings.size
+      and plan.slots[index] is none
+      and languages.find_where(language => plan.hearings[index].languages.has(language)) == turn
+  }
 }
 
 // Places these languages afresh, one after another, each around a random slot. The hearings that
 // need no interpreter then fill the gaps.
 fn rearrange(edit plan: Plan, languages: [Size], edit rng: random.Rng) {
+  claim plan.is_complete()
+    and plan.hearings == old plan.hearings
+    and plan.morning == old plan.morning
+  claim never panics
+
   var by_language = List.filled(languages.size, List<Size>())
   for index in 0..plan.hearings.size {
+    invariant plan.hearings == old plan.hearings and plan.morning == old plan.morning
+    invariant by_language.size == languages.size
+    invariant every at, hearings in by_language {
+      are_lifted(plan, languages, at, hearings) and hearings.all(lifted => lifted < index)
+    }
+
     needed = plan.hearings[index].languages
     turn = languages.find_where(language => needed.has(language))
     if turn is not none or needed.is_empty() { plan.lift(index) }
     if turn is some(at) { by_language[at].push(index) }
   }
 
-  for edit hearings in by_language {
+  spec lifted = by_language
+  for turn, edit hearings in by_language {
+    invariant plan.hearings == old plan.hearings and plan.morning == old plan.morning
+    invariant every at in turn..lifted.size {
+      by_language[at] == lifted[at] and are_lifted(plan, languages, at, lifted[at])
+    }
+
     near = if rng.chance(0.5) { 0 } else { rng.below(plan.morning.slot_count) }
     rng.shuffle(edit hearings)
 
     // It usually pays to place the urgent ones first, and gather the others around them.
     if rng.chance(0.75) { hearings.sort_by(index => plan.hearings[index].last_slot) }
-    for index in hearings { plan.place_cheaply(index, near) }
+    prove are_lifted(plan, languages, turn, hearings)
+    for done, index in hearings {
+      invariant plan.hearings == old plan.hearings and plan.morning == old plan.morning
+      invariant are_lifted(plan, languages, turn, hearings[done..])
+      invariant every at in turn + 1..lifted.size { are_lifted(plan, languages, at, lifted[at]) }
+
+      plan.place_cheaply(index, near)
+    }
   }
 
   plan.place_the_rest()
@@ -68,6 +105,8 @@ fn improve(take first: Plan) -> Plan {
 pub fn group(morning: Morning, cases: [Case]) -> Calendar fails Shortage {
   claim if succeeds { result.morning == morning and result.cases == cases }
   claim succeeds == can_fit(morning, cases)
+  claim never panics
+  claim terminates
 
   improve(Plan.new(morning, cases)).finish(cases)
 }
@@ -77,12 +116,20 @@ pub fn group(morning: Morning, cases: [Case]) -> Calendar fails Shortage {
 pub fn adjust(earlier: Calendar, morning: Morning, cases: [Case]) -> Calendar fails Shortage {
   claim if succeeds { result.morning == morning and result.cases == cases }
   claim succeeds == can_fit(morning, cases)
+  claim never panics
+  claim terminates
 
   var earlier_slots = Map<Text, Slot>()
   for at, case in earlier.cases { earlier_slots[case.number] = earlier.slots[at] }
 
   var plan = Plan.new(morning, cases)
+  spec hearings = plan.hearings
   for index in 0..plan.hearings.size {
+    invariant plan.hearings == hearings and plan.morning == morning
+    invariant every later in index..hearings.size { plan.slots[later] is none }
+
+    prove docket.is_hearing(cases, hearings.map(hearing => hearing.cases)[index])
+    prove every at in plan.hearings[index].cases { at < cases.size }
     had = plan.hearings[index].cases.filter_map(at => earlier_slots.get(cases[at].number))
     open = plan.open_slots(index)
     if had.first_where(slot => open.has(slot)) is some(slot) { plan.place(index, slot) }

@@ -34,10 +34,15 @@ pub type Plan {
   claim @slots.size == @hearings.size
   claim @load.size == @morning.slot_count and @due.size == @morning.slot_count
   claim every hearing in @hearings { hearing.last_slot < @morning.slot_count }
+  claim every row in @demand { row.size == @morning.slot_count }
+  claim every hearing in @hearings { are_languages(hearing.languages, @demand.size) }
 
   // The tallies are right.
   claim every slot, load in @load { load == @slots.count(placed => placed == slot) }
   claim every slot, due in @due { due == count_waiting(@hearings, @slots, slot) }
+  claim every language, row in @demand {
+    every slot, demand in row { demand == count_needing(@hearings, @slots, language, slot) }
+  }
 
   // No placed hearing is late, no slot is overfull, and there's room in time for all the rest.
   claim every index, placed in @slots {
@@ -124,8 +129,12 @@ pub fn Plan.new(morning: Morning, cases: [Case]) -> Plan fails Shortage {
       count == hearings.count(hearing => hearing.last_slot == slot)
     }
 
+    invariant every hearing in hearings { are_languages(hearing.languages, languages.size) }
+
     var needed = List<Size>()
     for at in members {
+      invariant are_languages(needed, languages.size)
+
       if cases[at].language is some(language) {
         needed.push_unique(languages.find(language) else panic("every language is listed"))
       }
@@ -162,6 +171,9 @@ pub fn Plan.new(morning: Morning, cases: [Case]) -> Plan fails Shortage {
 
 // Returns, for each slot, the places up to it that no unplaced hearing is counting on.
 fn find_slack(morning: Morning, load: [Int], due: [Int]) -> List<Int> {
+  proved require load.size == due.size <= 48
+  proved require every count in load + due { 0 <= count <= 1 << 48 }
+  claim never panics
   claim result.size == load.size
   claim every slot, spare in result { spare == slack_at(morning, load, due, slot) }
 
@@ -170,6 +182,7 @@ fn find_slack(morning: Morning, load: [Int], due: [Int]) -> List<Int> {
     invariant slack.size == slot
       and slot <= due.size
       and spare == slack_at(morning, load, due, slot - 1)
+    invariant -slot * (1 << 49) <= spare <= slot * (1 << 32)
     invariant every earlier, had in slack { had == slack_at(morning, load, due, earlier) }
 
     spare += Int(morning.capacity) - placed - due[slot]
@@ -228,16 +241,22 @@ pub fn Plan.place(edit self, hearing: Size, slot: Slot) {
   @slots[hearing] = slot
   tally(edit @load, edit @due, edit @demand, @hearings[hearing], slot, 1)
   proof waiting_changes(@hearings, old @slots, @slots, hearing)
+  proof needing_changes(@hearings, old @slots, @slots, hearing)
 }
 
 // Takes a hearing out of its slot, if it has one.
 pub fn Plan.lift(edit self, hearing: Size) {
+  proved require hearing < @slots.size
+  claim never panics
   claim @slots == (old @slots).with_item_at(hearing, none)
 
   slot = @slots[hearing].take() else return
+  prove 0 <= @load[slot] <= 1 << 48 and 0 <= @due[@hearings[hearing].last_slot] <= 1 << 48
+  prove every row in @demand { 0 <= row[slot] <= 1 << 48 }
   proof slack_changes(@morning, @load, @due, slot, @hearings[hearing].last_slot, -1)
   tally(edit @load, edit @due, edit @demand, @hearings[hearing], slot, -1)
   proof waiting_changes(@hearings, old @slots, @slots, hearing)
+  proof needing_changes(@hearings, old @slots, @slots, hearing)
 }
 
 fn tally(
@@ -248,23 +267,39 @@ fn tally(
   slot: Slot,
   change: Int,
 ) {
+  proved require are_languages(hearing.languages, demand.size)
+  claim is_tallied(old demand, demand, hearing.languages, slot, change)
   claim load == (old load).with_item_at(slot, (old load)[slot] + change)
   claim due == (old due).with_item_at(hearing.last_slot, (old due)[hearing.last_slot] - change)
 
   load[slot] += change
   due[hearing.last_slot] -= change
-  for language in hearing.languages { demand[language][slot] += change }
+  for done, language in hearing.languages {
+    invariant is_tallied(old demand, demand, hearing.languages[..done], slot, change)
+
+    demand[language][slot] += change
+  }
 }
 
 // Returns what some languages would cost, if they were also needed in the slot `extra`.
 fn Plan.cost_of(self, languages: [Size], extra: Slot?) -> Cost {
+  proved require languages.all(language => language < @demand.size)
+  proved require if extra is some(slot) { slot < @morning.slot_count }
+  claim never panics
+
   var cost = Cost { hours: 0, spread: 0 }
-  for language in languages {
+  for done, language in languages {
+    invariant 0 <= cost.hours <= 48 * done and -48 * done <= cost.spread <= 48 * done
+
     var is_needed = @demand[language].map(count => count > 0)
     if extra is some(slot) { is_needed[slot] = true }
     first = is_needed.find(true) else continue
     last = is_needed.find_last_where(needed => needed) else panic("there's a first")
-    cost.hours += interpreters.blocks_for(is_needed).sum(block => block.hours)
+    blocks = interpreters.blocks_for(is_needed)
+    prove every block in blocks { block.hours >= 1 }
+    prove 0 <= blocks.sum(block => block.hours) <= 48
+    prove every end in 0..=blocks.size { 0 <= blocks[..end].sum(block => block.hours) <= 48 }
+    cost.hours += blocks.sum(block => block.hours)
     cost.spread += last - first + 1
   }
 
@@ -276,6 +311,12 @@ pub fn Plan.cost(self) -> Cost { @cost_of(@languages(), none) }
 
 // Places a hearing in the open slot that costs the least, and of those, the nearest to `near`.
 pub fn Plan.place_cheaply(edit self, hearing: Size, near: Slot) {
+  proved require hearing < @slots.size and @slots[hearing] is none
+  claim never panics
+  claim every other, slot in @slots {
+    if other == hearing { slot is not none } else { slot == (old @slots)[other] }
+  }
+
   best = @open_slots(hearing).min_by(slot => {
     cost = @cost_of(@hearings[hearing].languages, slot)
     (cost.hours, cost.spread, (slot - near).abs(), slot)

@@ -44,6 +44,63 @@ proof fn waiting_changes(hearings: [Hearing], before: [Slot?], after: [Slot?], i
   }
 }
 
+spec fn are_languages(languages: [Size], count: Int) -> Bool {
+  languages.all_distinct(language => language) and languages.all(language => language < count)
+}
+
+spec fn is_needing(
+  hearings: [Hearing],
+  slots: [Slot?],
+  index: Int,
+  language: Size,
+  slot: Slot,
+) -> Bool {
+  0 <= index < slots.size
+    and index < hearings.size
+    and slots[index] == slot
+    and hearings[index].languages.has(language)
+}
+
+spec fn count_needing(hearings: [Hearing], slots: [Slot?], language: Size, slot: Slot) -> Int {
+  range_list(0, hearings.size).count(index => is_needing(hearings, slots, index, language, slot))
+}
+
+spec fn is_tallied(
+  before: [List<Int>],
+  after: [List<Int>],
+  languages: [Size],
+  slot: Slot,
+  change: Int,
+) -> Bool {
+  after.size == before.size and every language, row in after {
+    row.size == before[language].size and every at, demand in row {
+      demand
+        == before[language][at]
+          + if at == slot and languages.any(needed => needed == language) { change } else { 0 }
+    }
+  }
+}
+
+proof fn needing_changes(hearings: [Hearing], before: [Slot?], after: [Slot?], index: Int) {
+  require 0 <= index < before.size, before.size == hearings.size, after.size == before.size
+  require every i in 0..before.size { i == index or after[i] == before[i] }
+  claim every language: Size {
+    every slot: Slot {
+      count_needing(hearings, after, language, slot)
+          - Int(is_needing(hearings, after, index, language, slot))
+        == count_needing(hearings, before, language, slot)
+          - Int(is_needing(hearings, before, index, language, slot))
+    }
+  } by {
+    count_differs_at(
+      range_list(0, hearings.size),
+      index,
+      i => is_needing(hearings, after, i, language, slot),
+      i => is_needing(hearings, before, i, language, slot),
+    )
+  }
+}
+
 // Placing a hearing early takes a place from each slot before its last, and lifting it gives them
 // back.
 proof fn slack_changes(
