@@ -22,7 +22,6 @@ fn score(plan: Plan) -> (Int, Int, Int) {
   proved require plan.is_complete()
   claim never panics
 
-  prove every slot in plan.slots { slot is not none }
   cost = plan.cost()
   (cost.hours, cost.spread, plan.slots.sum(slot => slot else panic("every hearing is placed")))
 }
@@ -46,8 +45,6 @@ fn rearrange(edit plan: Plan, languages: [Size], edit rng: random.Rng) {
 
   var by_language = List.filled(languages.size, List<Size>())
   for index in 0..plan.hearings.size {
-    invariant plan.hearings == old plan.hearings and plan.morning == old plan.morning
-    invariant by_language.size == languages.size
     invariant every at, hearings in by_language {
       are_lifted(plan, languages, at, hearings) and hearings.all(lifted => lifted < index)
     }
@@ -60,7 +57,6 @@ fn rearrange(edit plan: Plan, languages: [Size], edit rng: random.Rng) {
 
   spec lifted = by_language
   for turn, edit hearings in by_language {
-    invariant plan.hearings == old plan.hearings and plan.morning == old plan.morning
     invariant every at in turn..lifted.size {
       by_language[at] == lifted[at] and are_lifted(plan, languages, at, lifted[at])
     }
@@ -72,7 +68,6 @@ fn rearrange(edit plan: Plan, languages: [Size], edit rng: random.Rng) {
     if rng.chance(0.75) { hearings.sort_by(index => plan.hearings[index].last_slot) }
     prove are_lifted(plan, languages, turn, hearings)
     for done, index in hearings {
-      invariant plan.hearings == old plan.hearings and plan.morning == old plan.morning
       invariant are_lifted(plan, languages, turn, hearings[done..])
       invariant every at in turn + 1..lifted.size { are_lifted(plan, languages, at, lifted[at]) }
 

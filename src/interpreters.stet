@@ -35,7 +35,7 @@ fn Block.end_slot(self) -> Int { @first_slot + @hours * slots_per_hour }
 // Returns the blocks that cover the slots in which one language is needed. Each hour starts as late
 // as it can, which takes the fewest hours.
 pub fn blocks_for(is_needed: [Bool]) -> List<Block> {
-  require is_needed.size <= 48
+  require is_needed.size <= 48  // the slots in a day
   claim never panics
   claim terminates
   claim hours_in(result) <= is_needed.size
@@ -51,7 +51,6 @@ pub fn blocks_for(is_needed: [Bool]) -> List<Block> {
   var blocks = List<Block>(), slot = 0
   while slot < is_needed.size {
     invariant 0 <= slot <= is_needed.size + 1 and 2 * hours_in(blocks) <= slot
-    invariant are_apart(blocks)
     invariant every block in blocks {
       block.first_slot + 2 * block.hours < slot
         or (block.first_slot + 2 * block.hours == slot and is_needed.get(slot) != true)
@@ -63,14 +62,7 @@ pub fn blocks_for(is_needed: [Bool]) -> List<Block> {
     }
 
     var block = Block { first_slot: slot, hours: 1 }
-    while block.end_slot() < is_needed.size and is_needed[block.end_slot()] {
-      invariant block.first_slot == slot
-        and block.hours >= 1
-        and slot + 2 * block.hours <= is_needed.size + 1
-
-      block.hours += 1
-    }
-
+    while block.end_slot() < is_needed.size and is_needed[block.end_slot()] { block.hours += 1 }
     slot = block.end_slot()
     blocks.push(block)
   }

@@ -87,14 +87,8 @@ fn last_slot_for(morning: Morning, cases: [Case], members: [Size]) -> Slot {
   claim if fails { not can_fit(morning, cases) }
 
   var last_slot: Slot = morning.slot_count - 1
-  for done, at in members {
-    invariant is_in_time_for(morning, cases, members[..done], last_slot)
-    invariant last_slot < morning.slot_count and is_due_by(morning, cases, members, last_slot)
-
+  for at in members {
     while not is_in_time(morning, cases[at], last_slot) {
-      invariant is_in_time_for(morning, cases, members[..done], last_slot)
-      invariant last_slot < morning.slot_count and is_due_by(morning, cases, members, last_slot)
-
       if last_slot == 0 { fail Shortage.too_early(at) }
       last_slot -= 1
     }
@@ -133,8 +127,6 @@ pub fn Plan.new(morning: Morning, cases: [Case]) -> Plan fails Shortage {
 
     var needed = List<Size>()
     for at in members {
-      invariant are_languages(needed, languages.size)
-
       if cases[at].language is some(language) {
         needed.push_unique(languages.find(language) else panic("every language is listed"))
       }
@@ -146,12 +138,12 @@ pub fn Plan.new(morning: Morning, cases: [Case]) -> Plan fails Shortage {
   }
 
   load = List.filled(morning.slot_count, 0)
+
+  // Negative slack means that more hearings are due by some slot than any calendar has room for.
   prove hearings.map(hearing => hearing.cases) == groups
-  prove are_due(morning, cases, hearings)
   prove every slot in 0..morning.slot_count {
     if slack_at(morning, load, due, slot) < 0 { not can_fit(morning, cases) }
   } by {
-    prove load[..slot + 1].sum() == 0
     due_adds_up(hearings, due, slot + 1)
     too_many_are_due(morning, cases, hearings, slot + 1)
   }
@@ -161,10 +153,6 @@ pub fn Plan.new(morning: Morning, cases: [Case]) -> Plan fails Shortage {
   }
 
   slots = List<Slot?>.filled(hearings.size, none)
-  prove every slot, count in due { count == count_waiting(hearings, slots, slot) } by {
-    all_are_waiting(hearings, slots, slot, hearings.size)
-  }
-
   demand = List.filled(languages.size, List.filled(morning.slot_count, 0))
   Plan { morning, hearings, slots, load, due, demand }
 }
@@ -183,7 +171,6 @@ fn find_slack(morning: Morning, load: [Int], due: [Int]) -> List<Int> {
       and slot <= due.size
       and spare == slack_at(morning, load, due, slot - 1)
     invariant -slot * (1 << 49) <= spare <= slot * (1 << 32)
-    invariant every earlier, had in slack { had == slack_at(morning, load, due, earlier) }
 
     spare += Int(morning.capacity) - placed - due[slot]
     slack.push(spare)
@@ -206,6 +193,9 @@ pub fn Plan.open_slots(self, hearing: Size) -> List<Slot> {
 
   last_slot = @hearings[hearing].last_slot
   slack = find_slack(@morning, @load, @due)
+
+  // This hearing's own place is counted in `due`. So while every slot so far is full, the slack
+  // stays positive, and there has to be a free place further back.
   prove if @slots[hearing] is none {
     is_waiting(@hearings, @slots, hearing, last_slot) and @due[last_slot] >= 1
   }
@@ -251,8 +241,6 @@ pub fn Plan.lift(edit self, hearing: Size) {
   claim @slots == (old @slots).with_item_at(hearing, none)
 
   slot = @slots[hearing].take() else return
-  prove 0 <= @load[slot] <= 1 << 48 and 0 <= @due[@hearings[hearing].last_slot] <= 1 << 48
-  prove every row in @demand { 0 <= row[slot] <= 1 << 48 }
   proof slack_changes(@morning, @load, @due, slot, @hearings[hearing].last_slot, -1)
   tally(edit @load, edit @due, edit @demand, @hearings[hearing], slot, -1)
   proof waiting_changes(@hearings, old @slots, @slots, hearing)
@@ -295,11 +283,7 @@ fn Plan.cost_of(self, languages: [Size], extra: Slot?) -> Cost {
     if extra is some(slot) { is_needed[slot] = true }
     first = is_needed.find(true) else continue
     last = is_needed.find_last_where(needed => needed) else panic("there's a first")
-    blocks = interpreters.blocks_for(is_needed)
-    prove every block in blocks { block.hours >= 1 }
-    prove 0 <= blocks.sum(block => block.hours) <= 48
-    prove every end in 0..=blocks.size { 0 <= blocks[..end].sum(block => block.hours) <= 48 }
-    cost.hours += blocks.sum(block => block.hours)
+    cost.hours += interpreters.blocks_for(is_needed).sum(block => block.hours)
     cost.spread += last - first + 1
   }
 
@@ -342,16 +326,9 @@ pub fn Plan.finish(self, cases: [Case]) -> Calendar {
 
   var slots = List<Slot>.filled(cases.size, 0)
   for index, hearing in @hearings {
-    invariant slots.size == cases.size and has_slots_of(slots, @hearings, @slots, index)
-
     slot = @slots[index] else panic("every hearing is placed")
     proof hearings_are_apart(@morning, cases, @hearings)
-    for done, at in hearing.cases {
-      invariant slots.size == cases.size and has_slots_of(slots, @hearings, @slots, index)
-      invariant every member in hearing.cases[..done] { slots.get(member) == slot }
-
-      slots[at] = slot
-    }
+    for at in hearing.cases { slots[at] = slot }
   }
 
   proof complete_plan_keeps_rules(self, cases, slots)

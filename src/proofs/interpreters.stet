@@ -9,16 +9,7 @@ proof fn run_needs_its_hours(first: Int, hours: Int, starts: [Int]) {
   claim starts.count(start => start < first + 2 * hours - 1)
     >= starts.count(start => start < first - 1) + hours
 
-  if hours > 0 {
-    run_needs_its_hours(first, hours - 1, starts)
-    counts_grow(starts, first + 2 * hours - 3, first + 2 * hours - 1)
-  }
-}
-
-proof fn counts_grow(starts: [Int], low: Int, high: Int) {
-  require low <= high
-  claim starts.count(start => start < high)
-    >= starts.count(start => start < low) + Int(starts.any(start => low <= start < high))
+  if hours > 0 { run_needs_its_hours(first, hours - 1, starts) }
 }
 
 proof fn blocks_need_their_hours(blocks: [Block], starts: [Int], end: Int) {
@@ -33,6 +24,5 @@ proof fn blocks_need_their_hours(blocks: [Block], starts: [Int], end: Int) {
   if blocks.last() is some(last) {
     blocks_need_their_hours(blocks[..blocks.size - 1], starts, last.first_slot)
     run_needs_its_hours(last.first_slot, last.hours, starts)
-    counts_grow(starts, last.first_slot + 2 * last.hours - 1, end - 1)
   }
 }

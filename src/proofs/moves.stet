@@ -7,7 +7,8 @@ spec fn is_moved_whole(calendar: Calendar, at: Size, target: Slot, slots: [Slot]
   }
 }
 
-// Counts just the first `count` cases, for the induction.
+// A move adds at most one hearing to its target, and none to any other slot. This counts just the
+// first `count` cases, for the induction.
 proof fn adds_one_hearing(
   calendar: Calendar,
   at: Size,

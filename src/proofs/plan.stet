@@ -33,6 +33,7 @@ spec fn is_heard_in(hearing: Hearing, slots: [Slot], from: Int, to: Int) -> Bool
 
 spec fn id_of(cases: [Case], at: Int) -> Int { cases.get(at)?.hearing else 0 }
 
+// Each case in a slot is counted there, as itself or as an earlier co-defendant.
 proof fn opener(cases: [Case], slots: [Slot], slot: Int, at: Int) {
   require 0 <= at < cases.size, slots.get(at) == slot
   claim any first in 0..=at {
@@ -45,8 +46,6 @@ proof fn opener(cases: [Case], slots: [Slot], slot: Int, at: Int) {
         .first_where(other => are_together(cases, other, at) and slots.get(other) == slot)
       is some(other) {
     opener(cases, slots, slot, other)
-  } else {
-    prove opens_hearing(cases, slots, slot, at)
   }
 }
 
@@ -99,7 +98,6 @@ proof fn too_many_are_due(morning: Morning, cases: [Case], hearings: [Hearing], 
       count_due(hearings, end) <= morning.capacity * end
     }
   } by {
-    prove every hearing in hearings { is_heard_in(hearing, slots, 0, hearing.last_slot + 1) }
     first_slots_hold(morning, cases, hearings, slots, end)
   }
 }

@@ -19,14 +19,6 @@ spec fn count_waiting(hearings: [Hearing], slots: [Slot?], last_slot: Int) -> In
   range_list(0, hearings.size).count(index => is_waiting(hearings, slots, index, last_slot))
 }
 
-proof fn all_are_waiting(hearings: [Hearing], slots: [Slot?], last_slot: Int, end: Int) {
-  require slots.size == hearings.size, slots.all(slot => slot is none), 0 <= end <= hearings.size
-  claim range_list(0, end).count(index => is_waiting(hearings, slots, index, last_slot))
-    == hearings[..end].count(hearing => hearing.last_slot == last_slot)
-
-  if end > 0 { all_are_waiting(hearings, slots, last_slot, end - 1) }
-}
-
 proof fn waiting_changes(hearings: [Hearing], before: [Slot?], after: [Slot?], index: Int) {
   require 0 <= index < before.size, before.size == hearings.size, after.size == before.size
   require every i in 0..before.size { i == index or after[i] == before[i] }
@@ -154,17 +146,9 @@ proof fn has_a_hearing(morning: Morning, cases: [Case], hearings: [Hearing], at:
 
   hearings_are_apart(morning, cases, hearings)
   prove hearings.any(hearing => are_together(cases, hearing.cases[0], at))
-  prove hearings.any(hearing => hearing.cases.has(at))
 }
 
-proof fn count_by_index(placed: [Slot?], slot: Slot, end: Int) {
-  require 0 <= end <= placed.size
-  claim range_list(0, end).count(index => placed[index] == slot)
-    == placed[..end].count(each => each == slot)
-
-  if end > 0 { count_by_index(placed, slot, end - 1) }
-}
-
+// Each hearing that the calendar counts in a slot is a different one that the plan placed there.
 proof fn slot_is_within_its_load(plan: Plan, cases: [Case], slots: [Slot], slot: Slot) {
   require are_hearings_of(plan.morning, cases, plan.hearings),
     slots.size == cases.size,
@@ -176,8 +160,6 @@ proof fn slot_is_within_its_load(plan: Plan, cases: [Case], slots: [Slot], slot:
   here = range_list(0, plan.slots.size).filter(index => plan.slots[index] == slot)
   prove every at in openers { here.has(hearing_of(plan.hearings, at)) } by {
     has_a_hearing(plan.morning, cases, plan.hearings, at)
-    prove plan.hearings[hearing_of(plan.hearings, at)].cases.has(at)
-    prove plan.slots[hearing_of(plan.hearings, at)] == slot
     prove range_list(0, plan.slots.size)[hearing_of(plan.hearings, at)]
       == hearing_of(plan.hearings, at)
   }
@@ -190,13 +172,11 @@ proof fn slot_is_within_its_load(plan: Plan, cases: [Case], slots: [Slot], slot:
     }
   } by {
     has_a_hearing(plan.morning, cases, plan.hearings, at)
-    has_a_hearing(plan.morning, cases, plan.hearings, other)
     prove plan.hearings[hearing_of(plan.hearings, other)].cases.has(other)
   }
 
   prove openers.all_distinct(at => at)
   pigeonhole(openers, at => hearing_of(plan.hearings, at), here)
-  count_by_index(plan.slots, slot, plan.slots.size)
 }
 
 proof fn complete_plan_keeps_rules(plan: Plan, cases: [Case], slots: [Slot]) {
@@ -205,19 +185,6 @@ proof fn complete_plan_keeps_rules(plan: Plan, cases: [Case], slots: [Slot]) {
     cases.size <= 1 << 48
   require has_slots_of(slots, plan.hearings, plan.slots, plan.hearings.size)
   claim keeps_rules(plan.morning, cases, slots) and has_room(plan.morning, cases, slots)
-
-  prove every at, case in cases {
-    slots[at] < plan.morning.slot_count
-      and (if case.deadline is some(deadline) {
-        plan.morning.start + 30 * (slots[at] + 1) <= deadline
-      })
-      and every other in 0..cases.size {
-        if are_together(cases, at, other) { slots[other] == slots[at] }
-      }
-  } by {
-    has_a_hearing(plan.morning, cases, plan.hearings, at)
-    prove plan.hearings[hearing_of(plan.hearings, at)].cases.has(at)
-  }
 
   prove every slot in 0..plan.morning.slot_count {
     hearings_in(cases, slots, slot) <= plan.load[slot]
