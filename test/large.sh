@@ -24,3 +24,15 @@ awk '/^  CR-/ { print $1 }' calendar.txt > listed
 
 # No in-custody case is in a slot that ends after its deadline.
 awk '/^[0-9]/ { end = substr($1, 7) } /in custody/ && end > $NF { exit 1 }' calendar.txt
+
+# Co-defendants share a slot, whose heading has each case's language and which holds 100 hearings.
+awk '
+  /^Interpreter blocks/ { exit }
+  /^[0-9]/ { slot = $1; heading = $0 ","; hearings = 0 }
+  /^  CR-/ {
+    party = $3 == "co-defendant" ? $5 : $1
+    if (!(party in slots)) { slots[party] = slot; hearings++ }
+    if (slots[party] != slot || hearings > 100 || !index(heading, " " $2 ",")) exit 1
+  }
+' calendar.txt
+[ "$(grep -c co-defendant calendar.txt)" -eq $((count / 10 * 2)) ]
