@@ -22,8 +22,8 @@
 - Grouping prefers fewer interpreter hours, then each language closer together, then earlier slots. The same cases, entered in the same order, get the same calendar.
 - Grouping again asks first if it would undo the clerk's moves.
 - A move to a full slot trades places with a hearing that the clerk picks. The rules apply to both.
-- A change to the cases or the morning adjusts the calendar, and says which cases moved. A hearing keeps its slot unless that's now too late, gone, or needed by another. If the morning's start changes, the slots shift with it.
+- A change to the cases or the morning adjusts the calendar, and says which cases moved. A hearing keeps its slot unless that's now too late, gone, or needed by another. Where deadlines don't decide which of two keeps a place, the one that was entered first does. If the morning's start changes, the slots shift with it.
 - A change is recorded even if the cases then don't fit. The calendar is withdrawn, and can't be shown, changed or published, until they fit again.
 - A case that's on the `--cases` list but wasn't added doesn't stop publishing, and one that isn't on it can still be added.
-- At a terminal, it takes two quits in a row to leave with changes that aren't published.
+- At a terminal, it takes two quits in a row to leave with changes that aren't published. Any line between them, even a blank or mistyped one, starts the count again.
 - Each line of a paste is a command.
