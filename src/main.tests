@@ -398,6 +398,15 @@ test "a mistyped command between two quits means that they aren't in a row" with
   })
 }
 
+test "an empty line between two quits means that they aren't in a row" with scenarios {
+  with_tool(() => {
+    app = start_at_terminal("")
+    press(app, "add A\rquit\r", "Quit again to discard them.")
+    app.type_text("\rquit\r")
+    expect app.wait_for_exit(1s) is none
+  })
+}
+
 test "a terminal that closes ends the program" with scenarios {
   with_tool(() => {
     app = start_at_terminal("")
