@@ -407,6 +407,36 @@ test "an empty line between two quits means that they aren't in a row" with scen
   })
 }
 
+// What a clerk might do at the prompt, short of publishing.
+table Gesture | keys: Str                      | is_quit: Bool {
+  quit        | "quit\r"                       | true
+  ctrl_d      | "\u{4}"                        | true
+  enter       | "\r"                           | false
+  spaces      | "  \r"                         | false
+  typo        | "pubish\r"                     | false
+  command     | "list\r"                       | false
+  abandoned   | "publ\u{3}"                    | false
+  canceled    | "publish\r\u{4}"               | false
+  empty_paste | "\u{1b}[200~\r\r\u{1b}[201~\r" | false
+}
+
+test "whatever the clerk does, unpublished work is only discarded by two quits in a row" (
+  gestures: [Gesture; 5],
+) with scenarios {
+  with_tool(() => {
+    app = start_at_terminal("")
+    press(app, "add A\rgroup\rquit\r", "Quit again to discard them.")
+    var was_quit = true
+    for gesture in gestures {
+      app.type_text(gesture.keys)
+      is_over = was_quit and gesture.is_quit
+      expect app.wait_for_exit(1s) == if is_over { 0 } else { none }
+      if is_over { break }
+      was_quit = gesture.is_quit
+    }
+  })
+}
+
 test "a terminal that closes ends the program" with scenarios {
   with_tool(() => {
     app = start_at_terminal("")
