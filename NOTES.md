@@ -25,5 +25,5 @@
 - A change to the cases or the morning adjusts the calendar, and says which cases moved. A hearing keeps its slot unless that's now too late, gone, or needed by another. Where deadlines don't decide which of two keeps a place, the one that was entered first does. If the morning's start changes, the slots shift with it.
 - A change is recorded even if the cases then don't fit. The calendar is withdrawn, and can't be shown, changed or published, until they fit again.
 - A case that's on the `--cases` list but wasn't added doesn't stop publishing, and one that isn't on it can still be added.
-- At a terminal, it takes two quits in a row to leave with changes that aren't published. Any line between them, even a blank or mistyped one, starts the count again.
+- At a terminal, it takes two quits in a row to leave with changes that aren't published. Any line between them, even one that's blank, mistyped or abandoned by Ctrl-C, starts the count again.
 - Each line of a paste is a command.

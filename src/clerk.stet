@@ -32,9 +32,9 @@ fn on_screen<R: Owned, E>(ask: fn(terminal.PromptIo) -> R fails E) -> R? {
   terminal.prompt(ask) catch NoTerminal(_) { return none }
 }
 
-// Returns none at the end of the input.
+// Returns none at the end of the input. A line that's abandoned by Ctrl-C is an empty one.
 pub fn Clerk.next_command(edit self, complete: fn(Str) -> Completions) -> List<u8>? {
-  while @pending.is_empty() {
+  if @pending.is_empty() {
     match on_screen(screen => with ScreenIo = screen { @editor.read(complete) }) {
       some(:text(typed)) => for line in typed.lines() { @pending.push_back(line) }
       some(:interrupted) => {}
@@ -46,7 +46,8 @@ pub fn Clerk.next_command(edit self, complete: fn(Str) -> Completions) -> List<u
     }
   }
 
-  @pending.pop_front().map(line => line.into_bytes())
+  line = @pending.pop_front() else Text()
+  line.into_bytes()
 }
 
 // Returns the position of a choice, or none if the clerk cancels.
