@@ -2,6 +2,7 @@
 // there are menus. Anywhere else, as in a pipe, it reads plain lines.
 import io
 import screen_io { Interrupted, ScreenIo }
+import system
 import terminal { NoTerminal }
 import extra/prompt
 import extra/term_ui { Completions }
@@ -10,7 +11,7 @@ import ./commands { Refusal }
 // `pending` has the lines of a pasted list of commands that have yet to run.
 pub type Clerk {
   pub readonly is_at_terminal: Bool,
-  input: io.Reader,
+  piped: io.Reader,
   editor: prompt.Input,
   pending: Deque<Text>,
 }
@@ -20,7 +21,7 @@ const label = "docket> "
 pub fn Clerk.new() -> Clerk {
   Clerk {
     is_at_terminal: Terminal.is_terminal(:input),
-    input: io.stdin(),
+    piped: io.stdin(),
     editor: prompt.Input.new(label, []),
     pending: Deque(),
   }
@@ -32,6 +33,11 @@ fn on_screen<R: Owned, E>(ask: fn(terminal.PromptIo) -> R fails E) -> R? {
   terminal.prompt(ask) catch NoTerminal(_) { return none }
 }
 
+// A Reader stays at its end once it's there, but a terminal can be read again after Ctrl-D.
+fn Clerk.read_line(edit self) -> List<u8>? {
+  if @is_at_terminal { io.read_stdin_line(system.no_limit) } else { @piped.read_line() }
+}
+
 // Returns none at the end of the input. A line that's abandoned by Ctrl-C is an empty one.
 pub fn Clerk.next_command(edit self, complete: fn(Str) -> Completions) -> List<u8>? {
   if @pending.is_empty() {
@@ -41,7 +47,7 @@ pub fn Clerk.next_command(edit self, complete: fn(Str) -> Completions) -> List<u
       some(:eof) => return none
       none => {
         if @is_at_terminal { io.write_stdout(label) }
-        return @input.read_line()
+        return @read_line()
       }
     }
   }
@@ -69,7 +75,7 @@ pub fn Clerk.confirm(edit self, question: Str) -> Bool {
 
 // Returns "" at the end of the input, which cancels as an empty line does.
 fn Clerk.read_answer(edit self) -> Text {
-  line = @input.read_line() else return ""
+  line = @read_line() else return ""
   commands.read_words(line).join(" ")
 }
 
