@@ -336,6 +336,22 @@ test "at a terminal, names complete, a menu moves a case, and a yes publishes" w
   })
 }
 
+test "a time that's typed into the menu picks the slot that starts then" with scenarios {
+  with_tool(() => {
+    app = start_at_terminal("")
+    press(app, "add A\rgroup\rmove A 10:00\rmove A\r", "Move A to which slot?")
+    press(app, "9:30\r", "A is now in the 09:30-10:00 slot.")
+  })
+}
+
+test "a number that's typed into the menu picks its case, and not a longer one" with scenarios {
+  with_tool(() => {
+    app = start_at_terminal("")
+    press(app, "add CR-1\radd CR-10\rcustody CR-1 11:00\rgroup\rmove\r", "Move which case?")
+    press(app, "CR-1\r", "Move CR-1 to which slot?")
+  })
+}
+
 test "Ctrl-C cancels a question, and not the session" with scenarios {
   with_tool(() => {
     app = start_at_terminal("")
