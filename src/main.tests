@@ -352,6 +352,41 @@ test "a number that's typed into the menu picks its case, and not a longer one" 
   })
 }
 
+// Numbers that are found in each other, or in the other columns of a menu.
+const lookalikes: List<Text> = [
+  "CR-1", "CR-10", "CR-1-A", "CR1", "2-CR-1", "1", "10", "9", "24/1", "24/10", "E", "THAI",
+]
+
+test "in each menu of cases, a whole number picks its own case" with scenarios {
+  number = each(lookalikes)
+  var rng = random.new(each(0..3)), numbers = copy lookalikes
+  rng.shuffle(edit numbers)
+  with_tool(() => {
+    app = start_at_terminal("")
+    app.type_text("morning 9:00 10:00 {numbers.size}\r")
+    for added in numbers {
+      app.type_text("add {added} {if rng.chance(0.5) { "Thai" } else { "English" }}\r")
+      if rng.chance(0.5) { app.type_text("custody {added} 11:00\r") }
+    }
+
+    press(app, "group\radd X\r", "X is now in the 09:30-10:00 slot.")
+    press(app, "move X 9:00\r", "Trade places with which case?")
+    press(app, "{number.lower_ascii()}\r", "\n{number} is now in the 09:30-10:00 slot.")
+    press(app, "join X {numbers[0]}\rmove\r", "Move which case?")
+    press(app, "{number}\r", "Move {number} to which slot?")
+  })
+}
+
+test "in the menu of slots, a whole time picks the slot that starts then" with scenarios {
+  (hour, minute) = (each(7..20), each("00", "30"))
+  typed = each("{hour}:{minute}", "{hour.zero_pad(2)}:{minute}")
+  with_tool(() => {
+    app = start_at_terminal("")
+    press(app, "morning 6:30 20:00\radd A Thai\rgroup\rmove A\r", "Move A to which slot?")
+    press(app, "{typed}\r", "A is now in the {hour.zero_pad(2)}:{minute}-")
+  })
+}
+
 test "Ctrl-C cancels a question, and not the session" with scenarios {
   with_tool(() => {
     app = start_at_terminal("")
