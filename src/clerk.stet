@@ -16,6 +16,9 @@ pub type Clerk {
   pending: Deque<Text>,
 }
 
+// A choice in a menu. Typing searches the `name`, and the `line` describes it.
+pub data Choice { name: Text, line: Text }
+
 const label = "docket> "
 
 pub fn Clerk.new() -> Clerk {
@@ -57,11 +60,15 @@ pub fn Clerk.next_command(edit self, complete: fn(Str) -> Completions) -> List<u
 }
 
 // Returns the position of a choice, or none if the clerk cancels.
-pub fn Clerk.choose(edit self, question: Str, choices: [Text]) -> Size? {
-  var menu = prompt.Menu.new(question, choices)
+pub fn Clerk.choose(edit self, question: Str, choices: [Choice]) -> Size? {
+  // A menu searches all the text of its choices, so their lines go above it. Otherwise 9:30 would
+  // find the slot that ends then.
+  lines = choices.map(choice => choice.line)
+  names = choices.map(choice => choice.name)
+  var menu = prompt.Menu.new("{lines.join("\n")}\n{question}", names)
   on_screen(screen => with ScreenIo = screen {
     menu.select() catch Interrupted(_) { none }
-  }) else @choose_by_number(question, choices)
+  }) else @choose_by_number(question, lines)
 }
 
 // Only a yes returns true.

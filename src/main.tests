@@ -321,9 +321,10 @@ test "at a terminal, names complete, a menu moves a case, and a yes publishes" w
     press(app, "add tr-9\r", "TR-9  English")
     press(app, "cus\t 17\t 10:00\r", "CR-107  Vietnamese  in custody, by 10:00")
     press(app, "group\r", "Interpreter blocks: 1 hour")
-    press(app, "move\r", "> 09:00-09:30  CR-107")
+    press(app, "move\r", "> CR-107")
+    expect screen(app).contains("\n09:00-09:30  CR-107  Vietnamese  in custody, by 10:00\n")
     press(app, "\r", "Move CR-107 to which slot?")
-    press(app, "11:30-\r", "Refused: CR-107 is in custody")
+    press(app, "11:30\r", "Refused: CR-107 is in custody")
     press(app, "move\rtr\r", "Move TR-9 to which slot?")
     press(app, "\u{1b}[B\r", "TR-9 is now in the 09:30-10:00 slot.")
     press(app, "publish\r", "Publish this calendar to calendar.txt?")

@@ -2,9 +2,9 @@
 part proofs/moves
 
 import ./calendar { Breach, Calendar, has_room, hearings_in, opens_hearing }
-import ./clerk { Clerk }
+import ./clerk { Choice, Clerk }
 import ./docket { are_together, is_hearing }
-import ./morning { Slot }
+import ./morning { Slot, format_time }
 import ./printout
 
 // Whether `slots` puts the case `at` in `target`, and moves no other case but its co-defendants,
@@ -40,13 +40,21 @@ pub spec fn is_slot_full(calendar: Calendar, slot: Slot) -> Bool {
 pub fn pick_case(edit clerk: Clerk, calendar: Calendar) -> Size? {
   lines = printout.case_lines(calendar.cases)
   order = List<Size>.filled_by(lines.size, at => at).sorted_by(at => calendar.slots[at])
-  choices = order.map(at => "{calendar.morning.slot_name(calendar.slots[at])}  {lines[at]}")
+  choices = order.map(at => Choice {
+    name: calendar.cases[at].number,
+    line: "{calendar.morning.slot_name(calendar.slots[at])}  {lines[at]}",
+  })
+
   order[try clerk.choose("Move which case?", choices)]
 }
 
 pub fn pick_slot(edit clerk: Clerk, calendar: Calendar, at: Size) -> Slot? {
   choices = List.filled_by(calendar.morning.slot_count, slot => {
-    "{printout.slot_heading(calendar, slot)}{if is_full(calendar, slot) { " (full)" } else { "" }}"
+    mark = if is_full(calendar, slot) { " (full)" } else { "" }
+    Choice {
+      name: format_time(calendar.morning.start_of(slot)),
+      line: "{printout.slot_heading(calendar, slot)}{mark}",
+    }
   })
 
   try clerk.choose("Move {calendar.cases[at].number} to which slot?", choices)
@@ -64,8 +72,11 @@ fn pick_hearing(edit clerk: Clerk, calendar: Calendar, slot: Slot) -> List<Size>
 
   hearings = docket.hearings(calendar.cases).filter(members => calendar.slots[members[0]] == slot)
   lines = printout.case_lines(calendar.cases)
-  question = "That slot is full. Trade places with which case?"
-  hearings[try clerk.choose(question, hearings.map(members => lines[members[0]]))]
+  choices = hearings.map(members => {
+    Choice { name: calendar.cases[members[0]].number, line: lines[members[0]] }
+  })
+
+  hearings[try clerk.choose("That slot is full. Trade places with which case?", choices)]
 }
 
 // Returns every case's slot after moving one case to another slot, or none if the clerk cancels.
