@@ -72,6 +72,19 @@ test "a mistake is explained, and changes nothing" with scenarios {
   })
 }
 
+test "an invisible character in a pasted name doesn't make a second case or language"
+    with scenarios {
+  with_tool(() => {
+    result = typing(["add CR-1 Thai", "add CR-1\u{200b} Thai", "list"])
+    expect result.stderr == "CR-1 is already on the docket.\n"
+    expect result.stdout.ends_with("1 case on the docket.\n")
+    expect_ending(
+      typing(["add A +Zapotec", "add B +Zapo\u{ad}tec", "group"]),
+      "Interpreter blocks: 1 hour\n  09:00-10:00  Zapotec  1 hour",
+    )
+  })
+}
+
 test "a line that isn't text is refused" with scenarios {
   with_tool(() => {
     expect run_command("", input: [0xff, '\n'])
