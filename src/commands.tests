@@ -1,0 +1,27 @@
+fn case_numbers(line: Str) -> List<Text>? {
+  words = read_words(line) catch Refusal(_) { return none }
+  words.map(word => case_number(word))
+}
+
+test "a character that can't be seen is refused, or changes no word" {
+  line = "add CR-1 +Zapotec"
+  at = each(0, 3, 4, 6, 8, 9, 10, 14, line.size)
+  for code in 0..0x110000 {
+    char = Char.of(u32(code)) else continue
+    if not unicode.is_default_ignorable(char) { continue }
+    words = read_words("{line[..at]}{char}{line[at..]}") catch Refusal(_) { continue }
+    expect words == ["add", "CR-1", "+Zapotec"]
+  }
+}
+
+test "a number is the same however its accents are encoded, and reads back as printed" (
+  rest: Text,
+) {
+  typed = each("é-1", "E\u{301}-1", "ΐ", "") + rest
+  numbers = case_numbers(typed)
+  expect case_numbers(unicode.nfd(typed)) == numbers
+  expect case_numbers(unicode.nfc(typed)) == numbers
+  if numbers is some(printed) { expect case_numbers(printed.join(" ")) == numbers }
+}
+
+expect case_numbers("é-1 e-1") == ["É-1", "E-1"]
