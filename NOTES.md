@@ -17,6 +17,7 @@
 
 ## Other rules
 - A case needs at most one language. A case number is one word, and is kept in capitals.
+- Characters that can't be seen, such as a zero-width space, are left out of what's typed or on the `--cases` list. Control characters are refused.
 - A co-defendant's co-defendants are all heard together.
 - An interpreter's hour may start with any slot, and may run past the end of the morning. Hours that touch are printed as one block.
 - Grouping prefers fewer interpreter hours, then each language closer together, then earlier slots. The same cases, entered in the same order, get the same calendar.

@@ -36,19 +36,25 @@ pub fn read_command(word: Str) -> Command {
     else fail Refusal { reason: "There's no command \"{word}\". Type help for a list." }
 }
 
-// Splits a line into words, which are all safe to print.
+// Splits a line into words, which are all safe to print. Characters that can't be seen are left
+// out, since a pasted name may have one that the typed name doesn't.
 pub fn read_words(line: [u8]) -> List<Text> {
   text = line.utf8() else fail Refusal { reason: "That line isn't UTF-8 text." }
-  words = unicode.words(text).map(word => Text(word))
-  if words.any(word => word.char_list().any(char => char.is_unsafe_to_print())) {
-    fail Refusal { reason: "That line has a control character in it." }
+  var visible = Text()
+  for char in text.chars {
+    if char.is_unsafe_to_print() and not char.is_space() {
+      fail Refusal { reason: "That line has a control character in it." }
+    }
+
+    if not unicode.is_default_ignorable(char) { visible.push_char(char) }
   }
 
-  words
+  unicode.words(visible).map(word => Text(word))
 }
 
-// Case numbers are kept in capitals, so that cr-1 and CR-1 are one case.
-pub fn case_number(word: Str) -> Text { unicode.upper(word) }
+// Case numbers are kept in capitals, so that cr-1 and CR-1 are one case, and with their accents in
+// one encoding.
+pub fn case_number(word: Str) -> Text { unicode.nfc(unicode.upper(unicode.nfd(word))) }
 
 pub fn read_time(word: Str) -> Minute {
   morning.parse_time(word) else fail Refusal {

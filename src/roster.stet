@@ -3,13 +3,11 @@
 import ./commands
 import ./docket { Docket }
 
-const byte_order_mark = "\u{feff}"
-
 pub type Roster { numbers: Set<Text> }
 
 // Reads numbers that are separated by spaces or line breaks.
 pub fn Roster.parse(text: [u8]) -> Roster {
-  words = commands.read_words(text.strip_prefix(byte_order_mark) else text)
+  words = commands.read_words(text)
   Roster { numbers: Set.of(words.map(word => commands.case_number(word))) }
 }
 
