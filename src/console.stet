@@ -46,12 +46,52 @@ pub fn Desk.run(edit self, edit clerk: Clerk, line: [u8]) {
   if command is not :group { @report_changes(before) }
 }
 
+// Whether a command that names one case has made its change to the case `at`, and no other change.
+spec fn is_changed_by(command: Command, before: [Case], after: [Case], at: Size) -> Bool {
+  at < before.size and after.size <= before.size and match command {
+    :language => at < after.size
+      and after == before.with_item_at(at, Case { ..before[at], language: after[at].language })
+    :custody => at < after.size
+      and after[at].deadline is not none
+      and after == before.with_item_at(at, Case { ..before[at], deadline: after[at].deadline })
+    :release => after == before.with_item_at(at, Case { ..before[at], deadline: none })
+    :sever => is_severed(before, after, at)
+    :remove => after == before.without(at)
+    else => false
+  }
+}
+
+spec fn is_named(cases: [Case], at: Int, typed: Str) -> Bool {
+  cases.get(at) is some(case) and case.number == commands.case_number(typed)
+}
+
+spec fn is_carried_out(command: Command, operands: [Text], before: [Case], after: [Case]) -> Bool {
+  match command {
+    :add => operands.first() is some(typed)
+      and after.last() is some(added)
+      and is_added(before, after, commands.case_number(typed), added.language)
+    :join => any named: List<Size> {
+      named.size == operands.size
+        and (every i, at in named { is_named(before, at, operands[i]) })
+        and is_joined(before, after, named)
+    }
+    :language | :custody | :release | :sever | :remove => operands.first() is some(typed)
+      and any at in 0..before.size {
+        is_named(before, at, typed) and is_changed_by(command, before, after, at)
+      }
+    else => after == before
+  }
+}
+
 fn Desk.dispatch(edit self, edit clerk: Clerk, command: Command, operands: [Text]) {
   // A command that's refused changes nothing, and only the commands for cases change the docket.
   claim if fails { @session == old @session }
   claim if command is not (:add | :language | :join | :sever | :custody | :release | :remove) {
     @session.docket == old @session.docket
   }
+
+  // Each of those makes its own change, to the cases that it names.
+  claim if succeeds { is_carried_out(command, operands, old @cases(), @cases()) }
 
   claim if command is not :morning { @session.morning == old @session.morning }
 
