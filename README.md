@@ -61,20 +61,21 @@ Commands can also be piped in. A menu then takes a number on the next line, and 
 The proofs start once a command's words have been read, and stop before anything is printed. They rely on Stet's libraries, and on memory not running out.
 
 Proved:
-- **The docket.** Adding, removing, joining or severing a case, or setting its language or deadline, makes that change and no other. A new case has a hearing of its own and no deadline, and no number is on the docket twice. No other command changes the docket.
+- **The docket.** Adding, removing, joining or severing a case, or setting its language or deadline, makes that change to the cases named, and no other. A new case has a hearing of its own and no deadline, and no number is on the docket twice. No other command changes the docket.
 - **The calendar.** Every calendar gives each case one slot in the morning, has co-defendants in one slot, ends each in-custody case's slot by its deadline, and overfills no slot. One that hasn't been withdrawn has the present cases and morning.
 - **Finding one.** The search always ends, never crashes, and finds a calendar whenever there is one. So a calendar is withdrawn just while the cases can't fit.
-- **Moves.** A move puts the chosen case in the chosen slot. It moves nothing else but that case's co-defendants and, if the slot is full, one hearing that takes the case's old slot. The calendar refuses the proposed slots only if they break a rule or overfill a slot.
+- **Moves.** A move that's made puts the chosen case in the chosen slot. It moves nothing else but that case's co-defendants and, if the slot is full, one hearing that takes the case's old slot. The calendar refuses the proposed slots only if they break a rule or overfill a slot.
 - **Refusals.** A move that's canceled, or any command that's refused, leaves the cases, the morning and the calendar as they were.
 - **Interpreters.** Every case that needs an interpreter has a booking in its language that covers its slot. Each booked hour starts with a case that needs it, and no fewer hours could serve the cases in the slots that they have.
 - **Publishing.** Only `publish` changes a file. It saves the current calendar's text, and only after its question was confirmed.
 
 Only tested:
-- Reading commands, case numbers, times, languages and answers, including what counts as a yes and which case a menu's line stands for, and completion.
+- Reading commands, case numbers, times, languages and answers, including what counts as a yes and what a menu's choice stands for, completion, and which spellings are the same number or language.
+- That `morning`, `group`, `move` and `publish` go ahead when they should, and with what was typed.
 - That a fair move is proposed in full, with its co-defendants after a yes, and so isn't refused.
 - All that's printed: the calendar's text, the reason for a refusal, and telling the clerk which cases moved.
 - That a change to the cases or the morning moves no hearing without need.
-- How well the cases are grouped. The search finds the fewest hours on a sample of small dockets, but doesn't promise to, and does worse on very large ones.
+- How well the cases are grouped. The search finds the fewest hours on a sample of small dockets, but doesn't promise to, and can book a few hours too many for a thousand cases or more.
 - The questions and warnings before grouping again or quitting.
 - That a crash while publishing leaves the old file or the new one.
 
