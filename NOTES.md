@@ -1,13 +1,8 @@
 # Notes
 
 ## Open questions
-- **How long is a slot, and how much does it hold?** The spec doesn't say, and with no limit every case could go in the first slot. A slot is 30 minutes. The morning runs from 9:00 to 12:00 with four hearings in a slot, until the clerk says otherwise. Co-defendants count as one hearing, however many they are.
-- **What is "before its deadline"?** A case may be called at any time in its slot, so the slot has to *end* by the deadline. A deadline of 10:00 allows the 9:30 slot, and one of 9:59 doesn't. A deadline is a time on the calendar's own day.
-- **Can a co-defendant be moved?** Not alone. The console offers to move them all, and refuses the move if the clerk says no.
-- **What does publishing do?** It saves the calendar as a text file. Nothing else is kept between runs. A later change doesn't touch the file, even one that withdraws the calendar, and only quitting at a terminal reminds the clerk to publish again.
 - **Who gives way when a change leaves a slot too full?** Unless deadlines decide, the hearing that was entered last does, even if the clerk put it there. So severing a co-defendant in a full slot can move an unrelated case, and the clerk is told. The severed case could move instead.
 - **Should an earlier start move every case?** Today the slots shift with the start, and the clerk is told. The cases could keep their times instead.
-- **Should a signal be able to discard unpublished work?** Closing the terminal ends the program with no warning. So does Ctrl-C while a command is running, or at a terminal that can't be drawn on. Keeping a draft in a file would prevent that.
 - **What may a case number look like?** Any word will do, so CR-1 with a hyphen and CR–1 with a dash are two cases, and each word of the `--cases` list counts as a number. The court's own format would let such slips be refused.
 
 ## Rules that must always hold
@@ -18,17 +13,28 @@
 5. A move that would break a rule is refused, and the calendar stays as it was.
 6. The calendar is never out of date: it has the cases as they stand now.
 7. Nothing is published unless the clerk has said yes.
+8. A draft that's opened again has every change that was saved, and its calendar keeps every rule.
+9. Saving a draft never touches another file.
 
 ## Other rules
+- A slot is 30 minutes. The morning runs from 9:00 to 12:00 with four hearings in a slot, until the clerk says otherwise. Co-defendants count as one hearing, however many they are.
+- A case may be called at any time in its slot, so the slot has to *end* by the deadline. A deadline of 10:00 allows the 9:30 slot, and one of 9:59 doesn't. A deadline is a time on the calendar's own day.
+- A co-defendant can't be moved alone. The console offers to move them all, and refuses the move if the clerk says no.
 - A case needs at most one language. A case number is one word, and is kept in capitals.
 - Characters that can't be seen, such as a zero-width space, are left out of what's typed or on the `--cases` list. Control characters are refused.
 - A co-defendant's co-defendants are all heard together.
 - An interpreter's hour may start with any slot, and may run past the end of the morning. Hours that touch are printed as one block.
-- Grouping prefers fewer interpreter hours, then each language closer together, then earlier slots. The same cases, entered in the same order, get the same calendar.
+- Grouping prefers fewer interpreter hours, then each language closer together, then earlier slots. The same cases, entered in the same order, get the same calendar. A few spare hours on a thousand cases are acceptable.
 - Grouping again asks first if it would undo the clerk's moves.
 - A move to a full slot trades places with a hearing that the clerk picks. The rules apply to both.
 - A change to the cases or the morning adjusts the calendar, and says which cases moved. A hearing keeps its slot unless that's now too late, gone, or needed by another.
 - A change is recorded even if the cases then don't fit. The calendar is withdrawn, and can't be shown, changed or published, until they fit again.
 - A case that's on the `--cases` list but wasn't added doesn't stop publishing, and one that isn't on it can still be added.
-- At a terminal, it takes two quits in a row to leave with changes that aren't published. Any line between them, even one that's blank, mistyped or abandoned by Ctrl-C, starts the count again.
+- Publishing saves the calendar as a text file. Nothing else touches that file, even a change that withdraws the calendar.
+- Once something has been published, each change that leaves the calendar withdrawn, or printing differently from the one last published, ends with `The published calendar is out of date.` So does opening such a draft. A command that changes nothing doesn't repeat it.
+- With `--draft`, each change is saved before the next command is read, and a crash leaves the old draft or the new one. Without it, nothing is kept between runs.
+- A draft has the cases, the morning, the calendar even if it's withdrawn, whether the clerk has moved a case, and what was last published. It doesn't have `--out` or the `--cases` list.
+- A draft that can't be read, isn't whole, breaks a rule, or is also the published file or the `--cases` list is refused at the start, and left as it is.
+- If saving fails, the change stands, the clerk is told, and the next change tries again. A piped run then ends with exit code 1, even if a later save works.
+- At a terminal, it takes two quits in a row to leave with changes that are neither published nor saved in a draft. Any line between them, even one that's blank, mistyped or abandoned by Ctrl-C, starts the count again.
 - Each line of a paste is a command.
