@@ -147,6 +147,40 @@ test "the clerk is told where a late case went" with scenarios {
   })
 }
 
+test "an earlier start moves nobody, and a later one moves only those whose slots are gone"
+    with scenarios {
+  with_tool(() => {
+    grouped = "morning 9:00 10:30 1\nadd A Spanish\nadd B Spanish\nadd C\ngroup"
+    expect_ending(typing([grouped, "morning 8:30 10:30", "show", "morning 9:30 11:00"]), """
+      The morning is 08:30-10:30, up to 1 hearing in a slot.
+      Morning calendar, 08:30-10:30
+
+      08:30-09:00  open
+      09:00-09:30  interpreters: Spanish
+        B  Spanish
+      09:30-10:00  interpreters: Spanish
+        A  Spanish
+      10:00-10:30  no interpreter
+        C  English
+
+      Interpreter blocks: 1 hour
+        09:00-10:00  Spanish  1 hour
+      The morning is 09:30-11:00, up to 1 hearing in a slot.
+      B is now in the 10:30-11:00 slot.
+      """)
+  })
+}
+
+test "a withdrawn calendar comes back with its times, if the morning starts earlier"
+    with scenarios {
+  with_tool(() => {
+    expect_ending(
+      after_grouping(["custody D 9:00", "morning 8:30 10:30"]),
+      "The cases fit again, so the calendar is back.\nD is now in the 08:30-09:00 slot.",
+    )
+  })
+}
+
 test "there's no calendar to show while a deadline can't be met" with scenarios {
   with_tool(() => {
     problem = """
