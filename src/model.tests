@@ -123,15 +123,29 @@ fn Model.is_in_time(self, case: Facts, slot: Int) -> Bool {
   slot < @hours.slot_count and @hours.start_of(slot + 1) <= (case.deadline else (24 * 60))
 }
 
-// The cases fit unless more hearings are due by the end of some slot than there's room for by then.
-fn Model.can_fit(self) -> Bool {
-  for slots in 0..=@hours.slot_count {
-    due = @cases.filter(case => not @is_in_time(case, slots))
-    if Set.of(due.map(case => case.party)).size > slots * @hours.capacity { return false }
+// Whether some calendar leaves these cases in these slots. The rest fit around them unless more
+// hearings are placed or due by the end of some slot than there's room for by then.
+fn Model.can_stay(self, staying: Map<Text, Int>) -> Bool {
+  var slots = copy staying
+  for case in @cases {
+    slot = staying.get(case.number) else continue
+    for other in @cases.filter(other => other.party == case.party) {
+      _ = slots.get_or_insert(other.number, slot)
+    }
   }
 
-  true
+  for end in 0..=@hours.slot_count {
+    due = @cases.filter(case => {
+      not @is_in_time(case, end) or (slots.get(case.number) is some(slot) and slot < end)
+    })
+
+    if Set.of(due.map(case => case.party)).size > end * @hours.capacity { return false }
+  }
+
+  @keeps_rules(slots)
 }
+
+fn Model.can_fit(self) -> Bool { @can_stay(Map()) }
 
 fn Model.current(self) -> Seen? {
   if @can_fit() { @latest } else { none }
@@ -390,7 +404,7 @@ fn Model.check(edit self, reply: Reply, had_calendar: Bool, required: Map<Text, 
   after = @read_calendar(shown.output)
   match required {
     some(slots) => expect after.slots == slots
-    none => @expect_no_needless_move(before.slots, after.slots)
+    none => @expect_no_needless_move(@slots_to_keep(before), after.slots)
   }
 
   // The clerk is told of each case that has a new time, and of no other.
@@ -405,15 +419,34 @@ fn Model.check(edit self, reply: Reply, had_calendar: Bool, required: Map<Text, 
   @latest = after
 }
 
+// Each case should keep its time, if a slot still starts then. When the old times fall between the
+// new ones, it should keep its place in the morning.
+fn Model.slots_to_keep(self, before: Seen) -> Map<Text, Int> {
+  is_between = (before.hours.quarters_after_nine + @hours.quarters_after_nine) % 2 == 1
+  var slots = Map<Text, Int>()
+  for number, was in before.slots {
+    for slot in 0..@hours.slot_count {
+      is_same = if is_between {
+        slot == was
+      } else {
+        @hours.start_of(slot) == before.hours.start_of(was)
+      }
+
+      if is_same { slots[number] = slot }
+    }
+  }
+
+  slots
+}
+
 fn Model.expect_no_needless_move(self, before: Map<Text, Int>, after: Map<Text, Int>) {
-  is_urgent_case_new = @cases.any(case => not before.has(case.number) and case.deadline is not none)
-  could_all_stay = @keeps_rules(before) and not is_urgent_case_new
+  could_all_stay = @can_stay(before)
   for case in @cases {
     was = before.get(case.number) else continue
     if after[case.number] == was { continue }
     expect not could_all_stay
 
-    // It has joined a co-defendant, or its slot is too late, gone, or full without it.
+    // It has joined a co-defendant, or its slot is too late, or full without it.
     party = @cases.filter(other => other.party == case.party)
     expect party.any(other => before.get(other.number) == after[case.number])
       or party.any(other => not @is_in_time(other, was))
