@@ -2,7 +2,6 @@
 
 ## Open questions
 - **Who gives way when a change leaves a slot too full?** Unless deadlines decide, the hearing that was entered last does, even if the clerk put it there. So severing a co-defendant in a full slot can move an unrelated case, and the clerk is told. The severed case could move instead.
-- **Should an earlier start move every case?** Today the slots shift with the start, and the clerk is told. The cases could keep their times instead.
 - **What may a case number look like?** Any word will do, so CR-1 with a hyphen and CR–1 with a dash are two cases, and each word of the `--cases` list counts as a number. The court's own format would let such slips be refused.
 
 ## Rules that must always hold
@@ -27,7 +26,8 @@
 - Grouping prefers fewer interpreter hours, then each language closer together, then earlier slots. The same cases, entered in the same order, get the same calendar. A few spare hours on a thousand cases are acceptable.
 - Grouping again asks first if it would undo the clerk's moves.
 - A move to a full slot trades places with a hearing that the clerk picks. The rules apply to both.
-- A change to the cases or the morning adjusts the calendar, and says which cases moved. A hearing keeps its slot unless that's now too late, gone, or needed by another.
+- A change to the cases or the morning adjusts the calendar, and says which cases moved. A hearing keeps its clock time unless that slot is now too late, gone, too full, or needed by a more urgent hearing. It's then placed as a new case would be.
+- If the morning's start changes by something other than whole half-hours, the slots shift with it. A withdrawn calendar that comes back is compared with the morning that it last had.
 - A change is recorded even if the cases then don't fit. The calendar is withdrawn, and can't be shown, changed or published, until they fit again.
 - A case that's on the `--cases` list but wasn't added doesn't stop publishing, and one that isn't on it can still be added.
 - Publishing saves the calendar as a text file. Nothing else touches that file, even a change that withdraws the calendar.

@@ -107,7 +107,7 @@ pub fn group(morning: Morning, cases: [Case]) -> Calendar fails Shortage {
 }
 
 // Makes a calendar for cases that have changed since `earlier`, without undoing the clerk's moves.
-// A hearing keeps its slot unless that's now too late, gone, or needed by another.
+// A hearing keeps its time unless that's now too late, gone, or needed by another.
 pub fn adjust(earlier: Calendar, morning: Morning, cases: [Case]) -> Calendar fails Shortage {
   claim if succeeds { result.morning == morning and result.cases == cases }
   claim succeeds == can_fit(morning, cases)
@@ -115,7 +115,11 @@ pub fn adjust(earlier: Calendar, morning: Morning, cases: [Case]) -> Calendar fa
   claim terminates
 
   var earlier_slots = Map<Text, Slot>()
-  for at, case in earlier.cases { earlier_slots[case.number] = earlier.slots[at] }
+  for at, case in earlier.cases {
+    if morning.slot_replacing(earlier.morning, earlier.slots[at]) is some(slot) {
+      earlier_slots[case.number] = slot
+    }
+  }
 
   var plan = Plan.new(morning, cases)
   spec hearings = plan.hearings

@@ -48,6 +48,24 @@ pub fn Morning.slot_starting(self, time: Minute) -> Slot? {
   none
 }
 
+// Returns the slot that takes the place of one in an `earlier` morning, or none if that's gone.
+pub fn Morning.slot_replacing(self, earlier: Morning, slot: Slot) -> Slot? {
+  // It has the same time, unless the old times fall between the new ones.
+  claim every now: Slot {
+    (result == now)
+      == (now < @slot_count
+        and if (@start - earlier.start) % 30 == 0 {
+          @start + 30 * now == earlier.start + 30 * slot
+        } else {
+          now == slot
+        })
+  }
+
+  shift = earlier.start - @start
+  now = if shift % slot_minutes == 0 { slot + shift / slot_minutes } else { slot }
+  if 0 <= now < @slot_count { now } else { none }
+}
+
 // Reads a time on the 24-hour clock, such as 9:30 or 13:00.
 pub fn parse_time(text: Str) -> Minute? {
   (hour_digits, some(minute_digits)) = text.cut(':') else return none

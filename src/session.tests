@@ -44,6 +44,12 @@ test "a shorter morning brings its last cases forward" {
   expect session.slots() == [0, 0, 1]
 }
 
+test "the slots shift with a start that changes by part of a slot" {
+  var session = arranged()
+  session.set_morning(Morning { ..session.morning, start: each(8 * 60 + 15, 9 * 60 + 45) })
+  expect session.slots() == [0, 0, 4]
+}
+
 test "a calendar is withdrawn while a deadline can't be met, and then comes back" {
   var session = arranged()
   session.edit_docket((edit docket) => docket.set_deadline(2, 90))
