@@ -147,6 +147,58 @@ test "the clerk is told where a late case went" with scenarios {
   })
 }
 
+// With A and B as one hearing, they and C fill the first slot.
+const full_slot = "morning 9:00 10:30 2\nadd A Spanish\nadd B Korean\nadd C Spanish\njoin A B"
+
+test "a case that's severed in a full slot is the only one to move" with scenarios {
+  with_tool(() => {
+    expect_ending(typing([full_slot, "group", "sever B", "show"]), """
+      B  Korean
+      B is now in the 09:30-10:00 slot.
+      Morning calendar, 09:00-10:30
+
+      09:00-09:30  interpreters: Spanish
+        A  Spanish
+        C  Spanish
+      09:30-10:00  interpreters: Korean
+        B  Korean
+      10:00-10:30  open
+
+      Interpreter blocks: 2 hours
+        09:00-10:00  Spanish  1 hour
+        09:30-10:30  Korean   1 hour
+      """)
+  })
+}
+
+test "if its deadline keeps it there, its former co-defendant moves" with scenarios {
+  with_tool(() => {
+    expect_ending(
+      typing([full_slot, "custody B 9:30", "group", "sever B"]),
+      "B  Korean  in custody, by 09:30\nA is now in the 09:30-10:00 slot.",
+    )
+  })
+}
+
+test "another hearing only moves if neither of them can" with scenarios {
+  with_tool(() => {
+    expect_ending(
+      typing([full_slot, "custody A 9:30", "custody B 9:30", "group", "sever B"]),
+      "B  Korean  in custody, by 09:30\nC is now in the 09:30-10:00 slot.",
+    )
+  })
+}
+
+test "a severed case also gives way when a withdrawn calendar comes back" with scenarios {
+  severed = each("A", "B")
+  with_tool(() => {
+    expect_ending(
+      typing([full_slot, "morning 9:00 9:30", "group", "sever {severed}", "morning 9:00 10:00"]),
+      "The cases fit again, so the calendar is back.\n{severed} is now in the 09:30-10:00 slot.",
+    )
+  })
+}
+
 test "an earlier start moves nobody, and a later one moves only those whose slots are gone"
     with scenarios {
   with_tool(() => {
