@@ -5,7 +5,7 @@ import server/scenarios {
   CommandResult, HostProcess, becomes_true, check_all_or_nothing, read_file, run_command,
   start_command, write_file,
 }
-import ./model { Hours, Model, Number, Spoken, Step, random_step }
+import ./model { Deadline, Hours, Model, Number, Spoken, Step, random_step }
 
 fn with_tool(scene: fn()) { scenarios.run(main, autostart: false, scene) }
 
@@ -650,6 +650,20 @@ test "whatever the clerk does, each step agrees with the model" (
   steps: List<Step>,
 ) with scenarios {
   check_against_model(first_cases, steps)
+}
+
+// A random run seldom severs a case in a full slot, so these begin with co-defendants in one.
+test "whoever is severed, and whatever the deadlines, it agrees with the model" with scenarios {
+  var rng = random.new(each(0..60)), numbers = List.filled_by(5, at => Number.all[at])
+  rng.shuffle(edit numbers)
+  var steps: List<Step> = [:join(numbers[0], numbers[1])]
+  if rng.chance(0.3) { steps.push(:join(numbers[0], numbers[2])) }
+  for number in numbers {
+    if rng.chance(0.5) { steps.push(:custody(number, Deadline.all[rng.below(4)])) }
+  }
+
+  steps.append([:group(:yes), :sever(numbers[0])])
+  check_against_model([:thai, :korean, :english, :thai, :korean], steps)
 }
 
 test "long, crowded runs agree with the model too" with scenarios {

@@ -329,6 +329,28 @@ fn Model.publish(edit self, answer: Answer) -> Reply {
   reply
 }
 
+// The severed case is the first to give way, then its former co-defendants, and then anyone.
+fn Model.sever(edit self, case: Number, new_party: Int) {
+  before = @current()?.slots
+  old_party = @find(case).map(at => @cases[at].party)
+  reply = @change_case("sever {case.text}", case, (edit facts) => facts.party = new_party)
+  @check(reply, before is not none, none)
+
+  slots = before else return
+  after = @current()?.slots else return
+  for party in [new_party, old_party else return] {
+    var staying = copy slots
+    staying.retain((number, _) => {
+      @cases.any(facts => facts.number == number and facts.party != party)
+    })
+
+    if @can_stay(staying) {
+      expect staying.all((number, slot) => after[number] == slot)
+      return
+    }
+  }
+}
+
 pub fn Model.take_step(edit self, step: Step) {
   had_calendar = @current() is not none
   @parties += 1
@@ -355,7 +377,7 @@ pub fn Model.take_step(edit self, step: Step) {
         }
       })
     }
-    :sever(case) => @change_case("sever {case.text}", case, (edit facts) => facts.party = party)
+    :sever(case) => return @sever(case, party)
     :custody(case, by) => @change_case(
       "custody {case.text} {clock(by.minute)}",
       case,
