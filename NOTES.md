@@ -1,7 +1,6 @@
 # Notes
 
 ## Open questions
-- **Who gives way when a change leaves a slot too full?** Unless deadlines decide, the hearing that was entered last does, even if the clerk put it there. So severing a co-defendant in a full slot can move an unrelated case, and the clerk is told. The severed case could move instead.
 - **What may a case number look like?** Any word will do, so CR-1 with a hyphen and CR–1 with a dash are two cases, and each word of the `--cases` list counts as a number. The court's own format would let such slips be refused.
 
 ## Rules that must always hold
@@ -14,6 +13,7 @@
 7. Nothing is published unless the clerk has said yes.
 8. A draft that's opened again has every change that was saved, and its calendar keeps every rule.
 9. Saving a draft never touches another file.
+10. If a severed case fits in a slot with room, no other case moves.
 
 ## Other rules
 - A slot is 30 minutes. The morning runs from 9:00 to 12:00 with four hearings in a slot, until the clerk says otherwise. Co-defendants count as one hearing, however many they are.
@@ -27,6 +27,8 @@
 - Grouping again asks first if it would undo the clerk's moves.
 - A move to a full slot trades places with a hearing that the clerk picks. The rules apply to both.
 - A change to the cases or the morning adjusts the calendar, and says which cases moved. A hearing keeps its clock time unless that slot is now too late, gone, too full, or needed by a more urgent hearing. It's then placed as a new case would be.
+- When severing overfills a slot, only the severed case moves, and it's placed as a new case would be. If no slot with room meets its deadline, only its former co-defendants move. Other hearings move only if that's impossible too. The same goes for a withdrawn calendar that comes back.
+- When any other change leaves a slot too full, and deadlines don't decide, the hearing that was entered last gives way.
 - If the morning's start changes by something other than whole half-hours, the slots shift with it. A withdrawn calendar that comes back is compared with the morning that it last had.
 - A change is recorded even if the cases then don't fit. The calendar is withdrawn, and can't be shown, changed or published, until they fit again.
 - A case that's on the `--cases` list but wasn't added doesn't stop publishing, and one that isn't on it can still be added.

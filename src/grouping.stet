@@ -5,7 +5,7 @@
 import random
 import ./calendar { Calendar, can_fit }
 import ./docket { Case }
-import ./morning { Morning, Slot }
+import ./morning { Morning }
 import ./plan { Plan, Shortage }
 
 // The seed is fixed, so that the same cases always get the same calendar.
@@ -104,36 +104,4 @@ pub fn group(morning: Morning, cases: [Case]) -> Calendar fails Shortage {
   claim terminates
 
   improve(Plan.new(morning, cases)).finish(cases)
-}
-
-// Makes a calendar for cases that have changed since `earlier`, without undoing the clerk's moves.
-// A hearing keeps its time unless that's now too late, gone, or needed by another.
-pub fn adjust(earlier: Calendar, morning: Morning, cases: [Case]) -> Calendar fails Shortage {
-  claim if succeeds { result.morning == morning and result.cases == cases }
-  claim succeeds == can_fit(morning, cases)
-  claim never panics
-  claim terminates
-
-  var earlier_slots = Map<Text, Slot>()
-  for at, case in earlier.cases {
-    if morning.slot_replacing(earlier.morning, earlier.slots[at]) is some(slot) {
-      earlier_slots[case.number] = slot
-    }
-  }
-
-  var plan = Plan.new(morning, cases)
-  spec hearings = plan.hearings
-  for index in 0..plan.hearings.size {
-    invariant plan.hearings == hearings and plan.morning == morning
-    invariant every later in index..hearings.size { plan.slots[later] is none }
-
-    prove docket.is_hearing(cases, hearings.map(hearing => hearing.cases)[index])
-    prove every at in plan.hearings[index].cases { at < cases.size }
-    had = plan.hearings[index].cases.filter_map(at => earlier_slots.get(cases[at].number))
-    open = plan.open_slots(index)
-    if had.first_where(slot => open.has(slot)) is some(slot) { plan.place(index, slot) }
-  }
-
-  plan.place_the_rest()
-  plan.finish(cases)
 }

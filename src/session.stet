@@ -1,4 +1,5 @@
 // What the clerk is working on: the cases, the morning, and the calendar that follows from them.
+import ./adjusting
 import ./calendar { Breach, Calendar, can_fit }
 import ./docket { Docket }
 import ./grouping
@@ -41,7 +42,7 @@ fn adjusted(draft: Draft, morning: Morning, docket: Docket) -> Draft {
   match draft {
     :ungrouped => :ungrouped
     :current(last) | :withdrawn(last, _) => {
-      calendar = grouping.adjust(last, morning, docket.cases) catch shortage {
+      calendar = adjusting.adjust(last, morning, docket.cases) catch shortage {
         return :withdrawn(copy last, shortage)
       }
 

@@ -38,6 +38,34 @@ test "new co-defendants come together" {
   expect session.slots() == [0, 0, 0]
 }
 
+// A and B are co-defendants who are due by 10:00, and the slots until then are full.
+fn crowded() -> Session {
+  var session = Session.new()
+  session.set_morning(Morning { ..usual_morning, capacity: 2 })
+  for number in ["A", "B", "C", "D", "E"] { session.add(number, none) }
+  session.edit_docket((edit docket) => docket.join(0, 1))
+  for at in 0..2 {
+    session.edit_docket((edit docket) => docket.set_deadline(at, 10 * 60))
+  }
+
+  session.group()
+  session.move_cases([0, 0, 0, 1, 1])
+  session
+}
+
+test "if another hearing has to move, the severed case stays if it then can" {
+  var session = crowded()
+  session.edit_docket((edit docket) => docket.sever(1))
+  expect session.slots() == [0, 0, 2, 1, 1]
+}
+
+test "but it moves if that spares a second hearing" {
+  var session = crowded()
+  session.edit_docket((edit docket) => docket.set_deadline(2, 10 * 60))
+  session.edit_docket((edit docket) => docket.sever(1))
+  expect session.slots() == [0, 1, 0, 1, 2]
+}
+
 test "a shorter morning brings its last cases forward" {
   var session = arranged()
   session.set_morning(Morning { ..session.morning, slot_count: 2 })
