@@ -85,6 +85,23 @@ test "an invisible character in a pasted name doesn't make a second case or lang
   })
 }
 
+test "a number that's pasted with a dash is the one that's typed with a hyphen" with scenarios {
+  with_tool(() => {
+    expect typing(["add CR\u{2013}1 Spanish", "add CR-1", "custody CR\u{2212}1 10:00", "list"])
+      == CommandResult {
+        exit_code: 1,
+        stdout: """
+          CR-1  Spanish
+          CR-1  Spanish  in custody, by 10:00
+          CR-1  Spanish  in custody, by 10:00
+          1 case on the docket.
+
+          """,
+        stderr: "CR-1 is already on the docket.\n",
+      }
+  })
+}
+
 test "a line that isn't text is refused" with scenarios {
   with_tool(() => {
     expect run_command("", input: [0xff, '\n'])
