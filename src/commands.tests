@@ -25,3 +25,15 @@ test "a number is the same however its accents are encoded, and reads back as pr
 }
 
 expect case_numbers("é-1 e-1") == ["É-1", "E-1"]
+
+// Unicode's dash punctuation, and the minus signs and dashes that it files elsewhere.
+fn is_dash_or_minus(char: Char) -> Bool {
+  unicode.category(char).label == "Pd" or "−⁻₋˗➖⁒⁓⁃".chars.has(char)
+}
+
+test "every dash or minus sign is a hyphen, and nothing else is" {
+  for code in 0..0x110000 {
+    char = Char.of(u32(code)) else continue
+    expect (case_number("cr{char}1") == "CR-1") == is_dash_or_minus(char)
+  }
+}

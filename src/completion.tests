@@ -21,6 +21,11 @@ expect candidates("custody TR-9 ").is_empty()
 expect candidates("nonsense ").is_empty()
 expect candidates("list\nremove tr") == ["TR-9"]
 
+test "a number completes the same with a dash in it" {
+  (command, dash) = (each("add", "move", "join TR-9"), each("\u{2013}", "\u{2212}"))
+  expect candidates("{command} cr{dash}") == candidates("{command} cr-")
+}
+
 test "a language of several words is replaced as a whole" {
   expect complete(" add  É-1 haitian cr", sample(), roster())
     == Completions { start: 11, candidates: ["Haitian Creole"] }

@@ -494,6 +494,29 @@ test "in each menu of cases, a whole number picks its own case" with scenarios {
   })
 }
 
+table Spelling | keys: Str {
+  en_dash      | "cr\u{2013}é1"
+  minus        | "cr\u{2212}é1"
+  pasted       | "\u{1b}[200~CR\u{2011}É1\u{1b}[201~"
+}
+
+test "a dash is a hyphen wherever a number is read" with scenarios {
+  typed = each(Spelling.all).keys
+  with_tool(() => {
+    write_file("today.txt", "CR\u{2014}É10\nCR\u{2014}É11\n")
+    app = start_at_terminal("--cases today.txt")
+    press(app, "add A\radd {typed}0\t\r", "CR-É10  English")
+    press(app, "list\r", "On the day's list, but not added: CR-É11")
+    press(app, "add {typed}\r", "CR-É1  English")
+    press(app, "remove {typed}0\r", "CR-É10 is off the docket.")
+    press(app, "morning 9:00 10:00 2\rgroup\radd X\r", "X is now in the 09:30-10:00 slot.")
+    press(app, "move X 9:00\r", "Trade places with which case?")
+    press(app, "{typed}\r", "CR-É1 is now in the 09:30-10:00 slot.")
+    press(app, "move\r", "Move which case?")
+    press(app, "{typed}\r", "Move CR-É1 to which slot?")
+  })
+}
+
 test "in the menu of slots, a whole time picks the slot that starts then" with scenarios {
   (hour, minute) = (each(7..20), each("00", "30"))
   typed = each("{hour}:{minute}", "{hour.zero_pad(2)}:{minute}")
