@@ -19,7 +19,7 @@
 - A slot is 30 minutes. The morning runs from 9:00 to 12:00 with four hearings in a slot, until the clerk says otherwise. Co-defendants count as one hearing, however many they are.
 - A case may be called at any time in its slot, so the slot has to *end* by the deadline. A deadline of 10:00 allows the 9:30 slot, and one of 9:59 doesn't. A deadline is a time on the calendar's own day.
 - A co-defendant can't be moved alone. The console offers to move them all, and refuses the move if the clerk says no.
-- A case needs at most one language. A case number is one word, and is kept in capitals.
+- A case needs at most one language. A case number is any one word, and is kept in capitals. Wherever it's read, any dash or minus sign in it is a hyphen.
 - Characters that can't be seen, such as a zero-width space, are left out of what's typed or on the `--cases` list. Control characters are refused.
 - A co-defendant's co-defendants are all heard together.
 - An interpreter's hour may start with any slot, and may run past the end of the morning. Hours that touch are printed as one block.

@@ -7,6 +7,7 @@ import terminal { NoTerminal }
 import extra/prompt
 import extra/term_ui { Completions }
 import ./commands { Refusal }
+import ./hyphen_keys
 
 // `pending` has the lines of a pasted list of commands that have yet to run.
 pub type Clerk {
@@ -67,7 +68,7 @@ pub fn Clerk.choose(edit self, question: Str, choices: [Choice]) -> Size? {
   names = choices.map(choice => choice.name)
   var menu = prompt.Menu.new("{lines.join("\n")}\n{question}", names)
   on_screen(screen => with ScreenIo = screen {
-    menu.select() catch Interrupted(_) { none }
+    hyphen_keys.select(edit menu) catch Interrupted(_) { none }
   }) else @choose_by_number(question, lines)
 }
 

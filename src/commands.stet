@@ -52,9 +52,27 @@ pub fn read_words(line: [u8]) -> List<Text> {
   unicode.words(visible).map(word => Text(word))
 }
 
-// Case numbers are kept in capitals, so that cr-1 and CR-1 are one case, and with their accents in
-// one encoding.
-pub fn case_number(word: Str) -> Text { unicode.nfc(unicode.upper(unicode.nfd(word))) }
+// Unicode files these dashes and minus signs apart from its dash punctuation.
+const other_dashes = "\u{2d7}\u{2043}\u{2052}\u{2053}\u{207b}\u{208b}\u{2212}\u{2796}"
+
+pub fn is_dash(char: Char) -> Bool {
+  unicode.category(char).label == "Pd" or other_dashes.chars.has(char)
+}
+
+pub fn with_hyphens(text: Str) -> Text {
+  var plain = Text()
+  for char in text.chars {
+    plain.push_char(if is_dash(char) { '-' } else { char })
+  }
+
+  plain
+}
+
+// Case numbers are kept in capitals, so that cr-1 and CR-1 are one case, with a hyphen for any
+// dash, and with their accents in one encoding.
+pub fn case_number(word: Str) -> Text {
+  unicode.nfc(unicode.upper(unicode.nfd(with_hyphens(word))))
+}
 
 pub fn read_time(word: Str) -> Minute {
   morning.parse_time(word) else fail Refusal {

@@ -9,7 +9,8 @@ import ./roster { Roster }
 
 // Returns the names that match what's typed from `start` on, with the best first.
 fn ranked(typed: Str, start: Size, names: [Text]) -> Completions {
-  best = fuzzy.query(unicode.lower(typed[start..])).best_match_indexes(names, names.size)
+  query = fuzzy.query(unicode.lower(commands.with_hyphens(typed[start..])))
+  best = query.best_match_indexes(names.map(name => commands.with_hyphens(name)), names.size)
   Completions { start, candidates: best.map(at => names[at]) }
 }
 
