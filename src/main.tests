@@ -659,6 +659,16 @@ test "the day's list doesn't limit what's added or published" with scenarios {
   })
 }
 
+test "a case's title on the day's list isn't taken for more numbers" with scenarios {
+  with_tool(() => {
+    write_file("day.txt", "CR-1 People v. Ruiz\n\n  CR\u{2011}2\tPeople v. Smith\n")
+    expect_ending(
+      run_command("--cases day.txt", input: "add CR\u{2013}1 Spanish\nlist"),
+      "1 case on the docket.\nOn the day's list, but not added: CR-2",
+    )
+  })
+}
+
 test "a list that can't be used stops the program at the start" with scenarios {
   with_tool(() => {
     write_file("today.txt", "CR-107\n")
