@@ -1,7 +1,7 @@
 # Notes
 
 ## Open questions
-- **What may a case number look like?** Any word will do, so CR-1 with a hyphen and CR–1 with a dash are two cases, and each word of the `--cases` list counts as a number. The court's own format would let such slips be refused.
+None.
 
 ## Rules that must always hold
 1. Every case appears in exactly one slot.

@@ -52,7 +52,7 @@ That prints:
 
 In a menu, use the arrow keys, or type a case number or the time that a slot starts.
 
-`--out FILE` publishes somewhere else. `--cases FILE` reads the day's case numbers, one to a line, so that they complete after `add`, and `list` and `publish` name any that you've left out.
+`--out FILE` publishes somewhere else. `--cases FILE` reads the day's case numbers, so that they complete after `add`, and `list` and `publish` name any that you've left out. The first word of each line is a number, and blank lines are skipped.
 
 Commands can also be piped in. A menu then takes a number on the next line, and a question takes `y` or `n`. The exit code is 1 if a piped command was refused, and 2 if an option or the input can't be used.
 

@@ -1,14 +1,22 @@
 // The court's list of the day's case numbers, if the clerk has one. It lets a number complete
 // before its case is added, and shows which cases have been left out.
-import ./commands
+import unicode
+import ./commands { Refusal }
 import ./docket { Docket }
 
 pub type Roster { numbers: Set<Text> }
 
-// Reads numbers that are separated by spaces or line breaks.
-pub fn Roster.parse(text: [u8]) -> Roster {
-  words = commands.read_words(text)
-  Roster { numbers: Set.of(words.map(word => commands.case_number(word))) }
+fn is_line_break(char: Char) -> Bool { char is '\n'..='\r' | '\u{85}' | '\u{2028}' | '\u{2029}' }
+
+// The first word of each line is a number, and the rest is ignored.
+pub fn Roster.parse(contents: [u8]) -> Roster {
+  text = contents.utf8() else fail Refusal { reason: "The list isn't UTF-8 text." }
+  var numbers = Set<Text>()
+  for line in unicode.split_where(text, is_line_break) {
+    if commands.read_words(line).first() is some(word) { numbers.add(commands.case_number(word)) }
+  }
+
+  Roster { numbers }
 }
 
 pub fn Roster.missing_from(self, docket: Docket) -> List<Text> {
