@@ -12,7 +12,7 @@ import ./plan { Shortage }
 import ./printout
 import ./publishing
 import ./roster { Roster }
-import ./session { Draft, Session }
+import ./session { Stage, Session }
 
 const unchanged = "The calendar is unchanged."
 
@@ -41,7 +41,7 @@ pub fn Desk.run(edit self, edit clerk: Clerk, line: [u8]) {
   first = words.first() else return
   command = commands.read_command(first)
   if command is :quit and words.size == 1 { @was_warned = was_warned }
-  before = @session.draft
+  before = @session.stage
   @dispatch(edit clerk, command, words[1..])
   if command is not :group { @report_changes(before) }
 }
@@ -125,8 +125,8 @@ fn Desk.dispatch(edit self, edit clerk: Clerk, command: Command, operands: [Text
 }
 
 // Tells the clerk what a command did to the calendar, so that no case moves unnoticed.
-fn Desk.report_changes(self, before: Draft) {
-  match (before, @session.draft) {
+fn Desk.report_changes(self, before: Stage) {
+  match (before, @session.stage) {
     (:current(was), :current(now)) => for line in printout.changes(was, now) { Console.print(line) }
     (:current(_), :withdrawn(_, shortage)) => {
       Console.print("The calendar is withdrawn until the cases fit.\n{@explain(shortage)}")
@@ -144,7 +144,7 @@ fn Desk.explain(self, shortage: Shortage) -> Text {
 }
 
 fn Desk.calendar(self) -> Calendar {
-  match @session.draft {
+  match @session.stage {
     :current(calendar) => calendar
     :ungrouped => fail Refusal { reason: "There's no calendar yet. Type group to make one." }
     :withdrawn(_, shortage) => fail Refusal { reason: @explain(shortage) }
@@ -292,11 +292,11 @@ fn Desk.move(edit self, edit clerk: Clerk, typed_case: Size?, typed_slot: Slot?)
 }
 
 fn Desk.move_to(edit self, edit clerk: Clerk, calendar: Calendar, at: Size, slot: Slot) {
-  proved require @session.draft is :current(shown) and shown == calendar
+  proved require @session.stage is :current(shown) and shown == calendar
 
   // Unless the move is canceled or refused, it's made, and it changes nothing else.
   claim if succeeds and not (moves.propose returned none) {
-    @session.draft is :current(moved) and moves.is_move(calendar, at, slot, moved.slots)
+    @session.stage is :current(moved) and moves.is_move(calendar, at, slot, moved.slots)
   }
 
   claim if fails or moves.propose returned none { @session == old @session }
@@ -309,7 +309,7 @@ fn Desk.move_to(edit self, edit clerk: Clerk, calendar: Calendar, at: Size, slot
 
 fn Desk.publish(edit self, edit clerk: Clerk) {
   claim before publishing.publish(_, published, file, _) {
-    old @session.draft is :current(calendar) and published == calendar and file == old @out
+    old @session.stage is :current(calendar) and published == calendar and file == old @out
   }
 
   calendar = @calendar()
@@ -322,7 +322,7 @@ fn Desk.publish(edit self, edit clerk: Clerk) {
 }
 
 fn Desk.has_unpublished_work(self) -> Bool {
-  if @session.draft is :current(calendar) { return @published != calendar }
+  if @session.stage is :current(calendar) { return @published != calendar }
   not @session.docket.cases.is_empty()
 }
 

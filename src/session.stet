@@ -8,38 +8,38 @@ import ./plan { Shortage }
 
 // A calendar is withdrawn while the cases don't fit. It's kept so that it can come back, with the
 // clerk's moves, once they do.
-pub type Draft = ungrouped | current(Calendar) | withdrawn(last: Calendar, Shortage)
+pub type Stage = ungrouped | current(Calendar) | withdrawn(last: Calendar, Shortage)
 
 pub type Session {
   pub readonly docket: Docket,
   pub readonly morning: Morning = usual_morning,
-  pub readonly draft: Draft = :ungrouped,
+  pub readonly stage: Stage = :ungrouped,
   pub readonly has_moves: Bool = false,  // whether a case was moved by hand since the last grouping
 }
   // The calendar is never out of date.
-  claim if @draft is :current(calendar) {
+  claim if @stage is :current(calendar) {
     calendar.cases == @docket.cases and calendar.morning == @morning
   }
 
   // It's only withdrawn if no calendar could keep the rules.
-  claim if @draft is :withdrawn(_, _) { not can_fit(@morning, @docket.cases) }
+  claim if @stage is :withdrawn(_, _) { not can_fit(@morning, @docket.cases) }
 
   // Once there's a calendar, no change discards it.
   claim every method {
-    if old @draft is not :ungrouped { @draft is not :ungrouped }
+    if old @stage is not :ungrouped { @stage is not :ungrouped }
   }
 
 pub fn Session.new() -> Session { Session { docket: Docket.new() } }
 
-fn adjusted(draft: Draft, morning: Morning, docket: Docket) -> Draft {
+fn adjusted(stage: Stage, morning: Morning, docket: Docket) -> Stage {
   claim if result is :current(calendar) {
     calendar.cases == docket.cases and calendar.morning == morning
   }
 
   claim if result is :withdrawn(_, _) { not can_fit(morning, docket.cases) }
-  claim (result is :ungrouped) == (draft is :ungrouped)
+  claim (result is :ungrouped) == (stage is :ungrouped)
 
-  match draft {
+  match stage {
     :ungrouped => :ungrouped
     :current(last) | :withdrawn(last, _) => {
       calendar = adjusting.adjust(last, morning, docket.cases) catch shortage {
@@ -54,32 +54,32 @@ fn adjusted(draft: Draft, morning: Morning, docket: Docket) -> Draft {
 // A change to a case is a fact, so it's recorded even if no calendar can then keep the rules.
 pub fn Session.edit_docket(edit self, change: fn(edit Docket)) {
   change(edit @docket)
-  @draft = adjusted(@draft, @morning, @docket)
+  @stage = adjusted(@stage, @morning, @docket)
 }
 
 pub fn Session.set_morning(edit self, morning: Morning) {
   claim @morning == morning and @docket == old @docket
 
   @morning = morning
-  @draft = adjusted(@draft, @morning, @docket)
+  @stage = adjusted(@stage, @morning, @docket)
 }
 
 pub fn Session.group(edit self) fails Shortage {
   claim succeeds == can_fit(@morning, @docket.cases)
-  claim if succeeds { @draft is :current(_) } else { self == old self }
+  claim if succeeds { @stage is :current(_) } else { self == old self }
   claim @docket == old @docket and @morning == old @morning
 
-  @draft = :current(grouping.group(@morning, @docket.cases))
+  @stage = :current(grouping.group(@morning, @docket.cases))
   @has_moves = false
 }
 
 // Gives each case the slot at its position in `slots`.
 pub fn Session.move_cases(edit self, slots: [Slot]) fails Breach {
-  require @draft is :current(_) and slots.size == @docket.cases.size
+  require @stage is :current(_) and slots.size == @docket.cases.size
   claim if fails { self == old self }
-  claim if succeeds { @draft is :current(moved) and moved.slots == slots }
+  claim if succeeds { @stage is :current(moved) and moved.slots == slots }
   claim @docket == old @docket and @morning == old @morning
 
-  if edit @draft is :current(calendar) { calendar.move_cases(slots) }
+  if edit @stage is :current(calendar) { calendar.move_cases(slots) }
   @has_moves = true
 }

@@ -3,7 +3,7 @@ fn Session.add(edit self, number: Str, language: Text?) {
 }
 
 fn Session.slots(self) -> List<Slot>? {
-  if @draft is :current(calendar) { calendar.slots } else { none }
+  if @stage is :current(calendar) { calendar.slots } else { none }
 }
 
 // Each slot holds two hearings, and the clerk has placed the cases by hand.
@@ -81,7 +81,7 @@ test "the slots shift with a start that changes by part of a slot" {
 test "a calendar is withdrawn while a deadline can't be met, and then comes back" {
   var session = arranged()
   session.edit_docket((edit docket) => docket.set_deadline(2, 90))
-  expect session.draft is :withdrawn(_, :too_early(2))
+  expect session.stage is :withdrawn(_, :too_early(2))
   session.edit_docket((edit docket) => docket.set_deadline(2, 13 * 60 + 30))
   expect session.slots() == [0, 0, 4]
 }
