@@ -50,6 +50,8 @@ That prints:
 | `publish` | Shows the calendar, asks, and saves it to calendar.txt. |
 | `help`, `quit` | Lists the commands, or leaves. |
 
+Once you've published, a change that makes the calendar print differently, or withdraws it, ends with `The published calendar is out of date.` The file stays as it is until you publish again.
+
 In a menu, use the arrow keys, or type a case number or the time that a slot starts.
 
 `--out FILE` publishes somewhere else. `--cases FILE` reads the day's case numbers, so that they complete after `add`, and `list` and `publish` name any that you've left out. The first word of each line is a number, and blank lines are skipped.

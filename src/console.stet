@@ -42,8 +42,12 @@ pub fn Desk.run(edit self, edit clerk: Clerk, line: [u8]) {
   command = commands.read_command(first)
   if command is :quit and words.size == 1 { @was_warned = was_warned }
   before = @session.stage
+
+  // A large docket takes time to copy, and nothing can be out of date until it's published.
+  earlier: Session? = if @published is none { none } else { @session }
   @dispatch(edit clerk, command, words[1..])
   if command is not :group { @report_changes(before) }
+  if earlier is some(was) and @session.has_changed_since(was) { @warn_if_out_of_date() }
 }
 
 // Whether a command that names one case has made its change to the case `at`, and no other change.
@@ -137,6 +141,14 @@ fn Desk.report_changes(self, before: Stage) {
     }
     else => {}
   }
+}
+
+// This compares the text, since a calendar also has things that aren't printed, such as capacity.
+fn Desk.warn_if_out_of_date(self) {
+  published = @published else return
+  is_same = @session.stage is :current(calendar)
+    and printout.calendar_text(calendar) == printout.calendar_text(published)
+  if not is_same { Console.print("The published calendar is out of date.") }
 }
 
 fn Desk.explain(self, shortage: Shortage) -> Text {

@@ -389,6 +389,36 @@ test "at a terminal, Enter alone doesn't publish, and nor does a pasted yes" wit
   })
 }
 
+test "each change that leaves the published calendar out of date says so" with scenarios {
+  with_tool(() => {
+    result = typing([
+      "morning 9:00 10:00 2\nadd A Spanish\ngroup\npublish\ny",
+      "move A 9:30",
+      "list",
+      "move A 9:00",
+      "morning 9:00 10:00 3",
+      "custody A 9:00",
+      "release A",
+    ])
+    expect_ending(result, """
+      Published to calendar.txt.
+      A is now in the 09:30-10:00 slot.
+      The published calendar is out of date.
+      A  Spanish
+      1 case on the docket.
+      A is now in the 09:00-09:30 slot.
+      The morning is 09:00-10:00, up to 3 hearings in a slot.
+      A  Spanish  in custody, by 09:00
+      The calendar is withdrawn until the cases fit.
+      A has to be heard by 09:00, but the first slot ends at 09:30.
+      To make room, use: morning START END N
+      The published calendar is out of date.
+      A  Spanish
+      The cases fit again, so the calendar is back.
+      """)
+  })
+}
+
 test "a withdrawn calendar isn't published" with scenarios {
   with_tool(() => {
     expect after_grouping(["custody D 9:30", "publish", "y"]).exit_code == 1

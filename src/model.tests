@@ -81,7 +81,8 @@ data Facts { number: Text, language: Text, deadline: Int? = none, party: Int }
 // A calendar that the clerk has seen. `slots` has each case's slot, by its number.
 data Seen { text: Text, hours: Hours, slots: Map<Text, Int> }
 
-data Reply { output: Text, error: Text }
+// `output` leaves out a last line that says that the published calendar is out of date.
+data Reply { output: Text, error: Text, says_out_of_date: Bool }
 
 pub type Model {
   app: HostProcess,
@@ -91,6 +92,7 @@ pub type Model {
   latest: Seen? = none,
   has_moves: Bool = false,
   published: Text? = none,
+  last_view: Text? = none,  // all that the clerk could see after the last step
 }
 
 fn clock(minute: Int) -> Text { "{(minute / 60).zero_pad(2)}:{(minute % 60).zero_pad(2)}" }
@@ -114,7 +116,15 @@ fn Model.enter(self, lines: [Str]) -> Reply {
   (output_size, error_size) = (@app.stdout().size, @app.stderr().size)
   for line in lines { @app.type_text("{line}\n") }
   expect @app.wait_for_exit(1s) is none
-  Reply { output: @app.stdout()[output_size..], error: @app.stderr()[error_size..] }
+  @reply_from(output_size, error_size)
+}
+
+fn Model.reply_from(self, output_size: Size, error_size: Size) -> Reply {
+  printed = @app.stdout()
+  rest = printed[output_size..].strip_suffix("The published calendar is out of date.\n")
+  output = rest else printed[output_size..]
+  expect not output.contains("out of date")
+  Reply { output, error: @app.stderr()[error_size..], says_out_of_date: rest is not none }
 }
 
 fn Model.find(self, case: Number) -> Size? { @cases.find_where(known => known.number == case.text) }
@@ -334,6 +344,9 @@ fn Model.sever(edit self, case: Number, new_party: Int) {
   before = @current()?.slots
   old_party = @find(case).map(at => @cases[at].party)
   reply = @change_case("sever {case.text}", case, (edit facts) => facts.party = new_party)
+
+  // Even a case that was alone gets a new hearing, which may not show.
+  if old_party is not none { @last_view = none }
   @check(reply, before is not none, none)
 
   slots = before else return
@@ -413,7 +426,8 @@ pub fn Model.take_step(edit self, step: Step) {
 // Looks at everything after a step. `required` has the slots, unless the program may adjust them.
 fn Model.check(edit self, reply: Reply, had_calendar: Bool, required: Map<Text, Int>?) {
   count = "{@cases.size.with_noun("case", "cases")} on the docket."
-  expect squeezed(@enter(["list"]).output) == @cases.map(case => @case_line(case)) + [count]
+  listed = @enter(["list"])
+  expect squeezed(listed.output) == @cases.map(case => @case_line(case)) + [count]
   expect read_file("calendar.txt") == @published
 
   shown = @enter(["show"])
@@ -421,6 +435,13 @@ fn Model.check(edit self, reply: Reply, had_calendar: Bool, required: Map<Text, 
   expect shown.error.is_empty() == has_calendar and shown.output.is_empty() != has_calendar
   expect reply.output.contains("is withdrawn") == (had_calendar and not has_calendar)
   expect reply.output.contains("is back") == (has_calendar and not had_calendar)
+
+  // Just the steps that change something say when the published calendar is out of date.
+  view = "{listed.output}{shown.output}{@hours}"
+  is_changed = replace(edit @last_view, view) != view
+  is_out_of_date = @published is some(text) and text != shown.output
+  expect reply.says_out_of_date == (is_changed and is_out_of_date)
+  expect not listed.says_out_of_date and not shown.says_out_of_date
 
   before = @current() else return
   after = @read_calendar(shown.output)

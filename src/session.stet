@@ -31,6 +31,11 @@ pub type Session {
 
 pub fn Session.new() -> Session { Session { docket: Docket.new() } }
 
+// Whether the cases, the morning or the calendar are different.
+pub fn Session.has_changed_since(self, earlier: Session) -> Bool {
+  @docket.cases != earlier.docket.cases or @morning != earlier.morning or @stage != earlier.stage
+}
+
 fn adjusted(stage: Stage, morning: Morning, docket: Docket) -> Stage {
   claim if result is :current(calendar) {
     calendar.cases == docket.cases and calendar.morning == morning
