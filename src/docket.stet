@@ -1,4 +1,5 @@
 // The day's cases, as the clerk has entered them.
+import json { Json }
 import ./morning { Minute }
 
 // A case with no `language` needs no interpreter, and only one that's in custody has a `deadline`.
@@ -6,17 +7,20 @@ import ./morning { Minute }
 pub data Case { number: Text, language: Text? = none, deadline: Minute? = none, hearing: Int }
 
 // The methods name a case by its position in `cases`, which `find` gives.
-pub type Docket { pub readonly cases: List<Case> = [], next_hearing: Int = 0 }
+pub type Docket { pub readonly cases: List<Case>, pub readonly next_hearing: Int }
   // No case is entered twice.
+  // allow(slow-guard): a draft is read once, and its calendar's check takes as long.
   claim every i in 0..@cases.size {
     every j in 0..i { @cases[i].number != @cases[j].number }
   }
   claim every case in @cases { case.hearing < @next_hearing }
 
+pub Docket is Json
+
 pub fn Docket.new() -> Docket {
   claim result.cases.is_empty()
 
-  Docket {}
+  Docket { cases: [], next_hearing: 0 }
 }
 
 // Whether `after` is `before` with one more case at its end, which isn't in custody and is nobody's

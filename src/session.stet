@@ -4,7 +4,7 @@ import ./calendar { Breach, Calendar, can_fit }
 import ./docket { Docket }
 import ./grouping
 import ./morning { Morning, Slot, usual_morning }
-import ./plan { Shortage }
+import ./plan { Plan, Shortage }
 
 // A calendar is withdrawn while the cases don't fit. It's kept so that it can come back, with the
 // clerk's moves, once they do.
@@ -30,6 +30,34 @@ pub type Session {
   }
 
 pub fn Session.new() -> Session { Session { docket: Docket.new() } }
+
+// Puts a session together from its parts. Returns none if no session has them, because the `latest`
+// calendar is out of date though the cases fit.
+pub fn Session.restore(
+  docket: Docket,
+  morning: Morning,
+  latest: Calendar?,
+  has_moves: Bool,
+) -> Session? {
+  calendar = latest else return Session { docket, morning, has_moves }
+  if calendar.cases == docket.cases and calendar.morning == morning {
+    return Session { docket, morning, stage: :current(calendar), has_moves }
+  }
+
+  _ = Plan.new(morning, docket.cases) catch shortage {
+    return Session { docket, morning, stage: :withdrawn(calendar, shortage), has_moves }
+  }
+
+  none
+}
+
+// Returns the calendar even if it's withdrawn.
+pub fn Session.latest_calendar(self) -> Calendar? {
+  match @stage {
+    :ungrouped => none
+    :current(calendar) | :withdrawn(calendar, _) => calendar
+  }
+}
 
 // Whether the cases, the morning or the calendar are different.
 pub fn Session.has_changed_since(self, earlier: Session) -> Bool {

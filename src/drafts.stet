@@ -1,0 +1,81 @@
+// What a draft holds, and how it's written. Anyone may have edited the file, so a calendar that's
+// read from one is checked as a move is.
+import json { Json }
+import ./calendar { Calendar }
+import ./commands { Refusal }
+import ./docket { Case, Docket }
+import ./morning { Morning, Slot }
+import ./session { Session }
+
+// All that the console needs to carry on as if it had never been closed.
+pub data Work { session: Session, published: Calendar? }
+
+pub table Flaw | message: Str {
+  not_whole    | "it isn't a whole draft"
+  broken_rule  | "it breaks a rule of the calendar"
+}
+
+data SavedCalendar { morning: Morning, cases: List<Case>, slots: List<Slot> }
+
+// `calendar` is the latest one, which has other cases or another morning if it's withdrawn.
+data SavedWork {
+  docket: Docket,
+  morning: Morning,
+  calendar: SavedCalendar?,
+  has_moves: Bool,
+  published: SavedCalendar?,
+}
+
+SavedWork is Json { is_saved = true }
+
+// No clerk could enter this many hearings, and counting on from far beyond it could overflow.
+const unreachable_hearing = 1 << 62
+
+fn saved_calendar(calendar: Calendar) -> SavedCalendar {
+  SavedCalendar { morning: calendar.morning, cases: calendar.cases, slots: calendar.slots }
+}
+
+fn saved_work(work: Work) -> SavedWork {
+  SavedWork {
+    docket: work.session.docket,
+    morning: work.session.morning,
+    calendar: work.session.latest_calendar().map(calendar => saved_calendar(calendar)),
+    has_moves: work.session.has_moves,
+    published: work.published.map(calendar => saved_calendar(calendar)),
+  }
+}
+
+fn restored_calendar(saved: SavedCalendar?) -> Calendar? {
+  some(SavedCalendar { morning, cases, slots }) = saved else return none
+  if slots.size != cases.size { fail Flaw.broken_rule }
+  Calendar.new(morning, cases, slots) catch _ { fail Flaw.broken_rule }
+}
+
+fn restored_work(saved: SavedWork) -> Work {
+  latest = restored_calendar(saved.calendar)
+  session =
+    Session.restore(saved.docket, saved.morning, latest, saved.has_moves) else fail Flaw.broken_rule
+  Work { session, published: restored_calendar(saved.published) }
+}
+
+// Whether the console could have read this case, so that it's safe to print and can be named again.
+fn could_be_typed(case: Case) -> Bool {
+  line = "{case.number} {case.language else "English"}"
+  words = commands.read_words(line) catch Refusal(_) { return false }
+  words.size >= 2 and words.join(" ") == line and commands.case_number(words[0]) == case.number
+}
+
+fn could_be_entered(saved: SavedWork) -> Bool {
+  0 <= saved.docket.next_hearing < unreachable_hearing
+    and saved.docket.cases.all(could_be_typed)
+    and (saved.calendar?.cases else []).all(could_be_typed)
+    and (saved.published?.cases else []).all(could_be_typed)
+}
+
+pub fn encode(work: Work) -> Text { json.encode(saved_work(work)) }
+
+pub fn decode(contents: [u8]) -> Work fails Flaw {
+  saved = json.decode_saved<SavedWork>(contents) catch _ { fail Flaw.not_whole }
+  if not could_be_entered(saved) { fail Flaw.not_whole }
+  restored_work(saved)
+}

@@ -1,0 +1,107 @@
+import ./languages
+
+// A and B are co-defendants, B is due by 9:30, and the clerk has moved C since publishing.
+fn sample() -> Work {
+  var session = Session.new()
+  session.set_morning(Morning { start: 9 * 60, slot_count: 2, capacity: 2 })
+  session.edit_docket((edit docket) => {
+    for number in ["A", "B", "C", "D"] { _ = docket.add(number, none) }
+    docket.set_language(0, "Haitian Creole")
+    docket.join(0, 1)
+    docket.set_deadline(1, 9 * 60 + 30)
+  })
+
+  session.group()
+  session.move_cases([0, 0, 0, 1])
+  published = session.latest_calendar()
+  session.move_cases([0, 0, 1, 1])
+  Work { session, published }
+}
+
+const sample_cases = `[{"number":"A","language":"Haitian Creole","hearing":0},`
+  + `{"number":"B","deadline":570,"hearing":0},`
+  + `{"number":"C","hearing":2},{"number":"D","hearing":3}]`
+
+const sample_morning = `"morning":{"start":540,"slot_count":2,"capacity":2}`
+
+const sample_text = `{"docket":{"cases":`
+  + sample_cases
+  + `,"next_hearing":4},`
+  + sample_morning
+  + `,"calendar":{`
+  + sample_morning
+  + `,"cases":`
+  + sample_cases
+  + `,"slots":[0,0,1,1]}`
+  + `,"has_moves":true`
+  + `,"published":{`
+  + sample_morning
+  + `,"cases":`
+  + sample_cases
+  + `,"slots":[0,0,0,1]}}`
+
+test "a draft that's been written stays readable" { expect decode(sample_text) == sample() }
+
+test "work reads back the same, with a calendar that's current, withdrawn or not yet made" {
+  var work = sample()
+  expect decode(encode(work)) == work
+
+  work.session.edit_docket((edit docket) => docket.set_deadline(2, 60))
+  expect work.session.stage is :withdrawn(_, _) and decode(encode(work)) == work
+
+  work = Work { session: Session.new(), published: none }
+  expect decode(encode(work)) == work
+}
+
+test "any number and language that can be typed reads back" (number: Text, language: Text) {
+  words = commands.read_words("{number} +{language}") catch Refusal(_) { return }
+  spoken = languages.read_language(words[1..].join(" "), []) catch Refusal(_) { return }
+  var work = sample()
+  work.session.edit_docket((edit docket) => {
+    _ = docket.add(commands.case_number(words[0]), spoken)
+  })
+
+  expect decode(encode(work)) == work
+}
+
+test "so does every character" {
+  for code in 0..0x110000 {
+    char = Char.of(u32(code)) else continue
+    words = commands.read_words("{char}") catch Refusal(_) { continue }
+    word = words.first() else continue
+    expect could_be_typed(Case { number: commands.case_number(word), language: word, hearing: 0 })
+  }
+}
+
+test "a draft that's cut short anywhere isn't whole" {
+  for size in 0..sample_text.size { expect decode(sample_text[..size]) fails :not_whole }
+}
+
+table Edit    | from: Str                          | to: Str                              | flaw: Flaw {
+  split       | `"slots":[0,0,1,1]`                | `"slots":[1,0,1,0]`                  | :broken_rule
+  late        | `"slots":[0,0,1,1]`                | `"slots":[1,1,0,0]`                  | :broken_rule
+  overfull    | `"slots":[0,0,1,1]`                | `"slots":[0,0,0,0]`                  | :broken_rule
+  outside     | `"slots":[0,0,1,1]`                | `"slots":[0,0,1,2]`                  | :broken_rule
+  no_slot     | `"slots":[0,0,1,1]`                | `"slots":[0,0,1]`                    | :broken_rule
+  out_of_date | `"docket":{"cases":[{"number":"A"` | `"docket":{"cases":[{"number":"X"`   | :broken_rule
+  repeated    | `"number":"D"`                     | `"number":"C"`                       | :not_whole
+  small       | `"number":"D"`                     | `"number":"d"`                       | :not_whole
+  two_words   | `"number":"D"`                     | `"number":"D E"`                     | :not_whole
+  escape      | `Haitian`                          | `\u001b[2J`                          | :not_whole
+  no_language | `Haitian Creole`                   | ""                                   | :not_whole
+  misspelled  | `"deadline"`                       | `"dedline"`                          | :not_whole
+  reused      | `"next_hearing":4`                 | `"next_hearing":3`                   | :not_whole
+  overflowing | `"next_hearing":4`                 | `"next_hearing":9223372036854775807` | :not_whole
+}
+
+test "a draft that's been edited into something wrong is refused" {
+  change = each(Edit.all)
+  flaw: Flaw? = {
+    _ = decode(sample_text.replace(change.from, change.to))
+    none
+  } catch flaw {
+    flaw
+  }
+
+  expect flaw == change.flaw
+}
