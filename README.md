@@ -56,7 +56,9 @@ In a menu, use the arrow keys, or type a case number or the time that a slot sta
 
 `--out FILE` publishes somewhere else. `--cases FILE` reads the day's case numbers, so that they complete after `add`, and `list` and `publish` name any that you've left out. The first word of each line is a number, and blank lines are skipped.
 
-Commands can also be piped in. A menu then takes a number on the next line, and a question takes `y` or `n`. The exit code is 1 if a piped command was refused, and 2 if an option or the input can't be used.
+`--draft FILE` keeps your work in FILE after every change, so that closing the terminal loses nothing and one quit leaves. Give the same FILE next time to carry on. **A draft serves one console at a time:** nothing stops a second one from opening it, and they would overwrite each other's changes. Without `--draft`, nothing is kept.
+
+Commands can also be piped in. A menu then takes a number on the next line, and a question takes `y` or `n`. The exit code is 1 if a piped command was refused or couldn't be saved, and 2 if an option, the draft or the input can't be used.
 
 ## How sure it is
 

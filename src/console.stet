@@ -5,6 +5,8 @@ import ./clerk { Clerk }
 import ./commands { Command, Refusal, read_capacity, read_time }
 import ./completion
 import ./docket { Case, is_added, is_joined, is_severed }
+import ./draft_file { DraftFile }
+import ./drafts { Work }
 import ./languages
 import ./morning { Capacity, Minute, Morning, Slot, format_time, slot_minutes }
 import ./moves
@@ -22,11 +24,24 @@ pub type Desk {
   roster: Roster,
   out: Path,
   published: Calendar? = none,
+  draft: DraftFile?,
   was_warned: Bool = false,  // whether the last line was a quit that only gave a warning
 }
 
-pub fn Desk.new(take roster: Roster, take out: Path) -> Desk {
-  Desk { session: Session.new(), roster, out }
+pub fn Desk.new(take roster: Roster, take out: Path, take draft: DraftFile?) -> Desk {
+  Desk { session: Session.new(), roster, out, draft }
+}
+
+// Carries on with the work that was opened from `file`.
+pub fn Desk.resume(edit self, file: Path, take work: Work) {
+  (@session, @published) = (work.session, work.published)
+  Console.print("Opened {file}: {@session.docket.cases.size.with_noun("case", "cases")}.")
+  @warn_if_out_of_date()
+}
+
+// Saves any change to the draft, if there is one.
+pub fn Desk.save(edit self) {
+  if edit @draft is some(file) { file.save(Work { session: @session, published: @published }) }
 }
 
 pub fn Desk.complete(self, typed: Str) -> Completions {
@@ -340,7 +355,8 @@ fn Desk.has_unpublished_work(self) -> Bool {
 
 // This warns and doesn't ask, since a terminal that has closed could never answer.
 pub fn Desk.quit(edit self, clerk: Clerk) {
-  if clerk.is_at_terminal and @has_unpublished_work() and not @was_warned {
+  is_saved = @draft is some(file) and file.is_saved
+  if clerk.is_at_terminal and not is_saved and @has_unpublished_work() and not @was_warned {
     @was_warned = true
     Console.print("Your latest changes aren't published. Quit again to discard them.")
   } else {

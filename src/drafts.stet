@@ -10,6 +10,8 @@ import ./session { Session }
 // All that the console needs to carry on as if it had never been closed.
 pub data Work { session: Session, published: Calendar? }
 
+pub fn Work.empty() -> Work { Work { session: Session.new(), published: none } }
+
 pub table Flaw | message: Str {
   not_whole    | "it isn't a whole draft"
   broken_rule  | "it breaks a rule of the calendar"

@@ -49,7 +49,7 @@ test "work reads back the same, with a calendar that's current, withdrawn or not
   work.session.edit_docket((edit docket) => docket.set_deadline(2, 60))
   expect work.session.stage is :withdrawn(_, _) and decode(encode(work)) == work
 
-  work = Work { session: Session.new(), published: none }
+  work = Work.empty()
   expect decode(encode(work)) == work
 }
 

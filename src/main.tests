@@ -3,7 +3,7 @@ import random
 import extra/tui
 import server/scenarios {
   CommandResult, HostProcess, becomes_true, check_all_or_nothing, read_file, run_command,
-  start_command, write_file,
+  set_disk_fault, start_command, write_file,
 }
 import ./model { Deadline, Hours, Model, Number, Spoken, Step, random_step }
 
@@ -712,6 +712,140 @@ test "a list that can't be used stops the program at the start" with scenarios {
       == CommandResult { exit_code: 2, stderr: "docket: the list of cases isn't plain text\n" }
     expect run_command("-c nothing")
       == CommandResult { exit_code: 2, stderr: "docket: \"nothing\": no such file or folder\n" }
+  })
+}
+
+fn drafting(lines: [Str]) -> CommandResult {
+  run_command("--draft day.draft", input: lines.join("\n"))
+}
+
+test "a draft carries on as if the console had never closed" with scenarios {
+  with_tool(() => {
+    first = [
+      "morning 9:00 10:00 2\nadd A Spanish\nadd B Korean\nadd C\njoin A B\ncustody B 9:30",
+      "group\npublish\ny\nmove C 9:30",
+    ]
+    result = drafting(first)
+    expect result.stdout.starts_with("The morning is 09:00-10:00")
+    expect_ending(result, """
+      Published to calendar.txt.
+      C is now in the 09:30-10:00 slot.
+      The published calendar is out of date.
+      """)
+    expect drafting(["morning", "show", "group", "n", "move C 9:00"]) == CommandResult {
+      stdout: """
+        Opened day.draft: 3 cases.
+        The published calendar is out of date.
+        The morning is 09:00-10:00, up to 2 hearings in a slot.
+        Morning calendar, 09:00-10:00
+
+        09:00-09:30  interpreters: Korean, Spanish
+          A  Spanish  co-defendant in A et al.
+          B  Korean   co-defendant in A et al.; in custody, by 09:30
+        09:30-10:00  no interpreter
+          C  English
+
+        Interpreter blocks: 2 hours
+          09:00-10:00  Korean   1 hour
+          09:00-10:00  Spanish  1 hour
+        Group again, and undo your moves? [y/N]
+        The calendar is unchanged.
+        C is now in the 09:00-09:30 slot.
+
+        """,
+    }
+  })
+}
+
+test "a file that isn't a draft stops the program at the start, and is untouched" with scenarios {
+  contents = each("Call the interpreters' office.\n", "", "\{}")
+  with_tool(() => {
+    write_file("notes.txt", contents)
+    expect run_command("--draft notes.txt", input: "add A Spanish\n") == CommandResult {
+      exit_code: 2,
+      stderr: "docket: can't use notes.txt as a draft: it isn't a whole draft\n",
+    }
+
+    expect read_file("notes.txt") == contents
+  })
+}
+
+table Clash     | options: Str {
+  usual_out     | "--draft calendar.txt"
+  named_out     | "--draft day.draft --out day.draft"
+  spelled_apart | "--draft ./day.draft --out day.draft"
+  cases         | "--draft day.draft --cases day.draft"
+}
+
+test "a draft can't be the published file or the list, even before it exists" with scenarios {
+  (clash, exists) = (each(Clash.all), each(false, true))
+  name = clash.options.words().get(1) else panic("it's the second word")
+  with_tool(() => {
+    if exists {
+      _ = run_command("--draft {name} --out elsewhere", input: "add A")
+    }
+
+    before = read_file(name.trim_prefix("./"))
+    expect (before is not none) == exists
+    expect run_command(clash.options, input: "add B\ngroup\npublish\ny") == CommandResult {
+      exit_code: 2,
+      stderr: "docket: can't use {name} as a draft: it is also the published file or the list of cases\n",
+    }
+
+    expect read_file(name.trim_prefix("./")) == before
+  })
+}
+
+test "a change that isn't saved stands, and the next one tries again" with scenarios {
+  with_tool(() => {
+    app = start_command("--draft day.draft")
+    enter(app, "add A\n")
+    set_disk_fault(:full)
+    enter(app, "add B\nlist\n")
+    expect app.stdout().ends_with("2 cases on the docket.\n")
+    expect app.stderr().starts_with("Your work isn't saved: ") and app.stderr().lines().size == 1
+
+    set_disk_fault(:ok)
+    expect drafting([]).stdout == "Opened day.draft: 1 case.\n"
+    enter(app, "add C\n")
+    app.close_input()
+    expect app.wait_for_exit(1s) == 1
+    expect drafting([]).stdout == "Opened day.draft: 3 cases.\n"
+  })
+}
+
+fn enter(app: HostProcess, lines: Str) {
+  app.type_text(lines)
+  expect app.wait_for_exit(1s) is none
+}
+
+test "whatever fails while saving, the draft is the old one or the new one" with scenarios {
+  with_tool(() => {
+    write_file("calendar.txt", "yesterday's")
+    _ = drafting([busy_morning])
+    check_all_or_nothing("--draft day.draft", input: "custody D 10:00\n")
+    expect read_file("calendar.txt") == "yesterday's"
+  })
+}
+
+test "at a terminal, one quit leaves once the work is saved" with scenarios {
+  quit = each("quit\r", "\u{4}")
+  with_tool(() => {
+    for keys in ["add A\r", ""] {
+      app = start_at_terminal("--draft day.draft")
+      app.type_text("{keys}{quit}")
+      expect app.wait_for_exit(1s) == 0 and not screen(app).contains("Quit again")
+    }
+
+    expect drafting([]).stdout == "Opened day.draft: 1 case.\n"
+  })
+}
+
+test "but it warns if the work isn't saved" with scenarios {
+  with_tool(() => {
+    app = start_at_terminal("--draft nowhere/day.draft")
+    press(app, "add A\r", "Your work isn't saved")
+    press(app, "quit\r", "Quit again to discard them.")
   })
 }
 
