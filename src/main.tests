@@ -885,3 +885,17 @@ test "long, crowded runs agree with the model too" with scenarios {
   for _ in 0..60 { steps.push(random_step(edit rng)) }
   check_against_model([:thai, :korean, :english, :thai, :korean], steps)
 }
+
+test "so do runs that are killed and opened again from a draft" with scenarios {
+  var rng = random.new(each(0..30))
+  with_tool(() => {
+    hours = Hours { quarters_after_nine: 0, slot_count: 4, capacity: 2 }
+    var model = Model.start(hours, "--draft day.draft")
+    for number in Number.all { model.take_step(:add(number, Spoken.all[rng.below(3)])) }
+    model.take_step(:group(:yes))
+    for _ in 0..60 {
+      model.take_step(random_step(edit rng))
+      if rng.chance(0.5) { model.reopen() }
+    }
+  })
+}

@@ -86,6 +86,7 @@ data Reply { output: Text, error: Text, says_out_of_date: Bool }
 
 pub type Model {
   app: HostProcess,
+  options: Text,
   cases: List<Facts> = [],
   hours: Hours,
   parties: Int = 0,
@@ -105,10 +106,22 @@ fn Hours.period(self, from: Int, to: Int) -> Text {
 // The columns' widths don't matter here.
 fn squeezed(text: Str) -> List<Text> { text.lines().map(line => line.words().list().join(" ")) }
 
-pub fn Model.start(hours: Hours) -> Model {
-  var model = Model { app: start_command(""), hours }
+pub fn Model.start(hours: Hours, options: Str = "") -> Model {
+  var model = Model { app: start_command(options), options, hours }
   model.take_step(:morning(hours))
   model
+}
+
+// Kills a console that keeps its work in day.draft, and starts another, which has to be the same.
+pub fn Model.reopen(edit self) {
+  @app.signal(:kill)
+  @app = start_command(@options)
+  expect @app.wait_for_exit(1s) is none
+  reply = @reply_from(0, 0)
+  expect reply.output == "Opened day.draft: {@cases.size.with_noun("case", "cases")}.\n"
+  expect reply.error.is_empty()
+  expect reply.says_out_of_date == (@published is some(text) and text != @current()?.text)
+  @check(Reply { ..reply, says_out_of_date: false }, @current() is not none, @current()?.slots)
 }
 
 // Returns what the program prints in reply to some lines.

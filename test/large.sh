@@ -36,3 +36,11 @@ awk '
   }
 ' calendar.txt
 [ "$(grep -c co-defendant calendar.txt)" -eq $((count / 10 * 2)) ]
+
+# With a draft, the same commands print the same, and the work opens again with nobody moved.
+mv calendar.txt first.txt
+"$PROGRAM" --draft day.draft < commands | cmp - out
+printf 'sever CR-10\njoin CR-9 CR-10\nshow\n' | "$PROGRAM" --draft day.draft > reopened
+[ "$(head -n 1 reopened)" = 'Opened day.draft: 5,001 cases.' ]
+[ "$(grep 'is now in' reopened | grep -cv '^CR-10 ')" -eq 0 ]
+sed -n '/^Morning calendar/,$p' reopened | cmp - first.txt
