@@ -1,8 +1,10 @@
 // Fits a calendar to cases or a morning that have changed, and moves nobody without need.
-import ./calendar { Calendar, can_fit }
-import ./docket { Case }
+part proofs/adjusting
+
+import ./calendar { Calendar, can_fit, is_calendar }
+import ./docket { Case, is_hearing }
 import ./morning { Morning, Slot }
-import ./plan { Plan, Shortage }
+import ./plan { Plan, Shortage, stays_open }
 
 // A case's part in any severing since the earlier calendar. Severing gives it a new hearing, and
 // leaves its former co-defendants behind in the old one.
@@ -11,10 +13,55 @@ type Role = unrelated | left_behind | severed
 // The slot that a case would like to keep.
 data Place { slot: Slot, role: Role }
 
+pub spec fn has_distinct_numbers(calendar: Calendar) -> Bool {
+  every i in 0..calendar.cases.size {
+    every j in 0..i { calendar.cases[i].number != calendar.cases[j].number }
+  }
+}
+
+// Whether `slot` stands for the one that this case had, if it had one and that isn't gone.
+pub spec fn keeps_time(earlier: Calendar, morning: Morning, case: Case, slot: Slot) -> Bool {
+  every was, known in earlier.cases {
+    if known.number == case.number
+        and morning.slot_replacing(earlier.morning, earlier.slots[was]) is some(kept) {
+      slot == kept
+    }
+  }
+}
+
+pub spec fn has_new_hearing(earlier: Calendar, case: Case) -> Bool {
+  earlier.cases.all(known => known.hearing != case.hearing)
+}
+
+// Whether every case keeps its time, apart from any that have been severed.
+pub spec fn others_keep_times(
+  earlier: Calendar,
+  morning: Morning,
+  cases: [Case],
+  slots: [Slot],
+) -> Bool {
+  slots.size == cases.size and every at, case in cases {
+    has_new_hearing(earlier, case) or keeps_time(earlier, morning, case, slots[at])
+  }
+}
+
 // Returns each case's place, or none if the case is new or its slot is gone.
 fn find_places(earlier: Calendar, morning: Morning, cases: [Case]) -> List<Place?> {
-  positions =
-    Map.of(List<Size>.filled_by(earlier.cases.size, at => at), at => (earlier.cases[at].number, at))
+  claim never panics
+  claim terminates
+  claim result.size == cases.size
+  claim if has_distinct_numbers(earlier) {
+    every at, place in result { is_place_of(earlier, morning, cases[at], place) }
+  }
+
+  var positions = Map<Text, Size>()
+  for at, case in earlier.cases {
+    invariant every number, was in positions { was < at and earlier.cases[was].number == number }
+    invariant every was in 0..at { positions.has(earlier.cases[was].number) }
+
+    positions[case.number] = at
+  }
+
   hearings = Set.of(earlier.cases.map(case => case.hearing))
   var parted = Set<Int>()
   for case in cases {
@@ -31,28 +78,135 @@ fn find_places(earlier: Calendar, morning: Morning, cases: [Case]) -> List<Place
   })
 }
 
-// Gives the cases in one role their places, as far as those are open.
-fn keep_places(edit plan: Plan, places: [Place?], role: Role) {
-  for index in 0..plan.hearings.size {
-    if plan.slots[index] is not none { continue }
-    had = plan.hearings[index].cases.filter_map(at => places[at])
-    open = plan.open_slots(index)
-    if had.first_where(place => place.role == role and open.has(place.slot)) is some(place) {
-      plan.place(index, place.slot)
+// Gives an unplaced hearing the first open place that any of its cases has in this role.
+fn keep_place(edit plan: Plan, index: Size, places: [Place?], role: Role) {
+  proved require index < plan.hearings.size
+  proved require every at in plan.hearings[index].cases { at < places.size }
+  claim never panics
+  claim terminates
+  claim plan.hearings == old plan.hearings and plan.morning == old plan.morning
+  claim every other, slot in old plan.slots {
+    if other != index or slot is not none { plan.slots[other] == slot }
+  }
+
+  claim if (old plan.slots)[index] is none {
+    match plan.slots[index] {
+      some(slot) => plan.hearings[index].cases.any(at => places[at] == Place { slot, role })
+      none => every at in plan.hearings[index].cases {
+        if places[at] is some(place) and place.role == role {
+          not (old plan).is_open(index, place.slot)
+        }
+      }
     }
+  }
+
+  if plan.slots[index] is not none { return }
+  had = plan.hearings[index].cases.filter_map(at => places[at])
+  open = plan.open_slots(index)
+  if had.first_where(place => place.role == role and open.has(place.slot)) is some(place) {
+    plan.place(index, place.slot)
+  }
+}
+
+// Gives the cases in one role their places, as far as those are open.
+fn keep_places(edit plan: Plan, cases: [Case], places: [Place?], role: Role) {
+  proved require plan.is_for(cases) and places.size == cases.size
+  claim never panics
+  claim terminates
+  claim plan.hearings == old plan.hearings and plan.morning == old plan.morning
+  claim every index, slot in old plan.slots {
+    if slot is not none { plan.slots[index] == slot }
+  }
+
+  claim every slots: List<Slot> {
+    if is_calendar(plan.morning, cases, slots)
+        and (old plan).agrees_with(slots)
+        and all_stay(places, [role], slots) {
+      plan.agrees_with(slots) and are_placed(plan, places, [role], plan.hearings.size)
+    }
+  }
+
+  for index in 0..plan.hearings.size {
+    invariant plan.hearings == old plan.hearings and plan.morning == old plan.morning
+    invariant every other, slot in old plan.slots {
+      if slot is not none { plan.slots[other] == slot }
+    }
+
+    invariant every slots: List<Slot> {
+      if is_calendar(plan.morning, cases, slots)
+          and (old plan).agrees_with(slots)
+          and all_stay(places, [role], slots) {
+        plan.agrees_with(slots) and are_placed(plan, places, [role], index)
+      }
+    }
+
+    prove is_hearing(cases, plan.hearings[index].cases)
+    prove every slots: List<Slot> {
+      if is_calendar(plan.morning, cases, slots)
+          and plan.agrees_with(slots)
+          and plan.slots[index] is none {
+        every at in plan.hearings[index].cases {
+          at < slots.size and plan.is_open(index, slots[at])
+        }
+      }
+    } by {
+      stays_open(plan, cases, slots, index)
+    }
+
+    keep_place(edit plan, index, places, role)
   }
 }
 
 // The roles keep their places in this order. Whoever is left is placed as a new case would be.
 fn settle(morning: Morning, cases: [Case], places: [Place?], order: [Role]) -> Calendar
     fails Shortage {
+  proved require places.size == cases.size
+  claim if succeeds { result.morning == morning and result.cases == cases }
+  claim succeeds == can_fit(morning, cases)
+  claim never panics
+  claim terminates
+
+  // If any calendar lets the first few roles all stay, this one does.
+  claim every slots: List<Slot> {
+    every count in 0..=order.size {
+      if succeeds
+          and is_calendar(morning, cases, slots)
+          and all_stay(places, order[..count], slots) {
+        all_stay(places, order[..count], result.slots)
+      }
+    }
+  }
+
   var plan = Plan.new(morning, cases)
-  for role in order { keep_places(edit plan, places, role) }
+  spec hearings = plan.hearings
+  for done, role in order {
+    invariant plan.hearings == hearings and plan.morning == morning
+    invariant every slots: List<Slot> {
+      if is_calendar(morning, cases, slots) and all_stay(places, order[..done], slots) {
+        plan.agrees_with(slots)
+      }
+    }
+
+    invariant every slots: List<Slot> {
+      every count in 0..=done {
+        if is_calendar(morning, cases, slots) and all_stay(places, order[..count], slots) {
+          are_kept(plan, places, order[..count])
+        }
+      }
+    }
+
+    keep_places(edit plan, cases, places, role)
+  }
+
   plan.place_the_rest()
   plan.finish(cases)
 }
 
 fn count_moved(calendar: Calendar, places: [Place?], role: Role) -> Size {
+  proved require places.size == calendar.slots.size
+  claim never panics
+  claim if all_stay(places, [role], calendar.slots) { result == 0 }
+
   var count = 0
   for at, had in places {
     if had is some(place) and place.role == role and place.slot != calendar.slots[at] { count += 1 }
@@ -63,6 +217,8 @@ fn count_moved(calendar: Calendar, places: [Place?], role: Role) -> Size {
 
 // Less is better.
 fn upheaval(calendar: Calendar, places: [Place?]) -> List<Size> {
+  proved require places.size == calendar.slots.size
+
   Role.all.map(role => count_moved(calendar, places, role))
 }
 
@@ -73,6 +229,26 @@ pub fn adjust(earlier: Calendar, morning: Morning, cases: [Case]) -> Calendar fa
   claim succeeds == can_fit(morning, cases)
   claim never panics
   claim terminates
+
+  // If every case could keep its time, every case does.
+  claim every slots: List<Slot> {
+    if succeeds
+        and has_distinct_numbers(earlier)
+        and is_calendar(morning, cases, slots)
+        and every at, case in cases { keeps_time(earlier, morning, case, slots[at]) } {
+      every at, case in cases { keeps_time(earlier, morning, case, result.slots[at]) }
+    }
+  }
+
+  // If all but the severed cases could, they do.
+  claim every slots: List<Slot> {
+    if succeeds
+        and has_distinct_numbers(earlier)
+        and is_calendar(morning, cases, slots)
+        and others_keep_times(earlier, morning, cases, slots) {
+      others_keep_times(earlier, morning, cases, result.slots)
+    }
+  }
 
   places = find_places(earlier, morning, cases)
   calendar = settle(morning, cases, places, [:unrelated, :left_behind, :severed])

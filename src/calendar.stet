@@ -64,6 +64,10 @@ pub spec fn has_room(morning: Morning, cases: [Case], slots: [Slot]) -> Bool {
   every slot in 0..morning.slot_count { hearings_in(cases, slots, slot) <= morning.capacity }
 }
 
+pub spec fn is_calendar(morning: Morning, cases: [Case], slots: [Slot]) -> Bool {
+  keeps_rules(morning, cases, slots) and has_room(morning, cases, slots)
+}
+
 // Whether there's any way to give these cases slots in this morning.
 pub spec fn can_fit(morning: Morning, cases: [Case]) -> Bool {
   any slots: List<Slot> {

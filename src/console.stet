@@ -244,7 +244,7 @@ fn Desk.join(edit self, members: [Size]) {
 fn Desk.sever(edit self, at: Size) {
   claim is_severed(old @cases(), @cases(), at)
 
-  @session.edit_docket((edit docket) => docket.sever(at))
+  @session.sever(at)
   @print_hearing(at)
 }
 

@@ -143,6 +143,7 @@ pub fn Docket.join_all(edit self, named: [Size]) {
 pub fn Docket.sever(edit self, at: Size) {
   require at < @cases.size
   claim is_severed(old @cases, @cases, at)
+  claim every case in old @cases { case.hearing != @cases[at].hearing }
 
   @cases[at].hearing = @next_hearing
   @next_hearing += 1

@@ -1,9 +1,9 @@
 // A calendar in the making. Hearings are placed one at a time, and never where that would leave
 // another with no slot before its deadline. So a plan that can be started can always be finished.
-part proofs/plan, proofs/plan_finishes
+part proofs/plan, proofs/plan_finishes, proofs/plan_stays_open
 
 import ./calendar {
-  Calendar, can_fit, has_room, hearings_in, is_in_time, keeps_rules, opens_hearing,
+  Calendar, can_fit, has_room, hearings_in, is_calendar, is_in_time, keeps_rules, opens_hearing,
 }
 import ./docket { Case, are_together, is_hearing }
 import ./interpreters
@@ -100,9 +100,7 @@ fn last_slot_for(morning: Morning, cases: [Case], members: [Size]) -> Slot {
 // Returns a plan with nothing placed.
 pub fn Plan.new(morning: Morning, cases: [Case]) -> Plan fails Shortage {
   claim if succeeds {
-    result.morning == morning
-      and are_hearings_of(morning, cases, result.hearings)
-      and result.slots.all(slot => slot is none)
+    result.morning == morning and result.is_for(cases) and result.slots.all(slot => slot is none)
   }
 
   claim if fails { not can_fit(morning, cases) }
@@ -188,7 +186,13 @@ fn shortage_by(morning: Morning, hearings: [Hearing], last_slot: Slot) -> Shorta
 
 // Returns the slots where an unplaced hearing may go. There's always at least one.
 pub fn Plan.open_slots(self, hearing: Size) -> List<Slot> {
+  proved require hearing < @hearings.size
+  claim never panics
   claim every slot in result { @is_open(hearing, slot) }
+  claim every slot: Slot {
+    if @is_open(hearing, slot) { result.has(slot) }
+  }
+
   claim if @slots[hearing] is none { not result.is_empty() }
 
   last_slot = @hearings[hearing].last_slot
@@ -209,6 +213,10 @@ pub fn Plan.open_slots(self, hearing: Size) -> List<Slot> {
   var open = List<Slot>()
   for slot in reverse 0..last_slot + 1 {
     invariant every found in open { @is_open(hearing, found) }
+    invariant every later: Slot {
+      if later >= slot and @is_open(hearing, later) { open.has(later) }
+    }
+
     invariant every later in slot..last_slot { slack[later] > 0 }
     invariant if @slots[hearing] is none and open.is_empty() and slot <= last_slot {
       slack_at(@morning, @load, @due, slot - 1) > 0
@@ -301,17 +309,29 @@ pub fn Plan.place_cheaply(edit self, hearing: Size, near: Slot) {
     if other == hearing { slot is not none } else { slot == (old @slots)[other] }
   }
 
-  best = @open_slots(hearing).min_by(slot => {
-    cost = @cost_of(@hearings[hearing].languages, slot)
+  @place(hearing, @cheapest(@hearings[hearing].languages, @open_slots(hearing), near))
+}
+
+fn Plan.cheapest(self, languages: [Size], slots: [Slot], near: Slot) -> Slot {
+  proved require languages.all(language => language < @demand.size)
+  proved require not slots.is_empty() and slots.all(slot => slot < @morning.slot_count)
+  claim never panics
+  claim slots.has(result)
+
+  best = slots.min_by(slot => {
+    cost = @cost_of(languages, slot)
     (cost.hours, cost.spread, (slot - near).abs(), slot)
   })
 
-  @place(hearing, best else panic("a plan can always be finished"))
+  best else panic("there's a slot to choose")
 }
 
 // Places the hearings that have no slot yet, each as cheaply and then as early as it can.
 pub fn Plan.place_the_rest(edit self) {
   claim @is_complete()
+  claim every index, slot in old @slots {
+    if slot is not none { @slots[index] == slot }
+  }
 
   for hearing in 0..@hearings.size {
     if @slots[hearing] is none { @place_cheaply(hearing, near: 0) }
@@ -322,7 +342,7 @@ pub fn Plan.place_the_rest(edit self) {
 pub fn Plan.finish(self, cases: [Case]) -> Calendar {
   proved require @is_complete() and are_hearings_of(@morning, cases, @hearings)
   claim never panics
-  claim result.morning == @morning and result.cases == cases
+  claim result.morning == @morning and result.cases == cases and @agrees_with(result.slots)
 
   var slots = List<Slot>.filled(cases.size, 0)
   for index, hearing in @hearings {

@@ -1,7 +1,7 @@
 // What the clerk is working on: the cases, the morning, and the calendar that follows from them.
 import ./adjusting
-import ./calendar { Breach, Calendar, can_fit }
-import ./docket { Docket }
+import ./calendar { Breach, Calendar, can_fit, is_calendar }
+import ./docket { Docket, is_severed }
 import ./grouping
 import ./morning { Morning, Slot, usual_morning }
 import ./plan { Plan, Shortage }
@@ -90,8 +90,50 @@ pub fn Session.edit_docket(edit self, change: fn(edit Docket)) {
   @stage = adjusted(@stage, @morning, @docket)
 }
 
+spec fn moves_only(at: Size, before: [Slot], after: [Slot]) -> Bool {
+  after.size == before.size and every other, slot in after { other == at or slot == before[other] }
+}
+
+pub fn Session.sever(edit self, at: Size) {
+  require at < @docket.cases.size
+  claim is_severed(old @docket.cases, @docket.cases, at) and @morning == old @morning
+
+  // If the severed case fits in a slot with room, no other case moves.
+  claim every slots: List<Slot> {
+    if old @stage is :current(was)
+        and is_calendar(@morning, @docket.cases, slots)
+        and moves_only(at, was.slots, slots) {
+      @stage is :current(now) and moves_only(at, was.slots, now.slots)
+    }
+  }
+
+  @docket.sever(at)
+  @stage = adjusted(@stage, @morning, @docket)
+}
+
+// Whether each case that was heard at the start of one of this morning's slots still is.
+spec fn keeps_clock_times(was: Calendar, morning: Morning, slots: [Slot]) -> Bool {
+  slots.size == was.slots.size and every at, slot in slots {
+    if morning.start
+        <= was.morning.start + 30 * was.slots[at]
+        < morning.start + 30 * morning.slot_count {
+      morning.start + 30 * slot == was.morning.start + 30 * was.slots[at]
+    }
+  }
+}
+
 pub fn Session.set_morning(edit self, morning: Morning) {
   claim @morning == morning and @docket == old @docket
+
+  // If the cases whose slots are still there could all keep their times, they do.
+  claim every slots: List<Slot> {
+    if old @stage is :current(was)
+        and (morning.start - was.morning.start) % 30 == 0
+        and is_calendar(morning, @docket.cases, slots)
+        and keeps_clock_times(was, morning, slots) {
+      @stage is :current(now) and keeps_clock_times(was, morning, now.slots)
+    }
+  }
 
   @morning = morning
   @stage = adjusted(@stage, @morning, @docket)

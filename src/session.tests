@@ -55,14 +55,14 @@ fn crowded() -> Session {
 
 test "if another hearing has to move, the severed case stays if it then can" {
   var session = crowded()
-  session.edit_docket((edit docket) => docket.sever(1))
+  session.sever(1)
   expect session.slots() == [0, 0, 2, 1, 1]
 }
 
 test "but it moves if that spares a second hearing" {
   var session = crowded()
   session.edit_docket((edit docket) => docket.set_deadline(2, 10 * 60))
-  session.edit_docket((edit docket) => docket.sever(1))
+  session.sever(1)
   expect session.slots() == [0, 1, 0, 1, 2]
 }
 
