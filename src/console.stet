@@ -41,6 +41,13 @@ pub fn Desk.resume(edit self, file: Path, take work: Work) {
 
 // Saves any change to the draft, if there is one.
 pub fn Desk.save(edit self) {
+  claim (old @draft is not none) == DraftFile.save called
+  claim before DraftFile.save(_, work) {
+    work.session == old @session and work.published == old @published
+  }
+
+  claim @session == old @session and @published == old @published
+
   if edit @draft is some(file) { file.save(Work { session: @session, published: @published }) }
 }
 

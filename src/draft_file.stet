@@ -67,6 +67,15 @@ fn not_saved(reason: Str) -> Refusal {
 
 // Does nothing unless the work has changed.
 pub fn DraftFile.save(edit self, take work: Work) {
+  // It writes this work to the draft's own file, and only when that's none of the others.
+  claim never uses files except [files.read, io.save]
+  claim before io.save(path, saved) { path == old @path and saved == drafts.encode(old work).bytes }
+  claim before io.save(_, _) { last DraftFile.is_another_file returned false }
+
+  // A change is either saved or reported.
+  claim if old work != old @latest { succeeds == io.save returned _ and @is_saved == succeeds }
+  claim @latest == old work
+
   if work == @latest { return }
   (@latest, @is_saved) = (work, false)
 

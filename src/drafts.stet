@@ -81,3 +81,24 @@ pub fn decode(contents: [u8]) -> Work fails Flaw {
   if not could_be_entered(saved) { fail Flaw.not_whole }
   restored_work(saved)
 }
+
+// Why a calendar is withdrawn isn't saved, but worked out again.
+spec fn is_same_work(first: Work, second: Work) -> Bool {
+  first.session.docket == second.session.docket
+    and first.session.morning == second.session.morning
+    and first.session.latest_calendar() == second.session.latest_calendar()
+    and (first.session.stage is :current(_)) == (second.session.stage is :current(_))
+    and first.session.has_moves == second.session.has_moves
+    and first.published == second.published
+}
+
+proof fn is_restored(work: Work) {
+  claim is_same_work(restored_work(saved_work(work)), work) catch _ { false }
+}
+
+pub proof fn reads_back(work: Work) {
+  require could_be_entered(saved_work(work))
+  claim is_same_work(decode(encode(work)), work) catch _ { false }
+
+  is_restored(work)
+}

@@ -4,7 +4,7 @@ import ./calendar { Breach, Calendar, can_fit, is_calendar }
 import ./docket { Docket, is_severed }
 import ./grouping
 import ./morning { Morning, Slot, usual_morning }
-import ./plan { Plan, Shortage }
+import ./plan { Shortage }
 
 // A calendar is withdrawn while the cases don't fit. It's kept so that it can come back, with the
 // clerk's moves, once they do.
@@ -44,11 +44,8 @@ pub fn Session.restore(
     return Session { docket, morning, stage: :current(calendar), has_moves }
   }
 
-  _ = Plan.new(morning, docket.cases) catch shortage {
-    return Session { docket, morning, stage: :withdrawn(calendar, shortage), has_moves }
-  }
-
-  none
+  stage = adjusted(:current(calendar), morning, docket)
+  if stage is :withdrawn(_, _) { Session { docket, morning, stage, has_moves } } else { none }
 }
 
 // Returns the calendar even if it's withdrawn.
