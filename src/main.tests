@@ -216,6 +216,17 @@ test "a severed case also gives way when a withdrawn calendar comes back" with s
   })
 }
 
+test "a case that has a new hearing for another reason isn't taken for a severed one"
+    with scenarios {
+  meanwhile = each("add X\njoin X C", "add X\nremove C\nadd C Spanish\nremove X", "sever C")
+  with_tool(() => {
+    result =
+      typing([full_slot, "morning 9:00 9:30", "group\nsever B", meanwhile, "morning 9:00 10:00"])
+    expect result.stdout.contains("is back.\nB is now in the 09:30-10:00 slot.\n")
+    expect not result.stdout.contains("C is now in the 09:30")
+  })
+}
+
 test "an earlier start moves nobody, and a later one moves only those whose slots are gone"
     with scenarios {
   with_tool(() => {
