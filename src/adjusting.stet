@@ -29,8 +29,27 @@ pub spec fn keeps_time(earlier: Calendar, morning: Morning, case: Case, slot: Sl
   }
 }
 
-pub spec fn has_new_hearing(earlier: Calendar, case: Case) -> Bool {
+pub spec fn was_in(earlier: Calendar, case: Case, hearing: Int) -> Bool {
+  earlier.cases.any(known => known.number == case.number and known.hearing == hearing)
+}
+
+// Whether two cases that shared an earlier hearing no longer share one.
+pub spec fn is_parted(earlier: Calendar, cases: [Case], hearing: Int) -> Bool {
+  cases.any(
+    one => cases.any(
+      other => was_in(earlier, one, hearing)
+        and was_in(earlier, other, hearing)
+        and one.hearing != other.hearing
+    )
+  )
+}
+
+// Whether a case has left its co-defendants for a new hearing.
+pub spec fn is_severed_since(earlier: Calendar, cases: [Case], case: Case) -> Bool {
   earlier.cases.all(known => known.hearing != case.hearing)
+    and earlier.cases.any(
+      known => known.number == case.number and is_parted(earlier, cases, known.hearing)
+    )
 }
 
 // Whether every case keeps its time, apart from any that have been severed.
@@ -41,7 +60,7 @@ pub spec fn others_keep_times(
   slots: [Slot],
 ) -> Bool {
   slots.size == cases.size and every at, case in cases {
-    has_new_hearing(earlier, case) or keeps_time(earlier, morning, case, slots[at])
+    is_severed_since(earlier, cases, case) or keeps_time(earlier, morning, case, slots[at])
   }
 }
 
@@ -51,7 +70,7 @@ fn find_places(earlier: Calendar, morning: Morning, cases: [Case]) -> List<Place
   claim terminates
   claim result.size == cases.size
   claim if has_distinct_numbers(earlier) {
-    every at, place in result { is_place_of(earlier, morning, cases[at], place) }
+    every at, place in result { is_place_of(earlier, morning, cases, cases[at], place) }
   }
 
   var positions = Map<Text, Size>()
@@ -62,19 +81,32 @@ fn find_places(earlier: Calendar, morning: Morning, cases: [Case]) -> List<Place
     positions[case.number] = at
   }
 
-  hearings = Set.of(earlier.cases.map(case => case.hearing))
-  var parted = Set<Int>()
-  for case in cases {
-    if not hearings.has(case.hearing) and positions.get(case.number) is some(was) {
-      parted.add(earlier.cases[was].hearing)
+  // An earlier hearing is parted if its cases are now in more than one.
+  var successors = Map<Int, Int>(), parted = Set<Int>()
+  for done, case in cases {
+    invariant every hearing, now in successors {
+      cases[..done].any(seen => was_in(earlier, seen, hearing) and seen.hearing == now)
     }
+
+    invariant every hearing in parted { is_parted(earlier, cases, hearing) }
+    invariant every seen in cases[..done] {
+      if positions.get(seen.number) is some(was) {
+        parted.has(earlier.cases[was].hearing)
+          or successors.get(earlier.cases[was].hearing) == seen.hearing
+      }
+    }
+
+    was = positions.get(case.number) else continue
+    hearing = earlier.cases[was].hearing
+    if successors.get_or_insert(hearing, case.hearing) != case.hearing { parted.add(hearing) }
   }
 
+  hearings = Set.of(earlier.cases.map(case => case.hearing))
   cases.map(case => {
     was = try positions.get(case.number)
     slot = try morning.slot_replacing(earlier.morning, earlier.slots[was])
-    if not hearings.has(case.hearing) { return Place { slot, role: :severed } }
-    Place { slot, role: if parted.has(case.hearing) { :left_behind } else { :unrelated } }
+    if not parted.has(earlier.cases[was].hearing) { return Place { slot, role: :unrelated } }
+    Place { slot, role: if hearings.has(case.hearing) { :left_behind } else { :severed } }
   })
 }
 

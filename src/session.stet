@@ -1,7 +1,9 @@
 // What the clerk is working on: the cases, the morning, and the calendar that follows from them.
+part proofs/session
+
 import ./adjusting
-import ./calendar { Breach, Calendar, can_fit, is_calendar }
-import ./docket { Docket, is_severed }
+import ./calendar { Breach, Calendar, can_fit, hearings_in, is_calendar, opens_hearing }
+import ./docket { Case, Docket, are_together, is_severed }
 import ./grouping
 import ./morning { Morning, Slot, usual_morning }
 import ./plan { Shortage }
@@ -105,6 +107,7 @@ pub fn Session.sever(edit self, at: Size) {
   }
 
   @docket.sever(at)
+  proof gives_way_or_fits(@stage, @docket.cases, at)
   @stage = adjusted(@stage, @morning, @docket)
 }
 

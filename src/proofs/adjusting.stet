@@ -1,12 +1,18 @@
 // Terms for the proof that nobody moves without need.
 part of adjusting
 
-spec fn is_place_of(earlier: Calendar, morning: Morning, case: Case, place: Place?) -> Bool {
+spec fn is_place_of(
+  earlier: Calendar,
+  morning: Morning,
+  cases: [Case],
+  case: Case,
+  place: Place?,
+) -> Bool {
   (every slot: Slot {
     keeps_time(earlier, morning, case, slot) == (place is none or place?.slot == slot)
   })
     and if place is some(had) {
-      (had.role is :severed) == has_new_hearing(earlier, case)
+      (had.role is :severed) == is_severed_since(earlier, cases, case)
     } else {
       true
     }
