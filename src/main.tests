@@ -580,6 +580,16 @@ test "Ctrl-C cancels a question, and not the session" with scenarios {
   })
 }
 
+test "Esc cancels a menu, even after a dash" with scenarios {
+  typed = each("", "cr\u{2013}")
+  with_tool(() => {
+    app = start_at_terminal("")
+    press(app, "add CR-1\rgroup\rmove\r", "Move which case?")
+    press(app, "{typed}\u{1b}", "The calendar is unchanged.")
+    press(app, "list\r", "1 case on the docket.")
+  })
+}
+
 test "each line of a paste is a command" with scenarios {
   with_tool(() => {
     app = start_at_terminal("")
