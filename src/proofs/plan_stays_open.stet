@@ -60,8 +60,6 @@ proof fn has_slack(plan: Plan, cases: [Case], slots: [Slot], index: Size, later:
   )
   prove indexes.count(i => i == index or is_counted(plan.hearings, plan.slots, i, later + 1))
     <= indexes.count(i => is_heard_in(plan.hearings[i], slots, 0, later + 1))
-  prove indexes.count(i => is_heard_in(plan.hearings[i], slots, 0, later + 1))
-    == plan.hearings.count(hearing => is_heard_in(hearing, slots, 0, later + 1))
 }
 
 proof fn has_a_free_place(plan: Plan, cases: [Case], slots: [Slot], index: Size, slot: Slot) {
@@ -72,7 +70,6 @@ proof fn has_a_free_place(plan: Plan, cases: [Case], slots: [Slot], index: Size,
 
   indexes = range_list(0, plan.hearings.size)
   one_slot_holds(plan.morning, cases, plan.hearings, slots, slot)
-  prove plan.load[slot] == indexes.count(i => plan.slots[i] == slot)
   count_differs_at(
     indexes,
     index,
@@ -81,8 +78,6 @@ proof fn has_a_free_place(plan: Plan, cases: [Case], slots: [Slot], index: Size,
   )
   prove indexes.count(i => i == index or plan.slots[i] == slot)
     <= indexes.count(i => is_heard_in(plan.hearings[i], slots, slot, slot + 1))
-  prove indexes.count(i => is_heard_in(plan.hearings[i], slots, slot, slot + 1))
-    == plan.hearings.count(hearing => is_heard_in(hearing, slots, slot, slot + 1))
 }
 
 pub proof fn stays_open(plan: Plan, cases: [Case], slots: [Slot], index: Size) {
@@ -92,10 +87,7 @@ pub proof fn stays_open(plan: Plan, cases: [Case], slots: [Slot], index: Size) {
     at < slots.size and plan.is_open(index, slots[at])
   }
 
-  prove is_hearing(cases, plan.hearings[index].cases)
-
   slot = slots[plan.hearings[index].cases[0]]
-  prove every at in plan.hearings[index].cases { at < slots.size and slots[at] == slot }
   has_a_free_place(plan, cases, slots, index, slot)
   prove every later in slot..plan.hearings[index].last_slot {
     slack_at(plan.morning, plan.load, plan.due, later) > 0
