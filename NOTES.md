@@ -27,7 +27,7 @@ None.
 - Grouping again asks first if it would undo the clerk's moves.
 - A move to a full slot trades places with a hearing that the clerk picks. The rules apply to both.
 - A change to the cases or the morning adjusts the calendar, and says which cases moved. A hearing keeps its clock time unless that slot is now too late, gone, too full, or needed by a more urgent hearing. It's then placed as a new case would be.
-- When severing overfills a slot, only the severed case moves, and it's placed as a new case would be. If no slot with room meets its deadline, only its former co-defendants move. Other hearings move only if that's impossible too. The same goes for a withdrawn calendar that comes back.
+- When severing overfills a slot, only the severed case moves, and it's placed as a new case would be. If no slot with room meets its deadline, only its former co-defendants move. Other hearings move only if that's impossible too, and the parted cases then stay unless moving spares other cases. The same goes for a withdrawn calendar that comes back.
 - When any other change leaves a slot too full, and deadlines don't decide, the hearing that was entered last gives way.
 - If the morning's start changes by something other than whole half-hours, the slots shift with it. A withdrawn calendar that comes back is compared with the morning that it last had.
 - A change is recorded even if the cases then don't fit. The calendar is withdrawn, and can't be shown, changed or published, until they fit again.
@@ -35,7 +35,7 @@ None.
 - Publishing saves the calendar as a text file. Nothing else touches that file, even a change that withdraws the calendar.
 - Once something has been published, each change that leaves the calendar withdrawn, or printing differently from the one last published, ends with `The published calendar is out of date.` So does opening such a draft. A command that changes nothing doesn't repeat it.
 - With `--draft`, each change is saved before the next command is read, and a crash leaves the old draft or the new one. Without it, nothing is kept between runs.
-- A draft has the cases, the morning, the calendar even if it's withdrawn, whether the clerk has moved a case, and what was last published. It doesn't have `--out` or the `--cases` list.
+- A draft has the cases, the morning, the calendar even if it's withdrawn, whether the clerk has moved a case, and what was last published. It doesn't have `--out` or the `--cases` list, so what was last published counts even if it went to another file.
 - A draft that can't be read, isn't whole, breaks a rule, or is also the published file or the `--cases` list is refused at the start, and left as it is.
 - If saving fails, the change stands, the clerk is told, and the next change tries again. A piped run then ends with exit code 1, even if a later save works.
 - At a terminal, it takes two quits in a row to leave with changes that are neither published nor saved in a draft. Any line between them, even one that's blank, mistyped or abandoned by Ctrl-C, starts the count again.

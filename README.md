@@ -68,19 +68,24 @@ Proved:
 - **The docket.** Adding, removing, joining or severing a case, or setting its language or deadline, makes that change to the cases named, and no other. A new case has a hearing of its own and no deadline, and no number is on the docket twice. No other command changes the docket.
 - **The calendar.** Every calendar gives each case one slot in the morning, has co-defendants in one slot, ends each in-custody case's slot by its deadline, and overfills no slot. One that hasn't been withdrawn has the present cases and morning.
 - **Finding one.** The search always ends, never crashes, and finds a calendar whenever there is one. So a calendar is withdrawn just while the cases can't fit.
+- **Staying put.** If a severed case fits in a slot with room, no other case moves. When the morning's start stays the same or changes by whole half-hours, and the cases whose slots are still there could all keep their times, they do. Both are about a calendar that isn't withdrawn.
 - **Moves.** A move that's made puts the chosen case in the chosen slot. It moves nothing else but that case's co-defendants and, if the slot is full, one hearing that takes the case's old slot. The calendar refuses the proposed slots only if they break a rule or overfill a slot.
 - **Refusals.** A move that's canceled, or any command that's refused, leaves the cases, the morning and the calendar as they were.
 - **Interpreters.** Every case that needs an interpreter has a booking in its language that covers its slot. Each booked hour starts with a case that needs it, and no fewer hours could serve the cases in the slots that they have.
-- **Publishing.** Only `publish` changes a file. It saves the current calendar's text, and only after its question was confirmed.
+- **Publishing.** Only `publish` and saving the draft change a file. `publish` saves the current calendar's text, and only after its question was confirmed.
+- **Drafts.** A save writes the present work to the draft's own file, after checking that it's none of your others, and is reported if it fails. What it writes reads back as the same cases, morning, calendar, moves and last published calendar, so long as the numbers and languages are ones that could be typed. Whatever a file holds, a calendar that's opened from it keeps the rules above, which are checked on every opening.
 
 Only tested:
-- Reading commands, case numbers, times, languages and answers, including what counts as a yes and what a menu's choice stands for, completion, and which spellings are the same number or language.
+- Reading commands, case numbers, the day's list, times, languages and answers, including what counts as a yes and what a menu's choice stands for, completion, and which spellings are the same number or language.
 - That `morning`, `group`, `move` and `publish` go ahead when they should, and with what was typed.
 - That a fair move is proposed in full, with its co-defendants after a yes, and so isn't refused.
 - All that's printed: the calendar's text, the reason for a refusal, and telling the clerk which cases moved.
-- That a change to the cases or the morning moves no hearing without need.
+- That no hearing moves without need after any other change, or when a withdrawn calendar comes back. Who gives way if someone has to, and where they go.
+- Saying when the published calendar is out of date.
+- That each change is saved before the next command, that the console carries on from a draft that it has read, and that whatever is typed can be read from one again.
+- Telling whether two names are one file, and refusing a draft that isn't whole.
 - How well the cases are grouped. The search finds the fewest hours on a sample of small dockets, but doesn't promise to, and can book a few hours too many for a thousand cases or more.
 - The questions and warnings before grouping again or quitting.
-- That a crash while publishing leaves the old file or the new one.
+- That a crash while publishing or saving leaves the old file or the new one.
 
-Random runs of commands, on up to five cases and a morning that changes, are compared after every step with a plain model in src/model.tests. The longer proofs are in src/proofs/.
+Random runs of commands, on up to five cases and a morning that changes, are compared after every step with a plain model in src/model.tests. Some are killed along the way, and opened again from a draft. The longer proofs are in src/proofs/.
