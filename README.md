@@ -73,7 +73,7 @@ Proved:
 - **Refusals.** A move that's canceled, or any command that's refused, leaves the cases, the morning and the calendar as they were.
 - **Interpreters.** Every case that needs an interpreter has a booking in its language that covers its slot. Each booked hour starts with a case that needs it, and no fewer hours could serve the cases in the slots that they have.
 - **Publishing.** Only `publish` and saving the draft change a file. `publish` saves the current calendar's text, and only after its question was confirmed.
-- **Drafts.** A save writes the present work to the draft's own file, after checking that it's none of your others, and is reported if it fails. What it writes reads back as the same cases, morning, calendar, moves and last published calendar, so long as the numbers and languages are ones that could be typed. Whatever a file holds, a calendar that's opened from it keeps the rules above, which are checked on every opening.
+- **Drafts.** A save writes the present work to the draft's own file, after checking that it's none of your others. What it writes reads back as the same cases, morning, calendar, moves and last published calendar, so long as the numbers and languages are ones that could be typed. Whatever a file holds, a calendar that's opened from it keeps the rules above, which are checked on every opening.
 
 Only tested:
 - Reading commands, case numbers, the day's list, times, languages and answers, including what counts as a yes and what a menu's choice stands for, completion, and which spellings are the same number or language.
