@@ -170,6 +170,8 @@ fn find_slack(morning: Morning, load: [Int], due: [Int]) -> List<Int> {
       and spare == slack_at(morning, load, due, slot - 1)
     invariant -slot * (1 << 49) <= spare <= slot * (1 << 32)
 
+    prove load[..slot + 1].sum() == load[..slot].sum() + placed
+    prove due[..slot + 1].sum() == due[..slot].sum() + due[slot]
     spare += Int(morning.capacity) - placed - due[slot]
     slack.push(spare)
   }
@@ -213,8 +215,8 @@ pub fn Plan.open_slots(self, hearing: Size) -> List<Slot> {
   var open = List<Slot>()
   for slot in reverse 0..last_slot + 1 {
     invariant every found in open { @is_open(hearing, found) }
-    invariant every later: Slot {
-      if later >= slot and @is_open(hearing, later) { open.has(later) }
+    invariant every later in slot..last_slot + 1 {
+      if @load[later] < @morning.capacity { open.has(later) }
     }
 
     invariant every later in slot..last_slot { slack[later] > 0 }
