@@ -14,6 +14,8 @@ None.
 8. A draft that's opened again has every change that was saved, and its calendar keeps every rule.
 9. Saving a draft never touches another file.
 10. If a severed case fits in a slot with room, no other case moves.
+11. No case is ever on the calendar at a time when its interpreter isn't available.
+12. The calendar is withdrawn only when no calendar could keep every rule.
 
 ## Other rules
 - A slot is 30 minutes. The morning runs from 9:00 to 12:00 with four hearings in a slot, until the clerk says otherwise. Co-defendants count as one hearing, however many they are.
@@ -22,20 +24,24 @@ None.
 - A case needs at most one language. A case number is any one word, and is kept in capitals. Wherever it's read, any dash or minus sign in it is a hyphen.
 - Characters that can't be seen, such as a zero-width space, are left out of what's typed or on the `--cases` list. Control characters are refused.
 - A co-defendant's co-defendants are all heard together.
-- An interpreter's hour may start with any slot, and may run past the end of the morning. Hours that touch are printed as one block.
+- A case's whole slot lies within its interpreter's hours, which needn't line up with the slots or the morning. Co-defendants need one slot that suits all of their languages and deadlines.
+- Hours can be set for any language but English, with or without a case in it, and stay until they're cleared. A language that has hours is known. `interpreter` lists them alphabetically, whatever their capitals and accents.
+- `interpreter` doesn't take a new language whose name ends in a time, since that's one time too many.
+- A booked hour may start with any slot, and may run past the end of the morning. A block that would run past its interpreter's END starts just enough earlier to end then, even before the morning, but never before START, so it may still run over. Blocks that touch are printed as one, and are listed by their printed start.
 - Grouping prefers fewer interpreter hours, then each language closer together, then earlier slots. The same cases, entered in the same order, get the same calendar. A few spare hours on a thousand cases are acceptable.
 - Grouping again asks first if it would undo the clerk's moves.
-- A move to a full slot trades places with a hearing that the clerk picks. The rules apply to both.
-- A change to the cases or the morning adjusts the calendar, and says which cases moved. A hearing keeps its clock time unless that slot is now too late, gone, too full, or needed by a more urgent hearing. It's then placed as a new case would be.
-- When severing overfills a slot, only the severed case moves, and it's placed as a new case would be. If no slot with room meets its deadline, only its former co-defendants move. Other hearings move only if that's impossible too, and the parted cases then stay unless moving spares other cases. The same goes for a withdrawn calendar that comes back.
-- When any other change leaves a slot too full, and deadlines don't decide, the hearing that was entered last gives way.
+- A move to a full slot trades places with a hearing that the clerk picks. The rules apply to both. No trade is offered if the moved hearing itself would be late or outside its interpreters' hours.
+- A change to the cases, the morning or an interpreter's hours adjusts the calendar, and says which cases moved. A hearing keeps its clock time unless that slot is now too late, outside its interpreters' hours, gone, too full, or needed by a hearing that can't otherwise be heard. It's then placed as a new case would be.
+- When severing overfills a slot, only the severed case moves, and it's placed as a new case would be. If no slot with room meets its deadline and its interpreter's hours, only its former co-defendants move. Other hearings move only if that's impossible too, and the parted cases then stay unless moving spares other cases. The same goes for a withdrawn calendar that comes back.
+- When any other change leaves a slot too full, and deadlines and interpreters' hours don't decide, the hearing that was entered last gives way.
 - If the morning's start changes by something other than whole half-hours, the slots shift with it. A withdrawn calendar that comes back is compared with the morning that it last had.
 - A change is recorded even if the cases then don't fit. The calendar is withdrawn, and can't be shown, changed or published, until they fit again.
+- The interpreters' hours are only given as the reason if the cases would fit without them. The reason is then the first hearing that no slot suits, or else the shortest, and then earliest, run of slots that more hearings need than it holds.
 - A case that's on the `--cases` list but wasn't added doesn't stop publishing, and one that isn't on it can still be added.
 - Publishing saves the calendar as a text file. Nothing else touches that file, even a change that withdraws the calendar.
 - Once something has been published, each change that leaves the calendar withdrawn, or printing differently from the one last published, ends with `The published calendar is out of date.` So does opening such a draft. A command that changes nothing doesn't repeat it.
 - With `--draft`, each change is saved before the next command is read, and a crash leaves the old draft or the new one. Without it, nothing is kept between runs.
-- A draft has the cases, the morning, the calendar even if it's withdrawn, whether the clerk has moved a case, and what was last published. It doesn't have `--out` or the `--cases` list, so what was last published counts even if it went to another file.
+- A draft has the cases, the morning, the interpreters' hours, the calendar even if it's withdrawn, whether the clerk has moved a case, and what was last published. It doesn't have `--out` or the `--cases` list, so what was last published counts even if it went to another file. One from before there were hours opens with none set.
 - A draft that can't be read, isn't whole, breaks a rule, or is also the published file or the `--cases` list is refused at the start, and left as it is.
 - If saving fails, the change stands, the clerk is told, and the next change tries again. A piped run then ends with exit code 1, even if a later save works.
 - At a terminal, it takes two quits in a row to leave with changes that are neither published nor saved in a draft. Any line between them, even one that's blank, mistyped or abandoned by Ctrl-C, starts the count again.
