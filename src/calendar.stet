@@ -24,6 +24,9 @@ pub type Calendar {
     if case.deadline is some(deadline) { @morning.start + 30 * (@slots[at] + 1) <= deadline }
   }
 
+  // No case is heard, even for part of its slot, while its interpreter isn't available.
+  claim every at, case in @cases { is_within_hours(@morning, case, @slots[at]) }
+
   // No slot has more hearings than it holds.
   claim has_room(@morning, @cases, @slots)
 
@@ -32,7 +35,17 @@ pub type Breach =
   | outside_morning(case: Size)
   | split(case: Size, other: Size)
   | late(case: Size)
+  | no_interpreter(case: Size)
   | overfull(Slot)
+
+// Whether a whole slot lies within any hours that are set for a case's language.
+pub spec fn is_within_hours(morning: Morning, case: Case, slot: Int) -> Bool {
+  every hours in morning.hours {
+    if case.language == hours.language {
+      hours.start <= morning.start + 30 * slot and morning.start + 30 * (slot + 1) <= hours.end
+    }
+  }
+}
 
 // The rules, as the spec and NOTES.md word them.
 pub spec fn keeps_rules(morning: Morning, cases: [Case], slots: [Slot]) -> Bool {
@@ -46,6 +59,7 @@ pub spec fn keeps_rules(morning: Morning, cases: [Case], slots: [Slot]) -> Bool 
     and (every at, case in cases {
       if case.deadline is some(deadline) { morning.start + 30 * (slots[at] + 1) <= deadline }
     })
+    and every at, case in cases { is_within_hours(morning, case, slots[at]) }
 }
 
 // Whether a case is in a slot, and is the first of its co-defendants there.
@@ -80,6 +94,15 @@ pub fn is_in_time(morning: Morning, case: Case, slot: Slot) -> Bool {
   morning.end_of(slot) <= deadline
 }
 
+pub fn has_interpreter(morning: Morning, case: Case, slot: Slot) -> Bool {
+  claim result == is_within_hours(morning, case, slot)
+
+  morning.hours.all(hours => {
+    case.language != hours.language
+      or (hours.start <= morning.start_of(slot) and morning.end_of(slot) <= hours.end)
+  })
+}
+
 fn find_broken_rule(morning: Morning, cases: [Case], slots: [Slot]) -> Breach? {
   require slots.size == cases.size
   claim (result is none) == keeps_rules(morning, cases, slots)
@@ -88,6 +111,7 @@ fn find_broken_rule(morning: Morning, cases: [Case], slots: [Slot]) -> Breach? {
   for at, case in cases {
     if slots[at] >= morning.slot_count { return :outside_morning(at) }
     if not is_in_time(morning, case, slots[at]) { return :late(at) }
+    if not has_interpreter(morning, case, slots[at]) { return :no_interpreter(at) }
     for other in 0..at {
       if cases[other].hearing == case.hearing and slots[other] != slots[at] {
         return :split(other, at)
@@ -137,7 +161,7 @@ pub fn Calendar.new(morning: Morning, cases: [Case], slots: [Slot]) -> Calendar 
 
   if find_broken_rule(morning, cases, slots) is some(breach) { fail breach }
   if find_overfull_slot(morning, cases, slots) is some(slot) { fail Breach.overfull(slot) }
-  Calendar { morning, cases, slots }
+  Calendar { morning: copy morning, cases, slots }
 }
 
 // Gives the cases new slots, all at once, so that co-defendants can move together and two hearings

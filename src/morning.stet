@@ -1,4 +1,4 @@
-// The court's morning, which is a run of half-hour slots.
+// The court's morning, which is a run of half-hour slots, and when its interpreters are there.
 
 pub const slot_minutes = 30
 pub const slots_per_hour = 2
@@ -12,8 +12,12 @@ pub type Slot = Int where 0 <= it < minutes_per_day / slot_minutes
 
 pub type Capacity = u32 where it >= 1
 
-// `capacity` is the number of hearings that one slot holds.
-pub data Morning { start: Minute, slot_count: Slot, capacity: Capacity }
+// When the interpreter of one language is available.
+pub data Hours { language: Text, start: Minute, end: Minute } where start < end
+
+// `capacity` is the number of hearings that one slot holds. `hours` is sorted by language, and a
+// language that isn't in it is available all morning.
+pub data Morning { start: Minute, slot_count: Slot, capacity: Capacity, hours: List<Hours> = [] }
   where slot_count >= 1 and start + slot_count * slot_minutes < minutes_per_day
 
 pub const usual_morning = Morning { start: 9 * 60, slot_count: 6, capacity: 4 }
@@ -35,6 +39,27 @@ pub fn Morning.between(start: Minute, end: Minute, capacity: Capacity) -> Mornin
 pub fn Morning.start_of(self, slot: Slot) -> Int { @start + slot * slot_minutes }
 pub fn Morning.end_of(self, slot: Slot) -> Int { @start_of(slot) + slot_minutes }
 pub fn Morning.end(self) -> Int { @start_of(@slot_count) }
+
+pub fn Morning.hours_of(self, language: Str) -> Hours? {
+  @hours.first_where(hours => hours.language == language)
+}
+
+// Whether `after` gives one language just these hours, and the other languages what they had.
+pub spec fn are_hours_set(before: [Hours], after: [Hours], language: Str, given: Hours?) -> Bool {
+  every hours: Hours {
+    after.has(hours) == (given == hours or (hours.language != language and before.has(hours)))
+  }
+}
+
+// Replaces a language's hours. With none, its interpreter is available all morning.
+pub fn Morning.set_hours(edit self, language: Str, hours: Hours?) {
+  claim self == Morning { ..old self, hours: @hours }
+  claim are_hours_set(old @hours, @hours, language, hours)
+
+  @hours.retain(other => other.language != language)
+  if hours is some(given) { @hours.push(given) }
+  @hours.sort_by(each => each.language[..])
+}
 
 pub fn Morning.slot_starting(self, time: Minute) -> Slot? {
   claim every slot: Slot {
@@ -82,5 +107,7 @@ pub fn format_time(minutes: Int) -> Text {
 }
 
 pub fn format_period(start: Int, end: Int) -> Text { "{format_time(start)}-{format_time(end)}" }
+
+pub fn Hours.period(self) -> Text { format_period(@start, @end) }
 
 pub fn Morning.slot_name(self, slot: Slot) -> Text { format_period(@start_of(slot), @end_of(slot)) }

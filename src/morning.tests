@@ -17,3 +17,16 @@ test "a morning is made of whole slots" {
   expect Morning.between(540, 720, 4) == usual_morning
   expect Morning.between(540, each(500, 540, 569, 571), 4) is none
 }
+
+test "a language has one period, and the order of setting them leaves no trace" {
+  mam = Hours { language: "Mam", start: 600, end: 690 }
+  thai = Hours { language: "Thai", start: 0, end: 1 }
+  var morning = usual_morning
+  morning.set_hours("Thai", thai)
+  morning.set_hours("Mam", Hours { ..mam, start: 540 })
+  morning.set_hours("Mam", mam)
+  expect morning == Morning { ..usual_morning, hours: [mam, thai] }
+
+  morning.set_hours("Mam", none)
+  expect morning.hours_of("Mam") is none and morning.hours_of("Thai") == thai
+}

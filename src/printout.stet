@@ -124,6 +124,11 @@ pub fn explain_breach(calendar: Calendar, breach: Breach) -> Text {
     }
     :late(at) =>
       "{cases[at].number} is in custody, and its slot has to end by {format_deadline(cases[at])}."
+    :no_interpreter(at) => {
+      language = cases[at].language else panic("it needs an interpreter")
+      hours = calendar.morning.hours_of(language) else panic("that interpreter has hours")
+      "{cases[at].number} needs the {language} interpreter, who is available {hours.period()}."
+    }
     :overfull(slot) => "The {calendar.morning.slot_name(slot)} slot is full."
   }
 }
