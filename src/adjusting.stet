@@ -255,7 +255,7 @@ fn upheaval(calendar: Calendar, places: [Place?]) -> List<Size> {
 }
 
 // Makes a calendar for cases that have changed since `earlier`, without undoing the clerk's moves.
-// A hearing keeps its time unless that's now too late, gone, or needed by another.
+// A hearing keeps its time unless that's now unsuitable, gone, or needed by another.
 pub fn adjust(earlier: Calendar, morning: Morning, cases: [Case]) -> Calendar fails Shortage {
   claim if succeeds { result.morning == morning and result.cases == cases }
   claim succeeds == can_fit(morning, cases)

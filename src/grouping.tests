@@ -1,6 +1,6 @@
 import random
 import ./interpreters
-import ./morning { Minute, usual_morning }
+import ./morning { Hours, Minute, usual_morning }
 
 // There are few of each, so that cases often share a language, a hearing or a deadline.
 table Language | text: Str? {
@@ -34,12 +34,16 @@ fn fewest_hours(morning: Morning, cases: [Case]) -> Int? {
     slots = List.filled_by(ids.size, index => choice / slot_count.pow(index) % slot_count)
     if slots.any(slot => slots.count(other => other == slot) > morning.capacity) { continue }
 
-    var is_late = false, booked_until = Map<Text, Int>(), hours = 0
+    var is_broken = false, booked_until = Map<Text, Int>(), hours = 0
     for slot in 0..slot_count {
       start = morning.start + 30 * slot
       for case in cases {
         if slots[ids.find(case.hearing) else panic("it's listed")] != slot { continue }
-        if case.deadline is some(deadline) and start + 30 > deadline { is_late = true }
+        if case.deadline is some(deadline) and start + 30 > deadline { is_broken = true }
+        for given in morning.hours.filter(given => given.language == case.language) {
+          if start < given.start or start + 30 > given.end { is_broken = true }
+        }
+
         if case.language is some(language) and (booked_until.get(language) else 0) <= start {
           booked_until[language] = start + 60
           hours += 1
@@ -47,7 +51,7 @@ fn fewest_hours(morning: Morning, cases: [Case]) -> Int? {
       }
     }
 
-    if not is_late { fewest = min(fewest else hours, hours) }
+    if not is_broken { fewest = min(fewest else hours, hours) }
   }
 
   fewest
@@ -160,4 +164,63 @@ test "a full morning is packed so that no language needs a second hour" {
   }
 
   expect hours_of(group(usual_morning, cases)) == sizes.size
+}
+
+fn with_hours(take morning: Morning, periods: [(Str, Int, Int)]) -> Morning {
+  for (language, start, end) in periods {
+    morning.set_hours(language, Hours { language, start, end })
+  }
+
+  morning
+}
+
+test "small dockets get the fewest hours that their interpreters' hours allow" {
+  var rng = random.new(each(0..300)), periods = List<(Str, Int, Int)>()
+  cases = cases_of(random_entries(edit rng))
+  for language in ["Korean", "Spanish", "Tagalog"] {
+    start = 8 * 60 + 30 + 15 * rng.below(8)
+    if rng.chance(0.6) {
+      periods.push((language, start, start + 15 * rng.between(4, 12)))
+    }
+  }
+
+  morning =
+    with_hours(Morning { start: 9 * 60, slot_count: 5, capacity: u32(rng.between(1, 2)) }, periods)
+  hours: Int? = hours_of(group(morning, cases)) catch _ { none }
+  expect hours == fewest_hours(morning, cases)
+}
+
+fn speaking(languages: [Str]) -> List<Case> {
+  List.filled_by(languages.size, at => Case {
+    number: "C{at}",
+    language: languages[at],
+    hearing: at,
+  })
+}
+
+const single_file = Morning { start: 9 * 60, slot_count: 6, capacity: 1 }
+
+test "the hours are only blamed if the cases would fit without them" {
+  morning = with_hours(Morning { ..single_file, slot_count: 2 }, [("Mam", 0, 1)])
+  var cases = speaking(["Mam", "Thai", "Thai"])
+  expect group(morning, cases) fails :morning_full(3)
+  expect group(morning, cases[..2]) fails :no_slot_suits([0])
+  for edit case in cases { case.deadline = 599 }
+  expect group(morning, cases[..2]) fails :too_many_due([0, 1], 0)
+  cases[1].deadline = 569
+  expect group(morning, cases[..2]) fails :too_early(1)
+}
+
+test "the first hearing that no slot suits is named, before any run that's too crowded" {
+  morning = with_hours(single_file, [("Lao", 540, 570), ("Mam", 570, 600), ("Thai", 0, 1)])
+  var cases = speaking(["Lao", "Lao", "Lao", "Thai", "Mam"])
+  cases[4].hearing = 2
+  expect group(morning, cases) fails :no_slot_suits([2, 4])
+}
+
+test "the shortest run that's too crowded is named, and then the earliest" {
+  morning = with_hours(single_file, [("Lao", 540, 600), ("Mam", 630, 660), ("Thai", 690, 720)])
+  var cases = speaking(["Thai", "Thai", "Lao", "Lao", "Lao", "Mam", "Mam", "Urdu"])
+  cases[7].hearing = 5
+  expect group(Morning { ..morning, slot_count: 7 }, cases) fails :too_many_in([5, 6, 7], 3, 3)
 }

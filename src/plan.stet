@@ -1,22 +1,31 @@
 // A calendar in the making. Hearings are placed one at a time, and never where that would leave
-// another with no slot before its deadline. So a plan that can be started can always be finished.
+// another with no slot that suits it. So a plan that can be started can always be finished.
 part proofs/plan, proofs/plan_finishes, proofs/plan_stays_open
 
 import ./calendar {
-  Calendar, can_fit, has_room, hearings_in, is_calendar, is_in_time, keeps_rules, opens_hearing,
+  Calendar, can_fit, has_interpreter, has_room, hearings_in, is_calendar, is_in_time,
+  is_within_hours, keeps_rules, opens_hearing,
 }
 import ./docket { Case, are_together, is_hearing }
 import ./interpreters
 import ./morning { Morning, Slot }
 
-// Why the cases can't have a calendar. Cases are named by their positions.
+// Why the cases can't have a calendar. Cases are named by their positions. The last two are for
+// cases that would fit if no interpreter had hours.
 pub type Shortage =
   | too_early(case: Size)                             // It's due before the first slot ends.
   | too_many_due(cases: List<Size>, last_slot: Slot)  // They don't all fit by that slot.
   | morning_full(hearings: Size)
+  | no_slot_suits(cases: List<Size>)
+  | too_many_in(cases: List<Size>, first_slot: Slot, last_slot: Slot)
 
-// One case, or a set of co-defendants. Languages are numbered from 0.
-pub data Hearing { cases: List<Size>, languages: List<Size>, last_slot: Slot }
+// One case, or a set of co-defendants. Languages are numbered from 0. The slots that suit it are
+// those from its first to its last, since each deadline or interpreter allows one unbroken period.
+pub data Hearing { cases: List<Size>, languages: List<Size>, first_slot: Slot, last_slot: Slot }
+
+// Some slots in a row. `slack` counts their places that are neither taken, nor needed by an
+// unplaced hearing that can go nowhere else.
+data Run { first_slot: Slot, last_slot: Slot, slack: Int }
 
 // What a plan's interpreters cost, where less is better. `spread` counts the slots from each
 // language's first hearing to its last.
@@ -28,73 +37,103 @@ pub type Plan {
   pub readonly hearings: List<Hearing>,
   pub readonly slots: List<Slot?>,  // each hearing's slot, once it's placed
   load: List<Int>,                  // the hearings that are placed in each slot
-  due: List<Int>,                   // the unplaced hearings, by their last slot
+  runs: List<Run>,                  // each run that starts with some hearing's first slot
   demand: List<List<Int>>,          // the placed hearings, by language and then by slot
 }
   claim @slots.size == @hearings.size
-  claim @load.size == @morning.slot_count and @due.size == @morning.slot_count
-  claim every hearing in @hearings { hearing.last_slot < @morning.slot_count }
+  claim @load.size == @morning.slot_count
+  claim every hearing in @hearings {
+    hearing.first_slot <= hearing.last_slot < @morning.slot_count
+  }
+  claim has_every_run(@morning, @hearings, @runs)
   claim every row in @demand { row.size == @morning.slot_count }
   claim every hearing in @hearings { are_languages(hearing.languages, @demand.size) }
 
   // The tallies are right.
   claim every slot, load in @load { load == @slots.count(placed => placed == slot) }
-  claim every slot, due in @due { due == count_waiting(@hearings, @slots, slot) }
+  claim every run in @runs { is_counted_right(@morning, @hearings, @slots, run) }
   claim every language, row in @demand {
     every slot, demand in row { demand == count_needing(@hearings, @slots, language, slot) }
   }
 
-  // No placed hearing is late, no slot is overfull, and there's room in time for all the rest.
+  // Each placed hearing's slot suits it, no slot is overfull, and there's room for all the rest.
   claim every index, placed in @slots {
-    if placed is some(slot) { slot <= @hearings[index].last_slot }
+    if placed is some(slot) {
+      @hearings[index].first_slot <= slot <= @hearings[index].last_slot
+    }
   }
   claim every load in @load { load <= @morning.capacity }
-  claim every slot in 0..@morning.slot_count { slack_at(@morning, @load, @due, slot) >= 0 }
+  claim every run in @runs { run.slack >= 0 }
 
-// Whether a slot is in time for a hearing, and has a place that no more urgent one needs.
+fn Hearing.is_confined_to(self, run: Run) -> Bool {
+  run.first_slot <= @first_slot and @last_slot <= run.last_slot
+}
+
+// Whether a slot suits a hearing, and has a place that no other hearing has to have.
 pub spec fn Plan.is_open(self, hearing: Size, slot: Slot) -> Bool {
   hearing < @hearings.size
-    and slot <= @hearings[hearing].last_slot
+    and @hearings[hearing].first_slot <= slot <= @hearings[hearing].last_slot
     and @load[slot] < @morning.capacity
-    and every later in slot..@hearings[hearing].last_slot {
-      slack_at(@morning, @load, @due, later) > 0
-    }
+    and @runs.all(run => not shuts_out(run, @hearings[hearing], slot))
 }
 
-// Whether these are the hearings of `cases`, and each one's last slot is in time for its cases.
+// Whether these are the hearings of `cases`, each with just the slots that suit all of its cases.
 pub spec fn are_hearings_of(morning: Morning, cases: [Case], hearings: [Hearing]) -> Bool {
-  docket.are_hearings(cases, hearings.map(hearing => hearing.cases))
-    and hearings.all(hearing => is_in_time_for(morning, cases, hearing.cases, hearing.last_slot))
+  docket.are_hearings(cases, hearings.map(hearing => hearing.cases)) and hearings.all(hearing => {
+    are_slots_for(morning, cases, hearing.cases, hearing.first_slot, hearing.last_slot)
+  })
 }
 
-pub spec fn is_in_time_for(morning: Morning, cases: [Case], members: [Size], slot: Int) -> Bool {
-  every at in members {
-    if cases.get(at) is some(case) and case.deadline is some(deadline) {
+pub spec fn suits(morning: Morning, case: Case, slot: Int) -> Bool {
+  is_within_hours(morning, case, slot)
+    and if case.deadline is some(deadline) {
       morning.start + 30 * (slot + 1) <= deadline
+    } else {
+      true
     }
+}
+
+pub spec fn suits_all(morning: Morning, cases: [Case], members: [Size], slot: Int) -> Bool {
+  every at in members { at < cases.size and suits(morning, cases[at], slot) }
+}
+
+pub spec fn are_slots_for(
+  morning: Morning,
+  cases: [Case],
+  members: [Size],
+  first: Int,
+  last: Int,
+) -> Bool {
+  every slot in 0..morning.slot_count {
+    suits_all(morning, cases, members, slot) == (first <= slot <= last)
   }
 }
 
 pub spec fn Plan.is_complete(self) -> Bool { @slots.all(slot => slot is not none) }
 
-fn last_slot_for(morning: Morning, cases: [Case], members: [Size]) -> Slot {
+fn can_hear(morning: Morning, case: Case, slot: Slot) -> Bool {
+  claim result == suits(morning, case, slot)
+
+  is_in_time(morning, case, slot) and has_interpreter(morning, case, slot)
+}
+
+// Returns the first and the last slot that suit all of these cases.
+fn slots_for(morning: Morning, cases: [Case], members: [Size]) -> (Slot, Slot) {
   claim if succeeds {
-    result < morning.slot_count
-      and is_due_by(morning, cases, members, result)
-      and is_in_time_for(morning, cases, members, result)
+    result.0 <= result.1 < morning.slot_count
+      and are_slots_for(morning, cases, members, result.0, result.1)
   }
 
-  claim if fails { not can_fit(morning, cases) }
-
-  var last_slot: Slot = morning.slot_count - 1
+  var first: Slot = 0, last: Slot = morning.slot_count - 1
   for at in members {
-    while not is_in_time(morning, cases[at], last_slot) {
-      if last_slot == 0 { fail Shortage.too_early(at) }
-      last_slot -= 1
+    while first < last and not can_hear(morning, cases[at], first) { first += 1 }
+    while first < last and not can_hear(morning, cases[at], last) { last -= 1 }
+    if not can_hear(morning, cases[at], last) {
+      fail if morning.hours.is_empty() { Shortage.too_early(at) } else { :no_slot_suits(members) }
     }
   }
 
-  last_slot
+  (first, last)
 }
 
 // Returns a plan with nothing placed.
@@ -105,20 +144,29 @@ pub fn Plan.new(morning: Morning, cases: [Case]) -> Plan fails Shortage {
 
   claim if fails { not can_fit(morning, cases) }
 
+  Plan.start(morning, cases) catch shortage {
+    // The interpreters' hours are only to blame if the cases would fit without them.
+    if not morning.hours.is_empty() { _ = Plan.start(Morning { ..morning, hours: [] }, cases) }
+    fail shortage
+  }
+}
+
+fn Plan.start(morning: Morning, cases: [Case]) -> Plan fails Shortage {
+  claim if succeeds {
+    result.morning == morning and result.is_for(cases) and result.slots.all(slot => slot is none)
+  }
+
+  claim if fails { not can_fit(morning, cases) }
+
   languages = docket.languages_needed(cases)
-  var hearings = List<Hearing>(), due = List.filled(morning.slot_count, 0)
+  var hearings = List<Hearing>()
   groups = docket.hearings(cases)
   for done, members in groups {
-    invariant hearings.size == done and due.size == morning.slot_count
+    invariant hearings.size == done
     invariant every i, hearing in hearings {
-      hearing.last_slot < morning.slot_count
+      hearing.first_slot <= hearing.last_slot < morning.slot_count
         and hearing.cases == groups[i]
-        and is_in_time_for(morning, cases, hearing.cases, hearing.last_slot)
-        and is_due_by(morning, cases, hearing.cases, hearing.last_slot)
-    }
-
-    invariant every slot, count in due {
-      count == hearings.count(hearing => hearing.last_slot == slot)
+        and are_slots_for(morning, cases, hearing.cases, hearing.first_slot, hearing.last_slot)
     }
 
     invariant every hearing in hearings { are_languages(hearing.languages, languages.size) }
@@ -130,60 +178,49 @@ pub fn Plan.new(morning: Morning, cases: [Case]) -> Plan fails Shortage {
       }
     }
 
-    last_slot = last_slot_for(morning, cases, members)
-    hearings.push(Hearing { cases: members, languages: needed, last_slot })
-    due[last_slot] += 1
+    (first_slot, last_slot) = slots_for(morning, cases, members)
+    hearings.push(Hearing { cases: members, languages: needed, first_slot, last_slot })
   }
 
-  load = List.filled(morning.slot_count, 0)
-
-  // Negative slack means that more hearings are due by some slot than any calendar has room for.
   prove hearings.map(hearing => hearing.cases) == groups
-  prove every slot in 0..morning.slot_count {
-    if slack_at(morning, load, due, slot) < 0 { not can_fit(morning, cases) }
-  } by {
-    due_adds_up(hearings, due, slot + 1)
-    too_many_are_due(morning, cases, hearings, slot + 1)
-  }
-
-  if find_slack(morning, load, due).find_where(spare => spare < 0) is some(last_slot) {
-    fail shortage_by(morning, hearings, last_slot)
+  runs = find_runs(morning, hearings)
+  crowded = runs.filter(run => run.slack < 0)
+  if crowded.min_by(run => (run.last_slot - run.first_slot, run.first_slot)) is some(run) {
+    fail shortage_in(morning, hearings, run)
   }
 
   slots = List<Slot?>.filled(hearings.size, none)
+  load = List.filled(morning.slot_count, 0)
   demand = List.filled(languages.size, List.filled(morning.slot_count, 0))
-  Plan { morning, hearings, slots, load, due, demand }
+  Plan { morning, hearings, slots, load, runs, demand }
 }
 
-// Returns, for each slot, the places up to it that no unplaced hearing is counting on.
-fn find_slack(morning: Morning, load: [Int], due: [Int]) -> List<Int> {
-  proved require load.size == due.size <= 48
-  proved require every count in load + due { 0 <= count <= 1 << 48 }
-  claim never panics
-  claim result.size == load.size
-  claim every slot, spare in result { spare == slack_at(morning, load, due, slot) }
-
-  var slack = List<Int>(), spare = 0
-  for slot, placed in load {
-    invariant slack.size == slot
-      and slot <= due.size
-      and spare == slack_at(morning, load, due, slot - 1)
-    invariant -slot * (1 << 49) <= spare <= slot * (1 << 32)
-
-    prove load[..slot + 1].sum() == load[..slot].sum() + placed
-    prove due[..slot + 1].sum() == due[..slot].sum() + due[slot]
-    spare += Int(morning.capacity) - placed - due[slot]
-    slack.push(spare)
+// Returns the runs that start with some hearing's first slot, as they are with nothing placed. Any
+// other run is needed by the same hearings as a shorter one. With no hours set, they all start
+// at 0.
+fn find_runs(morning: Morning, hearings: [Hearing]) -> List<Run> {
+  var runs = List<Run>()
+  for first_slot in 0..morning.slot_count {
+    if not hearings.any(hearing => hearing.first_slot == first_slot) { continue }
+    for last_slot in first_slot..morning.slot_count {
+      room = Int(morning.capacity) * (last_slot + 1 - first_slot)
+      run = Run { first_slot, last_slot, slack: room }
+      runs.push(Run { ..run, slack: room - hearings.count(hearing => hearing.is_confined_to(run)) })
+    }
   }
 
-  slack
+  runs
 }
 
-// Describes the hearings that don't all fit by `last_slot`.
-fn shortage_by(morning: Morning, hearings: [Hearing], last_slot: Slot) -> Shortage {
-  if last_slot == morning.slot_count - 1 { return :morning_full(hearings.size) }
-  urgent = hearings.filter(hearing => hearing.last_slot <= last_slot)
-  :too_many_due(urgent.flat_map(hearing => hearing.cases), last_slot)
+// Describes the hearings that can only be in a run, which doesn't hold them all.
+fn shortage_in(morning: Morning, hearings: [Hearing], run: Run) -> Shortage {
+  cases = hearings.filter(hearing => hearing.is_confined_to(run)).flat_map(hearing => hearing.cases)
+  if not morning.hours.is_empty() {
+    return :too_many_in(cases.sorted(), run.first_slot, run.last_slot)
+  }
+
+  if run.last_slot == morning.slot_count - 1 { return :morning_full(hearings.size) }
+  :too_many_due(cases, run.last_slot)
 }
 
 // Returns the slots where an unplaced hearing may go. There's always at least one.
@@ -197,36 +234,20 @@ pub fn Plan.open_slots(self, hearing: Size) -> List<Slot> {
 
   claim if @slots[hearing] is none { not result.is_empty() }
 
-  last_slot = @hearings[hearing].last_slot
-  slack = find_slack(@morning, @load, @due)
-
-  // This hearing's own place is counted in `due`. So while every slot so far is full, the slack
-  // stays positive, and there has to be a free place further back.
-  prove if @slots[hearing] is none {
-    is_waiting(@hearings, @slots, hearing, last_slot) and @due[last_slot] >= 1
+  // A run with no slack is kept for the hearings that can go nowhere else. This has the end of the
+  // longest such run from each slot.
+  waiting = @hearings[hearing]
+  var kept_until = List.filled(@morning.slot_count, 0)
+  for run in @runs {
+    if run.slack == 0 and not waiting.is_confined_to(run) {
+      kept_until[run.first_slot] = max(kept_until[run.first_slot], run.last_slot + 1)
+    }
   }
 
-  prove every slot in 0..@morning.slot_count {
-    @due[slot] >= 0
-      and slack_at(@morning, @load, @due, slot - 1)
-        == slack[slot] - @morning.capacity + @load[slot] + @due[slot]
-  }
-
-  var open = List<Slot>()
-  for slot in reverse 0..last_slot + 1 {
-    invariant every found in open { @is_open(hearing, found) }
-    invariant every later in slot..last_slot + 1 {
-      if @load[later] < @morning.capacity { open.has(later) }
-    }
-
-    invariant every later in slot..last_slot { slack[later] > 0 }
-    invariant if @slots[hearing] is none and open.is_empty() and slot <= last_slot {
-      slack_at(@morning, @load, @due, slot - 1) > 0
-    }
-
-    // Every place from here back is needed by a hearing that's due sooner.
-    if slot < last_slot and slack[slot] == 0 { break }
-    if @load[slot] < @morning.capacity { open.push(slot) }
+  var open = List<Slot>(), closed_until = waiting.first_slot
+  for slot in 0..waiting.last_slot + 1 {
+    closed_until = max(closed_until, kept_until[slot])
+    if slot >= closed_until and @load[slot] < @morning.capacity { open.push(slot) }
   }
 
   open
@@ -237,10 +258,8 @@ pub fn Plan.place(edit self, hearing: Size, slot: Slot) {
   proved require @is_open(hearing, slot)
   claim @slots == (old @slots).with_item_at(hearing, slot)
 
-  proof slack_changes(@morning, @load, @due, slot, @hearings[hearing].last_slot, 1)
   @slots[hearing] = slot
-  tally(edit @load, edit @due, edit @demand, @hearings[hearing], slot, 1)
-  proof waiting_changes(@hearings, old @slots, @slots, hearing)
+  tally(edit @load, edit @runs, edit @demand, @hearings[hearing], slot, 1)
   proof needing_changes(@hearings, old @slots, @slots, hearing)
 }
 
@@ -251,15 +270,13 @@ pub fn Plan.lift(edit self, hearing: Size) {
   claim @slots == (old @slots).with_item_at(hearing, none)
 
   slot = @slots[hearing].take() else return
-  proof slack_changes(@morning, @load, @due, slot, @hearings[hearing].last_slot, -1)
-  tally(edit @load, edit @due, edit @demand, @hearings[hearing], slot, -1)
-  proof waiting_changes(@hearings, old @slots, @slots, hearing)
+  tally(edit @load, edit @runs, edit @demand, @hearings[hearing], slot, -1)
   proof needing_changes(@hearings, old @slots, @slots, hearing)
 }
 
 fn tally(
   edit load: [Int],
-  edit due: [Int],
+  edit runs: [Run],
   edit demand: [List<Int>],
   hearing: Hearing,
   slot: Slot,
@@ -268,10 +285,16 @@ fn tally(
   proved require are_languages(hearing.languages, demand.size)
   claim is_tallied(old demand, demand, hearing.languages, slot, change)
   claim load == (old load).with_item_at(slot, (old load)[slot] + change)
-  claim due == (old due).with_item_at(hearing.last_slot, (old due)[hearing.last_slot] - change)
 
   load[slot] += change
-  due[hearing.last_slot] -= change
+
+  // A run that the hearing is confined to was already counting on it.
+  for edit run in runs {
+    if run.first_slot <= slot <= run.last_slot and not hearing.is_confined_to(run) {
+      run.slack -= change
+    }
+  }
+
   for done, language in hearing.languages {
     invariant is_tallied(old demand, demand, hearing.languages[..done], slot, change)
 

@@ -110,9 +110,24 @@ pub fn explain_shortage(morning: Morning, cases: [Case], shortage: Shortage) -> 
       room = Int(morning.capacity) * morning.slot_count
       "There are {hearings} hearings, but the morning only has room for {room}."
     }
+    :no_slot_suits(members) =>
+      "No slot suits {case_numbers(cases, members)} within the interpreters' hours."
+    :too_many_in(confined, first_slot, last_slot) => {
+      room = format_hearings(Int(morning.capacity) * (last_slot + 1 - first_slot))
+      period = format_period(morning.start_of(first_slot), morning.end_of(last_slot))
+      due = "{case_numbers(cases, confined)} have to be heard in {period}"
+      "{due}, but there's only room for {room} then."
+    }
   }
 
-  "{problem}\nTo make room, use: morning START END N"
+  advice = match shortage {
+    :too_early(_) | :too_many_due(_, _) | :morning_full(_) =>
+      "To make room, use: morning START END N"
+    :no_slot_suits(_) | :too_many_in(_, _, _) =>
+      "To change the hours, use: interpreter LANGUAGE START END"
+  }
+
+  "{problem}\n{advice}"
 }
 
 pub fn explain_breach(calendar: Calendar, breach: Breach) -> Text {

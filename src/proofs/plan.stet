@@ -1,30 +1,14 @@
-// Why no calendar exists when a plan can't be started. The hearings that are due by some slot all
-// have to be in the slots up to it, and there are more of them than those slots hold.
+// Why no calendar exists when a plan can't be started. Either no slot suits some hearing, or more
+// hearings are confined to some run than its slots hold.
 part of plan
 
-// Whether every calendar would have to hear these cases by `last_slot`.
-spec fn is_due_by(morning: Morning, cases: [Case], members: [Size], last_slot: Int) -> Bool {
-  last_slot == morning.slot_count - 1 or members.any(at => {
-    cases.get(at) is some(case)
-      and case.deadline is some(deadline)
-      and deadline < morning.start + 30 * (last_slot + 2)
-  })
-}
-
-spec fn count_due(hearings: [Hearing], end: Int) -> Int {
-  hearings.count(hearing => hearing.last_slot < end)
-}
-
-// Whether these are different hearings, which are each due by their last slot.
-spec fn are_due(morning: Morning, cases: [Case], hearings: [Hearing]) -> Bool {
-  hearings.all(hearing => {
-    is_hearing(cases, hearing.cases) and is_due_by(morning, cases, hearing.cases, hearing.last_slot)
-  })
-    and every i in 0..hearings.size {
-      every j in 0..i {
-        not are_together(cases, hearings[i].cases[0], hearings[j].cases[0])
-      }
+// Whether these are different hearings.
+spec fn are_different(cases: [Case], hearings: [Hearing]) -> Bool {
+  hearings.all(hearing => is_hearing(cases, hearing.cases)) and every i in 0..hearings.size {
+    every j in 0..i {
+      not are_together(cases, hearings[i].cases[0], hearings[j].cases[0])
     }
+  }
 }
 
 spec fn is_heard_in(hearing: Hearing, slots: [Slot], from: Int, to: Int) -> Bool {
@@ -49,14 +33,8 @@ proof fn opener(cases: [Case], slots: [Slot], slot: Int, at: Int) {
   }
 }
 
-proof fn one_slot_holds(
-  morning: Morning,
-  cases: [Case],
-  hearings: [Hearing],
-  slots: [Slot],
-  slot: Int,
-) {
-  require are_due(morning, cases, hearings)
+proof fn one_slot_holds(cases: [Case], hearings: [Hearing], slots: [Slot], slot: Int) {
+  require are_different(cases, hearings)
   claim hearings.count(hearing => is_heard_in(hearing, slots, slot, slot + 1))
     <= hearings_in(cases, slots, slot)
 
@@ -72,43 +50,21 @@ proof fn one_slot_holds(
   pigeonhole(here, hearing => id_of(cases, hearing.cases.first() else 0), ids)
 }
 
-proof fn first_slots_hold(
+proof fn run_holds(
   morning: Morning,
   cases: [Case],
   hearings: [Hearing],
   slots: [Slot],
-  end: Int,
+  from: Int,
+  to: Int,
 ) {
-  require are_due(morning, cases, hearings), has_room(morning, cases, slots)
-  require 0 <= end <= morning.slot_count
-  claim hearings.count(hearing => is_heard_in(hearing, slots, 0, end)) <= morning.capacity * end
+  require are_different(cases, hearings), has_room(morning, cases, slots)
+  require 0 <= from <= to <= morning.slot_count
+  claim hearings.count(hearing => is_heard_in(hearing, slots, from, to))
+    <= morning.capacity * (to - from)
 
-  if end > 0 {
-    first_slots_hold(morning, cases, hearings, slots, end - 1)
-    one_slot_holds(morning, cases, hearings, slots, end - 1)
+  if to > from {
+    run_holds(morning, cases, hearings, slots, from, to - 1)
+    one_slot_holds(cases, hearings, slots, to - 1)
   }
-}
-
-proof fn too_many_are_due(morning: Morning, cases: [Case], hearings: [Hearing], end: Int) {
-  require are_due(morning, cases, hearings), 0 <= end <= morning.slot_count
-  claim if count_due(hearings, end) > morning.capacity * end { not can_fit(morning, cases) }
-
-  prove every slots: List<Slot> {
-    if keeps_rules(morning, cases, slots) and has_room(morning, cases, slots) {
-      count_due(hearings, end) <= morning.capacity * end
-    }
-  } by {
-    first_slots_hold(morning, cases, hearings, slots, end)
-  }
-}
-
-proof fn due_adds_up(hearings: [Hearing], due: [Int], end: Int) {
-  require every slot, count in due {
-    count == hearings.count(hearing => hearing.last_slot == slot)
-  }
-
-  require 0 <= end <= due.size
-  claim due[..end].sum() == count_due(hearings, end)
-
-  if end > 0 { due_adds_up(hearings, due, end - 1) }
 }

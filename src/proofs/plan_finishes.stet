@@ -1,39 +1,40 @@
-// Why a plan can always be finished. No slot's slack is ever negative, so the slots up to an
-// unplaced hearing's last one still have a place that no more urgent hearing is counting on.
+// Why a plan can always be finished. No run's slack is ever negative, so the slots that suit an
+// unplaced hearing still have a place that no other is counting on.
 part of plan
 
-// The places up to `slot` that are neither taken nor needed by an unplaced hearing.
-spec fn slack_at(morning: Morning, load: [Int], due: [Int], slot: Int) -> Int {
-  if slot < 0 or slot >= load.size or slot >= due.size { return 0 }
-  morning.capacity * (slot + 1) - load[..slot + 1].sum() - due[..slot + 1].sum()
+// Whether a hearing is placed in the slots `from..to`, or is waiting and can go nowhere else.
+spec fn is_counted(hearings: [Hearing], placed: [Slot?], index: Int, from: Int, to: Int) -> Bool {
+  0 <= index < hearings.size
+    and index < placed.size
+    and from <= (placed[index] else hearings[index].first_slot)
+    and (placed[index] else hearings[index].last_slot) < to
 }
 
-spec fn is_waiting(hearings: [Hearing], slots: [Slot?], index: Int, last_slot: Int) -> Bool {
-  0 <= index < slots.size
-    and index < hearings.size
-    and slots[index] is none
-    and hearings[index].last_slot == last_slot
+spec fn count_in(hearings: [Hearing], placed: [Slot?], from: Int, to: Int) -> Int {
+  range_list(0, hearings.size).count(index => is_counted(hearings, placed, index, from, to))
 }
 
-spec fn count_waiting(hearings: [Hearing], slots: [Slot?], last_slot: Int) -> Int {
-  range_list(0, hearings.size).count(index => is_waiting(hearings, slots, index, last_slot))
+spec fn is_counted_right(morning: Morning, hearings: [Hearing], placed: [Slot?], run: Run) -> Bool {
+  run.first_slot <= run.last_slot < morning.slot_count
+    and run.slack
+      == morning.capacity * (run.last_slot + 1 - run.first_slot)
+        - count_in(hearings, placed, run.first_slot, run.last_slot + 1)
 }
 
-proof fn waiting_changes(hearings: [Hearing], before: [Slot?], after: [Slot?], index: Int) {
-  require 0 <= index < before.size, before.size == hearings.size, after.size == before.size
-  require every i in 0..before.size { i == index or after[i] == before[i] }
-  claim every last_slot: Slot {
-    count_waiting(hearings, after, last_slot) - Int(is_waiting(hearings, after, index, last_slot))
-      == count_waiting(hearings, before, last_slot)
-        - Int(is_waiting(hearings, before, index, last_slot))
-  } by {
-    count_differs_at(
-      range_list(0, hearings.size),
-      index,
-      i => is_waiting(hearings, after, i, last_slot),
-      i => is_waiting(hearings, before, i, last_slot),
-    )
-  }
+spec fn has_run(runs: [Run], first: Int, last: Int) -> Bool {
+  runs.any(run => run.first_slot == first and run.last_slot == last)
+}
+
+spec fn has_every_run(morning: Morning, hearings: [Hearing], runs: [Run]) -> Bool {
+  (every hearing in hearings { has_run(runs, hearing.first_slot, hearing.first_slot) })
+    and every run in runs {
+      every last in run.first_slot..morning.slot_count { has_run(runs, run.first_slot, last) }
+    }
+}
+
+// Whether a slot is in a run whose places are all needed by other hearings.
+spec fn shuts_out(run: Run, hearing: Hearing, slot: Int) -> Bool {
+  run.slack == 0 and run.first_slot <= slot <= run.last_slot and not hearing.is_confined_to(run)
 }
 
 spec fn are_languages(languages: [Size], count: Int) -> Bool {
@@ -90,27 +91,6 @@ proof fn needing_changes(hearings: [Hearing], before: [Slot?], after: [Slot?], i
       i => is_needing(hearings, after, i, language, slot),
       i => is_needing(hearings, before, i, language, slot),
     )
-  }
-}
-
-// Placing a hearing early takes a place from each slot before its last, and lifting it gives them
-// back.
-proof fn slack_changes(
-  morning: Morning,
-  load: [Int],
-  due: [Int],
-  slot: Int,
-  last_slot: Int,
-  change: Int,
-) {
-  require load.size == due.size, 0 <= slot <= last_slot < load.size
-  claim every at in 0..load.size {
-    slack_at(
-      morning,
-      load.with_item_at(slot, load[slot] + change),
-      due.with_item_at(last_slot, due[last_slot] - change),
-      at,
-    ) == slack_at(morning, load, due, at) - if slot <= at < last_slot { change } else { 0 }
   }
 }
 

@@ -2,9 +2,9 @@
 // the plan does, then each other hearing's slot in that calendar is open to it.
 part of plan
 
-// Whether these are the hearings of `cases`, and each one's last slot is the last that's in time.
+// Whether these are the hearings of `cases`, each with just the slots that suit it.
 pub spec fn Plan.is_for(self, cases: [Case]) -> Bool {
-  are_hearings_of(@morning, cases, @hearings) and are_due(@morning, cases, @hearings)
+  are_hearings_of(@morning, cases, @hearings) and are_different(cases, @hearings)
 }
 
 // Whether the cases of every placed hearing have its slot in `slots`.
@@ -16,50 +16,29 @@ pub spec fn Plan.agrees_with(self, slots: [Slot]) -> Bool {
   }
 }
 
-// Whether a hearing is placed before the slot `end`, or is waiting and due before it.
-spec fn is_counted(hearings: [Hearing], placed: [Slot?], index: Int, end: Int) -> Bool {
-  0 <= index < hearings.size
-    and index < placed.size
-    and (placed[index] else hearings[index].last_slot) < end
-}
-
-proof fn tallies_add_up(plan: Plan, end: Int) {
-  require 0 <= end <= plan.morning.slot_count
-  claim plan.load[..end].sum() + plan.due[..end].sum()
-    == range_list(0, plan.hearings.size).count(i => is_counted(plan.hearings, plan.slots, i, end))
-
-  if end > 0 {
-    tallies_add_up(plan, end - 1)
-    prove plan.load[end - 1]
-      == range_list(0, plan.hearings.size).count(i => plan.slots[i] == end - 1)
-    prove plan.due[end - 1] == count_waiting(plan.hearings, plan.slots, end - 1)
-  }
-}
-
-proof fn has_slack(plan: Plan, cases: [Case], slots: [Slot], index: Size, later: Slot) {
+proof fn has_slack(plan: Plan, cases: [Case], slots: [Slot], index: Size, from: Int, to: Int) {
   require plan.is_for(cases), is_calendar(plan.morning, cases, slots), plan.agrees_with(slots)
-  require index < plan.hearings.size, plan.slots[index] is none
-  require is_heard_in(plan.hearings[index], slots, 0, later + 1),
-    later < plan.hearings[index].last_slot
-  claim slack_at(plan.morning, plan.load, plan.due, later) > 0
+  require index < plan.hearings.size, 0 <= from <= to <= plan.morning.slot_count
+  require is_heard_in(plan.hearings[index], slots, from, to),
+    not is_counted(plan.hearings, plan.slots, index, from, to)
+  claim count_in(plan.hearings, plan.slots, from, to) < plan.morning.capacity * (to - from)
 
   indexes = range_list(0, plan.hearings.size)
-  tallies_add_up(plan, later + 1)
-  first_slots_hold(plan.morning, cases, plan.hearings, slots, later + 1)
+  run_holds(plan.morning, cases, plan.hearings, slots, from, to)
   prove every i in indexes {
-    if is_counted(plan.hearings, plan.slots, i, later + 1) {
-      is_heard_in(plan.hearings[i], slots, 0, later + 1)
+    if is_counted(plan.hearings, plan.slots, i, from, to) {
+      is_heard_in(plan.hearings[i], slots, from, to)
     }
   }
 
   count_differs_at(
     indexes,
     index,
-    i => is_counted(plan.hearings, plan.slots, i, later + 1),
-    i => i == index or is_counted(plan.hearings, plan.slots, i, later + 1),
+    i => is_counted(plan.hearings, plan.slots, i, from, to),
+    i => i == index or is_counted(plan.hearings, plan.slots, i, from, to),
   )
-  prove indexes.count(i => i == index or is_counted(plan.hearings, plan.slots, i, later + 1))
-    <= indexes.count(i => is_heard_in(plan.hearings[i], slots, 0, later + 1))
+  prove indexes.count(i => i == index or is_counted(plan.hearings, plan.slots, i, from, to))
+    <= indexes.count(i => is_heard_in(plan.hearings[i], slots, from, to))
 }
 
 proof fn has_a_free_place(plan: Plan, cases: [Case], slots: [Slot], index: Size, slot: Slot) {
@@ -69,7 +48,7 @@ proof fn has_a_free_place(plan: Plan, cases: [Case], slots: [Slot], index: Size,
   claim plan.load[slot] < plan.morning.capacity
 
   indexes = range_list(0, plan.hearings.size)
-  one_slot_holds(plan.morning, cases, plan.hearings, slots, slot)
+  one_slot_holds(cases, plan.hearings, slots, slot)
   count_differs_at(
     indexes,
     index,
@@ -89,9 +68,9 @@ pub proof fn stays_open(plan: Plan, cases: [Case], slots: [Slot], index: Size) {
 
   slot = slots[plan.hearings[index].cases[0]]
   has_a_free_place(plan, cases, slots, index, slot)
-  prove every later in slot..plan.hearings[index].last_slot {
-    slack_at(plan.morning, plan.load, plan.due, later) > 0
-  } by {
-    has_slack(plan, cases, slots, index, later)
+  prove every run in plan.runs { not shuts_out(run, plan.hearings[index], slot) } by {
+    if run.first_slot <= slot <= run.last_slot and not plan.hearings[index].is_confined_to(run) {
+      has_slack(plan, cases, slots, index, run.first_slot, run.last_slot + 1)
+    }
   }
 }
