@@ -45,10 +45,13 @@ That prints:
 | `custody CASE TIME`, `release CASE` | Sets or clears an in-custody deadline, on the 24-hour clock. |
 | `remove CASE`, `list` | Takes a case off the docket, or prints them all. |
 | `morning [START END [N]]` | Prints or sets the morning's hours, with up to N hearings in each 30-minute slot. It starts as `9:00 12:00 4`. |
+| `interpreter [LANGUAGE START END]` | Sets the hours when a language's interpreter is available, or prints all that are set. `interpreter LANGUAGE any` clears them. |
 | `group`, `show` | Makes the calendar, or prints it again. |
 | `move [CASE [TIME]]` | Moves a case to the slot that starts at TIME. Menus ask for what you leave out, and Esc cancels. |
 | `publish` | Shows the calendar, asks, and saves it to calendar.txt. |
 | `help`, `quit` | Lists the commands, or leaves. |
+
+A case is only heard in a slot that lies wholly within its interpreter's hours. **A language has one period,** so new hours replace the old, and an interpreter who leaves and comes back can't be entered.
 
 Once you've published, a change that makes the calendar print differently, or withdraws it, ends with `The published calendar is out of date.` The file stays as it is until you publish again.
 

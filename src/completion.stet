@@ -5,6 +5,7 @@ import extra/term_ui { Completions }
 import ./commands { Command }
 import ./docket { Docket }
 import ./languages
+import ./morning { Hours }
 import ./roster { Roster }
 
 // Returns the names that match what's typed from `start` on, with the best first.
@@ -27,8 +28,16 @@ fn word_starts(typed: Str) -> List<Size> {
   starts
 }
 
+// Returns the names that might still be being typed after these words. Hours follow a whole name,
+// and mustn't be taken for more letters of it.
+fn unfinished(names: [Text], words: Str) -> List<Text> {
+  key = unicode.name_key(words)
+  if names.all(name => unicode.name_key(name) != key) { return names }
+  names.filter(name => unicode.name_key(name).starts_with("{key} "))
+}
+
 // `typed` is the text before the cursor.
-pub fn complete(typed: Str, docket: Docket, roster: Roster) -> Completions {
+pub fn complete(typed: Str, docket: Docket, hours: [Hours], roster: Roster) -> Completions {
   starts = word_starts(typed)
   position = starts.size - 1
   start = starts[position]
@@ -45,7 +54,12 @@ pub fn complete(typed: Str, docket: Docket, roster: Roster) -> Completions {
 
     // A language's name runs to the end of the line.
     (:add | :language, _) if position >= 2 =>
-      ranked(typed, starts[2], languages.known(docket.cases))
+      ranked(typed, starts[2], languages.known(docket.cases, hours))
+    (:interpreter, _) => ranked(
+      typed,
+      starts[1],
+      unfinished(languages.known(docket.cases, hours), words[1..].join(" ")),
+    )
     (:join, _) => {
       named = words[1..].map(word => commands.case_number(word))
       ranked(typed, start, numbers.filter(number => not named.has(number)))

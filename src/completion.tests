@@ -5,9 +5,11 @@ fn sample() -> Docket {
   docket
 }
 
+const hours = [Hours { language: "Triqui", start: 540, end: 600 }]
+
 fn roster() -> Roster { Roster.parse("CR-107\ncr-200\r\nCR-200\n\nFL-1\n") }
 
-fn candidates(typed: Str) -> List<Text> { complete(typed, sample(), roster()).candidates }
+fn candidates(typed: Str) -> List<Text> { complete(typed, sample(), hours, roster()).candidates }
 
 expect candidates("cus") == ["custody"]
 expect candidates("add cr") == ["CR-200"]
@@ -17,6 +19,15 @@ expect candidates("join cr-107 ") == ["CR-170", "TR-9"]
 expect candidates("add CR-2 VIET") == ["Vietnamese"]
 expect candidates("language TR-9 zap") == ["Zapotec"]
 expect candidates("add CR-2 man")[0] == "Mandarin"
+expect candidates("interp") == ["interpreter"]
+expect candidates("interpreter zap") == ["Zapotec"]
+expect candidates("interpreter triq") == ["Triqui"]
+expect candidates("add CR-2 triq") == ["Triqui"]
+expect candidates("interpreter haitian cr") == ["Haitian Creole"]
+expect candidates("interpreter Mam 10").is_empty()
+expect candidates("interpreter Spanish an").is_empty()
+expect candidates("interpreter lao ").is_empty()
+expect unfinished(["Mixteco", "Mixteco Bajo"], "mixteco") == ["Mixteco Bajo"]
 expect candidates("custody TR-9 ").is_empty()
 expect candidates("nonsense ").is_empty()
 expect candidates("list\nremove tr") == ["TR-9"]
@@ -27,11 +38,11 @@ test "a number completes the same with a dash in it" {
 }
 
 test "a language of several words is replaced as a whole" {
-  expect complete(" add  É-1 haitian cr", sample(), roster())
+  expect complete(" add  É-1 haitian cr", sample(), hours, roster())
     == Completions { start: 11, candidates: ["Haitian Creole"] }
 }
 
 test "any text can be completed" (command: Command, rest: Text) {
   typed = each("", "{command.name} ") + rest
-  expect complete(typed, sample(), roster()).start <= typed.size
+  expect complete(typed, sample(), hours, roster()).start <= typed.size
 }

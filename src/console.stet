@@ -2,13 +2,15 @@
 import extra/term_ui { Completions }
 import ./calendar { Calendar }
 import ./clerk { Clerk }
-import ./commands { Command, Refusal, read_capacity, read_time }
+import ./commands { Command, Refusal, read_capacity, read_hours, read_time }
 import ./completion
 import ./docket { Case, is_added, is_joined, is_severed }
 import ./draft_file { DraftFile }
 import ./drafts { Work }
 import ./languages
-import ./morning { Capacity, Minute, Morning, Slot, format_time, slot_minutes }
+import ./morning {
+  Capacity, Hours, Minute, Morning, Slot, are_hours_set, format_time, parse_time, slot_minutes,
+}
 import ./moves
 import ./plan { Shortage }
 import ./printout
@@ -52,7 +54,7 @@ pub fn Desk.save(edit self) {
 }
 
 pub fn Desk.complete(self, typed: Str) -> Completions {
-  completion.complete(typed, @session.docket, @roster)
+  completion.complete(typed, @session.docket, @session.morning.hours, @roster)
 }
 
 pub fn Desk.run(edit self, edit clerk: Clerk, line: [u8]) {
@@ -119,7 +121,12 @@ fn Desk.dispatch(edit self, edit clerk: Clerk, command: Command, operands: [Text
   // Each of those makes its own change, to the cases that it names.
   claim if succeeds { is_carried_out(command, operands, old @cases(), @cases()) }
 
-  claim if command is not :morning { @session.morning == old @session.morning }
+  // The morning and the interpreters' hours are each changed only by their own command.
+  claim if command is not :morning {
+    @session.morning == Morning { ..old @session.morning, hours: @session.morning.hours }
+  }
+
+  claim if command is not :interpreter { @session.morning.hours == old @session.morning.hours }
 
   // Looking at the calendar or publishing it doesn't change it.
   claim if command is :list | :show | :publish | :help | :quit { @session == old @session }
@@ -138,6 +145,13 @@ fn Desk.dispatch(edit self, edit clerk: Clerk, command: Command, operands: [Text
     (:morning, []) => @print_morning()
     (:morning, [start, end]) => @set_morning(start, end, @session.morning.capacity)
     (:morning, [start, end, capacity]) => @set_morning(start, end, read_capacity(capacity))
+    (:interpreter, []) => for line in printout.hours_lines(@session.morning) { Console.print(line) }
+    (:interpreter, [_, .., last]) if last.lower_ascii() == "any" =>
+      @set_hours(@read_interpreter(operands[..operands.size - 1]), none)
+    (:interpreter, [_, .., start, end]) => {
+      language = @read_interpreter(operands[..operands.size - 2])
+      @set_hours(language, read_hours(language, start, end))
+    }
     (:group, []) => @group(edit clerk)
     (:show, []) => @show()
     (:move, []) => @move(edit clerk, none, none)
@@ -204,7 +218,16 @@ fn Desk.find_slot(self, typed: Str) -> Slot {
 }
 
 fn Desk.read_language(self, words: [Text]) -> Text? {
-  languages.read_language(words.join(" "), @session.docket.cases)
+  languages.read_language(words.join(" "), @session.docket.cases, @session.morning.hours)
+}
+
+// Reads the language that the interpreter command names. If a new name ends in a time, that's one
+// time too many, and not part of the name.
+fn Desk.read_interpreter(self, words: [Text]) -> Text {
+  language = @read_language(words) else fail Refusal { reason: "English needs no interpreter." }
+  is_new = not languages.known(@session.docket.cases, @session.morning.hours).has(language)
+  if is_new and parse_time(words[words.size - 1]) is not none { fail Command.interpreter.misused() }
+  language
 }
 
 // Prints a case and its co-defendants as they now stand.
@@ -288,8 +311,17 @@ fn Desk.print_morning(self) {
 fn Desk.set_morning(edit self, start: Str, end: Str, capacity: Capacity) {
   morning = Morning.between(read_time(start), read_time(end), capacity)
     else fail Refusal { reason: "The morning has to be one or more {slot_minutes}-minute slots." }
-  @session.set_morning(morning)
+  @session.set_morning(Morning { ..morning, hours: @session.morning.hours })
   @print_morning()
+}
+
+fn Desk.set_hours(edit self, language: Str, hours: Hours?) {
+  claim are_hours_set(old @session.morning.hours, @session.morning.hours, language, hours)
+
+  var morning = copy @session.morning
+  morning.set_hours(language, hours)
+  @session.set_morning(morning)
+  Console.print(printout.describe_hours(language, hours))
 }
 
 fn Desk.group(edit self, edit clerk: Clerk) {
@@ -357,7 +389,7 @@ fn Desk.publish(edit self, edit clerk: Clerk) {
 
 fn Desk.has_unpublished_work(self) -> Bool {
   if @session.stage is :current(calendar) { return @published != calendar }
-  not @session.docket.cases.is_empty()
+  not @session.docket.cases.is_empty() or not @session.morning.hours.is_empty()
 }
 
 // This warns and doesn't ask, since a terminal that has closed could never answer.

@@ -55,7 +55,7 @@ test "work reads back the same, with a calendar that's current, withdrawn or not
 
 test "any number and language that can be typed reads back" (number: Text, language: Text) {
   words = commands.read_words("{number} +{language}") catch Refusal(_) { return }
-  spoken = languages.read_language(words[1..].join(" "), []) catch Refusal(_) { return }
+  spoken = languages.read_language(words[1..].join(" "), [], []) catch Refusal(_) { return }
   var work = sample()
   work.session.edit_docket((edit docket) => {
     _ = docket.add(commands.case_number(words[0]), spoken)

@@ -3,6 +3,7 @@ import unicode
 import extra/fuzzy
 import ./commands { Refusal }
 import ./docket { Case }
+import ./morning { Hours }
 
 const court_language = "English"
 
@@ -67,22 +68,23 @@ const common_languages: List<Text> = [
   "Vietnamese",
 ]
 
-// Returns the languages on the docket, and then the other common ones.
-pub fn known(cases: [Case]) -> List<Text> {
+// Returns the languages on the docket, then those that have hours, and then the other common ones.
+pub fn known(cases: [Case], hours: [Hours]) -> List<Text> {
   var names = docket.languages_needed(cases)
+  for given in hours { names.push_unique(given.language) }
   for name in common_languages { names.push_unique(name) }
   names
 }
 
 // Returns the language that the clerk typed, or none for English. A name that isn't known has to
 // begin with a plus sign.
-pub fn read_language(typed: Str, cases: [Case]) -> Text? {
+pub fn read_language(typed: Str, cases: [Case], hours: [Hours]) -> Text? {
   name = typed.trim_prefix("+").trim()
   if name.is_empty() {
     fail Refusal { reason: "Put the language's name after the +." }
   }
 
-  names = known(cases)
+  names = known(cases, hours)
   key = unicode.name_key(name)
   if names.first_where(known_name => unicode.name_key(known_name) == key) is some(spelled) {
     return if spelled == court_language { none } else { spelled }

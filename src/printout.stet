@@ -3,7 +3,7 @@ import unicode
 import ./calendar { Breach, Calendar }
 import ./docket { Case }
 import ./interpreters { Booking }
-import ./morning { Morning, Slot, format_period, format_time }
+import ./morning { Hours, Morning, Slot, format_period, format_time }
 import ./plan { Shortage }
 
 // Returns a row of cells for each case. Co-defendants are named after the first of them.
@@ -35,6 +35,18 @@ fn format_hearings(count: Int) -> Text { count.with_noun("hearing", "hearings") 
 pub fn describe_morning(morning: Morning) -> Text {
   hearings = format_hearings(morning.capacity)
   "{format_period(morning.start, morning.end())}, up to {hearings} in a slot"
+}
+
+pub fn describe_hours(language: Str, hours: Hours?) -> Text {
+  "The {language} interpreter is available {hours?.period() else "all morning"}."
+}
+
+// Returns a line for each language that has hours. Capitals and accents don't affect the order.
+pub fn hours_lines(morning: Morning) -> List<Text> {
+  if morning.hours.is_empty() { return ["Every interpreter is available all morning."] }
+  morning.hours
+    .sorted_by(hours => unicode.nfd(unicode.name_key(hours.language)))
+    .map(hours => describe_hours(hours.language, hours))
 }
 
 pub fn slot_heading(calendar: Calendar, slot: Slot) -> Text {
