@@ -51,7 +51,7 @@ That prints:
 | `publish` | Shows the calendar, asks, and saves it to calendar.txt. |
 | `help`, `quit` | Lists the commands, or leaves. |
 
-A case is only heard in a slot that lies wholly within its interpreter's hours. **A language has one period,** so new hours replace the old, and an interpreter who leaves and comes back can't be entered.
+A case is only heard in a slot that lies wholly within its interpreter's hours. **A language has one period,** so new hours replace the old, and an interpreter who leaves and comes back can't be entered. A block that would run past the end of the hours starts earlier, but never before they start.
 
 Once you've published, a change that makes the calendar print differently, or withdraws it, ends with `The published calendar is out of date.` The file stays as it is until you publish again.
 

@@ -1,13 +1,17 @@
-// Books interpreters for a calendar. They are booked by the hour, from the start of any slot.
+// Books interpreters for a calendar. They are booked by the hour, from the start of any slot, or
+// earlier if they have to leave.
 part proofs/interpreters
 
 import ./calendar { Calendar }
 import ./docket
-import ./morning { Slot, slots_per_hour }
+import ./morning { Morning, Slot, slots_per_hour }
 
 // An unbroken run of booked hours.
 pub data Block { first_slot: Slot, hours: Int }
 pub data Booking { language: Text, blocks: List<Block> }
+
+// A block as it's printed, with its start in minutes since midnight.
+pub data Visit { start: Int, hours: Int }
 
 pub spec fn covers(blocks: [Block], slot: Int) -> Bool {
   any block in blocks {
@@ -107,6 +111,29 @@ pub fn book(calendar: Calendar) -> List<Booking> {
   docket.languages_needed(calendar.cases).map(language => {
     Booking { language, blocks: blocks_for(slots_needing(calendar, language)) }
   })
+}
+
+pub fn Visit.end(self) -> Int { @start + 60 * @hours }
+
+// Returns when a booking's interpreter comes. A block that would run past the end of their hours
+// starts earlier, though not before they're available, and joins the one before if they then touch.
+pub fn visits(morning: Morning, booking: Booking) -> List<Visit> {
+  available = morning.hours_of(booking.language)
+  var found = List<Visit>()
+  for block in booking.blocks {
+    var start = morning.start_of(block.first_slot)
+    if available is some(hours) {
+      start = max(hours.start, min(start, hours.end - 60 * block.hours))
+    }
+
+    if edit found.last() is some(previous) and previous.end() == start {
+      previous.hours += block.hours
+    } else {
+      found.push(Visit { start, hours: block.hours })
+    }
+  }
+
+  found
 }
 
 // Whether a slot is in one of the hours that begin at `starts`.

@@ -1,5 +1,5 @@
 import ./docket { Case }
-import ./morning { usual_morning }
+import ./morning { Hours, Minute, usual_morning }
 
 test "a slot of co-defendants books each of their languages" {
   cases = [
@@ -39,4 +39,29 @@ fn bits_of(number: Int) -> List<Bool> { List.filled_by(8, bit => ((number >> bit
 test "no booking takes more hours than it has to" {
   needed = each(0..256)
   expect blocks_for(bits_of(needed)).sum(block => block.hours) == fewest_hours(needed, 8)
+}
+
+// Returns the visits for Mam cases in these slots, as each one's start and hours.
+fn mam_visits(start: Minute, end: Minute, slots: [Slot]) -> List<(Int, Int)> {
+  morning = Morning { ..usual_morning, hours: [Hours { language: "Mam", start, end }] }
+  cases = List.filled_by(slots.size, at => Case { number: "C{at}", language: "Mam", hearing: at })
+  visits(morning, book(Calendar.new(morning, cases, slots))[0])
+    .map(visit => (visit.start, visit.hours))
+}
+
+test "a block that would run past its interpreter's hours starts just enough earlier" {
+  expect mam_visits(480, 600, [0]) == [(540, 1)]
+  expect mam_visits(480, 599, [0]) == [(539, 1)]
+  expect mam_visits(480, 570, [0]) == [(510, 1)]
+  expect mam_visits(480, 630, [0, 2]) == [(510, 2)]
+}
+
+test "but never before they start, so it may still run over" {
+  expect mam_visits(530, 570, [0]) == [(530, 1)]
+  expect mam_visits(540, 630, [0, 2]) == [(540, 2)]
+}
+
+test "blocks that then touch are one" {
+  expect mam_visits(540, 660, [0, 3]) == [(540, 2)]
+  expect mam_visits(540, 661, [0, 3]) == [(540, 1), (601, 1)]
 }

@@ -870,6 +870,167 @@ test "but it warns if the work isn't saved" with scenarios {
   })
 }
 
+test "a language is grouped within its interpreter's hours" with scenarios {
+  with_tool(() => {
+    input = """
+      morning 9:00 12:00 2
+      add A Mam
+      add B Spanish
+      add C Spanish
+      interpreter mam 10:00 12:00
+      group
+      add D Mam
+      move D 11:30
+      show
+      """
+    stdout = """
+      The morning is 09:00-12:00, up to 2 hearings in a slot.
+      A  Mam
+      B  Spanish
+      C  Spanish
+      The Mam interpreter is available 10:00-12:00.
+      Morning calendar, 09:00-12:00
+
+      09:00-09:30  interpreters: Spanish
+        B  Spanish
+        C  Spanish
+      09:30-10:00  open
+      10:00-10:30  interpreters: Mam
+        A  Mam
+      10:30-11:00  open
+      11:00-11:30  open
+      11:30-12:00  open
+
+      Interpreter blocks: 2 hours
+        09:00-10:00  Spanish  1 hour
+        10:00-11:00  Mam      1 hour
+      D  Mam
+      D is now in the 10:00-10:30 slot.
+      D is now in the 11:30-12:00 slot.
+      Morning calendar, 09:00-12:00
+
+      09:00-09:30  interpreters: Spanish
+        B  Spanish
+        C  Spanish
+      09:30-10:00  open
+      10:00-10:30  interpreters: Mam
+        A  Mam
+      10:30-11:00  open
+      11:00-11:30  open
+      11:30-12:00  interpreters: Mam
+        D  Mam
+
+      Interpreter blocks: 3 hours
+        09:00-10:00  Spanish  1 hour
+        10:00-12:00  Mam      2 hours
+
+      """
+    expect run_command("", input: input) == CommandResult { stdout }
+  })
+}
+
+test "a move or a trade outside the hours is refused" with scenarios {
+  with_tool(() => {
+    input = """
+      morning 9:00 10:30 1
+      interpreter Mam 9:30 10:30
+      add A Mam
+      add B
+      group
+      move A 9:00
+      move B 9:30
+      1
+      move A 10:00
+      show
+      """
+    stdout = """
+      The morning is 09:00-10:30, up to 1 hearing in a slot.
+      The Mam interpreter is available 09:30-10:30.
+      A  Mam
+      B  English
+      Morning calendar, 09:00-10:30
+
+      09:00-09:30  no interpreter
+        B  English
+      09:30-10:00  interpreters: Mam
+        A  Mam
+      10:00-10:30  open
+
+      Interpreter blocks: 1 hour
+        09:30-10:30  Mam  1 hour
+        1. A  Mam
+      That slot is full. Trade places with which case? [1-1]
+      A is now in the 10:00-10:30 slot.
+      Morning calendar, 09:00-10:30
+
+      09:00-09:30  no interpreter
+        B  English
+      09:30-10:00  open
+      10:00-10:30  interpreters: Mam
+        A  Mam
+
+      Interpreter blocks: 1 hour
+        09:30-10:30  Mam  1 hour
+
+      """
+    stderr = """
+      Refused: A needs the Mam interpreter, who is available 09:30-10:30. The calendar is unchanged.
+      Refused: A needs the Mam interpreter, who is available 09:30-10:30. The calendar is unchanged.
+
+      """
+    expect run_command("", input: input) == CommandResult { exit_code: 1, stdout, stderr }
+  })
+}
+
+test "co-defendants get a slot that suits all of their interpreters, or none" with scenarios {
+  with_tool(() => {
+    input = """
+      morning 9:00 11:30 2
+      add A Haitian Creole
+      add B Korean
+      join A B
+      interpreter haitian creole 10:15 13:00
+      interpreter Korean 9:00 11:10
+      group
+      custody B 10:30
+      interpreter Haitian Creole any
+      """
+    stdout = """
+      The morning is 09:00-11:30, up to 2 hearings in a slot.
+      A  Haitian Creole
+      B  Korean
+      A  Haitian Creole  co-defendant in A et al.
+      B  Korean          co-defendant in A et al.
+      The Haitian Creole interpreter is available 10:15-13:00.
+      The Korean interpreter is available 09:00-11:10.
+      Morning calendar, 09:00-11:30
+
+      09:00-09:30  open
+      09:30-10:00  open
+      10:00-10:30  open
+      10:30-11:00  interpreters: Haitian Creole, Korean
+        A  Haitian Creole  co-defendant in A et al.
+        B  Korean          co-defendant in A et al.
+      11:00-11:30  open
+
+      Interpreter blocks: 2 hours
+        10:10-11:10  Korean          1 hour
+        10:30-11:30  Haitian Creole  1 hour
+      A  Haitian Creole  co-defendant in A et al.
+      B  Korean          co-defendant in A et al.; in custody, by 10:30
+      The calendar is withdrawn until the cases fit.
+      No slot suits A, B within the interpreters' hours.
+      To change the hours, use: interpreter LANGUAGE START END
+      The Haitian Creole interpreter is available all morning.
+      The cases fit again, so the calendar is back.
+      A is now in the 09:00-09:30 slot.
+      B is now in the 09:00-09:30 slot.
+
+      """
+    expect run_command("", input: input) == CommandResult { stdout }
+  })
+}
+
 test "setting hours says who moved, and when the published calendar is out of date" with scenarios {
   with_tool(() => {
     input = """

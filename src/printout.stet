@@ -66,12 +66,11 @@ pub fn slot_heading(calendar: Calendar, slot: Slot) -> Text {
 fn format_hours(hours: Int) -> Text { hours.with_noun("hour", "hours") }
 
 fn block_lines(morning: Morning, bookings: [Booking]) -> List<Text> {
-  var blocks = List<(Slot, List<Text>)>()
+  var blocks = List<(Int, List<Text>)>()
   for booking in bookings {
-    for block in booking.blocks {
-      start = morning.start_of(block.first_slot)
-      period = format_period(start, start + 60 * block.hours)
-      blocks.push((block.first_slot, [period, booking.language, format_hours(block.hours)]))
+    for visit in interpreters.visits(morning, booking) {
+      period = format_period(visit.start, visit.end())
+      blocks.push((visit.start, [period, booking.language, format_hours(visit.hours)]))
     }
   }
 
