@@ -4,7 +4,8 @@ import json { Json }
 import ./calendar { Calendar }
 import ./commands { Refusal }
 import ./docket { Case, Docket }
-import ./morning { Morning, Slot }
+import ./languages { court_language }
+import ./morning { Hours, Morning, Slot }
 import ./session { Session }
 
 // All that the console needs to carry on as if it had never been closed.
@@ -67,11 +68,25 @@ fn could_be_typed(case: Case) -> Bool {
   words.size >= 2 and words.join(" ") == line and commands.case_number(words[0]) == case.number
 }
 
+fn is_interpreted(language: Str) -> Bool {
+  words = commands.read_words(language) catch Refusal(_) { return false }
+  not words.is_empty() and words.join(" ") == language and language != court_language
+}
+
+// Whether the console could have set these hours, which it keeps in order, one to a language.
+fn could_be_set(hours: [Hours]) -> Bool {
+  hours.all(given => is_interpreted(given.language))
+    and every i in 1..hours.size { hours[i - 1].language < hours[i].language }
+}
+
 fn could_be_entered(saved: SavedWork) -> Bool {
   0 <= saved.docket.next_hearing < unreachable_hearing
     and saved.docket.cases.all(could_be_typed)
     and (saved.calendar?.cases else []).all(could_be_typed)
     and (saved.published?.cases else []).all(could_be_typed)
+    and could_be_set(saved.morning.hours)
+    and could_be_set(saved.calendar?.morning.hours else [])
+    and could_be_set(saved.published?.morning.hours else [])
 }
 
 pub fn encode(work: Work) -> Text { json.encode(saved_work(work)) }

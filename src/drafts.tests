@@ -1,5 +1,3 @@
-import ./languages
-
 // A and B are co-defendants, B is due by 9:30, and the clerk has moved C since publishing.
 fn sample() -> Work {
   var session = Session.new()
@@ -62,6 +60,8 @@ test "any number and language that can be typed reads back" (number: Text, langu
   })
 
   expect decode(encode(work)) == work
+  if spoken is some(name) { work.set_hours(name, 0, 1439) }
+  expect decode(encode(work)) == work
 }
 
 test "so does every character" {
@@ -94,14 +94,49 @@ table Edit    | from: Str                          | to: Str                    
   overflowing | `"next_hearing":4`                 | `"next_hearing":9223372036854775807` | :not_whole
 }
 
+fn flaw_in(text: Str) -> Flaw? {
+  _ = decode(text) catch flaw { return flaw }
+  none
+}
+
 test "a draft that's been edited into something wrong is refused" {
   change = each(Edit.all)
-  flaw: Flaw? = {
-    _ = decode(sample_text.replace(change.from, change.to))
-    none
-  } catch flaw {
-    flaw
-  }
+  expect flaw_in(sample_text.replace(change.from, change.to)) == change.flaw
+}
 
-  expect flaw == change.flaw
+fn Work.set_hours(edit self, language: Str, start: Int, end: Int) {
+  var morning = copy @session.morning
+  morning.set_hours(language, Hours { language, start, end })
+  @session.set_morning(morning)
+}
+
+fn sample_with_hours() -> Work {
+  var work = sample()
+  work.set_hours("Thai", 600, 660)
+  work.set_hours("Haitian Creole", 530, 580)
+  work
+}
+
+test "hours read back, even if the cases don't fit them" {
+  var work = sample_with_hours()
+  expect work.session.stage is :current(_) and decode(encode(work)) == work
+
+  work.published = work.session.latest_calendar()
+  work.set_hours("Haitian Creole", 570, 600)
+  expect work.session.stage is :withdrawn(_, _) and decode(encode(work)) == work
+}
+
+table HoursEdit | from: Str                  | to: Str             | flaw: Flaw {
+  arrives_late  | `"start":530`              | `"start":541`       | :broken_rule
+  leaves_early  | `"end":580`                | `"end":569`         | :broken_rule
+  backward      | `"end":660`                | `"end":600`         | :not_whole
+  twice         | `"Thai"`                   | `"Haitian Creole"`  | :not_whole
+  english       | `"Haitian Creole","start"` | `"English","start"` | :not_whole
+  nameless      | `"Haitian Creole","start"` | `"","start"`        | :not_whole
+  escape        | `"Thai"`                   | `"Thai\u001b[2J"`   | :not_whole
+}
+
+test "a draft whose hours are wrong, or are broken by its calendar, is refused" {
+  change = each(HoursEdit.all)
+  expect flaw_in(encode(sample_with_hours()).replace(change.from, change.to)) == change.flaw
 }

@@ -5,7 +5,7 @@ import ./commands { Refusal }
 import ./docket { Case }
 import ./morning { Hours }
 
-const court_language = "English"
+pub const court_language = "English"
 
 const common_languages: List<Text> = [
   "Albanian",

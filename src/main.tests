@@ -1232,6 +1232,62 @@ test "at a terminal, a language completes for its hours, which a quit warns abou
   })
 }
 
+test "a draft from before there were hours opens with none, and then keeps them" with scenarios {
+  cases = `"cases":[{"number":"A","language":"Spanish","hearing":0},{"number":"B","hearing":1}]`
+  morning = `"morning":{"start":540,"slot_count":3,"capacity":2}`
+  calendar = "\{{morning},{cases},\"slots\":[0,0]}"
+  with_tool(() => {
+    write_file(
+      "day.draft",
+      `{"docket":{`
+        + cases
+        + `,"next_hearing":2},`
+        + morning
+        + `,"calendar":`
+        + calendar
+        + `,"has_moves":false,"published":`
+        + calendar
+        + "}",
+    )
+    expect drafting(["interpreter +Zapotec 9:00 9:30", "add C zapotec"]) == CommandResult {
+      stdout: """
+        Opened day.draft: 2 cases.
+        The Zapotec interpreter is available 09:00-09:30.
+        C  Zapotec
+        B is now in the 09:30-10:00 slot.
+        C is now in the 09:00-09:30 slot.
+        The published calendar is out of date.
+
+        """,
+    }
+
+    expect drafting(["remove C", "interpreter Spanish 8:00 9:30", "interpreter", "show"])
+      == CommandResult {
+        stdout: """
+          Opened day.draft: 3 cases.
+          The published calendar is out of date.
+          C is off the docket.
+          The published calendar is out of date.
+          The Spanish interpreter is available 08:00-09:30.
+          The published calendar is out of date.
+          The Spanish interpreter is available 08:00-09:30.
+          The Zapotec interpreter is available 09:00-09:30.
+          Morning calendar, 09:00-10:30
+
+          09:00-09:30  interpreters: Spanish
+            A  Spanish
+          09:30-10:00  no interpreter
+            B  English
+          10:00-10:30  open
+
+          Interpreter blocks: 1 hour
+            08:30-09:30  Spanish  1 hour
+
+          """,
+      }
+  })
+}
+
 fn check_against_model(first_cases: [Spoken], steps: [Step]) {
   with_tool(() => {
     var model = Model.start(Hours { quarters_after_nine: 0, slot_count: 4, capacity: 2 })
