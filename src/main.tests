@@ -5,7 +5,7 @@ import server/scenarios {
   CommandResult, HostProcess, becomes_true, check_all_or_nothing, read_file, run_command,
   set_disk_fault, start_command, write_file,
 }
-import ./model { Deadline, Hours, Model, Number, Spoken, Step, random_step }
+import ./model { Deadline, Hours, Model, Number, Spoken, Step, random_step, random_step_with_hours }
 
 fn with_tool(scene: fn()) { scenarios.run(main, autostart: false, scene) }
 
@@ -1335,6 +1335,20 @@ test "so do runs that are killed and opened again from a draft" with scenarios {
     for _ in 0..60 {
       model.take_step(random_step(edit rng))
       if rng.chance(0.5) { model.reopen() }
+    }
+  })
+}
+
+test "and runs in which the interpreters' hours keep changing" with scenarios {
+  var rng = random.new(each(0..60))
+  with_tool(() => {
+    hours = Hours { quarters_after_nine: 0, slot_count: 4, capacity: 2 }
+    var model = Model.start(hours, "--draft day.draft")
+    for number in Number.all { model.take_step(:add(number, Spoken.all[rng.below(3)])) }
+    model.take_step(:group(:yes))
+    for _ in 0..60 {
+      model.take_step(random_step_with_hours(edit rng))
+      if rng.chance(0.1) { model.reopen() }
     }
   })
 }

@@ -37,6 +37,10 @@ pub type Position = Int where 0 <= it <= 3
 pub type Count = Int where 1 <= it <= 4
 pub data Hours { quarters_after_nine: Position, slot_count: Count, capacity: Count }
 
+// An interpreter's hours, which may start before the morning and needn't line up with its slots.
+pub type Tens = Int where 0 <= it <= 11
+pub data Shift { tens_after_half_past_eight: Tens, extra_tens: Tens }
+
 // A move answers whether co-defendants go too, and picks from the menu of trades, where 0 cancels.
 pub type Step =
   | add(Number, Spoken)
@@ -47,6 +51,7 @@ pub type Step =
   | release(Number)
   | remove(Number)
   | morning(Hours)
+  | interpreter(Spoken, Shift?)
   | move(Number, slot: Position, Answer, trade: Position)
   | group(Answer)
   | publish(Answer)
@@ -75,6 +80,13 @@ pub fn random_step(edit rng: random.Rng) -> Step {
   }
 }
 
+// The same, but some of the steps set or clear an interpreter's hours.
+pub fn random_step_with_hours(edit rng: random.Rng) -> Step {
+  if rng.chance(0.7) { return random_step(edit rng) }
+  shift = Shift { tens_after_half_past_eight: rng.below(12), extra_tens: rng.below(12) }
+  :interpreter(Spoken.all[rng.between(1, 2)], if rng.chance(0.2) { none } else { shift })
+}
+
 // What the clerk has said about a case. `party` is shared by co-defendants.
 data Facts { number: Text, language: Text, deadline: Int? = none, party: Int }
 
@@ -89,6 +101,7 @@ pub type Model {
   options: Text,
   cases: List<Facts> = [],
   hours: Hours,
+  shifts: Map<Text, Shift> = Map(),
   parties: Int = 0,
   latest: Seen? = none,
   has_moves: Bool = false,
@@ -102,6 +115,10 @@ fn Hours.start_of(self, slot: Int) -> Int { 9 * 60 + 15 * @quarters_after_nine +
 fn Hours.period(self, from: Int, to: Int) -> Text {
   "{clock(@start_of(from))}-{clock(@start_of(to))}"
 }
+
+fn Shift.start(self) -> Int { 8 * 60 + 30 + 10 * @tens_after_half_past_eight }
+fn Shift.end(self) -> Int { @start() + 40 + 10 * @extra_tens }
+fn Shift.period(self) -> Text { "{clock(@start())}-{clock(@end())}" }
 
 // The columns' widths don't matter here.
 fn squeezed(text: Str) -> List<Text> { text.lines().map(line => line.words().list().join(" ")) }
@@ -146,26 +163,71 @@ fn Model.is_in_time(self, case: Facts, slot: Int) -> Bool {
   slot < @hours.slot_count and @hours.start_of(slot + 1) <= (case.deadline else (24 * 60))
 }
 
-// Whether some calendar leaves these cases in these slots. The rest fit around them unless more
-// hearings are placed or due by the end of some slot than there's room for by then.
+fn Model.has_interpreter(self, case: Facts, slot: Int) -> Bool {
+  shift = @shifts.get(case.language) else return true
+  shift.start() <= @hours.start_of(slot) and @hours.start_of(slot + 1) <= shift.end()
+}
+
+fn Model.suits(self, case: Facts, slot: Int) -> Bool {
+  @is_in_time(case, slot) and @has_interpreter(case, slot)
+}
+
+fn Model.all_parties(self) -> List<Int> { Set.of(@cases.map(case => case.party)).keys() }
+
+// Returns the slots that suit a party, and leave any of its cases that are staying where they are.
+fn Model.choices(self, party: Int, staying: Map<Text, Int>) -> List<Int> {
+  List.filled_by(@hours.slot_count, slot => Int(slot)).filter(slot => @cases.all(case => {
+    case.party != party or (@suits(case, slot) and (staying.get(case.number) else slot) == slot)
+  }))
+}
+
+// Tries every way to give each party one of its choices.
+fn can_choose(choices: [List<Int>], taken: [Int], capacity: Int) -> Bool {
+  next = choices.get(taken.size) else return true
+  next.any(slot => {
+    taken.count(other => other == slot) < capacity and can_choose(choices, taken + [slot], capacity)
+  })
+}
+
+// Whether some calendar leaves these cases in these slots.
 fn Model.can_stay(self, staying: Map<Text, Int>) -> Bool {
-  var slots = copy staying
-  for case in @cases {
-    slot = staying.get(case.number) else continue
-    for other in @cases.filter(other => other.party == case.party) {
-      _ = slots.get_or_insert(other.number, slot)
+  can_choose(@all_parties().map(party => @choices(party, staying)), [], @hours.capacity)
+}
+
+fn Model.numbers_in(self, parties: [Int]) -> Text {
+  @cases.filter(case => parties.has(case.party)).map(case => case.number).join(", ")
+}
+
+// Why the interpreters' hours leave no calendar, for cases that would fit without them.
+fn Model.hours_problem(self) -> Text {
+  parties = @all_parties()
+  if parties.first_where(party => @choices(party, Map()).is_empty()) is some(party) {
+    return "No slot suits {@numbers_in([party])} within the interpreters' hours."
+  }
+
+  for size in 1..=@hours.slot_count {
+    for from in 0..=@hours.slot_count - size {
+      stuck =
+        parties.filter(party => @choices(party, Map()).all(slot => from <= slot < from + size))
+      room = size * @hours.capacity
+      if stuck.size <= room { continue }
+      return "{@numbers_in(stuck)} have to be heard in {@hours.period(from, from + size)}, "
+        + "but there's only room for {room.with_noun("hearing", "hearings")} then."
     }
   }
 
-  for end in 0..=@hours.slot_count {
-    due = @cases.filter(case => {
-      not @is_in_time(case, end) or (slots.get(case.number) is some(slot) and slot < end)
-    })
+  panic("the cases fit")
+}
 
-    if Set.of(due.map(case => case.party)).size > end * @hours.capacity { return false }
+fn Model.expect_reason(edit self, text: Str) {
+  shifts = replace(edit @shifts, Map())
+  fits_without_hours = @can_fit()
+  @shifts = shifts
+  if fits_without_hours {
+    expect text == "{@hours_problem()}\nTo change the hours, use: interpreter LANGUAGE START END\n"
+  } else {
+    expect text.ends_with("\nTo make room, use: morning START END N\n")
   }
-
-  @keeps_rules(slots)
 }
 
 fn Model.can_fit(self) -> Bool { @can_stay(Map()) }
@@ -182,7 +244,7 @@ fn Model.parties_in(self, slots: Map<Text, Int>, slot: Int) -> List<Int> {
 fn Model.keeps_rules(self, slots: Map<Text, Int>) -> Bool {
   @cases.all(case => {
     slot = slots.get(case.number) else return true
-    @is_in_time(case, slot)
+    @suits(case, slot)
       and @parties_in(slots, slot).size <= @hours.capacity
       and @cases.all(other => other.party != case.party or slots.get(other.number) == slot)
   })
@@ -246,10 +308,25 @@ fn Model.blocks(self, slots: Map<Text, Int>) -> (Int, List<Text>) {
     }
   }
 
+  // A block is then brought forward a minute at a time, and joined to any that it touches.
+  var printed = List<(Text, Int, Int)>()
+  for (language, from, to) in blocks {
+    var start = @hours.start_of(from), end = @hours.start_of(to)
+    while @shifts.get(language) is some(shift) and end > shift.end() and start > shift.start() {
+      (start, end) = (start - 1, end - 1)
+    }
+
+    match printed.find_where(((booked, _, until)) => booked == language and until == start) {
+      some(at) => printed[at].2 = end
+      none => printed.push((language, start, end))
+    }
+  }
+
+  printed.sort_by(((language, start, _)) => (start, language[..]))
   (
     hours,
-    blocks.map(((language, from, to)) => {
-      "{@hours.period(from, to)} {language} {((to - from) / 2).with_noun("hour", "hours")}"
+    printed.map(((language, start, end)) => {
+      "{clock(start)}-{clock(end)} {language} {((end - start) / 60).with_noun("hour", "hours")}"
     }),
   )
 }
@@ -308,7 +385,7 @@ fn Model.decide_move(
     if answer is not :yes { return (true, before) }
   }
 
-  if party.any(member => not @is_in_time(member, slot)) { return (true, before) }
+  if party.any(member => not @suits(member, slot)) { return (true, before) }
   var after = copy before
   for member in party { after[member.number] = slot }
   there = @parties_in(before, slot)
@@ -418,6 +495,13 @@ pub fn Model.take_step(edit self, step: Step) {
       period = "{clock(hours.start_of(0))} {clock(hours.start_of(hours.slot_count))}"
       @change("morning {period} {hours.capacity}", true, (edit model) => model.hours = hours)
     }
+    :interpreter(spoken, shift) => {
+      period = shift?.period().replace("-", " ") else "any"
+      @change("interpreter {spoken.text} {period}", spoken is not :english, (edit model) => {
+        _ = model.shifts.swap_remove(spoken.text)
+        if shift is some(given) { model.shifts[spoken.text] = given }
+      })
+    }
     :move(case, slot, answer, trade) => {
       (moved, slots) = @move(case, slot, answer, trade)
       (required, is_adjusted) = (slots, false)
@@ -443,14 +527,25 @@ fn Model.check(edit self, reply: Reply, had_calendar: Bool, required: Map<Text, 
   expect squeezed(listed.output) == @cases.map(case => @case_line(case)) + [count]
   expect read_file("calendar.txt") == @published
 
+  shifts = @enter(["interpreter"]).output
+  lines: List<Text> =
+    @shifts.map((language, shift) => "The {language} interpreter is available {shift.period()}.\n")
+  expect shifts
+    == if lines.is_empty() {
+      "Every interpreter is available all morning.\n"
+    } else {
+      lines.sorted().join("")
+    }
+
   shown = @enter(["show"])
   has_calendar = @current() is not none
   expect shown.error.is_empty() == has_calendar and shown.output.is_empty() != has_calendar
   expect reply.output.contains("is withdrawn") == (had_calendar and not has_calendar)
   expect reply.output.contains("is back") == (has_calendar and not had_calendar)
+  if @latest is not none and not has_calendar { @expect_reason(shown.error) }
 
   // Just the steps that change something say when the published calendar is out of date.
-  view = "{listed.output}{shown.output}{@hours}"
+  view = "{listed.output}{shown.output}{@hours}{shifts}"
   is_changed = replace(edit @last_view, view) != view
   is_out_of_date = @published is some(text) and text != shown.output
   expect reply.says_out_of_date == (is_changed and is_out_of_date)
@@ -502,10 +597,10 @@ fn Model.expect_no_needless_move(self, before: Map<Text, Int>, after: Map<Text, 
     if after[case.number] == was { continue }
     expect not could_all_stay
 
-    // It has joined a co-defendant, or its slot is too late, or full without it.
+    // It has joined a co-defendant, or its slot doesn't suit it, or is full without it.
     party = @cases.filter(other => other.party == case.party)
     expect party.any(other => before.get(other.number) == after[case.number])
-      or party.any(other => not @is_in_time(other, was))
+      or party.any(other => not @suits(other, was))
       or @parties_in(after, was).size == @hours.capacity
   }
 }

@@ -1,3 +1,5 @@
+import ./morning { Hours }
+
 fn Session.add(edit self, number: Str, language: Text?) {
   @edit_docket((edit docket) => { _ = docket.add(number, language) })
 }
@@ -84,6 +86,35 @@ test "a calendar is withdrawn while a deadline can't be met, and then comes back
   expect session.stage is :withdrawn(_, :too_early(2))
   session.edit_docket((edit docket) => docket.set_deadline(2, 13 * 60 + 30))
   expect session.slots() == [0, 0, 4]
+}
+
+fn Session.set_hours(edit self, language: Str, start: Int, end: Int) {
+  var morning = copy @morning
+  morning.set_hours(language, Hours { language, start, end })
+  @set_morning(morning)
+}
+
+test "new hours make room for themselves, and the hearing that was entered last gives way" {
+  var session = arranged()
+  session.move_cases([3, 3, 4])
+  session.set_hours("Spanish", 10 * 60 + 30, 11 * 60)
+  expect session.slots() == [3, 0, 3]
+}
+
+test "but not if its own interpreter keeps it there" {
+  var session = arranged()
+  session.move_cases([3, 3, 4])
+  session.edit_docket((edit docket) => docket.set_language(1, "Mam"))
+  for language in ["Mam", "Spanish"] { session.set_hours(language, 10 * 60 + 30, 11 * 60) }
+  expect session.slots() == [0, 3, 3]
+}
+
+test "a severed case stays if its interpreter keeps it there, and its former co-defendant moves" {
+  var session = arranged()
+  session.edit_docket((edit docket) => docket.join(1, 2))
+  session.set_hours("Spanish", 9 * 60, 9 * 60 + 30)
+  session.sever(2)
+  expect session.slots() == [0, 1, 0]
 }
 
 type UsualSlot = Int where 0 <= it < 6
