@@ -85,12 +85,14 @@ fn improve(take first: Plan) -> Plan {
   var best = first, rng = random.new(seed)
   languages = best.languages()
   rearrange(edit best, languages, edit rng)
+  var best_score = score(best)
   for _ in 0..round_count(best) {
     most = if rng.chance(0.2) { languages.size } else { min(languages.size, 3) }
     chosen = rng.sample(languages, rng.between(min(most, 1), most))
     var trial = copy best
     rearrange(edit trial, chosen, edit rng)
-    if score(trial) <= score(best) { best = trial }
+    trial_score = score(trial)
+    if trial_score <= best_score { (best, best_score) = (trial, trial_score) }
   }
 
   best

@@ -3,6 +3,7 @@
 pub const slot_minutes = 30
 pub const slots_per_hour = 2
 const minutes_per_day = 24 * 60
+pub const slots_per_day = minutes_per_day / slot_minutes
 
 // A time of day, in minutes since midnight.
 pub type Minute = Int where 0 <= it < minutes_per_day

@@ -8,7 +8,7 @@ import ./calendar {
 }
 import ./docket { Case, are_together, is_hearing }
 import ./interpreters
-import ./morning { Morning, Slot }
+import ./morning { Morning, Slot, slots_per_day }
 
 // Why the cases can't have a calendar. Cases are named by their positions. The last two are for
 // cases that would fit if no interpreter had hours.
@@ -237,7 +237,7 @@ pub fn Plan.open_slots(self, hearing: Size) -> List<Slot> {
   // A run with no slack is kept for the hearings that can go nowhere else. This has the end of the
   // longest such run from each slot.
   waiting = @hearings[hearing]
-  var kept_until = List.filled(@morning.slot_count, 0)
+  var kept_until = [0; slots_per_day]
   for run in @runs {
     if run.slack == 0 and not waiting.is_confined_to(run) {
       kept_until[run.first_slot] = max(kept_until[run.first_slot], run.last_slot + 1)
@@ -245,6 +245,7 @@ pub fn Plan.open_slots(self, hearing: Size) -> List<Slot> {
   }
 
   var open = List<Slot>(), closed_until = waiting.first_slot
+  open.reserve(@morning.slot_count)
   for slot in 0..waiting.last_slot + 1 {
     closed_until = max(closed_until, kept_until[slot])
     if slot >= closed_until and @load[slot] < @morning.capacity { open.push(slot) }
