@@ -44,3 +44,34 @@ printf 'sever CR-10\njoin CR-9 CR-10\nshow\n' | "$PROGRAM" --draft day.draft > r
 [ "$(head -n 1 reopened)" = 'Opened day.draft: 5,001 cases.' ]
 [ "$(grep 'is now in' reopened | grep -cv '^CR-10 ')" -eq 0 ]
 sed -n '/^Morning calendar/,$p' reopened | cmp - first.txt
+
+# Each language gets a period that starts in another slot, both before and after it's grouped.
+awk -v count="$count" '
+  function clock(minute) { return sprintf("%02d:%02d", minute / 60, minute % 60) }
+  function hours(n, early) {
+    print "interpreter +Language" n " " clock(30 * n + early) " " clock(30 * n + 230)
+  }
+  BEGIN {
+    print "morning 0:00 23:30 110"
+    for (n = 0; n < 40; n++) hours(n, 0)
+    for (n = 1; n <= count; n++) {
+      print "add CR-" n " Language" n % 40
+      if (n % 10 == 5) print "join CR-" n " CR-" n - 1
+    }
+    print "group"
+    for (n = 0; n < 40; n++) hours(n, 40)
+    print "publish"
+    print "y"
+  }
+' > commands
+
+rm calendar.txt
+"$PROGRAM" < commands > out
+grep -q 'is now in' out
+[ "$(grep -c '^  CR-' calendar.txt)" -eq "$count" ]
+
+# No case is in a slot that starts before its interpreter comes, or ends after they leave.
+awk '
+  /^[0-9]/ { start = 60 * substr($1, 1, 2) + substr($1, 4, 2) }
+  /^  CR-/ { n = substr($2, 9); if (start < 30 * n + 40 || start + 30 > 30 * n + 230) exit 1 }
+' calendar.txt
