@@ -1,6 +1,6 @@
 // A calendar in the making. Hearings are placed one at a time, and never where that would leave
 // another with no slot that suits it. So a plan that can be started can always be finished.
-part proofs/plan, proofs/plan_finishes, proofs/plan_stays_open
+part proofs/plan, proofs/plan_finishes, proofs/plan_has_room, proofs/plan_stays_open
 
 import ./calendar {
   Calendar, can_fit, has_interpreter, has_room, hearings_in, is_calendar, is_in_time,
@@ -124,10 +124,30 @@ fn slots_for(morning: Morning, cases: [Case], members: [Size]) -> (Slot, Slot) {
       and are_slots_for(morning, cases, members, result.0, result.1)
   }
 
+  claim if fails {
+    every slot in 0..morning.slot_count { not suits_all(morning, cases, members, slot) }
+  }
+
   var first: Slot = 0, last: Slot = morning.slot_count - 1
-  for at in members {
-    while first < last and not can_hear(morning, cases[at], first) { first += 1 }
-    while first < last and not can_hear(morning, cases[at], last) { last -= 1 }
+  for done, at in members {
+    invariant first <= last < morning.slot_count
+    invariant are_slots_for(morning, cases, members[..done], first, last)
+
+    spec (earliest, latest) = (first, last)
+    while first < last and not can_hear(morning, cases[at], first) {
+      invariant earliest <= first <= last
+      invariant every slot in earliest..first { not suits(morning, cases[at], slot) }
+
+      first += 1
+    }
+
+    while first < last and not can_hear(morning, cases[at], last) {
+      invariant first <= last <= latest
+      invariant every slot in last + 1..latest + 1 { not suits(morning, cases[at], slot) }
+
+      last -= 1
+    }
+
     if not can_hear(morning, cases[at], last) {
       fail if morning.hours.is_empty() { Shortage.too_early(at) } else { :no_slot_suits(members) }
     }
@@ -186,12 +206,17 @@ fn Plan.start(morning: Morning, cases: [Case]) -> Plan fails Shortage {
   runs = find_runs(morning, hearings)
   crowded = runs.filter(run => run.slack < 0)
   if crowded.min_by(run => (run.last_slot - run.first_slot, run.first_slot)) is some(run) {
+    proof too_many_are_confined(morning, cases, hearings, run)
     fail shortage_in(morning, hearings, run)
   }
 
   slots = List<Slot?>.filled(hearings.size, none)
   load = List.filled(morning.slot_count, 0)
   demand = List.filled(languages.size, List.filled(morning.slot_count, 0))
+  prove every run in runs { is_counted_right(morning, hearings, slots, run) } by {
+    counts_the_confined(hearings, slots, run)
+  }
+
   Plan { morning, hearings, slots, load, runs, demand }
 }
 
@@ -199,10 +224,36 @@ fn Plan.start(morning: Morning, cases: [Case]) -> Plan fails Shortage {
 // other run is needed by the same hearings as a shorter one. With no hours set, they all start
 // at 0.
 fn find_runs(morning: Morning, hearings: [Hearing]) -> List<Run> {
+  proved require every hearing in hearings { hearing.first_slot < morning.slot_count }
+  claim has_every_run(morning, hearings, result)
+  claim every run in result { is_untouched(morning, hearings, run) }
+
   var runs = List<Run>()
   for first_slot in 0..morning.slot_count {
+    invariant every run in runs {
+      is_untouched(morning, hearings, run) and is_start(hearings, run.first_slot)
+    }
+
+    invariant every hearing in hearings {
+      if hearing.first_slot < first_slot {
+        has_runs_from(runs, hearing.first_slot, morning.slot_count)
+      }
+    }
+
     if not hearings.any(hearing => hearing.first_slot == first_slot) { continue }
     for last_slot in first_slot..morning.slot_count {
+      invariant every run in runs {
+        is_untouched(morning, hearings, run) and is_start(hearings, run.first_slot)
+      }
+
+      invariant every hearing in hearings {
+        if hearing.first_slot < first_slot {
+          has_runs_from(runs, hearing.first_slot, morning.slot_count)
+        }
+      }
+
+      invariant has_runs_from(runs, first_slot, last_slot)
+
       room = Int(morning.capacity) * (last_slot + 1 - first_slot)
       run = Run { first_slot, last_slot, slack: room }
       runs.push(Run { ..run, slack: room - hearings.count(hearing => hearing.is_confined_to(run)) })
@@ -238,7 +289,20 @@ pub fn Plan.open_slots(self, hearing: Size) -> List<Slot> {
   // longest such run from each slot.
   waiting = @hearings[hearing]
   var kept_until = [0; slots_per_day]
-  for run in @runs {
+  for done, run in @runs {
+    invariant every first, until in kept_until {
+      until == 0
+        or @runs.any(
+          kept => is_kept_from(kept, waiting)
+            and kept.first_slot == first
+            and kept.last_slot + 1 == until
+        )
+    }
+
+    invariant every kept in @runs[..done] {
+      if is_kept_from(kept, waiting) { kept.last_slot < kept_until[kept.first_slot] }
+    }
+
     if run.slack == 0 and not waiting.is_confined_to(run) {
       kept_until[run.first_slot] = max(kept_until[run.first_slot], run.last_slot + 1)
     }
@@ -247,10 +311,20 @@ pub fn Plan.open_slots(self, hearing: Size) -> List<Slot> {
   var open = List<Slot>(), closed_until = waiting.first_slot
   open.reserve(@morning.slot_count)
   for slot in 0..waiting.last_slot + 1 {
+    invariant closed_until >= waiting.first_slot
+      and every first in 0..slot { kept_until[first] <= closed_until }
+    invariant closed_until == waiting.first_slot
+      or any first in 0..slot { kept_until[first] == closed_until }
+    invariant every found in open { @is_open(hearing, found) }
+    invariant every earlier in 0..slot {
+      if @is_open(hearing, earlier) { open.has(earlier) }
+    }
+
     closed_until = max(closed_until, kept_until[slot])
     if slot >= closed_until and @load[slot] < @morning.capacity { open.push(slot) }
   }
 
+  proof has_an_open_slot(self, hearing)
   open
 }
 
@@ -261,6 +335,7 @@ pub fn Plan.place(edit self, hearing: Size, slot: Slot) {
 
   @slots[hearing] = slot
   tally(edit @load, edit @runs, edit @demand, @hearings[hearing], slot, 1)
+  proof count_changes(@hearings, old @slots, @slots, hearing)
   proof needing_changes(@hearings, old @slots, @slots, hearing)
 }
 
@@ -272,6 +347,7 @@ pub fn Plan.lift(edit self, hearing: Size) {
 
   slot = @slots[hearing].take() else return
   tally(edit @load, edit @runs, edit @demand, @hearings[hearing], slot, -1)
+  proof count_changes(@hearings, old @slots, @slots, hearing)
   proof needing_changes(@hearings, old @slots, @slots, hearing)
 }
 
@@ -286,6 +362,8 @@ fn tally(
   proved require are_languages(hearing.languages, demand.size)
   claim is_tallied(old demand, demand, hearing.languages, slot, change)
   claim load == (old load).with_item_at(slot, (old load)[slot] + change)
+  claim runs.size == (old runs).size
+    and every at, run in runs { is_charged((old runs)[at], run, hearing, slot, change) }
 
   load[slot] += change
 

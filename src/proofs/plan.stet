@@ -15,6 +15,12 @@ spec fn is_heard_in(hearing: Hearing, slots: [Slot], from: Int, to: Int) -> Bool
   hearing.cases.first() is some(at) and slots.get(at) is some(slot) and from <= slot < to
 }
 
+proof fn slot_suits(morning: Morning, cases: [Case], members: [Size], slots: [Slot]) {
+  require is_hearing(cases, members), keeps_rules(morning, cases, slots)
+  claim members[0] < slots.size and slots[members[0]] < morning.slot_count
+  claim suits_all(morning, cases, members, slots[members[0]])
+}
+
 spec fn id_of(cases: [Case], at: Int) -> Int { cases.get(at)?.hearing else 0 }
 
 // Each case in a slot is counted there, as itself or as an earlier co-defendant.
@@ -66,5 +72,25 @@ proof fn run_holds(
   if to > from {
     run_holds(morning, cases, hearings, slots, from, to - 1)
     one_slot_holds(cases, hearings, slots, to - 1)
+  }
+}
+
+proof fn too_many_are_confined(morning: Morning, cases: [Case], hearings: [Hearing], run: Run) {
+  require are_different(cases, hearings), are_hearings_of(morning, cases, hearings)
+  require is_untouched(morning, hearings, run), run.slack < 0
+  claim not can_fit(morning, cases)
+
+  prove every slots: List<Slot> {
+    if keeps_rules(morning, cases, slots) and has_room(morning, cases, slots) { run.slack >= 0 }
+  } by {
+    run_holds(morning, cases, hearings, slots, run.first_slot, run.last_slot + 1)
+    prove every hearing in hearings {
+      is_heard_in(hearing, slots, hearing.first_slot, hearing.last_slot + 1)
+    } by {
+      slot_suits(morning, cases, hearing.cases, slots)
+    }
+
+    prove hearings.count(hearing => hearing.is_confined_to(run))
+      <= hearings.count(hearing => is_heard_in(hearing, slots, run.first_slot, run.last_slot + 1))
   }
 }

@@ -21,20 +21,80 @@ spec fn is_counted_right(morning: Morning, hearings: [Hearing], placed: [Slot?],
         - count_in(hearings, placed, run.first_slot, run.last_slot + 1)
 }
 
+// Whether a run has the slack that it would with nothing placed.
+spec fn is_untouched(morning: Morning, hearings: [Hearing], run: Run) -> Bool {
+  run.first_slot <= run.last_slot < morning.slot_count
+    and run.slack
+      == morning.capacity * (run.last_slot + 1 - run.first_slot)
+        - hearings.count(hearing => hearing.is_confined_to(run))
+}
+
+proof fn counts_the_confined(hearings: [Hearing], placed: [Slot?], run: Run) {
+  require placed.size == hearings.size, placed.all(slot => slot is none)
+  claim count_in(hearings, placed, run.first_slot, run.last_slot + 1)
+    == hearings.count(hearing => hearing.is_confined_to(run))
+
+  count_same(
+    range_list(0, hearings.size),
+    i => is_counted(hearings, placed, i, run.first_slot, run.last_slot + 1),
+    i => hearings.get(i) is some(hearing) and hearing.is_confined_to(run),
+  )
+}
+
+spec fn is_start(hearings: [Hearing], slot: Int) -> Bool {
+  hearings.any(hearing => hearing.first_slot == slot)
+}
+
 spec fn has_run(runs: [Run], first: Int, last: Int) -> Bool {
   runs.any(run => run.first_slot == first and run.last_slot == last)
 }
 
-spec fn has_every_run(morning: Morning, hearings: [Hearing], runs: [Run]) -> Bool {
-  (every hearing in hearings { has_run(runs, hearing.first_slot, hearing.first_slot) })
-    and every run in runs {
-      every last in run.first_slot..morning.slot_count { has_run(runs, run.first_slot, last) }
-    }
+spec fn has_runs_from(runs: [Run], first: Int, end: Int) -> Bool {
+  every last in first..end { has_run(runs, first, last) }
 }
 
-// Whether a slot is in a run whose places are all needed by other hearings.
+spec fn has_every_run(morning: Morning, hearings: [Hearing], runs: [Run]) -> Bool {
+  hearings.all(hearing => has_runs_from(runs, hearing.first_slot, morning.slot_count))
+    and runs.all(run => is_start(hearings, run.first_slot))
+}
+
+// Whether a run's places are all needed by other hearings.
+spec fn is_kept_from(run: Run, hearing: Hearing) -> Bool {
+  run.slack == 0 and not hearing.is_confined_to(run)
+}
+
 spec fn shuts_out(run: Run, hearing: Hearing, slot: Int) -> Bool {
-  run.slack == 0 and run.first_slot <= slot <= run.last_slot and not hearing.is_confined_to(run)
+  is_kept_from(run, hearing) and run.first_slot <= slot <= run.last_slot
+}
+
+spec fn is_charged(before: Run, after: Run, hearing: Hearing, slot: Slot, change: Int) -> Bool {
+  after.first_slot == before.first_slot
+    and after.last_slot == before.last_slot
+    and after.slack
+      == before.slack
+        - if before.first_slot <= slot <= before.last_slot and not hearing.is_confined_to(before) {
+          change
+        } else {
+          0
+        }
+}
+
+proof fn count_changes(hearings: [Hearing], before: [Slot?], after: [Slot?], index: Int) {
+  require 0 <= index < before.size, before.size == hearings.size, after.size == before.size
+  require every i in 0..before.size { i == index or after[i] == before[i] }
+  claim every from: Int {
+    every to: Int {
+      count_in(hearings, after, from, to) - Int(is_counted(hearings, after, index, from, to))
+        == count_in(hearings, before, from, to) - Int(is_counted(hearings, before, index, from, to))
+    }
+  } by {
+    count_differs_at(
+      range_list(0, hearings.size),
+      index,
+      i => is_counted(hearings, after, i, from, to),
+      i => is_counted(hearings, before, i, from, to),
+    )
+  }
 }
 
 spec fn are_languages(languages: [Size], count: Int) -> Bool {
@@ -165,6 +225,20 @@ proof fn complete_plan_keeps_rules(plan: Plan, cases: [Case], slots: [Slot]) {
     cases.size <= 1 << 48
   require has_slots_of(slots, plan.hearings, plan.slots, plan.hearings.size)
   claim keeps_rules(plan.morning, cases, slots) and has_room(plan.morning, cases, slots)
+
+  prove every at in 0..cases.size {
+    slots[at] < plan.morning.slot_count and suits(plan.morning, cases[at], slots[at])
+  } by {
+    has_a_hearing(plan.morning, cases, plan.hearings, at)
+    prove plan.hearings[hearing_of(plan.hearings, at)].cases.has(at)
+    prove plan.slots[hearing_of(plan.hearings, at)] == slots[at]
+    prove suits_all(
+      plan.morning,
+      cases,
+      plan.hearings[hearing_of(plan.hearings, at)].cases,
+      slots[at],
+    )
+  }
 
   prove every slot in 0..plan.morning.slot_count {
     hearings_in(cases, slots, slot) <= plan.load[slot]
