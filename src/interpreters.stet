@@ -4,7 +4,7 @@ part proofs/interpreters
 
 import ./calendar { Calendar }
 import ./docket
-import ./morning { Morning, Slot, slots_per_hour }
+import ./morning { Hours, Morning, Slot, slots_per_hour }
 
 // An unbroken run of booked hours.
 pub data Block { first_slot: Slot, hours: Int }
@@ -115,25 +115,91 @@ pub fn book(calendar: Calendar) -> List<Booking> {
 
 pub fn Visit.end(self) -> Int { @start + 60 * @hours }
 
+// Whether a visit lasts for all of the half-hour from `start`.
+pub spec fn is_present(visits: [Visit], start: Int) -> Bool {
+  visits.any(visit => visit.start <= start and start + 30 <= visit.start + 60 * visit.hours)
+}
+
+pub spec fn is_available(hours: Hours?, start: Int) -> Bool {
+  if hours is some(given) { given.start <= start and start + 30 <= given.end } else { true }
+}
+
+// A visit never starts early, and only runs over if it starts as early as it can.
+pub spec fn keeps_to(visit: Visit, hours: Hours) -> Bool {
+  visit.start == hours.start
+    or (visit.start > hours.start and visit.start + 60 * visit.hours <= hours.end)
+}
+
 // Returns when a booking's interpreter comes. A block that would run past the end of their hours
 // starts earlier, though not before they're available, and joins the one before if they then touch.
 pub fn visits(morning: Morning, booking: Booking) -> List<Visit> {
+  claim result.sum(visit => visit.hours) == hours_in(booking.blocks)
+  claim if are_apart(booking.blocks) and morning.hours_of(booking.language) is some(hours) {
+    every visit in result { keeps_to(visit, hours) }
+  }
+
+  // No slot that the interpreter is available for is left uncovered.
+  claim every slot: Slot {
+    if are_apart(booking.blocks)
+        and covers(booking.blocks, slot)
+        and is_available(morning.hours_of(booking.language), morning.start + 30 * slot) {
+      is_present(result, morning.start + 30 * slot)
+    }
+  }
+
   available = morning.hours_of(booking.language)
   var found = List<Visit>()
-  for block in booking.blocks {
+  for done, block in booking.blocks {
+    invariant found.sum(visit => visit.hours) == hours_in(booking.blocks[..done])
+    invariant if are_apart(booking.blocks) { found.all(visit => visit.hours >= 1) }
+    invariant if are_apart(booking.blocks) and available is some(hours) {
+      every visit in found { keeps_to(visit, hours) }
+    }
+
+    invariant every slot: Slot {
+      if are_apart(booking.blocks)
+          and covers(booking.blocks[..done], slot)
+          and is_available(available, morning.start + 30 * slot) {
+        is_present(found, morning.start + 30 * slot)
+      }
+    }
+
     var start = morning.start_of(block.first_slot)
     if available is some(hours) {
       start = max(hours.start, min(start, hours.end - 60 * block.hours))
     }
 
+    spec earlier = found
     if edit found.last() is some(previous) and previous.end() == start {
       previous.hours += block.hours
     } else {
       found.push(Visit { start, hours: block.hours })
     }
+
+    prove if block.hours >= 1 {
+      every at, visit in earlier {
+        found[at].start == visit.start and found[at].hours >= visit.hours
+      }
+    }
+
+    prove if are_apart(booking.blocks) {
+      found[found.size - 1].start <= start
+        and found[found.size - 1].start + 60 * found[found.size - 1].hours
+          == start + 60 * block.hours
+    }
   }
 
   found
+}
+
+// Nobody is heard before their interpreter has come or after they've gone, wherever a block starts.
+pub proof fn is_there_for_every_case(calendar: Calendar, at: Size, booking: Booking) {
+  require at < calendar.cases.size, calendar.cases[at].language == booking.language
+  require book(calendar).has(booking)
+  claim is_present(
+    visits(calendar.morning, booking),
+    calendar.morning.start + 30 * calendar.slots[at],
+  )
 }
 
 // Whether a slot is in one of the hours that begin at `starts`.

@@ -42,6 +42,9 @@ pub fn Morning.end_of(self, slot: Slot) -> Int { @start_of(slot) + slot_minutes 
 pub fn Morning.end(self) -> Int { @start_of(@slot_count) }
 
 pub fn Morning.hours_of(self, language: Str) -> Hours? {
+  claim (result is none) == @hours.all(hours => hours.language != language)
+  claim if result is some(hours) { @hours.has(hours) and hours.language == language }
+
   @hours.first_where(hours => hours.language == language)
 }
 
