@@ -149,43 +149,18 @@ pub fn visits(morning: Morning, booking: Booking) -> List<Visit> {
 
   available = morning.hours_of(booking.language)
   var found = List<Visit>()
-  for done, block in booking.blocks {
-    invariant found.sum(visit => visit.hours) == hours_in(booking.blocks[..done])
+  for block in booking.blocks {
     invariant if are_apart(booking.blocks) { found.all(visit => visit.hours >= 1) }
-    invariant if are_apart(booking.blocks) and available is some(hours) {
-      every visit in found { keeps_to(visit, hours) }
-    }
-
-    invariant every slot: Slot {
-      if are_apart(booking.blocks)
-          and covers(booking.blocks[..done], slot)
-          and is_available(available, morning.start + 30 * slot) {
-        is_present(found, morning.start + 30 * slot)
-      }
-    }
 
     var start = morning.start_of(block.first_slot)
     if available is some(hours) {
       start = max(hours.start, min(start, hours.end - 60 * block.hours))
     }
 
-    spec earlier = found
     if edit found.last() is some(previous) and previous.end() == start {
       previous.hours += block.hours
     } else {
       found.push(Visit { start, hours: block.hours })
-    }
-
-    prove if block.hours >= 1 {
-      every at, visit in earlier {
-        found[at].start == visit.start and found[at].hours >= visit.hours
-      }
-    }
-
-    prove if are_apart(booking.blocks) {
-      found[found.size - 1].start <= start
-        and found[found.size - 1].start + 60 * found[found.size - 1].hours
-          == start + 60 * block.hours
     }
   }
 

@@ -230,16 +230,6 @@ fn find_runs(morning: Morning, hearings: [Hearing]) -> List<Run> {
 
   var runs = List<Run>()
   for first_slot in 0..morning.slot_count {
-    invariant every run in runs {
-      is_untouched(morning, hearings, run) and is_start(hearings, run.first_slot)
-    }
-
-    invariant every hearing in hearings {
-      if hearing.first_slot < first_slot {
-        has_runs_from(runs, hearing.first_slot, morning.slot_count)
-      }
-    }
-
     if not hearings.any(hearing => hearing.first_slot == first_slot) { continue }
     for last_slot in first_slot..morning.slot_count {
       invariant every run in runs {
@@ -315,10 +305,6 @@ pub fn Plan.open_slots(self, hearing: Size) -> List<Slot> {
       and every first in 0..slot { kept_until[first] <= closed_until }
     invariant closed_until == waiting.first_slot
       or any first in 0..slot { kept_until[first] == closed_until }
-    invariant every found in open { @is_open(hearing, found) }
-    invariant every earlier in 0..slot {
-      if @is_open(hearing, earlier) { open.has(earlier) }
-    }
 
     closed_until = max(closed_until, kept_until[slot])
     if slot >= closed_until and @load[slot] < @morning.capacity { open.push(slot) }

@@ -33,12 +33,6 @@ proof fn counts_the_confined(hearings: [Hearing], placed: [Slot?], run: Run) {
   require placed.size == hearings.size, placed.all(slot => slot is none)
   claim count_in(hearings, placed, run.first_slot, run.last_slot + 1)
     == hearings.count(hearing => hearing.is_confined_to(run))
-
-  count_same(
-    range_list(0, hearings.size),
-    i => is_counted(hearings, placed, i, run.first_slot, run.last_slot + 1),
-    i => hearings.get(i) is some(hearing) and hearing.is_confined_to(run),
-  )
 }
 
 spec fn is_start(hearings: [Hearing], slot: Int) -> Bool {
@@ -228,16 +222,6 @@ proof fn complete_plan_keeps_rules(plan: Plan, cases: [Case], slots: [Slot]) {
 
   prove every at in 0..cases.size {
     slots[at] < plan.morning.slot_count and suits(plan.morning, cases[at], slots[at])
-  } by {
-    has_a_hearing(plan.morning, cases, plan.hearings, at)
-    prove plan.hearings[hearing_of(plan.hearings, at)].cases.has(at)
-    prove plan.slots[hearing_of(plan.hearings, at)] == slots[at]
-    prove suits_all(
-      plan.morning,
-      cases,
-      plan.hearings[hearing_of(plan.hearings, at)].cases,
-      slots[at],
-    )
   }
 
   prove every slot in 0..plan.morning.slot_count {

@@ -8,13 +8,11 @@ spec fn slack_in(plan: Plan, from: Int, to: Int) -> Int {
   plan.morning.capacity * (to - from) - count_in(plan.hearings, plan.slots, from, to)
 }
 
-proof fn empty_run_is_tight(plan: Plan, at: Int) { claim slack_in(plan, at, at) == 0 }
-
 proof fn slack_is_not_negative(plan: Plan, from: Int, to: Int) {
   require is_start(plan.hearings, from), from <= to <= plan.morning.slot_count
   claim slack_in(plan, from, to) >= 0
 
-  if from == to { empty_run_is_tight(plan, from) } else { prove has_run(plan.runs, from, to - 1) }
+  if from < to { prove has_run(plan.runs, from, to - 1) }
 }
 
 // This counts just the first `count` hearings, for the induction.
@@ -58,7 +56,6 @@ proof fn is_open_after(plan: Plan, index: Size, from: Int, to: Slot) {
 
   if plan.load[to] >= plan.morning.capacity {
     slot_adds_its_load(plan, index, from, to, plan.hearings.size)
-    prove plan.load[to] == range_list(0, plan.hearings.size).count(i => plan.slots[i] == to)
     slack_is_not_negative(plan, from, to + 1)
     is_open_after(plan, index, from, to + 1)
   } else if plan.runs.first_where(run => shuts_out(run, plan.hearings[index], to)) is some(run) {
@@ -67,6 +64,7 @@ proof fn is_open_after(plan: Plan, index: Size, from: Int, to: Slot) {
     slack_is_not_negative(plan, max(from, run.first_slot), to)
     is_open_after(plan, index, min(from, run.first_slot), run.last_slot + 1)
   } else {
+    // Nothing closes this slot, so it's the one.
     prove plan.is_open(index, to)
   }
 }
@@ -79,7 +77,6 @@ proof fn has_an_open_slot(plan: Plan, index: Size) {
 
   if plan.slots[index] is none {
     first = plan.hearings[index].first_slot
-    empty_run_is_tight(plan, first)
     is_open_after(plan, index, first, first)
   }
 }

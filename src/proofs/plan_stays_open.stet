@@ -37,8 +37,6 @@ proof fn has_slack(plan: Plan, cases: [Case], slots: [Slot], index: Size, from: 
     i => is_counted(plan.hearings, plan.slots, i, from, to),
     i => i == index or is_counted(plan.hearings, plan.slots, i, from, to),
   )
-  prove indexes.count(i => i == index or is_counted(plan.hearings, plan.slots, i, from, to))
-    <= indexes.count(i => is_heard_in(plan.hearings[i], slots, from, to))
 }
 
 proof fn has_a_free_place(plan: Plan, cases: [Case], slots: [Slot], index: Size, slot: Slot) {
