@@ -1,7 +1,8 @@
 # Notes
 
 ## Open questions
-None.
+- Should a delay be refused if it clashes with a deadline or an interpreter's hours? The ticket has every hearing heard later, but rules 4 and 11 come first. For now the delay is accepted, as any change to the morning is, and hearings move or the calendar is withdrawn.
+- Should a calendar that a delay withdrew come back delayed? For now it comes back as it does after `morning`, which is what the ticket asks of a delay while it's withdrawn. So after a delay of whole half-hours its hearings keep their old clock times, and the first ones are placed anew.
 
 ## Rules that must always hold
 1. Every case appears in exactly one slot.
@@ -16,6 +17,8 @@ None.
 10. If a severed case fits in a slot with room, no other case moves.
 11. No case is ever on the calendar at a time when its interpreter isn't available.
 12. The calendar is withdrawn only when no calendar could keep every rule.
+13. A delay that's refused changes nothing.
+14. Once a delay is accepted, the calendar that's shown, published or opened from a draft has the later morning.
 
 ## Other rules
 - A slot is 30 minutes. The morning runs from 9:00 to 12:00 with four hearings in a slot, until the clerk says otherwise. Co-defendants count as one hearing, however many they are.
@@ -34,7 +37,9 @@ None.
 - A change to the cases, the morning or an interpreter's hours adjusts the calendar, and says which cases moved. A hearing keeps its clock time unless that slot is now too late, outside its interpreters' hours, gone, too full, or needed by a hearing that can't otherwise be heard. It's then placed as a new case would be.
 - When severing overfills a slot, only the severed case moves, and it's placed as a new case would be. If no slot with room meets its deadline and its interpreter's hours, only its former co-defendants move. Other hearings move only if that's impossible too, and the parted cases then stay unless moving spares other cases. The same goes for a withdrawn calendar that comes back.
 - When any other change leaves a slot too full, and deadlines and interpreters' hours don't decide, the hearing that was entered last gives way.
-- If the morning's start changes by something other than whole half-hours, the slots shift with it. A withdrawn calendar that comes back is compared with the morning that it last had.
+- If `morning` changes the start by something other than whole half-hours, the slots shift with it. A withdrawn calendar that comes back is compared with the morning that it last had, even if a delay withdrew it.
+- After a delay, a hearing keeps its place in the morning, and not its clock time. Deadlines and interpreters' hours stay as they are, so it's placed as a new case would be if that place is now too late, outside its interpreters' hours, or needed by a hearing that can't otherwise be heard. A case that ends up at its old time isn't mentioned.
+- A delay's minutes may have leading zeros. However many digits they have, too many minutes are refused for ending the morning after 23:59.
 - A change is recorded even if the cases then don't fit. The calendar is withdrawn, and can't be shown, changed or published, until they fit again.
 - The interpreters' hours are only given as the reason if the cases would fit without them. The reason is then the first hearing that no slot suits, or else the shortest, and then earliest, run of slots that more hearings need than it holds.
 - A case that's on the `--cases` list but wasn't added doesn't stop publishing, and one that isn't on it can still be added.
