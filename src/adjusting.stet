@@ -291,3 +291,10 @@ pub fn adjust(earlier: Calendar, morning: Morning, cases: [Case]) -> Calendar fa
   other = settle(morning, cases, places, [:left_behind, :severed, :unrelated])
   if upheaval(other, places) < upheaval(calendar, places) { other } else { calendar }
 }
+
+// Makes a calendar for the same cases in a `later` morning. A hearing keeps its place in the
+// morning, and not its time, unless that's now unsuitable or needed by another.
+pub fn delay(earlier: Calendar, later: Morning) -> Calendar fails Shortage {
+  places: List<Place?> = earlier.slots.map(slot => some(Place { slot, role: :unrelated }))
+  settle(later, earlier.cases, places, [:unrelated])
+}

@@ -41,6 +41,12 @@ pub fn Morning.start_of(self, slot: Slot) -> Int { @start + slot * slot_minutes 
 pub fn Morning.end_of(self, slot: Slot) -> Int { @start_of(slot) + slot_minutes }
 pub fn Morning.end(self) -> Int { @start_of(@slot_count) }
 
+// Returns none if the morning would end at midnight or later. The interpreters' hours don't move.
+pub fn Morning.later_by(self, minutes: Size) -> Morning? {
+  if @end() + minutes >= minutes_per_day { return none }
+  Morning { ..self, start: @start + minutes }
+}
+
 pub fn Morning.hours_of(self, language: Str) -> Hours? {
   claim (result is none) == @hours.all(hours => hours.language != language)
   claim if result is some(hours) { @hours.has(hours) and hours.language == language }

@@ -18,6 +18,12 @@ test "a morning is made of whole slots" {
   expect Morning.between(540, each(500, 540, 569, 571), 4) is none
 }
 
+test "a later morning is as long, and ends before midnight" {
+  expect usual_morning.later_by(45) == Morning.between(585, 765, 4)
+  expect usual_morning.later_by(719)?.end() == 23 * 60 + 59
+  expect usual_morning.later_by(each(720, 1440, Size.largest())) is none
+}
+
 test "a language has one period, and the order of setting them leaves no trace" {
   mam = Hours { language: "Mam", start: 600, end: 690 }
   thai = Hours { language: "Thai", start: 0, end: 1 }

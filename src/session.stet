@@ -139,6 +139,13 @@ pub fn Session.set_morning(edit self, morning: Morning) {
   @stage = adjusted(@stage, @morning, @docket)
 }
 
+// Changes to a `later` morning, and takes the hearings along unless the calendar is withdrawn.
+pub fn Session.delay(edit self, later: Morning) {
+  :current(was) = @stage else return @set_morning(later)
+  @morning = later
+  @stage = Stage.current(adjusting.delay(was, later)) catch shortage { :withdrawn(was, shortage) }
+}
+
 pub fn Session.group(edit self) fails Shortage {
   claim succeeds == can_fit(@morning, @docket.cases)
   claim if succeeds { @stage is :current(_) } else { self == old self }

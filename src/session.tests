@@ -117,6 +117,54 @@ test "a severed case stays if its interpreter keeps it there, and its former co-
   expect session.slots() == [0, 1, 0]
 }
 
+fn Session.delay_by(edit self, minutes: Size) {
+  @delay(@morning.later_by(minutes) else panic("it ends before midnight"))
+}
+
+test "a delay takes every hearing along, and the clerk's moves stand" {
+  var session = arranged()
+  minutes = each(1, 20, 30, 60, 180, 719)
+  session.delay_by(minutes)
+  expect session.slots() == [0, 0, 4] and session.has_moves
+  expect session.latest_calendar()?.morning.start == 9 * 60 + minutes
+}
+
+test "a hearing that a delay would make late is heard sooner, and the last one entered gives way" {
+  var session = arranged()
+  session.move_cases([0, 0, 1])
+  session.edit_docket((edit docket) => docket.set_deadline(2, 10 * 60))
+  session.delay_by(each(1, 30))
+  expect session.slots() == [0, 1, 0]
+}
+
+test "a hearing that a delay would take past its interpreter's hours is the only one to move" {
+  var session = arranged()
+  session.set_hours("Spanish", 11 * 60, 11 * 60 + 30)
+  session.delay_by(30)
+  expect session.slots() == [0, 0, 3]
+}
+
+test "a delay that leaves no calendar withdraws it, and it comes back as after any other change" {
+  var session = arranged()
+  session.edit_docket((edit docket) => docket.set_deadline(0, 9 * 60 + 30))
+  var changed = copy session
+  changed.set_morning(Morning { ..changed.morning, start: 9 * 60 + 30 })
+  session.delay_by(30)
+  expect session.stage is :withdrawn(_, :too_early(0)) and session == changed
+
+  session.edit_docket((edit docket) => docket.set_deadline(0, none))
+  expect session.slots() == [0, 0, 3]
+}
+
+test "a delay can bring a withdrawn calendar back, with its clock times" {
+  var session = arranged()
+  session.move_cases([2, 3, 4])
+  session.set_hours("Spanish", 12 * 60, 13 * 60)
+  expect session.stage is :withdrawn(_, _)
+  session.delay_by(30)
+  expect session.slots() == [1, 2, 5]
+}
+
 type UsualSlot = Int where 0 <= it < 6
 
 test "a change that breaks no rule moves nobody" (first: UsualSlot, second: UsualSlot) {
