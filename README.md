@@ -45,6 +45,7 @@ That prints:
 | `custody CASE TIME`, `release CASE` | Sets or clears an in-custody deadline, on the 24-hour clock. |
 | `remove CASE`, `list` | Takes a case off the docket, or prints them all. |
 | `morning [START END [N]]` | Prints or sets the morning's hours, with up to N hearings in each 30-minute slot. It starts as `9:00 12:00 4`. |
+| `delay MINUTES` | Makes the morning start and end that much later, and takes the hearings along. |
 | `interpreter [LANGUAGE START END]` | Sets the hours when a language's interpreter is available, or prints all that are set. `interpreter LANGUAGE any` clears them. |
 | `group`, `show` | Makes the calendar, or prints it again. |
 | `move [CASE [TIME]]` | Moves a case to the slot that starts at TIME. Menus ask for what you leave out, and Esc cancels. |
@@ -52,6 +53,8 @@ That prints:
 | `help`, `quit` | Lists the commands, or leaves. |
 
 A case is only heard in a slot that lies wholly within its interpreter's hours. **A language has one period,** so new hours replace the old, and an interpreter who leaves and comes back can't be entered. A block that would run past the end of the hours starts earlier, but never before they start.
+
+When the judge is late, `delay 30` gives the same calendar half an hour later, with your moves, whereas `morning 9:30 12:30` keeps the hearings at their clock times. Delays add up, and the morning has to end by 23:59. **Deadlines and interpreters' hours aren't delayed.** A hearing that would miss one gets another slot, and the calendar is withdrawn if the cases no longer fit. Before grouping, or while the calendar is withdrawn, `delay` does just what `morning` would, and a withdrawn calendar comes back as it does after `morning`.
 
 Once you've published, a change that makes the calendar print differently, or withdraws it, ends with `The published calendar is out of date.` The file stays as it is until you publish again.
 

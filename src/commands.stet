@@ -15,6 +15,7 @@ pub table Command | operands: Str              | summary: Str {
   remove          | "CASE"                     | "take a case off the docket"
   list            | ""                         | "print the cases"
   morning         | "[START END [N]]"          | "set the morning's hours, and N hearings to a slot"
+  delay           | "MINUTES"                  | "start the morning and its hearings MINUTES later"
   interpreter     | "[LANGUAGE START END|any]" | "set or clear an interpreter's hours, or print them all"
   group           | ""                         | "make a calendar, with the cases grouped by language"
   show            | ""                         | "print the calendar"
@@ -96,4 +97,10 @@ pub fn read_capacity(word: Str) -> Capacity {
   }
 
   fail Refusal { reason: "\"{word}\" isn't a number of hearings that a slot can hold." }
+}
+
+// A number that's too large to hold is still a number, and ends the morning too late.
+pub fn read_minutes(word: Str) -> Size {
+  if word.parse_size_clamped() is some(minutes) and minutes >= 1 { return minutes }
+  fail Refusal { reason: "\"{word}\" isn't a number of minutes." }
 }

@@ -12,6 +12,8 @@ fn roster() -> Roster { Roster.parse("CR-107\ncr-200\r\nCR-200\n\nFL-1\n") }
 fn candidates(typed: Str) -> List<Text> { complete(typed, sample(), hours, roster()).candidates }
 
 expect candidates("cus") == ["custody"]
+expect candidates("del") == ["delay"]
+expect candidates("delay ").is_empty()
 expect candidates("add cr") == ["CR-200"]
 expect candidates("custody tr") == ["TR-9"]
 expect candidates("move 17") == ["CR-170", "CR-107"]

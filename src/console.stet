@@ -2,7 +2,7 @@
 import extra/term_ui { Completions }
 import ./calendar { Calendar }
 import ./clerk { Clerk }
-import ./commands { Command, Refusal, read_capacity, read_hours, read_time }
+import ./commands { Command, Refusal, read_capacity, read_hours, read_minutes, read_time }
 import ./completion
 import ./docket { Case, is_added, is_joined, is_severed }
 import ./draft_file { DraftFile }
@@ -121,8 +121,8 @@ fn Desk.dispatch(edit self, edit clerk: Clerk, command: Command, operands: [Text
   // Each of those makes its own change, to the cases that it names.
   claim if succeeds { is_carried_out(command, operands, old @cases(), @cases()) }
 
-  // The morning and the interpreters' hours are each changed only by their own command.
-  claim if command is not :morning {
+  // The morning and the interpreters' hours are each changed only by their own commands.
+  claim if command is not (:morning | :delay) {
     @session.morning == Morning { ..old @session.morning, hours: @session.morning.hours }
   }
 
@@ -145,6 +145,7 @@ fn Desk.dispatch(edit self, edit clerk: Clerk, command: Command, operands: [Text
     (:morning, []) => @print_morning()
     (:morning, [start, end]) => @set_morning(start, end, @session.morning.capacity)
     (:morning, [start, end, capacity]) => @set_morning(start, end, read_capacity(capacity))
+    (:delay, [minutes]) => @delay(read_minutes(minutes))
     (:interpreter, []) => for line in printout.hours_lines(@session.morning) { Console.print(line) }
     (:interpreter, [_, .., last]) if last.lower_ascii() == "any" =>
       @set_hours(@read_interpreter(operands[..operands.size - 1]), none)
@@ -312,6 +313,13 @@ fn Desk.set_morning(edit self, start: Str, end: Str, capacity: Capacity) {
   morning = Morning.between(read_time(start), read_time(end), capacity)
     else fail Refusal { reason: "The morning has to be one or more {slot_minutes}-minute slots." }
   @session.set_morning(Morning { ..morning, hours: @session.morning.hours })
+  @print_morning()
+}
+
+fn Desk.delay(edit self, minutes: Size) {
+  later = @session.morning.later_by(minutes)
+    else fail Refusal { reason: "The morning can't end after 23:59." }
+  @session.delay(later)
   @print_morning()
 }
 
