@@ -5,7 +5,10 @@ import server/scenarios {
   CommandResult, HostProcess, becomes_true, check_all_or_nothing, read_file, run_command,
   set_disk_fault, start_command, write_file,
 }
-import ./model { Deadline, Hours, Model, Number, Spoken, Step, random_step, random_step_with_hours }
+import ./model {
+  Deadline, Hours, Model, Number, Spoken, Step, random_step, random_step_with_delays,
+  random_step_with_hours,
+}
 
 fn with_tool(scene: fn()) { scenarios.run(main, autostart: false, scene) }
 
@@ -1619,6 +1622,20 @@ test "and runs in which the interpreters' hours keep changing" with scenarios {
     model.take_step(:group(:yes))
     for _ in 0..60 {
       model.take_step(random_step_with_hours(edit rng))
+      if rng.chance(0.1) { model.reopen() }
+    }
+  })
+}
+
+test "and runs in which the judge keeps being late" with scenarios {
+  var rng = random.new(each(0..60))
+  with_tool(() => {
+    hours = Hours { quarters_after_nine: 0, slot_count: 4, capacity: 2 }
+    var model = Model.start(hours, "--draft day.draft")
+    for number in Number.all { model.take_step(:add(number, Spoken.all[rng.below(3)])) }
+    model.take_step(:group(:yes))
+    for _ in 0..60 {
+      model.take_step(random_step_with_delays(edit rng))
       if rng.chance(0.1) { model.reopen() }
     }
   })

@@ -37,6 +37,16 @@ pub type Position = Int where 0 <= it <= 3
 pub type Count = Int where 1 <= it <= 4
 pub data Hours { quarters_after_nine: Position, slot_count: Count, capacity: Count }
 
+// The longest ends a morning of four slots from 9:00 just at midnight.
+pub table Delay  | minutes: Int {
+  zero           | 0
+  ten_minutes    | 10
+  twenty_minutes | 20
+  half_an_hour   | 30
+  an_hour        | 60
+  all_day        | 13 * 60
+}
+
 // An interpreter's hours, which may start before the morning and needn't line up with its slots.
 pub type Tens = Int where 0 <= it <= 11
 pub data Shift { tens_after_half_past_eight: Tens, extra_tens: Tens }
@@ -51,6 +61,7 @@ pub type Step =
   | release(Number)
   | remove(Number)
   | morning(Hours)
+  | delay(Delay)
   | interpreter(Spoken, Shift?)
   | move(Number, slot: Position, Answer, trade: Position)
   | group(Answer)
@@ -87,11 +98,24 @@ pub fn random_step_with_hours(edit rng: random.Rng) -> Step {
   :interpreter(Spoken.all[rng.between(1, 2)], if rng.chance(0.2) { none } else { shift })
 }
 
+// The same, but some of the steps are delays. Others start the morning early again, since no
+// deadline can be met after a few of those.
+pub fn random_step_with_delays(edit rng: random.Rng) -> Step {
+  match rng.below(10) {
+    0 | 1 => :delay(Delay.all[rng.below(Delay.all.size)])
+    2 => :morning(Hours { quarters_after_nine: 0, slot_count: 4, capacity: 2 })
+    else => random_step_with_hours(edit rng)
+  }
+}
+
+// The morning as it stands, after any delays.
+data Sitting { start: Int, slot_count: Count, capacity: Count }
+
 // What the clerk has said about a case. `party` is shared by co-defendants.
 data Facts { number: Text, language: Text, deadline: Int? = none, party: Int }
 
 // A calendar that the clerk has seen. `slots` has each case's slot, by its number.
-data Seen { text: Text, hours: Hours, slots: Map<Text, Int> }
+data Seen { text: Text, hours: Sitting, slots: Map<Text, Int> }
 
 // `output` leaves out a last line that says that the published calendar is out of date.
 data Reply { output: Text, error: Text, says_out_of_date: Bool }
@@ -100,7 +124,7 @@ pub type Model {
   app: HostProcess,
   options: Text,
   cases: List<Facts> = [],
-  hours: Hours,
+  hours: Sitting,
   shifts: Map<Text, Shift> = Map(),
   parties: Int = 0,
   latest: Seen? = none,
@@ -109,10 +133,21 @@ pub type Model {
   last_view: Text? = none,  // all that the clerk could see after the last step
 }
 
-fn clock(minute: Int) -> Text { "{(minute / 60).zero_pad(2)}:{(minute % 60).zero_pad(2)}" }
-fn Hours.start_of(self, slot: Int) -> Int { 9 * 60 + 15 * @quarters_after_nine + 30 * slot }
+fn clock(minute: Int) -> Text {
+  "{(minute / 60 % 24).zero_pad(2)}:{(minute % 60).zero_pad(2)}"
+}
 
-fn Hours.period(self, from: Int, to: Int) -> Text {
+fn Hours.sitting(self) -> Sitting {
+  Sitting {
+    start: 9 * 60 + 15 * @quarters_after_nine,
+    slot_count: @slot_count,
+    capacity: @capacity,
+  }
+}
+
+fn Sitting.start_of(self, slot: Int) -> Int { @start + 30 * slot }
+
+fn Sitting.period(self, from: Int, to: Int) -> Text {
   "{clock(@start_of(from))}-{clock(@start_of(to))}"
 }
 
@@ -124,7 +159,7 @@ fn Shift.period(self) -> Text { "{clock(@start())}-{clock(@end())}" }
 fn squeezed(text: Str) -> List<Text> { text.lines().map(line => line.words().list().join(" ")) }
 
 pub fn Model.start(hours: Hours, options: Str = "") -> Model {
-  var model = Model { app: start_command(options), options, hours }
+  var model = Model { app: start_command(options), options, hours: hours.sitting() }
   model.take_step(:morning(hours))
   model
 }
@@ -454,6 +489,16 @@ fn Model.sever(edit self, case: Number, new_party: Int) {
   }
 }
 
+// Each hearing should keep its place in the morning, unless the calendar was withdrawn.
+fn Model.delay(edit self, minutes: Int) {
+  before = @current()?.slots
+  is_valid = minutes >= 1 and @hours.start_of(@hours.slot_count) + minutes <= 23 * 60 + 59
+  reply = @change("delay {minutes}", is_valid, (edit model) => model.hours.start += minutes)
+  expect reply.output.starts_with("The morning is {@hours.period(0, @hours.slot_count)},")
+    == is_valid
+  @check(reply, before is not none, if is_valid { none } else { before }, preferred: before)
+}
+
 pub fn Model.take_step(edit self, step: Step) {
   had_calendar = @current() is not none
   @parties += 1
@@ -491,10 +536,12 @@ pub fn Model.take_step(edit self, step: Step) {
     :remove(case) => @change("remove {case.text}", @find(case) is not none, (edit model) => {
       model.cases.retain(facts => facts.number != case.text)
     })
-    :morning(hours) => {
+    :morning(given) => {
+      hours = given.sitting()
       period = "{clock(hours.start_of(0))} {clock(hours.start_of(hours.slot_count))}"
       @change("morning {period} {hours.capacity}", true, (edit model) => model.hours = hours)
     }
+    :delay(by) => return @delay(by.minutes)
     :interpreter(spoken, shift) => {
       period = shift?.period().replace("-", " ") else "any"
       @change("interpreter {spoken.text} {period}", spoken is not :english, (edit model) => {
@@ -521,7 +568,14 @@ pub fn Model.take_step(edit self, step: Step) {
 }
 
 // Looks at everything after a step. `required` has the slots, unless the program may adjust them.
-fn Model.check(edit self, reply: Reply, had_calendar: Bool, required: Map<Text, Int>?) {
+// It should then keep to the `preferred` ones, or else to the old times.
+fn Model.check(
+  edit self,
+  reply: Reply,
+  had_calendar: Bool,
+  required: Map<Text, Int>?,
+  preferred: Map<Text, Int>? = none,
+) {
   count = "{@cases.size.with_noun("case", "cases")} on the docket."
   listed = @enter(["list"])
   expect squeezed(listed.output) == @cases.map(case => @case_line(case)) + [count]
@@ -555,7 +609,7 @@ fn Model.check(edit self, reply: Reply, had_calendar: Bool, required: Map<Text, 
   after = @read_calendar(shown.output)
   match required {
     some(slots) => expect after.slots == slots
-    none => @expect_no_needless_move(@slots_to_keep(before), after.slots)
+    none => @expect_no_needless_move(preferred else @slots_to_keep(before), after.slots)
   }
 
   // The clerk is told of each case that has a new time, and of no other.
@@ -573,7 +627,7 @@ fn Model.check(edit self, reply: Reply, had_calendar: Bool, required: Map<Text, 
 // Each case should keep its time, if a slot still starts then. When the old times fall between the
 // new ones, it should keep its place in the morning.
 fn Model.slots_to_keep(self, before: Seen) -> Map<Text, Int> {
-  is_between = (before.hours.quarters_after_nine + @hours.quarters_after_nine) % 2 == 1
+  is_between = (@hours.start - before.hours.start) % 30 != 0
   var slots = Map<Text, Int>()
   for number, was in before.slots {
     for slot in 0..@hours.slot_count {
