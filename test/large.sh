@@ -75,3 +75,34 @@ awk '
   /^[0-9]/ { start = 60 * substr($1, 1, 2) + substr($1, 4, 2) }
   /^  CR-/ { n = substr($2, 9); if (start < 30 * n + 40 || start + 30 > 30 * n + 230) exit 1 }
 ' calendar.txt
+
+# Prints each case of the published calendar with its slot's position, and then the slot's start.
+places() {
+  awk '/^[0-9]/ { slot++; start = substr($1, 1, 5) } /^  CR-/ { print $1, slot, start }' calendar.txt
+}
+
+# Delays that add up to an hour leave every case in its place.
+awk -v count="$count" 'BEGIN {
+  print "morning 0:00 22:00 120"
+  for (n = 1; n <= count; n++) print "add CR-" n " +Language" n % 40
+  print "group"
+  print "publish"
+  print "y"
+}' > commands
+
+"$PROGRAM" < commands > out
+places | awk '{ printf "%s %d %02d:%s\n", $1, $2, substr($3, 1, 2) + 1, substr($3, 4) }' > expected
+printf 'delay 30\ndelay 7\ndelay 23\npublish\ny\n' | cat commands - | "$PROGRAM" > out
+[ "$(grep -c 'is now in' out)" -eq $((3 * count)) ]
+places | cmp - expected
+
+# Some cases are due just as their slots end, so a delay has to bring them forward.
+places | awk 'NR % 50 == 0 && $2 > 4 {
+  printf "custody %s %d:%02d\n", $1, $2 / 2, $2 % 2 * 30
+}' > deadlines
+
+printf 'delay 30\npublish\ny\n' | cat commands deadlines - | "$PROGRAM" > out
+[ "$(head -n 1 calendar.txt)" = 'Morning calendar, 00:30-22:30' ]
+[ "$(grep -c '^  CR-' calendar.txt)" -eq "$count" ]
+[ "$(grep -c 'in custody' calendar.txt)" -eq "$(wc -l < deadlines)" ]
+awk '/^[0-9]/ { end = substr($1, 7) } /in custody/ && end > $NF { exit 1 }' calendar.txt
