@@ -295,6 +295,16 @@ pub fn adjust(earlier: Calendar, morning: Morning, cases: [Case]) -> Calendar fa
 // Makes a calendar for the same cases in a `later` morning. A hearing keeps its place in the
 // morning, and not its time, unless that's now unsuitable or needed by another.
 pub fn delay(earlier: Calendar, later: Morning) -> Calendar fails Shortage {
+  claim if succeeds { result.morning == later and result.cases == earlier.cases }
+  claim succeeds == can_fit(later, earlier.cases)
+  claim never panics
+  claim terminates
+
+  // If every case could keep its place, every case does.
+  claim if is_calendar(later, earlier.cases, earlier.slots) {
+    succeeds and result.slots == earlier.slots
+  }
+
   places: List<Place?> = earlier.slots.map(slot => some(Place { slot, role: :unrelated }))
   settle(later, earlier.cases, places, [:unrelated])
 }

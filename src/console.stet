@@ -126,6 +126,13 @@ fn Desk.dispatch(edit self, edit clerk: Clerk, command: Command, operands: [Text
     @session.morning == Morning { ..old @session.morning, hours: @session.morning.hours }
   }
 
+  claim if command is :delay and succeeds {
+    operands.first() is some(typed)
+      and typed.parse_size_clamped() is some(minutes)
+      and @session.morning
+        == Morning { ..old @session.morning, start: old @session.morning.start + minutes }
+  }
+
   claim if command is not :interpreter { @session.morning.hours == old @session.morning.hours }
 
   // Looking at the calendar or publishing it doesn't change it.
@@ -317,6 +324,24 @@ fn Desk.set_morning(edit self, start: Str, end: Str, capacity: Capacity) {
 }
 
 fn Desk.delay(edit self, minutes: Size) {
+  claim fails == (old @session.morning.end() + minutes > 23 * 60 + 59)
+  claim if fails { @session == old @session }
+  claim @session.docket == old @session.docket
+  claim if succeeds {
+    @session.morning
+      == Morning { ..old @session.morning, start: old @session.morning.start + minutes }
+  }
+
+  // With no deadlines or interpreters' hours in the way, each case is heard just that much later.
+  claim if succeeds
+      and old @session.stage is :current(was)
+      and was.morning.hours.is_empty()
+      and was.cases.all(case => case.deadline is none) {
+    @session.stage is :current(now) and now.cases == was.cases and every at, slot in was.slots {
+      now.morning.start_of(now.slots[at]) == was.morning.start_of(slot) + minutes
+    }
+  }
+
   later = @session.morning.later_by(minutes)
     else fail Refusal { reason: "The morning can't end after 23:59." }
   @session.delay(later)

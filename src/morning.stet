@@ -43,6 +43,9 @@ pub fn Morning.end(self) -> Int { @start_of(@slot_count) }
 
 // Returns none if the morning would end at midnight or later. The interpreters' hours don't move.
 pub fn Morning.later_by(self, minutes: Size) -> Morning? {
+  claim (result is not none) == (@start + 30 * @slot_count + minutes <= 23 * 60 + 59)
+  claim if result is some(later) { later == Morning { ..self, start: @start + minutes } }
+
   if @end() + minutes >= minutes_per_day { return none }
   Morning { ..self, start: @start + minutes }
 }

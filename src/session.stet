@@ -141,6 +141,13 @@ pub fn Session.set_morning(edit self, morning: Morning) {
 
 // Changes to a `later` morning, and takes the hearings along unless the calendar is withdrawn.
 pub fn Session.delay(edit self, later: Morning) {
+  claim @morning == later and @docket == old @docket and @has_moves == old @has_moves
+
+  // Every hearing keeps its place in the morning, unless that would break a rule.
+  claim if old @stage is :current(was) and is_calendar(later, was.cases, was.slots) {
+    @stage is :current(now) and now.slots == was.slots
+  }
+
   :current(was) = @stage else return @set_morning(later)
   @morning = later
   @stage = Stage.current(adjusting.delay(was, later)) catch shortage { :withdrawn(was, shortage) }
