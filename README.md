@@ -75,7 +75,8 @@ Proved:
 - **Interpreters' hours.** Setting or clearing one language's hours leaves the others alone, and no other command changes any.
 - **The calendar.** Every calendar gives each case one slot in the morning, has co-defendants in one slot, ends each in-custody case's slot by its deadline, keeps each case's whole slot within its interpreter's hours, and overfills no slot. One that hasn't been withdrawn has the present cases, morning and hours.
 - **Finding one.** The search always ends, never crashes, and finds a calendar whenever there is one. So a calendar is withdrawn just while the cases can't fit.
-- **Staying put.** If a severed case fits in a slot with room, no other case moves. When an interpreter's hours change, or the morning does and its start stays the same or moves by whole half-hours, and the cases whose slots are still there could all keep their times, they do. Both are about a calendar that isn't withdrawn.
+- **Staying put.** If a severed case fits in a slot with room, no other case moves. When an interpreter's hours change, or `morning` keeps the start or moves it by whole half-hours, and the cases whose slots are still there could all keep their times, they do. Both are about a calendar that isn't withdrawn.
+- **Delays.** A delay of a number of minutes is refused just if the morning would end after 23:59. Otherwise the morning starts and ends that much later, and the cases, the hours and the hearings that a slot holds stay as they were. If the calendar isn't withdrawn, every case is heard that much later, unless that would break one of the calendar's rules for some case.
 - **Moves.** A move that's made puts the chosen case in the chosen slot. It moves nothing else but that case's co-defendants and, if the slot is full, one hearing that takes the case's old slot. The calendar refuses the proposed slots only if they break a rule or overfill a slot.
 - **Refusals.** A move that's canceled, or any command that's refused, leaves the cases, the morning, the hours and the calendar as they were.
 - **Interpreters.** Every case that needs an interpreter has a booking in its language that covers its slot, even if its block starts earlier so as to end in time. No fewer hours could serve the cases in the slots that they have. A block never starts before its interpreter's hours, and only runs past them if it starts when they do.
@@ -83,12 +84,13 @@ Proved:
 - **Drafts.** A save writes the present work to the draft's own file, after checking that it's none of your others. What it writes reads back as the same cases, morning, hours, calendar, moves and last published calendar, so long as the numbers, languages and hours are ones that could be entered. Whatever a file holds, a calendar that's opened from it keeps the rules above, which are checked on every opening.
 
 Only tested:
-- Reading commands, case numbers, the day's list, times, languages and answers, including what counts as a yes and what a menu's choice stands for, completion, and which spellings are the same number or language.
+- Reading commands, case numbers, the day's list, times, minutes, languages and answers, including what counts as a yes and what a menu's choice stands for, completion, and which spellings are the same number or language.
 - That `morning`, `interpreter`, `group`, `move` and `publish` go ahead when they should, and with what was typed.
 - That a fair move is proposed in full, with its co-defendants after a yes, and so isn't refused.
 - All that's printed: the calendar's text, the reason for a refusal or for cases that don't fit, and telling the clerk which cases moved.
 - That a block starts no earlier than it has to, and that blocks that then touch are printed as one.
-- That no hearing moves without need after any other change, or when a withdrawn calendar comes back. Who gives way if someone has to, and where they go.
+- That no hearing moves without need after any other change, after a delay that clashes with a deadline or an interpreter's hours, or when a withdrawn calendar comes back. Who gives way if someone has to, and where they go.
+- That a delay does just what `morning` would, before grouping or while the calendar is withdrawn.
 - Saying when the published calendar is out of date.
 - That each change is saved before the next command, that the console carries on from a draft that it has read, and that whatever is typed can be read from one again.
 - Telling whether two names are one file, and refusing a draft that isn't whole.
@@ -96,4 +98,4 @@ Only tested:
 - The questions and warnings before grouping again or quitting.
 - That a crash while publishing or saving leaves the old file or the new one.
 
-Random runs of commands, on up to five cases, with a morning and interpreters' hours that change, are compared after every step with a plain model in src/model.tests. Some are killed along the way, and opened again from a draft. The longer proofs are in src/proofs/.
+Random runs of commands, on up to five cases, with delays, and a morning and interpreters' hours that change, are compared after every step with a plain model in src/model.tests. Some are killed along the way, and opened again from a draft. The longer proofs are in src/proofs/.
