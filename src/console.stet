@@ -1,6 +1,6 @@
 // Carries out the clerk's commands, and prints what came of them.
 import extra/term_ui { Completions }
-import ./calendar { Calendar }
+import ./calendar { Calendar, is_calendar }
 import ./clerk { Clerk }
 import ./commands { Command, Refusal, read_capacity, read_hours, read_minutes, read_time }
 import ./completion
@@ -111,6 +111,19 @@ spec fn is_carried_out(command: Command, operands: [Text], before: [Case], after
   }
 }
 
+// Whether the morning is that much later, and so is every hearing unless that would break a rule.
+spec fn is_delayed(before: Session, after: Session, minutes: Size) -> Bool {
+  after.morning.start == before.morning.start + minutes
+    and after.morning.slot_count == before.morning.slot_count
+    and after.morning.capacity == before.morning.capacity
+    and after.morning.hours == before.morning.hours
+    and if before.stage is :current(was) and is_calendar(after.morning, was.cases, was.slots) {
+      after.stage is :current(now) and now.slots == was.slots
+    } else {
+      true
+    }
+}
+
 fn Desk.dispatch(edit self, edit clerk: Clerk, command: Command, operands: [Text]) {
   // A command that's refused changes nothing, and only the commands for cases change the docket.
   claim if fails { @session == old @session }
@@ -129,8 +142,7 @@ fn Desk.dispatch(edit self, edit clerk: Clerk, command: Command, operands: [Text
   claim if command is :delay and succeeds {
     operands.first() is some(typed)
       and typed.parse_size_clamped() is some(minutes)
-      and @session.morning
-        == Morning { ..old @session.morning, start: old @session.morning.start + minutes }
+      and is_delayed(old @session, @session, minutes)
   }
 
   claim if command is not :interpreter { @session.morning.hours == old @session.morning.hours }
@@ -327,10 +339,7 @@ fn Desk.delay(edit self, minutes: Size) {
   claim fails == (old @session.morning.end() + minutes > 23 * 60 + 59)
   claim if fails { @session == old @session }
   claim @session.docket == old @session.docket
-  claim if succeeds {
-    @session.morning
-      == Morning { ..old @session.morning, start: old @session.morning.start + minutes }
-  }
+  claim if succeeds { is_delayed(old @session, @session, minutes) }
 
   // With no deadlines or interpreters' hours in the way, each case is heard just that much later.
   claim if succeeds
