@@ -75,26 +75,27 @@ Proved:
 - **Interpreters' hours.** Setting or clearing one language's hours leaves the others alone, and no other command changes any.
 - **The calendar.** Every calendar gives each case one slot in the morning, has co-defendants in one slot, ends each in-custody case's slot by its deadline, keeps each case's whole slot within its interpreter's hours, and overfills no slot. One that hasn't been withdrawn has the present cases, morning and hours.
 - **Finding one.** The search always ends, never crashes, and finds a calendar whenever there is one. So a calendar is withdrawn just while the cases can't fit.
-- **Staying put.** If a severed case fits in a slot with room, no other case moves. When an interpreter's hours change, or `morning` keeps the start or moves it by whole half-hours, and the cases whose slots are still there could all keep their times, they do. Both are about a calendar that isn't withdrawn.
-- **Delays.** A delay of a number of minutes is refused just if the morning would end after 23:59. Otherwise the morning starts and ends that much later, and the cases, the hours and the hearings that a slot holds stay as they were. If the calendar isn't withdrawn, every case is heard that much later, unless that would break one of the calendar's rules for some case.
-- **Moves.** A move that's made puts the chosen case in the chosen slot. It moves nothing else but that case's co-defendants and, if the slot is full, one hearing that takes the case's old slot. The calendar refuses the proposed slots only if they break a rule or overfill a slot.
+- **Staying put.** If a severed case fits in a slot with room, no other case moves. When an interpreter's hours change, or `morning` keeps the start or moves it by whole half-hours, and the cases whose slots are still there could all keep their times, they do. Both are proved of the step that adjusts a calendar that isn't withdrawn. That these commands take that step, and move nobody afterwards, is only tested.
+- **Delays.** A delay is refused if the morning would end after 23:59. Otherwise the morning starts and ends that much later. The docket, the interpreters' hours and the limit on hearings in a slot stay as they were. If the calendar isn't withdrawn, and every case can be heard that much later without breaking a rule, every case is.
+- **Moves.** A move that's made puts the chosen case in the chosen slot. It moves nothing else but that case's co-defendants and, if the slot is full, one hearing that takes the case's old slot. Once it's settled which cases would move, the move is refused only if that breaks a rule or overfills a slot.
 - **Refusals.** A move that's canceled, or any command that's refused, leaves the cases, the morning, the hours and the calendar as they were.
 - **Interpreters.** Every case that needs an interpreter has a booking in its language that covers its slot, even if its block starts earlier so as to end in time. No fewer hours could serve the cases in the slots that they have. A block never starts before its interpreter's hours, and only runs past them if it starts when they do.
 - **Publishing.** Only `publish` and saving the draft change a file. `publish` saves the current calendar's text, and only after its question was confirmed.
-- **Drafts.** A save writes the present work to the draft's own file, after checking that it's none of your others. What it writes reads back as the same cases, morning, hours, calendar, moves and last published calendar, so long as the numbers, languages and hours are ones that could be entered. Whatever a file holds, a calendar that's opened from it keeps the rules above, which are checked on every opening.
+- **Drafts.** A save writes the present work to the draft's own file, and only after checking that this isn't another file that the console uses. What it writes reads back as the same cases, morning, hours, calendar, moves and last published calendar, so long as the numbers, languages and hours are ones that could be entered. Whatever a file holds, a calendar that's opened from it keeps the rules under "The calendar", which are checked on every opening.
 
 Only tested:
-- Reading commands, case numbers, the day's list, times, minutes, languages and answers, including what counts as a yes and what a menu's choice stands for, completion, and which spellings are the same number or language.
+- Reading commands, case numbers, the day's list, times, minutes, languages and answers, including what counts as a yes and what a menu's choice stands for, completion, and which spellings are the same number or language. Two spellings that aren't recognized as one, such as with a straight and a curly apostrophe, are two languages to every rule above.
 - That `morning`, `interpreter`, `group`, `move` and `publish` go ahead when they should, and with what was typed.
-- That a fair move is proposed in full, with its co-defendants after a yes, and so isn't refused.
+- That a yes takes all of a case's co-defendants along and a full slot offers a trade, so that a move that could be made isn't refused.
 - All that's printed: the calendar's text, the reason for a refusal or for cases that don't fit, and telling the clerk which cases moved.
 - That a block starts no earlier than it has to, and that blocks that then touch are printed as one.
-- That no hearing moves without need after any other change, after a delay that clashes with a deadline or an interpreter's hours, or when a withdrawn calendar comes back. Who gives way if someone has to, and where they go.
+- That no hearing moves without need after any other change, or when a withdrawn calendar comes back. Who gives way if someone has to, and where they go.
+- That the other hearings keep their places in the morning when a delay clashes with a deadline or an interpreter's hours.
 - That a delay does just what `morning` would, before grouping or while the calendar is withdrawn.
 - Saying when the published calendar is out of date.
 - That each change is saved before the next command, that the console carries on from a draft that it has read, and that whatever is typed can be read from one again.
 - Telling whether two names are one file, and refusing a draft that isn't whole.
-- How well the cases are grouped. The search finds the fewest hours on a sample of small dockets, but doesn't promise to, and can book a few hours too many for a thousand cases or more.
+- How well the cases are grouped. The search finds the fewest hours on a sample of small dockets, but doesn't promise to, and spare hours grow with the docket. In trials of full calendars it rarely booked any for 24 hearings, often an hour or two for 120, and up to 7 on top of the 14 needed for 160.
 - The questions and warnings before grouping again or quitting.
 - That a crash while publishing or saving leaves the old file or the new one.
 
