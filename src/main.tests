@@ -1558,6 +1558,67 @@ test "while the calendar is withdrawn, a delay does just what morning does" with
   })
 }
 
+// Any delay makes A late, and so withdraws the calendar.
+const due_first = """
+  morning 9:00 10:30 1
+  add A Spanish
+  add B Spanish
+  add C Korean
+  custody A 9:30
+  group
+  """
+
+test "a calendar that a delay withdrew comes back delayed" with scenarios {
+  with_tool(() => expect_ending(typing([due_first, "delay 30", "custody A 10:00", "show"]), """
+    The cases fit again, so the calendar is back.
+    A is now in the 09:30-10:00 slot.
+    B is now in the 10:00-10:30 slot.
+    C is now in the 10:30-11:00 slot.
+    Morning calendar, 09:30-11:00
+
+    09:30-10:00  interpreters: Spanish
+      A  Spanish  in custody, by 10:00
+    10:00-10:30  interpreters: Spanish
+      B  Spanish
+    10:30-11:00  interpreters: Korean
+      C  Korean
+
+    Interpreter blocks: 2 hours
+      09:30-10:30  Spanish  1 hour
+      10:30-11:30  Korean   1 hour
+    """))
+}
+
+test "delays add up while it's withdrawn, and a draft keeps them" with scenarios {
+  with_tool(() => {
+    expect_ending(drafting([due_first, "delay 30", "delay 30"]), """
+      To make room, use: morning START END N
+      The morning is 10:00-11:30, up to 1 hearing in a slot.
+      """)
+    expect_ending(drafting(["release A"]), """
+      Opened day.draft: 3 cases.
+      A  Spanish
+      The cases fit again, so the calendar is back.
+      A is now in the 10:00-10:30 slot.
+      B is now in the 10:30-11:00 slot.
+      C is now in the 11:00-11:30 slot.
+      """)
+  })
+}
+
+test "a new start takes those delays back, but a new end doesn't" with scenarios {
+  with_tool(() => {
+    taken_back = [due_first, "delay 30", "morning 9:00 10:30"].join("\n")
+    expect_ending(typing([taken_back]), "The cases fit again, so the calendar is back.")
+    expect_ending(typing([taken_back, "delay 30", "morning 9:30 11:30", "release A"]), """
+      The cases fit again, so the calendar is back.
+      A is now in the 09:30-10:00 slot.
+      B is now in the 10:00-10:30 slot.
+      C is now in the 10:30-11:00 slot.
+      """)
+  })
+}
+
 test "at a terminal, delay completes" with scenarios {
   with_tool(() => press(start_at_terminal(""), "del\t 15\r", "The morning is 09:15-12:15"))
 }
