@@ -6,7 +6,7 @@ import server/scenarios {
   set_disk_fault, start_command, write_file,
 }
 import ./model {
-  Deadline, Hours, Model, Number, Spoken, Step, random_step, random_step_with_delays,
+  Deadline, Delay, Hours, Model, Number, Spoken, Step, random_step, random_step_with_delays,
   random_step_with_hours,
 }
 
@@ -1699,5 +1699,30 @@ test "and runs in which the judge keeps being late" with scenarios {
       model.take_step(random_step_with_delays(edit rng))
       if rng.chance(0.1) { model.reopen() }
     }
+  })
+}
+
+// A random run seldom brings a calendar back, so these withdraw one and then lift the cause.
+test "whatever happens while the calendar is withdrawn, it comes back as the model says"
+    with scenarios {
+  var rng = random.new(each(0..60))
+  with_tool(() => {
+    hours = Hours { quarters_after_nine: 0, slot_count: 4, capacity: 2 }
+    var model = Model.start(hours, "--draft day.draft")
+    for number in Number.all { model.take_step(:add(number, Spoken.all[rng.below(3)])) }
+    for step in [
+      Step.custody(:a, :first_slot),
+      :group(:yes),
+      :delay(Delay.all[rng.between(1, 4)]),
+    ] {
+      model.take_step(step)
+    }
+
+    for _ in 0..rng.below(6) {
+      model.take_step(random_step_with_delays(edit rng))
+      if rng.chance(0.3) { model.reopen() }
+    }
+
+    for number in Number.all { model.take_step(:release(number)) }
   })
 }

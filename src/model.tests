@@ -128,6 +128,7 @@ pub type Model {
   shifts: Map<Text, Shift> = Map(),
   parties: Int = 0,
   latest: Seen? = none,
+  delay: Int = 0,  // the minutes that have yet to reach the `latest` calendar
   has_moves: Bool = false,
   published: Text? = none,
   last_view: Text? = none,  // all that the clerk could see after the last step
@@ -489,14 +490,17 @@ fn Model.sever(edit self, case: Number, new_party: Int) {
   }
 }
 
-// Each hearing should keep its place in the morning, unless the calendar was withdrawn.
-fn Model.delay(edit self, minutes: Int) {
-  before = @current()?.slots
+// A delay takes the hearings along, whether or not the calendar is withdrawn.
+fn Model.delay_by(edit self, minutes: Int) -> Reply {
   is_valid = minutes >= 1 and @hours.start_of(@hours.slot_count) + minutes <= 23 * 60 + 59
-  reply = @change("delay {minutes}", is_valid, (edit model) => model.hours.start += minutes)
+  reply = @change("delay {minutes}", is_valid, (edit model) => {
+    model.hours.start += minutes
+    model.delay += minutes
+  })
+
   expect reply.output.starts_with("The morning is {@hours.period(0, @hours.slot_count)},")
     == is_valid
-  @check(reply, before is not none, if is_valid { none } else { before }, preferred: before)
+  reply
 }
 
 pub fn Model.take_step(edit self, step: Step) {
@@ -539,9 +543,10 @@ pub fn Model.take_step(edit self, step: Step) {
     :morning(given) => {
       hours = given.sitting()
       period = "{clock(hours.start_of(0))} {clock(hours.start_of(hours.slot_count))}"
+      if hours.start != @hours.start { @delay = 0 }
       @change("morning {period} {hours.capacity}", true, (edit model) => model.hours = hours)
     }
-    :delay(by) => return @delay(by.minutes)
+    :delay(by) => @delay_by(by.minutes)
     :interpreter(spoken, shift) => {
       period = shift?.period().replace("-", " ") else "any"
       @change("interpreter {spoken.text} {period}", spoken is not :english, (edit model) => {
@@ -568,14 +573,7 @@ pub fn Model.take_step(edit self, step: Step) {
 }
 
 // Looks at everything after a step. `required` has the slots, unless the program may adjust them.
-// It should then keep to the `preferred` ones, or else to the old times.
-fn Model.check(
-  edit self,
-  reply: Reply,
-  had_calendar: Bool,
-  required: Map<Text, Int>?,
-  preferred: Map<Text, Int>? = none,
-) {
+fn Model.check(edit self, reply: Reply, had_calendar: Bool, required: Map<Text, Int>?) {
   count = "{@cases.size.with_noun("case", "cases")} on the docket."
   listed = @enter(["list"])
   expect squeezed(listed.output) == @cases.map(case => @case_line(case)) + [count]
@@ -609,7 +607,7 @@ fn Model.check(
   after = @read_calendar(shown.output)
   match required {
     some(slots) => expect after.slots == slots
-    none => @expect_no_needless_move(preferred else @slots_to_keep(before), after.slots)
+    none => @expect_no_needless_move(@slots_to_keep(before), after.slots)
   }
 
   // The clerk is told of each case that has a new time, and of no other.
@@ -621,20 +619,20 @@ fn Model.check(
   })
 
   expect squeezed(reply.output).filter(line => line.contains("is now in")) == news
-  @latest = after
+  (@latest, @delay) = (after, 0)
 }
 
-// Each case should keep its time, if a slot still starts then. When the old times fall between the
-// new ones, it should keep its place in the morning.
+// Each case should keep its time, plus any delay, if a slot starts then. When those times fall
+// between the new ones, it should keep its place in the morning.
 fn Model.slots_to_keep(self, before: Seen) -> Map<Text, Int> {
-  is_between = (@hours.start - before.hours.start) % 30 != 0
+  is_between = (@hours.start - before.hours.start - @delay) % 30 != 0
   var slots = Map<Text, Int>()
   for number, was in before.slots {
     for slot in 0..@hours.slot_count {
       is_same = if is_between {
         slot == was
       } else {
-        @hours.start_of(slot) == before.hours.start_of(was)
+        @hours.start_of(slot) == before.hours.start_of(was) + @delay
       }
 
       if is_same { slots[number] = slot }
