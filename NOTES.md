@@ -1,8 +1,7 @@
 # Notes
 
 ## Open questions
-- Should a delay be refused if it clashes with a deadline or an interpreter's hours? The ticket has every hearing heard later, but rules 4 and 11 come first. For now the delay is accepted, as any change to the morning is, and hearings move or the calendar is withdrawn.
-- Should a calendar that a delay withdrew come back delayed? For now it comes back as it does after `morning`, which is what the ticket asks of a delay while it's withdrawn. So after a delay of whole half-hours its hearings keep their old clock times, and the first ones are placed anew.
+None.
 
 ## Rules that must always hold
 1. Every case appears in exactly one slot.
@@ -19,6 +18,7 @@
 12. The calendar is withdrawn only when no calendar could keep every rule.
 13. A delay that's refused changes nothing.
 14. Once a delay is accepted, the calendar that's shown, published or opened from a draft has the later morning.
+15. Accepted delays are never lost because the calendar was withdrawn, unless `morning` changed the start meanwhile.
 
 ## Other rules
 - A slot is 30 minutes. The morning runs from 9:00 to 12:00 with four hearings in a slot, until the clerk says otherwise. Co-defendants count as one hearing, however many they are.
@@ -37,7 +37,7 @@
 - A change to the cases, the morning or an interpreter's hours adjusts the calendar, and says which cases moved. A hearing keeps its clock time unless that slot is now too late, outside its interpreters' hours, gone, too full, or needed by a hearing that can't otherwise be heard. It's then placed as a new case would be.
 - When severing overfills a slot, only the severed case moves, and it's placed as a new case would be. If no slot with room meets its deadline and its interpreter's hours, only its former co-defendants move. Other hearings move only if that's impossible too, and the parted cases then stay unless moving spares other cases. The same goes for a withdrawn calendar that comes back.
 - When any other change leaves a slot too full, and deadlines and interpreters' hours don't decide, the hearing that was entered last gives way.
-- If `morning` changes the start by something other than whole half-hours, the slots shift with it. A withdrawn calendar that comes back is compared with the morning that it last had, even if a delay withdrew it.
+- If `morning` changes the start by something other than whole half-hours, the slots shift with it. A withdrawn calendar that comes back is compared with the morning that it last had, plus the delays that it's waiting for. The console names each case whose time differs from the one last shown.
 - After a delay, a hearing keeps its place in the morning, and not its clock time. Deadlines and interpreters' hours stay as they are, so it's placed as a new case would be if that place is now too late, outside its interpreters' hours, or needed by a hearing that can't otherwise be heard. A case that ends up at its old time isn't mentioned.
 - A delay's minutes may have leading zeros. However many digits they have, too many minutes are refused for ending the morning after 23:59.
 - A change is recorded even if the cases then don't fit. The calendar is withdrawn, and can't be shown, changed or published, until they fit again.
@@ -46,7 +46,7 @@
 - Publishing saves the calendar as a text file. Nothing else touches that file, even a change that withdraws the calendar.
 - Once something has been published, each change that leaves the calendar withdrawn, or printing differently from the one last published, ends with `The published calendar is out of date.` So does opening such a draft. A command that changes nothing doesn't repeat it.
 - With `--draft`, each change is saved before the next command is read, and a crash leaves the old draft or the new one. Without it, nothing is kept between runs.
-- A draft has the cases, the morning, the interpreters' hours, the calendar even if it's withdrawn, whether the clerk has moved a case, and what was last published. It doesn't have `--out` or the `--cases` list, so what was last published counts even if it went to another file. One from before there were hours opens with none set.
+- A draft has the cases, the morning, the interpreters' hours, the calendar even if it's withdrawn, the delays that it's then waiting for, whether the clerk has moved a case, and what was last published. It doesn't have `--out` or the `--cases` list, so what was last published counts even if it went to another file. One from before there were hours opens with none set, and one from before delays were kept opens with none waiting.
 - A draft that can't be read, isn't whole, breaks a rule, or is also the published file or the `--cases` list is refused at the start, and left as it is.
 - If saving fails, the change stands, the clerk is told, and the next change tries again. A piped run then ends with exit code 1, even if a later save works.
 - At a terminal, it takes two quits in a row to leave with changes that are neither published nor saved in a draft. Any line between them, even one that's blank, mistyped or abandoned by Ctrl-C, starts the count again.

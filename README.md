@@ -54,7 +54,7 @@ That prints:
 
 A case is only heard in a slot that lies wholly within its interpreter's hours. **A language has one period,** so new hours replace the old, and an interpreter who leaves and comes back can't be entered. A block that would run past the end of the hours starts earlier, but never before they start.
 
-When the judge is late, `delay 30` gives the same calendar half an hour later, with your moves, whereas `morning 9:30 12:30` keeps the hearings at their clock times. Delays add up, and the morning has to end by 23:59. **Deadlines and interpreters' hours aren't delayed.** A hearing that would miss one gets another slot, and the calendar is withdrawn if the cases no longer fit. Before grouping, or while the calendar is withdrawn, `delay` does just what `morning` would, and a withdrawn calendar comes back as it does after `morning`.
+When the judge is late, `delay 30` gives the same calendar half an hour later, with your moves, whereas `morning 9:30 12:30` keeps the hearings at their clock times. Delays add up, and the morning has to end by 23:59. **Deadlines and interpreters' hours aren't delayed.** A hearing that would miss one gets another slot, and the calendar is withdrawn if the cases no longer fit. A withdrawn calendar comes back with the delay that withdrew it, and any since. To take those back, change the start with `morning` while it's withdrawn. Before grouping, `delay` does just what `morning` would.
 
 Once you've published, a change that makes the calendar print differently, or withdraws it, ends with `The published calendar is out of date.` The file stays as it is until you publish again.
 
@@ -76,12 +76,12 @@ Proved:
 - **The calendar.** Every calendar gives each case one slot in the morning, has co-defendants in one slot, ends each in-custody case's slot by its deadline, keeps each case's whole slot within its interpreter's hours, and overfills no slot. One that hasn't been withdrawn has the present cases, morning and hours.
 - **Finding one.** The search always ends, never crashes, and finds a calendar whenever there is one. So a calendar is withdrawn just while the cases can't fit.
 - **Staying put.** If a severed case fits in a slot with room, no other case moves. When an interpreter's hours change, or `morning` keeps the start or moves it by whole half-hours, and the cases whose slots are still there could all keep their times, they do. Both are proved of the step that adjusts a calendar that isn't withdrawn. That these commands take that step, and move nobody afterwards, is only tested.
-- **Delays.** A delay is refused if the morning would end after 23:59. Otherwise the morning starts and ends that much later. The docket, the interpreters' hours and the limit on hearings in a slot stay as they were. If the calendar isn't withdrawn, and every case can be heard that much later without breaking a rule, every case is.
+- **Delays.** A delay is refused if the morning would end after 23:59. Otherwise the morning starts and ends that much later. The docket, the interpreters' hours and the limit on hearings in a slot stay as they were. If the calendar isn't withdrawn, and every case can be heard that much later without breaking a rule, every case is. While it's withdrawn, delays add up, and no change loses one but a new start from `morning`. When a change to a case brings it back, and the cases whose slots are still there could all have their old times plus those delays, they do. These last two are proved of the steps that the commands take, and the second assumes that no draft was edited by hand.
 - **Moves.** A move that's made puts the chosen case in the chosen slot. It moves nothing else but that case's co-defendants and, if the slot is full, one hearing that takes the case's old slot. Once it's settled which cases would move, the move is refused only if that breaks a rule or overfills a slot.
 - **Refusals.** A move that's canceled, or any command that's refused, leaves the cases, the morning, the hours and the calendar as they were.
 - **Interpreters.** Every case that needs an interpreter has a booking in its language that covers its slot, even if its block starts earlier so as to end in time. No fewer hours could serve the cases in the slots that they have. A block never starts before its interpreter's hours, and only runs past them if it starts when they do.
 - **Publishing.** Only `publish` and saving the draft change a file. `publish` saves the current calendar's text, and only after its question was confirmed.
-- **Drafts.** A save writes the present work to the draft's own file, and only after checking that this isn't another file that the console uses. What it writes reads back as the same cases, morning, hours, calendar, moves and last published calendar, so long as the numbers, languages and hours are ones that could be entered. Whatever a file holds, a calendar that's opened from it keeps the rules under "The calendar", which are checked on every opening.
+- **Drafts.** A save writes the present work to the draft's own file, and only after checking that this isn't another file that the console uses. What it writes reads back as the same cases, morning, hours, calendar, waiting delays, moves and last published calendar, so long as the numbers, languages and hours are ones that could be entered. Whatever a file holds, a calendar that's opened from it keeps the rules under "The calendar", which are checked on every opening.
 
 Only tested:
 - Reading commands, case numbers, the day's list, times, minutes, languages and answers, including what counts as a yes and what a menu's choice stands for, completion, and which spellings are the same number or language. Two spellings that aren't recognized as one, such as with a straight and a curly apostrophe, are two languages to every rule above.
@@ -89,9 +89,9 @@ Only tested:
 - That a yes takes all of a case's co-defendants along and a full slot offers a trade, so that a move that could be made isn't refused.
 - All that's printed: the calendar's text, the reason for a refusal or for cases that don't fit, and telling the clerk which cases moved.
 - That a block starts no earlier than it has to, and that blocks that then touch are printed as one.
-- That no hearing moves without need after any other change, or when a withdrawn calendar comes back. Who gives way if someone has to, and where they go.
+- That no hearing moves without need after any other change, or when anything else brings a withdrawn calendar back. Who gives way if someone has to, and where they go.
 - That the other hearings keep their places in the morning when a delay clashes with a deadline or an interpreter's hours.
-- That a delay does just what `morning` would, before grouping or while the calendar is withdrawn.
+- That a delay does just what `morning` would before grouping.
 - Saying when the published calendar is out of date.
 - That each change is saved before the next command, that the console carries on from a draft that it has read, and that whatever is typed can be read from one again.
 - Telling whether two names are one file, and refusing a draft that isn't whole.

@@ -3,7 +3,7 @@ part proofs/adjusting
 
 import ./calendar { Calendar, can_fit, is_calendar }
 import ./docket { Case, is_hearing }
-import ./morning { Morning, Slot }
+import ./morning { Minute, Morning, Slot }
 import ./plan { Plan, Shortage, stays_open }
 
 // A case's part in any severing since the earlier calendar. Severing gives it a new hearing, and
@@ -20,10 +20,16 @@ pub spec fn has_distinct_numbers(calendar: Calendar) -> Bool {
 }
 
 // Whether `slot` stands for the one that this case had, if it had one and that isn't gone.
-pub spec fn keeps_time(earlier: Calendar, morning: Morning, case: Case, slot: Slot) -> Bool {
+pub spec fn keeps_time(
+  earlier: Calendar,
+  delay: Minute,
+  morning: Morning,
+  case: Case,
+  slot: Slot,
+) -> Bool {
   every was, known in earlier.cases {
     if known.number == case.number
-        and morning.slot_replacing(earlier.morning, earlier.slots[was]) is some(kept) {
+        and morning.slot_replacing(earlier.morning, delay, earlier.slots[was]) is some(kept) {
       slot == kept
     }
   }
@@ -55,22 +61,25 @@ pub spec fn is_severed_since(earlier: Calendar, cases: [Case], case: Case) -> Bo
 // Whether every case keeps its time, apart from any that have been severed.
 pub spec fn others_keep_times(
   earlier: Calendar,
+  delay: Minute,
   morning: Morning,
   cases: [Case],
   slots: [Slot],
 ) -> Bool {
   slots.size == cases.size and every at, case in cases {
-    is_severed_since(earlier, cases, case) or keeps_time(earlier, morning, case, slots[at])
+    is_severed_since(earlier, cases, case) or keeps_time(earlier, delay, morning, case, slots[at])
   }
 }
 
 // Returns each case's place, or none if the case is new or its slot is gone.
-fn find_places(earlier: Calendar, morning: Morning, cases: [Case]) -> List<Place?> {
+fn find_places(earlier: Calendar, delay: Minute, morning: Morning, cases: [Case]) -> List<Place?> {
   claim never panics
   claim terminates
   claim result.size == cases.size
   claim if has_distinct_numbers(earlier) {
-    every at, place in result { is_place_of(earlier, morning, cases, cases[at], place) }
+    every at, place in result {
+      is_place_of(earlier, delay, morning, cases, cases[at], place)
+    }
   }
 
   var positions = Map<Text, Size>()
@@ -104,7 +113,7 @@ fn find_places(earlier: Calendar, morning: Morning, cases: [Case]) -> List<Place
   hearings = Set.of(earlier.cases.map(case => case.hearing))
   cases.map(case => {
     was = try positions.get(case.number)
-    slot = try morning.slot_replacing(earlier.morning, earlier.slots[was])
+    slot = try morning.slot_replacing(earlier.morning, delay, earlier.slots[was])
     if not parted.has(earlier.cases[was].hearing) { return Place { slot, role: :unrelated } }
     Place { slot, role: if hearings.has(case.hearing) { :left_behind } else { :severed } }
   })
@@ -255,8 +264,10 @@ fn upheaval(calendar: Calendar, places: [Place?]) -> List<Size> {
 }
 
 // Makes a calendar for cases that have changed since `earlier`, without undoing the clerk's moves.
-// A hearing keeps its time unless that's now unsuitable, gone, or needed by another.
-pub fn adjust(earlier: Calendar, morning: Morning, cases: [Case]) -> Calendar fails Shortage {
+// A hearing keeps its time, plus the `delay` since then, unless that's now unsuitable, gone, or
+// needed by another.
+pub fn adjust(earlier: Calendar, delay: Minute, morning: Morning, cases: [Case]) -> Calendar
+    fails Shortage {
   claim if succeeds { result.morning == morning and result.cases == cases }
   claim succeeds == can_fit(morning, cases)
   claim never panics
@@ -267,8 +278,8 @@ pub fn adjust(earlier: Calendar, morning: Morning, cases: [Case]) -> Calendar fa
     if succeeds
         and has_distinct_numbers(earlier)
         and is_calendar(morning, cases, slots)
-        and every at, case in cases { keeps_time(earlier, morning, case, slots[at]) } {
-      every at, case in cases { keeps_time(earlier, morning, case, result.slots[at]) }
+        and every at, case in cases { keeps_time(earlier, delay, morning, case, slots[at]) } {
+      every at, case in cases { keeps_time(earlier, delay, morning, case, result.slots[at]) }
     }
   }
 
@@ -277,12 +288,12 @@ pub fn adjust(earlier: Calendar, morning: Morning, cases: [Case]) -> Calendar fa
     if succeeds
         and has_distinct_numbers(earlier)
         and is_calendar(morning, cases, slots)
-        and others_keep_times(earlier, morning, cases, slots) {
-      others_keep_times(earlier, morning, cases, result.slots)
+        and others_keep_times(earlier, delay, morning, cases, slots) {
+      others_keep_times(earlier, delay, morning, cases, result.slots)
     }
   }
 
-  places = find_places(earlier, morning, cases)
+  places = find_places(earlier, delay, morning, cases)
   calendar = settle(morning, cases, places, [:unrelated, :left_behind, :severed])
   has_severed = places.any(place => place?.role == :severed)
   if not has_severed or count_moved(calendar, places, :unrelated) == 0 { return calendar }
@@ -290,21 +301,4 @@ pub fn adjust(earlier: Calendar, morning: Morning, cases: [Case]) -> Calendar fa
   // Someone else has to move anyway, so the parted cases may not have to.
   other = settle(morning, cases, places, [:left_behind, :severed, :unrelated])
   if upheaval(other, places) < upheaval(calendar, places) { other } else { calendar }
-}
-
-// Makes a calendar for the same cases in a `later` morning. A hearing keeps its place in the
-// morning, and not its time, unless that's now unsuitable or needed by another.
-pub fn delay(earlier: Calendar, later: Morning) -> Calendar fails Shortage {
-  claim if succeeds { result.morning == later and result.cases == earlier.cases }
-  claim succeeds == can_fit(later, earlier.cases)
-  claim never panics
-  claim terminates
-
-  // If every case could keep its place, every case does.
-  claim if is_calendar(later, earlier.cases, earlier.slots) {
-    succeeds and result.slots == earlier.slots
-  }
-
-  places: List<Place?> = earlier.slots.map(slot => some(Place { slot, role: :unrelated }))
-  settle(later, earlier.cases, places, [:unrelated])
 }

@@ -188,10 +188,10 @@ fn Desk.dispatch(edit self, edit clerk: Clerk, command: Command, operands: [Text
 fn Desk.report_changes(self, before: Stage) {
   match (before, @session.stage) {
     (:current(was), :current(now)) => for line in printout.changes(was, now) { Console.print(line) }
-    (:current(_), :withdrawn(_, shortage)) => {
+    (:current(_), :withdrawn(_, _, shortage)) => {
       Console.print("The calendar is withdrawn until the cases fit.\n{@explain(shortage)}")
     }
-    (:withdrawn(was, _), :current(now)) => {
+    (:withdrawn(was, _, _), :current(now)) => {
       Console.print("The cases fit again, so the calendar is back.")
       for line in printout.changes(was, now) { Console.print(line) }
     }
@@ -215,7 +215,7 @@ fn Desk.calendar(self) -> Calendar {
   match @session.stage {
     :current(calendar) => calendar
     :ungrouped => fail Refusal { reason: "There's no calendar yet. Type group to make one." }
-    :withdrawn(_, shortage) => fail Refusal { reason: @explain(shortage) }
+    :withdrawn(_, _, shortage) => fail Refusal { reason: @explain(shortage) }
   }
 }
 

@@ -5,7 +5,7 @@ import ./calendar { Calendar }
 import ./commands { Refusal }
 import ./docket { Case, Docket }
 import ./languages { court_language }
-import ./morning { Hours, Morning, Slot }
+import ./morning { Hours, Minute, Morning, Slot }
 import ./session { Session }
 
 // All that the console needs to carry on as if it had never been closed.
@@ -20,11 +20,13 @@ pub table Flaw | message: Str {
 
 data SavedCalendar { morning: Morning, cases: List<Case>, slots: List<Slot> }
 
-// `calendar` is the latest one, which has other cases or another morning if it's withdrawn.
+// `calendar` is the latest one, which has other cases or another morning if it's withdrawn. It may
+// then be waiting for a `delay`.
 data SavedWork {
   docket: Docket,
   morning: Morning,
   calendar: SavedCalendar?,
+  delay: Minute = 0,
   has_moves: Bool,
   published: SavedCalendar?,
 }
@@ -43,6 +45,7 @@ fn saved_work(work: Work) -> SavedWork {
     docket: work.session.docket,
     morning: work.session.morning,
     calendar: work.session.latest_calendar().map(calendar => saved_calendar(calendar)),
+    delay: work.session.pending_delay(),
     has_moves: work.session.has_moves,
     published: work.published.map(calendar => saved_calendar(calendar)),
   }
@@ -56,8 +59,8 @@ fn restored_calendar(saved: SavedCalendar?) -> Calendar? {
 
 fn restored_work(saved: SavedWork) -> Work {
   latest = restored_calendar(saved.calendar)
-  session =
-    Session.restore(saved.docket, saved.morning, latest, saved.has_moves) else fail Flaw.broken_rule
+  session = Session.restore(saved.docket, saved.morning, latest, saved.delay, saved.has_moves)
+    else fail Flaw.broken_rule
   Work { session, published: restored_calendar(saved.published) }
 }
 
@@ -103,6 +106,7 @@ spec fn is_same_work(first: Work, second: Work) -> Bool {
     and first.session.morning == second.session.morning
     and first.session.latest_calendar() == second.session.latest_calendar()
     and (first.session.stage is :current(_)) == (second.session.stage is :current(_))
+    and first.session.pending_delay() == second.session.pending_delay()
     and first.session.has_moves == second.session.has_moves
     and first.published == second.published
 }

@@ -45,10 +45,23 @@ test "work reads back the same, with a calendar that's current, withdrawn or not
   expect decode(encode(work)) == work
 
   work.session.edit_docket((edit docket) => docket.set_deadline(2, 60))
-  expect work.session.stage is :withdrawn(_, _) and decode(encode(work)) == work
+  expect work.session.stage is :withdrawn(_, _, _) and decode(encode(work)) == work
 
   work = Work.empty()
   expect decode(encode(work)) == work
+}
+
+test "a withdrawn calendar's delay reads back, unless it's more than the morning could have had" {
+  var work = sample()
+  work.session.delay(Morning { ..work.session.morning, start: 9 * 60 + 30 })
+  expect work.session.pending_delay() == 30 and decode(encode(work)) == work
+  expect decode(encode(work).replace(`"delay":30`, `"delay":571`)) fails :broken_rule
+}
+
+test "a calendar that was withdrawn before drafts had delays opens with none" {
+  later = `"next_hearing":4},"morning":{"start":570`
+  work = decode(sample_text.replace(`"next_hearing":4},"morning":{"start":540`, later))
+  expect work.session.stage is :withdrawn(_, 0, :too_early(1))
 }
 
 test "any number and language that can be typed reads back" (number: Text, language: Text) {
@@ -123,7 +136,7 @@ test "hours read back, even if the cases don't fit them" {
 
   work.published = work.session.latest_calendar()
   work.set_hours("Haitian Creole", 570, 600)
-  expect work.session.stage is :withdrawn(_, _) and decode(encode(work)) == work
+  expect work.session.stage is :withdrawn(_, _, _) and decode(encode(work)) == work
 }
 
 table HoursEdit | from: Str                  | to: Str             | flaw: Flaw {

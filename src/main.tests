@@ -1550,11 +1550,15 @@ test "a delay moves neither a deadline nor an interpreter's hours" with scenario
   })
 }
 
-test "while the calendar is withdrawn, a delay does just what morning does" with scenarios {
+test "a delay does the same while the calendar is withdrawn as once it's back" with scenarios {
   with_tool(() => {
     withdrawn = "release C\nrelease E\ncustody D 9:00"
-    expect after_grouping([withdrawn, "delay 30", "release D", "show"])
-      == after_grouping([withdrawn, "morning 9:30 11:00", "release D", "show"])
+    calendars = [["delay 30", "release D"], ["release D", "delay 30"]].map(lines => {
+      expect after_grouping([withdrawn, lines.join("\n"), "publish", "y"]).exit_code == 0
+      read_file("calendar.txt")
+    })
+
+    expect calendars[0] is not none and calendars[0] == calendars[1]
   })
 }
 

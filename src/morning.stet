@@ -86,20 +86,21 @@ pub fn Morning.slot_starting(self, time: Minute) -> Slot? {
   none
 }
 
-// Returns the slot that takes the place of one in an `earlier` morning, or none if that's gone.
-pub fn Morning.slot_replacing(self, earlier: Morning, slot: Slot) -> Slot? {
-  // It has the same time, unless the old times fall between the new ones.
+// Returns the slot that takes the place of one in an `earlier` morning, once that's been delayed by
+// some minutes, or none if it's gone.
+pub fn Morning.slot_replacing(self, earlier: Morning, delay: Minute, slot: Slot) -> Slot? {
+  // It's just that much later, unless such times fall between the new ones.
   claim every now: Slot {
     (result == now)
       == (now < @slot_count
-        and if (@start - earlier.start) % 30 == 0 {
-          @start + 30 * now == earlier.start + 30 * slot
+        and if (@start - earlier.start - delay) % 30 == 0 {
+          @start + 30 * now == earlier.start + 30 * slot + delay
         } else {
           now == slot
         })
   }
 
-  shift = earlier.start - @start
+  shift = earlier.start + delay - @start
   now = if shift % slot_minutes == 0 { slot + shift / slot_minutes } else { slot }
   if 0 <= now < @slot_count { now } else { none }
 }

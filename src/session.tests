@@ -83,7 +83,7 @@ test "the slots shift with a start that changes by part of a slot" {
 test "a calendar is withdrawn while a deadline can't be met, and then comes back" {
   var session = arranged()
   session.edit_docket((edit docket) => docket.set_deadline(2, 90))
-  expect session.stage is :withdrawn(_, :too_early(2))
+  expect session.stage is :withdrawn(_, _, :too_early(2))
   session.edit_docket((edit docket) => docket.set_deadline(2, 13 * 60 + 30))
   expect session.slots() == [0, 0, 4]
 }
@@ -144,25 +144,34 @@ test "a hearing that a delay would take past its interpreter's hours is the only
   expect session.slots() == [0, 0, 3]
 }
 
-test "a delay that leaves no calendar withdraws it, and it comes back as after any other change" {
+test "a delay that leaves no calendar withdraws it, and it comes back delayed" {
   var session = arranged()
   session.edit_docket((edit docket) => docket.set_deadline(0, 9 * 60 + 30))
-  var changed = copy session
-  changed.set_morning(Morning { ..changed.morning, start: 9 * 60 + 30 })
   session.delay_by(30)
-  expect session.stage is :withdrawn(_, :too_early(0)) and session == changed
+  expect session.stage is :withdrawn(_, 30, :too_early(0))
 
   session.edit_docket((edit docket) => docket.set_deadline(0, none))
-  expect session.slots() == [0, 0, 3]
+  expect session.slots() == [0, 0, 4]
 }
 
-test "a delay can bring a withdrawn calendar back, with its clock times" {
+test "a delay can bring a withdrawn calendar back, and takes its hearings along" {
   var session = arranged()
   session.move_cases([2, 3, 4])
   session.set_hours("Spanish", 12 * 60, 13 * 60)
-  expect session.stage is :withdrawn(_, _)
+  expect session.stage is :withdrawn(_, _, _)
   session.delay_by(30)
-  expect session.slots() == [1, 2, 5]
+  expect session.slots() == [2, 3, 5]
+}
+
+test "a delay after a new start counts, though the ones before it don't" {
+  var session = arranged()
+  session.move_cases([2, 3, 4])
+  session.edit_docket((edit docket) => docket.set_deadline(0, 60))
+  session.delay_by(120)
+  session.set_morning(Morning { ..session.morning, start: 9 * 60 + 30 })
+  session.delay_by(each(10, 30, 600))
+  session.edit_docket((edit docket) => docket.set_deadline(0, none))
+  expect session.slots() == [1, 2, 3]
 }
 
 type UsualSlot = Int where 0 <= it < 6

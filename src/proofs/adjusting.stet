@@ -3,13 +3,14 @@ part of adjusting
 
 spec fn is_place_of(
   earlier: Calendar,
+  delay: Minute,
   morning: Morning,
   cases: [Case],
   case: Case,
   place: Place?,
 ) -> Bool {
   (every slot: Slot {
-    keeps_time(earlier, morning, case, slot) == (place is none or place?.slot == slot)
+    keeps_time(earlier, delay, morning, case, slot) == (place is none or place?.slot == slot)
   })
     and if place is some(had) {
       (had.role is :severed) == is_severed_since(earlier, cases, case)
