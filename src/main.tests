@@ -1223,6 +1223,48 @@ test "any other form of the interpreter command is refused, and sets nothing" wi
   })
 }
 
+test "a language is the same with a curly apostrophe or a dash in it" with scenarios {
+  with_tool(() => {
+    result = typing([
+      "morning 9:00 11:00",
+      "interpreter K'iche' 10:00 11:00",
+      "add A K'iche'",
+      "add B K’iche’",
+      "add C +kʼiche‘",
+      "group",
+      "add D +Serbo-Croatian",
+      "language D Serbo–Croatian",
+      "interpreter",
+    ])
+    expect_ending(result, """
+      09:00-09:30  open
+      09:30-10:00  open
+      10:00-10:30  interpreters: K'iche'
+        A  K'iche'
+        B  K'iche'
+        C  K'iche'
+      10:30-11:00  open
+
+      Interpreter blocks: 1 hour
+        10:00-11:00  K'iche'  1 hour
+      D  Serbo-Croatian
+      D is now in the 09:00-09:30 slot.
+      D  Serbo-Croatian
+      The K'iche' interpreter is available 10:00-11:00.
+      """)
+  })
+}
+
+const interpreter_usage = "Usage: interpreter [LANGUAGE START END|any]\n"
+
+test "a word too many in an interpreter's hours isn't taken for a new language" with scenarios {
+  hours = each("9:00 to 11:00", "10:00 11:00 12:00")
+  with_tool(() => {
+    expect typing(["interpreter Mam {hours}"])
+      == CommandResult { exit_code: 1, stderr: interpreter_usage }
+  })
+}
+
 test "at a terminal, a language completes for its hours, which a quit warns about" with scenarios {
   with_tool(() => {
     app = start_at_terminal("")
