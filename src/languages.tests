@@ -1,3 +1,7 @@
+import ./completion
+import ./docket { Docket }
+import ./roster { Roster }
+
 expect read_language("haitian CREOLE", [], []) == "Haitian Creole"
 expect read_language("english", [], []) is none
 expect read_language("+English", [], []) is none
@@ -19,4 +23,72 @@ test "a new language is known once a case needs it" {
 test "so is one that has hours" {
   hours = [Hours { language: "Zapotec", start: 540, end: 600 }]
   expect read_language(each("zapotec", "+ZAPOTEC"), [], hours) == "Zapotec"
+}
+
+table Apostrophe | text: Str {
+  straight       | "'"
+  right          | "\u{2019}"
+  left           | "\u{2018}"
+  letter         | "\u{2bc}"
+}
+
+table Dash    | text: Str {
+  hyphen      | "-"
+  nonbreaking | "\u{2011}"
+  en          | "\u{2013}"
+  em          | "\u{2014}"
+  minus       | "\u{2212}"
+}
+
+data Spelling { first: Apostrophe, dash: Dash, second: Apostrophe, is_upper: Bool }
+
+// A name that isn't one of the common ones, without its last letters.
+fn Spelling.start(self) -> Text {
+  text = "Ch{@first.text}orti{@dash.text}Ma{@second.text}"
+  if @is_upper { unicode.upper(text) } else { text }
+}
+
+fn hint_for(typed: Str, cases: [Case], hours: [Hours]) -> Text {
+  _ = read_language(typed, cases, hours) catch refusal { return refusal.reason }
+  ""
+}
+
+test "however a language is spelled, it's read and completed as it was first spelled" (
+  first: Spelling,
+  later: Spelling,
+  has_plus: Bool,
+  is_on_docket: Bool,
+) {
+  name = "{first.start()}ya"
+  expect read_language("+{name}", [], []) == name
+
+  var docket = Docket.new(), hours = List<Hours>()
+  if is_on_docket {
+    _ = docket.add("A", name)
+  } else {
+    hours.push(Hours { language: name, start: 540, end: 600 })
+  }
+
+  typed = if has_plus { "+{later.start()}" } else { later.start() }
+  expect read_language("{typed}ya", docket.cases, hours) == name
+  expect hint_for("{later.start()}y", docket.cases, hours).contains("Did you mean {name}?")
+
+  roster = Roster.parse("")
+  for command in ["add B", "language A", "interpreter"] {
+    expect completion.complete("{command} {typed}", docket, hours, roster).candidates == [name]
+  }
+
+  // Its hours aren't taken for more letters of it.
+  expect completion.complete("interpreter {typed}ya a", docket, hours, roster).candidates.is_empty()
+}
+
+test "just those apostrophes match each other, and just the dashes that match in a case number" {
+  hours = ["A'a", "A-a"].map(language => Hours { language, start: 540, end: 600 })
+  for code in 0..0x10000 {
+    char = Char.of(u32(code)) else continue
+    if unicode.is_letter(char) and char != '\u{2bc}' { continue }
+    name = read_language("+a{char}a", [], hours)
+    expect (name == "A'a") == Apostrophe.all.any(mark => mark.text == "{char}")
+    expect (name == "A-a") == (commands.case_number("{char}") == "-")
+  }
 }

@@ -1265,6 +1265,25 @@ test "a word too many in an interpreter's hours isn't taken for a new language" 
   })
 }
 
+test "no unknown name that ends in a time gets hours, or advice to add it" with scenarios {
+  name =
+    each("", "+") + each("", "Mam ", "Mam from ", "English ", "Zapotec ") + each("9:00", "13:30")
+  hours = each("any", "to 11:00", "10:00 11:00")
+  with_tool(() => {
+    expect typing(["interpreter {name} {hours}"])
+      == CommandResult { exit_code: 1, stderr: interpreter_usage }
+  })
+}
+
+test "but a known one does get hours" with scenarios {
+  with_tool(() => {
+    expect_ending(
+      typing(["add A +Relay 9:00", "interpreter relay 9:00 10:00 11:00"]),
+      "The Relay 9:00 interpreter is available 10:00-11:00.",
+    )
+  })
+}
+
 test "at a terminal, a language completes for its hours, which a quit warns about" with scenarios {
   with_tool(() => {
     app = start_at_terminal("")
