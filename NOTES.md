@@ -1,7 +1,7 @@
 # Notes
 
 ## Open questions
-None.
+- Should opening an older draft merge two spellings of one language, such as K'iche' and K’iche’? That could move hearings or drop one spelling's hours unasked, so for now they stay two languages until the clerk enters each case's language again. Either spelling then stands for the one that has hours, or if both do, for itself.
 
 ## Rules that must always hold
 1. Every case appears in exactly one slot.
@@ -26,10 +26,11 @@ None.
 - A co-defendant can't be moved alone. The console offers to move them all, and refuses the move if the clerk says no.
 - A case needs at most one language. A case number is any one word, and is kept in capitals. Wherever it's read, any dash or minus sign in it is a hyphen.
 - Characters that can't be seen, such as a zero-width space, are left out of what's typed or on the `--cases` list. Control characters are refused.
+- Wherever a language is typed or completed, with or without a plus sign, capitals don't count, ’, ‘ and ʼ match ', and any dash matches a hyphen. A new language keeps its first spelling.
 - A co-defendant's co-defendants are all heard together.
 - A case's whole slot lies within its interpreter's hours, which needn't line up with the slots or the morning. Co-defendants need one slot that suits all of their languages and deadlines.
 - Hours can be set for any language but English, with or without a case in it, and stay until they're cleared. A language that has hours is known. `interpreter` lists them alphabetically, whatever their capitals and accents.
-- `interpreter` doesn't take a new language whose name ends in a time, since that's one time too many.
+- `interpreter` answers an unknown name that ends in a time with its usage, even after a plus sign, since that's one time too many.
 - A booked hour may start with any slot, and may run past the end of the morning. A block that would run past its interpreter's END starts just enough earlier to end then, even before the morning, but never before START, so it may still run over. Blocks that touch are printed as one, and are listed by their printed start.
 - Grouping prefers fewer interpreter hours, then each language closer together, then earlier slots. The same cases, entered in the same order, get the same calendar. A few spare hours on a thousand cases are acceptable.
 - Grouping again asks first if it would undo the clerk's moves.

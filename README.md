@@ -84,7 +84,7 @@ Proved:
 - **Drafts.** A save writes the present work to the draft's own file, and only after checking that this isn't another file that the console uses. What it writes reads back as the same cases, morning, hours, calendar, waiting delays, moves and last published calendar, so long as the numbers, languages and hours are ones that could be entered. Whatever a file holds, a calendar that's opened from it keeps the rules under "The calendar", which are checked on every opening.
 
 Only tested:
-- Reading commands, case numbers, the day's list, times, minutes, languages and answers, including what counts as a yes and what a menu's choice stands for, completion, and which spellings are the same number or language. Two spellings that aren't recognized as one, such as with a straight and a curly apostrophe, are two languages to every rule above.
+- Reading commands, case numbers, the day's list, times, minutes, languages and answers, including what counts as a yes and what a menu's choice stands for, completion, and which spellings are the same number or language. Two spellings that aren't recognized as one, such as with and without an accent, are two languages to every rule above.
 - That `morning`, `interpreter`, `group`, `move` and `publish` go ahead when they should, and with what was typed.
 - That a yes takes all of a case's co-defendants along and a full slot offers a trade, so that a move that could be made isn't refused.
 - All that's printed: the calendar's text, the reason for a refusal or for cases that don't fit, and telling the clerk which cases moved.

@@ -4,15 +4,20 @@ import extra/fuzzy
 import extra/term_ui { Completions }
 import ./commands { Command }
 import ./docket { Docket }
-import ./languages
+import ./languages { with_plain_marks }
 import ./morning { Hours }
 import ./roster { Roster }
 
 // Returns the names that match what's typed from `start` on, with the best first.
 fn ranked(typed: Str, start: Size, names: [Text]) -> Completions {
-  query = fuzzy.query(unicode.lower(commands.with_hyphens(typed[start..])))
-  best = query.best_match_indexes(names.map(name => commands.with_hyphens(name)), names.size)
+  query = fuzzy.query(unicode.lower(with_plain_marks(typed[start..])))
+  best = query.best_match_indexes(names.map(name => with_plain_marks(name)), names.size)
   Completions { start, candidates: best.map(at => names[at]) }
+}
+
+// The same for a language, whose name starts after any plus sign.
+fn ranked_languages(typed: Str, start: Size, names: [Text]) -> Completions {
+  ranked(typed, if typed[start..].starts_with("+") { start + 1 } else { start }, names)
 }
 
 // Returns where each word on the last line starts, counting one that's about to be typed.
@@ -31,9 +36,9 @@ fn word_starts(typed: Str) -> List<Size> {
 // Returns the names that might still be being typed after these words. Hours follow a whole name,
 // and mustn't be taken for more letters of it.
 fn unfinished(names: [Text], words: Str) -> List<Text> {
-  key = unicode.name_key(words)
-  if names.all(name => unicode.name_key(name) != key) { return names }
-  names.filter(name => unicode.name_key(name).starts_with("{key} "))
+  key = languages.key(languages.without_plus(words))
+  if names.all(name => languages.key(name) != key) { return names }
+  names.filter(name => languages.key(name).starts_with("{key} "))
 }
 
 // `typed` is the text before the cursor.
@@ -54,8 +59,8 @@ pub fn complete(typed: Str, docket: Docket, hours: [Hours], roster: Roster) -> C
 
     // A language's name runs to the end of the line.
     (:add | :language, _) if position >= 2 =>
-      ranked(typed, starts[2], languages.known(docket.cases, hours))
-    (:interpreter, _) => ranked(
+      ranked_languages(typed, starts[2], languages.known(docket.cases, hours))
+    (:interpreter, _) => ranked_languages(
       typed,
       starts[1],
       unfinished(languages.known(docket.cases, hours), words[1..].join(" ")),

@@ -20,6 +20,10 @@ expect candidates("move 17") == ["CR-170", "CR-107"]
 expect candidates("join cr-107 ") == ["CR-170", "TR-9"]
 expect candidates("add CR-2 VIET") == ["Vietnamese"]
 expect candidates("language TR-9 zap") == ["Zapotec"]
+
+expect complete("add A +k’ich", sample(), hours, roster())
+  == Completions { start: 7, candidates: ["K'iche'"] }
+
 expect candidates("add CR-2 man")[0] == "Mandarin"
 expect candidates("interp") == ["interpreter"]
 expect candidates("interpreter zap") == ["Zapotec"]

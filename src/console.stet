@@ -244,10 +244,14 @@ fn Desk.read_language(self, words: [Text]) -> Text? {
 // Reads the language that the interpreter command names. If a new name ends in a time, that's one
 // time too many, and not part of the name.
 fn Desk.read_interpreter(self, words: [Text]) -> Text {
-  language = @read_language(words) else fail Refusal { reason: "English needs no interpreter." }
-  is_new = not languages.known(@session.docket.cases, @session.morning.hours).has(language)
-  if is_new and parse_time(words[words.size - 1]) is not none { fail Command.interpreter.misused() }
-  language
+  typed = words.join(" ")
+  name = languages.without_plus(typed)
+  if parse_time(name.words().last() else name) is not none
+      and languages.find(name, @session.docket.cases, @session.morning.hours) is none {
+    fail Command.interpreter.misused()
+  }
+
+  @read_language(words) else fail Refusal { reason: "English needs no interpreter." }
 }
 
 // Prints a case and its co-defendants as they now stand.

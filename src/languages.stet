@@ -76,22 +76,49 @@ pub fn known(cases: [Case], hours: [Hours]) -> List<Text> {
   names
 }
 
+const curly_apostrophes = "\u{2bc}\u{2018}\u{2019}"
+
+// A word processor curls apostrophes and lengthens hyphens, which doesn't make another name.
+pub fn with_plain_marks(text: Str) -> Text {
+  if text.bytes.is_ascii() { return text }
+  var plain = Text()
+  for char in commands.with_hyphens(text).chars {
+    plain.push_char(if curly_apostrophes.chars.has(char) { '\'' } else { char })
+  }
+
+  plain
+}
+
+// Two spellings are one language if they have the same key.
+pub fn key(name: Str) -> Text { with_plain_marks(unicode.name_key(name)) }
+
+// Returns the spelling that a name is known by. An older draft can have several, and then one that
+// has hours is taken, so that a new case keeps to them.
+pub fn find(name: Str, cases: [Case], hours: [Hours]) -> Text? {
+  with_hours = hours.map(given => given.language)
+  if with_hours.has(name) { return name }
+  wanted = key(name)
+  (with_hours + known(cases, hours)).first_where(spelled => key(spelled) == wanted)
+}
+
+pub fn without_plus(typed: Str) -> Str { typed.trim_prefix("+").trim() }
+
 // Returns the language that the clerk typed, or none for English. A name that isn't known has to
 // begin with a plus sign.
 pub fn read_language(typed: Str, cases: [Case], hours: [Hours]) -> Text? {
-  name = typed.trim_prefix("+").trim()
+  name = without_plus(typed)
   if name.is_empty() {
     fail Refusal { reason: "Put the language's name after the +." }
   }
 
-  names = known(cases, hours)
-  key = unicode.name_key(name)
-  if names.first_where(known_name => unicode.name_key(known_name) == key) is some(spelled) {
+  if find(name, cases, hours) is some(spelled) {
     return if spelled == court_language { none } else { spelled }
   }
 
   if typed.starts_with("+") { return name }
-  similar = fuzzy.query(key).best_match_indexes(names, 3).map(at => names[at])
+  names = known(cases, hours)
+  plain_names = names.map(spelled => with_plain_marks(spelled))
+  similar = fuzzy.query(key(name)).best_match_indexes(plain_names, 3).map(at => names[at])
   hint = if similar.is_empty() { "" } else { " Did you mean {similar.join(" or ")}?" }
   fail Refusal { reason: "\"{name}\" isn't a known language.{hint} For a new one, type +{name}." }
 }

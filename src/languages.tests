@@ -92,3 +92,14 @@ test "just those apostrophes match each other, and just the dashes that match in
     expect (name == "A-a") == (commands.case_number("{char}") == "-")
   }
 }
+
+test "if an older draft has two spellings, one that has hours is taken" {
+  cases = [Case { number: "B", language: "K’iche’", hearing: 0 }]
+  var hours: List<Hours> = [Hours { language: "K'iche'", start: 600, end: 660 }]
+  typed = each("K'iche'", "K’iche’")
+  expect read_language(typed, cases, hours) == "K'iche'"
+
+  // If both have hours, each can still be named, so as to clear them.
+  hours.push(Hours { language: "K’iche’", start: 540, end: 600 })
+  expect read_language(typed, cases, hours) == typed
+}
