@@ -167,6 +167,41 @@ test "the clerk is told where a late case went" with scenarios {
   })
 }
 
+test "one hearing makes way for an urgent case, if one will do" with scenarios {
+  with_tool(() => {
+    grouped = "morning 9:00 10:30 2\nadd A\nadd B\nadd C\nadd D\ncustody B 10:00\ngroup"
+    expect_ending(typing([grouped, "add E", "custody E 9:30", "show"]), """
+      E  English  in custody, by 09:30
+      A is now in the 10:00-10:30 slot.
+      E is now in the 09:00-09:30 slot.
+      Morning calendar, 09:00-10:30
+
+      09:00-09:30  no interpreter
+        B  English  in custody, by 10:00
+        E  English  in custody, by 09:30
+      09:30-10:00  no interpreter
+        C  English
+        D  English
+      10:00-10:30  no interpreter
+        A  English
+
+      Interpreter blocks: 0 hours
+      """)
+  })
+}
+
+test "even if the last case in each slot could only go to the next" with scenarios {
+  with_tool(() => {
+    added = List.filled_by(20, at => "add C{at + 1}").join("\n")
+    due = "custody C4 10:00\ncustody C8 10:30\ncustody C12 11:00\ncustody C16 11:30"
+    expect_ending(typing([added, "group", due, "add X", "custody X 9:30"]), """
+      X  English  in custody, by 09:30
+      C3 is now in the 11:30-12:00 slot.
+      X is now in the 09:00-09:30 slot.
+      """)
+  })
+}
+
 // With A and B as one hearing, they and C fill the first slot.
 const full_slot = "morning 9:00 10:30 2\nadd A Spanish\nadd B Korean\nadd C Spanish\njoin A B"
 
