@@ -19,6 +19,7 @@
 13. A delay that's refused changes nothing.
 14. Once a delay is accepted, the calendar that's shown, published or opened from a draft has the later morning.
 15. Accepted delays are never lost because the calendar was withdrawn, unless `morning` changed the start meanwhile.
+16. Making room for one hearing moves no more hearings than it has to, apart from severing's own order.
 
 ## Other rules
 - A slot is 30 minutes. The morning runs from 9:00 to 12:00 with four hearings in a slot, until the clerk says otherwise. Co-defendants count as one hearing, however many they are.
@@ -36,8 +37,8 @@
 - Grouping again asks first if it would undo the clerk's moves.
 - A move to a full slot trades places with a hearing that the clerk picks. The rules apply to both. No trade is offered if the moved hearing itself would be late or outside its interpreters' hours.
 - A change to the cases, the morning or an interpreter's hours adjusts the calendar, and says which cases moved. A hearing keeps its clock time unless that slot is now too late, outside its interpreters' hours, gone, too full, or needed by a hearing that can't otherwise be heard. It's then placed as a new case would be.
-- When severing overfills a slot, only the severed case moves, and it's placed as a new case would be. If no slot with room meets its deadline and its interpreter's hours, only its former co-defendants move. Other hearings move only if that's impossible too, and the parted cases then stay unless moving spares other cases. The same goes for a withdrawn calendar that comes back.
-- When any other change leaves a slot too full, and deadlines and interpreters' hours don't decide, the hearing that was entered last gives way.
+- When severing overfills a slot, only the severed case moves, and it's placed as a new case would be. If no slot with room meets its deadline and its interpreter's hours, only its former co-defendants move. Other hearings move only if that's impossible too, and then as few as can. The parted cases then stay unless moving spares other cases, which are counted one by one and not as hearings. The same goes for a withdrawn calendar that comes back.
+- When any other change leaves hearings needing slots, the fewest others move, counted over all of them together. Among equal choices, the hearing that was entered last gives way. If several have to, two choices are compared by the earliest entered hearing that only one of them moves, and that hearing stays.
 - If `morning` changes the start by something other than whole half-hours, the slots shift with it. A withdrawn calendar that comes back is compared with the morning that it last had, plus the delays that it's waiting for. The console names each case whose time differs from the one last shown.
 - After a delay, a hearing keeps its place in the morning, and not its clock time. Deadlines and interpreters' hours stay as they are, so it's placed as a new case would be if that place is now too late, outside its interpreters' hours, or needed by a hearing that can't otherwise be heard. A case that ends up at its old time isn't mentioned.
 - A delay's minutes may have leading zeros. However many digits they have, too many minutes are refused for ending the morning after 23:59.

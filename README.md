@@ -54,6 +54,8 @@ That prints:
 
 A case is only heard in a slot that lies wholly within its interpreter's hours. **A language has one period,** so new hours replace the old, and an interpreter who leaves and comes back can't be entered. A block that would run past the end of the hours starts earlier, but never before they start.
 
+When a change leaves a hearing needing a slot, the fewest other hearings move to make room, and among equal choices the one entered last gives way. If several need slots at once, it's the fewest for all of them together. Severing has its own order: the severed case moves if it can, then its former co-defendants, and only then others.
+
 When the judge is late, `delay 30` gives the same calendar half an hour later, with your moves, whereas `morning 9:30 12:30` keeps the hearings at their clock times. Delays add up, and the morning has to end by 23:59. **Deadlines and interpreters' hours aren't delayed.** A hearing that would miss one gets another slot, and the calendar is withdrawn if the cases no longer fit. A withdrawn calendar comes back with the delay that withdrew it, and any since. To take those back, change the start with `morning` while it's withdrawn. Before grouping, `delay` does just what `morning` would.
 
 Once you've published, a change that makes the calendar print differently, or withdraws it, ends with `The published calendar is out of date.` The file stays as it is until you publish again.
@@ -89,7 +91,7 @@ Only tested:
 - That a yes takes all of a case's co-defendants along and a full slot offers a trade, so that a move that could be made isn't refused.
 - All that's printed: the calendar's text, the reason for a refusal or for cases that don't fit, and telling the clerk which cases moved.
 - That a block starts no earlier than it has to, and that blocks that then touch are printed as one.
-- That no hearing moves without need after any other change, or when anything else brings a withdrawn calendar back. Who gives way if someone has to, and where they go.
+- That no hearing moves without need after any other change, or when anything else brings a withdrawn calendar back. That the fewest hearings give way if some have to, and which ones, which is compared with every possible calendar on thousands of small dockets. Where they go.
 - That the other hearings keep their places in the morning when a delay clashes with a deadline or an interpreter's hours.
 - That a delay does just what `morning` would before grouping.
 - Saying when the published calendar is out of date.

@@ -3,6 +3,7 @@ part proofs/adjusting
 
 import ./calendar { Calendar, can_fit, is_calendar }
 import ./docket { Case, is_hearing }
+import ./making_room
 import ./morning { Minute, Morning, Slot }
 import ./plan { Plan, Shortage, stays_open }
 
@@ -198,6 +199,58 @@ fn keep_places(edit plan: Plan, cases: [Case], places: [Place?], role: Role) {
   }
 }
 
+// Returns the places of the cases in one role that should stay, so that the fewest hearings move.
+fn choose_places(plan: Plan, places: [Place?], role: Role) -> List<Place?> {
+  proved require every hearing in plan.hearings {
+    every at in hearing.cases { at < places.size }
+  }
+
+  claim never panics
+  claim terminates
+  claim result.size == places.size
+  claim every at, place in result { place is none or place == places[at] }
+
+  homes = plan.hearings.map(hearing => hearing.cases.filter_map(at => {
+    if places[at] is some(place) and place.role == role { place.slot } else { none }
+  }))
+
+  var chosen = List<Place?>.filled(places.size, none)
+  for index, slot in making_room.propose(plan, homes) {
+    for at in plan.hearings[index].cases {
+      if places[at]?.slot == slot { chosen[at] = places[at] }
+    }
+  }
+
+  chosen
+}
+
+// Just keeping places in turn could send a later hearing where it pushes out another, and so on.
+// But parted cases do just that, since severing has its own order.
+fn keep_most_places(edit plan: Plan, cases: [Case], places: [Place?], role: Role) {
+  proved require plan.is_for(cases) and places.size == cases.size
+  claim never panics
+  claim terminates
+  claim plan.hearings == old plan.hearings and plan.morning == old plan.morning
+  claim every index, slot in old plan.slots {
+    if slot is not none { plan.slots[index] == slot }
+  }
+
+  claim every slots: List<Slot> {
+    if is_calendar(plan.morning, cases, slots)
+        and (old plan).agrees_with(slots)
+        and all_stay(places, [role], slots) {
+      plan.agrees_with(slots) and are_placed(plan, places, [role], plan.hearings.size)
+    }
+  }
+
+  if role is :unrelated {
+    keep_places(edit plan, cases, choose_places(plan, places, role), role)
+  }
+
+  // Everyone else is offered their place too, so the claims hold whatever was chosen.
+  keep_places(edit plan, cases, places, role)
+}
+
 // The roles keep their places in this order. Whoever is left is placed as a new case would be.
 fn settle(morning: Morning, cases: [Case], places: [Place?], order: [Role]) -> Calendar
     fails Shortage {
@@ -236,7 +289,7 @@ fn settle(morning: Morning, cases: [Case], places: [Place?], order: [Role]) -> C
       }
     }
 
-    keep_places(edit plan, cases, places, role)
+    keep_most_places(edit plan, cases, places, role)
   }
 
   plan.place_the_rest()

@@ -106,3 +106,19 @@ printf 'delay 30\npublish\ny\n' | cat commands deadlines - | "$PROGRAM" > out
 [ "$(grep -c '^  CR-' calendar.txt)" -eq "$count" ]
 [ "$(grep -c 'in custody' calendar.txt)" -eq "$(wc -l < deadlines)" ]
 awk '/^[0-9]/ { end = substr($1, 7) } /in custody/ && end > $NF { exit 1 }' calendar.txt
+
+# The last case in each full slot could only go to the next, so another one makes way for X.
+awk -v count="$count" 'BEGIN {
+  print "morning 0:00 23:30 110"
+  for (n = 1; n <= count; n++) {
+    print "add CR-" n
+    if (n % 110 == 0) printf "custody CR-%d %d:%02d\n", n, (n / 110 + 1) / 2, (n / 110 + 1) % 2 * 30
+  }
+  print "group"
+  print "add X"
+  print "custody X 0:30"
+}' | "$PROGRAM" > out
+
+[ "$(tail -n 3 out)" = 'X  English  in custody, by 00:30
+CR-109 is now in the 22:30-23:00 slot.
+X is now in the 00:00-00:30 slot.' ]
