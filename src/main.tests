@@ -548,6 +548,32 @@ test "a number that's typed into the menu picks its case, and not a longer one" 
   })
 }
 
+const joined_in_full_slot =
+  "morning 9:00 10:00 2\radd CR-7\radd CR-1\radd CR-12\radd CR-5\rjoin CR-7 CR-1\rgroup\r"
+
+test "a co-defendant's number picks its hearing in the menu of trades" with scenarios {
+  with_tool(() => {
+    app = start_at_terminal("")
+    press(app, "{joined_in_full_slot}move CR-5 9:00\r", "Trade places with which case?")
+    press(
+      app,
+      "CR-1\r",
+      "CR-7 is now in the 09:30-10:00 slot.\nCR-1 is now in the 09:30-10:00 slot.",
+    )
+  })
+}
+
+fn pasted(text: Str) -> Text { "\u{1b}[200~{text}\u{1b}[201~" }
+
+test "a menu finds a number in mixed capitals, or pasted with a space after it" with scenarios {
+  keys = each("Cr-12", pasted("CR-12\u{200b}"), pasted("CR-12\u{a0}"))
+  with_tool(() => {
+    app = start_at_terminal("")
+    press(app, "{joined_in_full_slot}move\r", "Move which case?")
+    press(app, "{keys}\r", "Move CR-12 to which slot?")
+  })
+}
+
 // Numbers that are found in each other, or in the other columns of a menu.
 const lookalikes: List<Text> = [
   "CR-1", "CR-10", "CR-1-A", "CR1", "2-CR-1", "1", "10", "9", "24/1", "24/10", "E", "THAI",
