@@ -1,5 +1,6 @@
 // These tests run the real main on a simulated machine.
 import random
+import unicode
 import extra/tui
 import server/scenarios {
   CommandResult, HostProcess, becomes_true, check_all_or_nothing, read_file, run_command,
@@ -596,6 +597,54 @@ test "in each menu of cases, a whole number picks its own case" with scenarios {
     press(app, "{number.lower_ascii()}\r", "\n{number} is now in the 09:30-10:00 slot.")
     press(app, "join X {numbers[0]}\rmove\r", "Move which case?")
     press(app, "{number}\r", "Move {number} to which slot?")
+  })
+}
+
+// Spells a number in one of the ways that the prompt accepts.
+fn respelled(number: Str, edit rng: random.Rng) -> Text {
+  spaces = ["", "", " ", "\u{a0}", "\u{200b}", "\u{3000}"]
+  var text = Text(spaces[rng.below(spaces.size)])
+  source = number.replace("SS", if rng.chance(0.5) { "ß" } else { "SS" })
+  for char in source.chars {
+    var piece = if char == '-' { Text(["-", "–", "−"][rng.below(3)]) } else { "{char}" }
+    if rng.chance(0.5) { piece = unicode.lower(piece) }
+    text.add(if rng.chance(0.5) { unicode.nfd(piece) } else { piece })
+    if rng.chance(0.2) { text.add(["\u{ad}", "\u{200b}", "\u{2060}"][rng.below(3)]) }
+  }
+
+  text + spaces[rng.below(spaces.size)]
+}
+
+// A search by letters can't tell these apart, or ranks another above the one that's typed.
+const near_twins: List<Text> = ["E-1", "É-1", "È-1", "E-12", "A/E-1", "1", "SS-1", "Й", "И"]
+
+test "in every menu, any spelling of a number picks the hearing that it names at the prompt"
+    with scenarios {
+  var rng = random.new(each(0..27)), numbers = copy near_twins
+  rng.shuffle(edit numbers)
+  number = numbers[rng.below(numbers.size)]
+  spelled = respelled(number, edit rng)
+  is_plain = rng.chance(0.2) and number != "1"
+  keys = if is_plain or rng.chance(0.5) { spelled } else { pasted(spelled) }
+  with_tool(() => {
+    app = start_at_terminal(if is_plain { "TERM=dumb" } else { "" })
+    app.type_text("morning 9:00 10:00 6\r{numbers.map(added => "add {added}\r").join("")}")
+    for at in 0..3 { app.type_text("join {numbers[at]} {numbers[at + 3]}\r") }
+    press(app, "group\radd X\r", "X is now in the 09:30-10:00 slot.")
+    press(app, "move {spelled} 9:00\r", "\n{number} is already in that slot.")
+    press(app, "move X 9:00\r", "Trade places with which case?")
+    press(app, "{keys}\r", "\n{number} is now in the 09:30-10:00 slot.")
+    press(app, "move\r", "Move which case?")
+    press(app, "{keys}\r", "Move {number} to which slot?")
+  })
+}
+
+test "the number of a case in another slot picks no hearing to trade with" with scenarios {
+  with_tool(() => {
+    app = start_at_terminal("")
+    app.type_text("morning 9:00 10:30 1\radd CR-12\radd CR-1\radd X\rgroup\r")
+    press(app, "move X 9:00\r", "Trade places with which case?")
+    press(app, "CR-1\r\u{1b}", "The calendar is unchanged.")
   })
 }
 
