@@ -60,13 +60,13 @@ When the judge is late, `delay 30` gives the same calendar half an hour later, w
 
 Once you've published, a change that makes the calendar print differently, or withdraws it, ends with `The published calendar is out of date.` The file stays as it is until you publish again.
 
-In a menu, use the arrow keys, or type a case number or the time that a slot starts.
+In a menu, use the arrow keys, or type a case number or the time that a slot starts. A whole number picks its case's hearing, in any spelling that the prompt accepts.
 
 `--out FILE` publishes somewhere else. `--cases FILE` reads the day's case numbers, so that they complete after `add`, and `list` and `publish` name any that you've left out. The first word of each line is a number, and blank lines are skipped.
 
 `--draft FILE` keeps your work in FILE after every change, so that closing the terminal loses nothing and one quit leaves. Give the same FILE next time to carry on. **A draft serves one console at a time:** nothing stops a second one from opening it, and they would overwrite each other's changes. Without `--draft`, nothing is kept.
 
-Commands can also be piped in. A menu then takes a number on the next line, and a question takes `y` or `n`. The exit code is 1 if a piped command was refused or couldn't be saved, and 2 if an option, the draft or the input can't be used.
+Commands can also be piped in. A menu then takes a line's number, or else a case's, on the next line, and a question takes `y` or `n`. The exit code is 1 if a piped command was refused or couldn't be saved, and 2 if an option, the draft or the input can't be used.
 
 ## How sure it is
 

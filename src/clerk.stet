@@ -7,7 +7,7 @@ import terminal { NoTerminal }
 import extra/prompt
 import extra/term_ui { Completions }
 import ./commands { Refusal }
-import ./hyphen_keys
+import ./menu { Menu }
 
 // `pending` has the lines of a pasted list of commands that have yet to run.
 pub type Clerk {
@@ -16,9 +16,6 @@ pub type Clerk {
   editor: prompt.Input,
   pending: Deque<Text>,
 }
-
-// A choice in a menu. Typing searches the `name`, and the `line` describes it.
-pub data Choice { name: Text, line: Text }
 
 const label = "docket> "
 
@@ -61,15 +58,8 @@ pub fn Clerk.next_command(edit self, complete: fn(Str) -> Completions) -> List<u
 }
 
 // Returns the position of a choice, or none if the clerk cancels.
-pub fn Clerk.choose(edit self, question: Str, choices: [Choice]) -> Size? {
-  // A menu searches all the text of its choices, so their lines go above it. Otherwise 9:30 would
-  // find the slot that ends then.
-  lines = choices.map(choice => choice.line)
-  names = choices.map(choice => choice.name)
-  var menu = prompt.Menu.new("{lines.join("\n")}\n{question}", names)
-  on_screen(screen => with ScreenIo = screen {
-    hyphen_keys.select(edit menu) catch Interrupted(_) { none }
-  }) else @choose_by_number(question, lines)
+pub fn Clerk.choose(edit self, menu: Menu) -> Size? {
+  on_screen(screen => with ScreenIo = screen { menu.select() }) else @choose_by_number(menu)
 }
 
 // Only a yes returns true.
@@ -87,13 +77,16 @@ fn Clerk.read_answer(edit self) -> Text {
   commands.read_words(line).join(" ")
 }
 
-fn Clerk.choose_by_number(edit self, question: Str, choices: [Text]) -> Size? {
-  for at, choice in choices { Console.print("{"{at + 1}".pad_start(3)}. {choice}") }
-  Console.print("{question} [1-{choices.size}]")
+// A line's number comes first, if a case's is the same.
+fn Clerk.choose_by_number(edit self, menu: Menu) -> Size? {
+  count = menu.choices.size
+  for at, choice in menu.choices { Console.print("{"{at + 1}".pad_start(3)}. {choice.line}") }
+  Console.print("{menu.question} [1-{count}]")
   answer = @read_answer()
   if answer.is_empty() { return none }
-  if answer.to_int() is some(number) and 1 <= number <= choices.size { return number - 1 }
-  fail Refusal { reason: "Expected a number from 1 to {choices.size}, but got \"{answer}\"." }
+  if answer.to_int() is some(number) and 1 <= number <= count { return number - 1 }
+  if menu.find_case(answer) is some(at) { return at }
+  fail Refusal { reason: "Expected a number from 1 to {count}, but got \"{answer}\"." }
 }
 
 fn Clerk.confirm_by_line(edit self, question: Str) -> Bool {

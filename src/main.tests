@@ -397,6 +397,14 @@ test "each line of the menu moves the case that it names" with scenarios {
   })
 }
 
+test "so does a case's number, unless a line has the same one" with scenarios {
+  (answer, number) = each(("cr\u{2013}1", "CR-1"), ("1", "CR-1"), ("24", "24"))
+  with_tool(() => {
+    result = typing(["add CR-1", "add 1", "add 24", "group", "move", answer])
+    expect result.stdout.contains("Move {number} to which slot?")
+  })
+}
+
 test "a calendar that has lost all of its cases has none to move" with scenarios {
   with_tool(() => {
     expect typing(["add A", "group", "remove A", "move"]).stderr == "There are no cases to move.\n"
@@ -631,7 +639,10 @@ test "in every menu, any spelling of a number picks the hearing that it names at
     app.type_text("morning 9:00 10:00 6\r{numbers.map(added => "add {added}\r").join("")}")
     for at in 0..3 { app.type_text("join {numbers[at]} {numbers[at + 3]}\r") }
     press(app, "group\radd X\r", "X is now in the 09:30-10:00 slot.")
-    press(app, "move {spelled} 9:00\r", "\n{number} is already in that slot.")
+
+    // The simulated plain terminal doesn't echo, so a reply follows the prompt.
+    lead = if is_plain { "docket> " } else { "\n" }
+    press(app, "move {spelled} 9:00\r", "{lead}{number} is already in that slot.")
     press(app, "move X 9:00\r", "Trade places with which case?")
     press(app, "{keys}\r", "\n{number} is now in the 09:30-10:00 slot.")
     press(app, "move\r", "Move which case?")
@@ -690,6 +701,36 @@ test "Ctrl-C cancels a question, and not the session" with scenarios {
     press(app, "\u{3}", "Nothing was published.")
     press(app, "remove A\u{3}list\r", "1 case on the docket.")
     expect read_file("calendar.txt") is none
+  })
+}
+
+table MenuKeys | keys: Str               | reply: Str {
+  down         | "\u{1b}[B\r"            | "Move CR-2 to"
+  ctrl_n       | "\u{e}\u{e}\r"          | "Move CR-3 to"
+  past_the_top | "\u{1b}[A\r"            | "Move CR-12 to"
+  ctrl_p       | "\u{10}\u{10}\r"        | "Move CR-11 to"
+  page_down    | "\u{1b}[6~\u{1b}[6~\r"  | "Move CR-12 to"
+  after_number | "cr-1\u{1b}[B\r"        | "Move CR-10 to"
+  new_search   | "\u{1b}[B1\r"           | "Move CR-1 to"
+  corrected    | "zz\r\u{7f}\u{7f}cr7\r" | "Move CR-7 to"
+  ctrl_d       | "cr\u{4}"               | "The calendar is unchanged."
+}
+
+test "a menu's keys move through the choices that match" with scenarios {
+  step = each(MenuKeys.all)
+  with_tool(() => {
+    app = start_at_terminal("")
+    app.type_text(List.filled_by(12, at => "add CR-{at + 1}\r").join(""))
+    press(app, "group\rmove\r", "Move which case?")
+    press(app, step.keys, step.reply)
+  })
+}
+
+test "an Enter that's pressed before a menu appears picks nothing" with scenarios {
+  with_tool(() => {
+    app = start_at_terminal("")
+    press(app, "add A\rgroup\rmove\r\r", "Move which case?")
+    expect app.wait_for_exit(1s) is none and not screen(app).contains("to which slot?")
   })
 }
 

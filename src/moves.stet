@@ -2,8 +2,9 @@
 part proofs/moves
 
 import ./calendar { Breach, Calendar, has_room, hearings_in, opens_hearing }
-import ./clerk { Choice, Clerk }
+import ./clerk { Clerk }
 import ./docket { are_together, is_hearing }
+import ./menu { Choice, Menu }
 import ./morning { Slot, format_time }
 import ./printout
 
@@ -43,9 +44,10 @@ pub fn pick_case(edit clerk: Clerk, calendar: Calendar) -> Size? {
   choices = order.map(at => Choice {
     name: calendar.cases[at].number,
     line: "{calendar.morning.slot_name(calendar.slots[at])}  {lines[at]}",
+    numbers: [calendar.cases[at].number],
   })
 
-  order[try clerk.choose("Move which case?", choices)]
+  order[try clerk.choose(Menu { question: "Move which case?", choices })]
 }
 
 pub fn pick_slot(edit clerk: Clerk, calendar: Calendar, at: Size) -> Slot? {
@@ -57,7 +59,7 @@ pub fn pick_slot(edit clerk: Clerk, calendar: Calendar, at: Size) -> Slot? {
     }
   })
 
-  try clerk.choose("Move {calendar.cases[at].number} to which slot?", choices)
+  try clerk.choose(Menu { question: "Move {calendar.cases[at].number} to which slot?", choices })
 }
 
 fn is_full(calendar: Calendar, slot: Slot) -> Bool {
@@ -73,10 +75,17 @@ fn pick_hearing(edit clerk: Clerk, calendar: Calendar, slot: Slot) -> List<Size>
   hearings = docket.hearings(calendar.cases).filter(members => calendar.slots[members[0]] == slot)
   lines = printout.case_lines(calendar.cases)
   choices = hearings.map(members => {
-    Choice { name: calendar.cases[members[0]].number, line: lines[members[0]] }
+    numbers = members.map(at => calendar.cases[at].number)
+    Choice { name: numbers.join(", "), line: lines[members[0]], numbers }
   })
 
-  hearings[try clerk.choose("That slot is full. Trade places with which case?", choices)]
+  var left_out = List<Text>()
+  for at, case in calendar.cases {
+    if calendar.slots[at] != slot { left_out.push(case.number) }
+  }
+
+  question = "That slot is full. Trade places with which case?"
+  hearings[try clerk.choose(Menu { question, choices, left_out })]
 }
 
 // Returns every case's slot after moving one case to another slot, or none if the clerk cancels.
