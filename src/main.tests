@@ -245,6 +245,28 @@ test "another hearing only moves if neither of them can" with scenarios {
   })
 }
 
+test "severing a case that has no co-defendants changes nothing" with scenarios {
+  with_tool(() => {
+    published = "morning 9:00 10:00\nadd A Spanish\nadd B Spanish\ngroup\npublish\ny"
+    expect_ending(typing([published, "sever A", "show", "move B 9:30", "sever A"]), """
+      Published to calendar.txt.
+      A  Spanish
+      Morning calendar, 09:00-10:00
+
+      09:00-09:30  interpreters: Spanish
+        A  Spanish
+        B  Spanish
+      09:30-10:00  open
+
+      Interpreter blocks: 1 hour
+        09:00-10:00  Spanish  1 hour
+      B is now in the 09:30-10:00 slot.
+      The published calendar is out of date.
+      A  Spanish
+      """)
+  })
+}
+
 test "a severed case also gives way when a withdrawn calendar comes back" with scenarios {
   severed = each("A", "B")
   with_tool(() => {
