@@ -499,6 +499,27 @@ test "each change that leaves the published calendar out of date says so" with s
   })
 }
 
+test "a command that says what's already so changes neither the calendar nor the draft"
+    with scenarios {
+  line = each(
+    "sever C",
+    "sever E",
+    "join A B",
+    "join B A",
+    "language C spanish",
+    "custody C 9:45",
+    "release A",
+    "morning 9:00 10:30 2",
+    "interpreter Korean any",
+  )
+  meanwhile = each("", "custody D 9:00")
+  with_tool(() => {
+    _ = drafting([busy_morning, "publish", "y", meanwhile])
+    saved = read_file("day.draft")
+    expect drafting([line]).exit_code == 0 and read_file("day.draft") == saved
+  })
+}
+
 test "a withdrawn calendar isn't published" with scenarios {
   with_tool(() => {
     expect after_grouping(["custody D 9:30", "publish", "y"]).exit_code == 1

@@ -470,9 +470,6 @@ fn Model.sever(edit self, case: Number, new_party: Int) {
   before = @current()?.slots
   old_party = @find(case).map(at => @cases[at].party)
   reply = @change_case("sever {case.text}", case, (edit facts) => facts.party = new_party)
-
-  // Even a case that was alone gets a new hearing, which may not show.
-  if old_party is not none { @last_view = none }
   @check(reply, before is not none, none)
 
   slots = before else return

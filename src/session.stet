@@ -133,6 +133,7 @@ spec fn moves_only(at: Size, before: [Slot], after: [Slot]) -> Bool {
 pub fn Session.sever(edit self, at: Size) {
   require at < @docket.cases.size
   claim is_severed(old @docket.cases, @docket.cases, at) and @morning == old @morning
+  claim if is_alone(old @docket.cases, at) { self == old self }
   claim holds_over(old @stage, @stage, (old self).pending_delay())
 
   // If the severed case fits in a slot with room, no other case moves.
