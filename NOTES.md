@@ -38,6 +38,7 @@
 - A move to a full slot trades places with a hearing that the clerk picks. The rules apply to both. No trade is offered if the moved hearing itself would be late or outside its interpreters' hours.
 - In a menu, a case's whole number is never taken for part of another, so it finds nothing to trade with if that case is in another slot. Where a menu's lines are numbered, a line's number comes before a case's that's the same.
 - A change to the cases, the morning or an interpreter's hours adjusts the calendar, and says which cases moved. A hearing keeps its clock time unless that slot is now too late, outside its interpreters' hours, gone, too full, or needed by a hearing that can't otherwise be heard. It's then placed as a new case would be.
+- Severing a case that has no co-defendants prints its line, and changes nothing.
 - When severing overfills a slot, only the severed case moves, and it's placed as a new case would be. If no slot with room meets its deadline and its interpreter's hours, only its former co-defendants move. Other hearings move only if that's impossible too, and then as few as can. The parted cases then stay unless moving spares other cases, which are counted one by one and not as hearings. The same goes for a withdrawn calendar that comes back.
 - When any other change leaves hearings needing slots, the fewest others move, counted over all of them together. Among equal choices, the hearing that was entered last gives way. If several have to, two choices are compared by the earliest entered hearing that only one of them moves, and that hearing stays.
 - If `morning` changes the start by something other than whole half-hours, the slots shift with it. A withdrawn calendar that comes back is compared with the morning that it last had, plus the delays that it's waiting for. The console names each case whose time differs from the one last shown.

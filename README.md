@@ -73,7 +73,7 @@ Commands can also be piped in. A menu then takes a line's number, or else a case
 The proofs start once a command's words have been read, and stop before anything is printed. They rely on Stet's libraries, and on memory not running out.
 
 Proved:
-- **The docket.** Adding, removing, joining or severing a case, or setting its language or deadline, makes that change to the cases named, and no other. A new case has a hearing of its own and no deadline, and no number is on the docket twice. No other command changes the docket.
+- **The docket.** Adding, removing, joining or severing a case, or setting its language or deadline, makes that change to the cases named, and no other. A new case has a hearing of its own and no deadline, and no number is on the docket twice. No other command changes the docket. The step that severs a case changes nothing if it has no co-defendants.
 - **Interpreters' hours.** Setting or clearing one language's hours leaves the others alone, and no other command changes any.
 - **The calendar.** Every calendar gives each case one slot in the morning, has co-defendants in one slot, ends each in-custody case's slot by its deadline, keeps each case's whole slot within its interpreter's hours, and overfills no slot. One that hasn't been withdrawn has the present cases, morning and hours.
 - **Finding one.** The search always ends, never crashes, and finds a calendar whenever there is one. So a calendar is withdrawn just while the cases can't fit.

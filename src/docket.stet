@@ -65,6 +65,14 @@ pub spec fn is_severed(before: [Case], after: [Case], at: Size) -> Bool {
   }
 }
 
+// Whether a case has no co-defendants.
+pub fn is_alone(cases: [Case], at: Size) -> Bool {
+  require at < cases.size
+  claim result == every other in 0..cases.size { other == at or not are_together(cases, other, at) }
+
+  heard_with(cases, at).all(member => member == at)
+}
+
 pub fn Docket.find(self, number: Str) -> Size? {
   claim if result is some(at) { at < @cases.size and @cases[at].number == number }
   claim (result is none) == @cases.all(case => case.number != number)
@@ -139,9 +147,10 @@ pub fn Docket.join_all(edit self, named: [Size]) {
   }
 }
 
-// Gives a case a hearing of its own. Its former co-defendants stay together.
+// Gives a case a hearing of its own. Its former co-defendants stay together. It has to have some,
+// since a new hearing is listed last in its slot.
 pub fn Docket.sever(edit self, at: Size) {
-  require at < @cases.size
+  require at < @cases.size and not is_alone(@cases, at)
   claim is_severed(old @cases, @cases, at)
   claim every case in old @cases { case.hearing != @cases[at].hearing }
 

@@ -2,8 +2,8 @@
 part proofs/session
 
 import ./adjusting { has_distinct_numbers, keeps_time }
-import ./calendar { Breach, Calendar, can_fit, hearings_in, is_calendar, opens_hearing }
-import ./docket { Case, Docket, are_together, is_severed }
+import ./calendar { Breach, Calendar, can_fit, is_calendar }
+import ./docket { Case, Docket, is_alone, is_severed }
 import ./grouping
 import ./morning { Minute, Morning, Slot, usual_morning }
 import ./plan { Shortage }
@@ -145,9 +145,10 @@ pub fn Session.sever(edit self, at: Size) {
     }
   }
 
+  if is_alone(@docket.cases, at) { return }
   delay = @pending_delay()
   @docket.sever(at)
-  proof gives_way_or_fits(@stage, @docket.cases, at)
+  proof parted_case_is_severed(@stage, @docket.cases, at)
   @stage = adjusted(@stage, delay, @morning, @docket)
 }
 
