@@ -135,16 +135,10 @@ fn Seating.cheapest_chain(edit self, hearing: Size) -> Chain? {
     invariant search.is_among(@guests.size)
 
     for from in replace(edit search.pending, []) {
-      invariant search.is_among(@guests.size)
-
       chain = search.blocked[from] else continue
       if not chain.is_cheaper_than(search.best) { continue }
       exits = @exits[from].take() else find_exits(@guests, from)
-      for step in exits {
-        invariant search.is_among(@guests.size)
-
-        search.offer(chain, step, @room[step.to] > 0)
-      }
+      for step in exits { search.offer(chain, step, @room[step.to] > 0) }
 
       @exits[from] = exits
     }

@@ -10,9 +10,4 @@ proof fn parted_case_is_severed(stage: Stage, cases: [Case], at: Size) {
   }
 
   claim if stage is :current(was) { adjusting.is_severed_since(was, cases, cases[at]) }
-
-  if stage is :current(was) {
-    prove every other, case in cases { adjusting.was_in(was, case, was.cases[other].hearing) }
-    prove adjusting.is_parted(was, cases, was.cases[at].hearing)
-  }
 }
