@@ -78,7 +78,7 @@ Proved:
 - **The calendar.** Every calendar gives each case one slot in the morning, has co-defendants in one slot, ends each in-custody case's slot by its deadline, keeps each case's whole slot within its interpreter's hours, and overfills no slot. One that hasn't been withdrawn has the present cases, morning and hours.
 - **Finding one.** The search always ends, never crashes, and finds a calendar whenever there is one. So a calendar is withdrawn just while the cases can't fit.
 - **Staying put.** If a severed case fits in a slot with room, no other case moves. When an interpreter's hours change, or `morning` keeps the start or moves it by whole half-hours, and the cases whose slots are still there could all keep their times, they do. Both are proved of the step that adjusts a calendar that isn't withdrawn. That these commands take that step, and move nobody afterwards, is only tested.
-- **Delays.** A delay is refused if the morning would end after 23:59. Otherwise the morning starts and ends that much later. The docket, the interpreters' hours and the limit on hearings in a slot stay as they were. If the calendar isn't withdrawn, and every case can be heard that much later without breaking a rule, every case is. While it's withdrawn, delays add up, and no change loses one but a new start from `morning`. When a change to a case brings it back, and the cases whose slots are still there could all have their old times plus those delays, they do. These last two are proved of the steps that the commands take, and the second assumes that no draft was edited by hand.
+- **Delays.** A delay is refused if the morning would end after 23:59. Otherwise the morning starts and ends that much later. The docket, the interpreters' hours and the limit on hearings in a slot stay as they were. If the calendar isn't withdrawn, and every case can be heard that much later without breaking a rule, every case is. While it's withdrawn, delays add up, and no change loses one but a new start from `morning`. When a change to a case, other than severing, brings it back, and the cases whose slots are still there could all have their old times plus those delays, they do. These last two are proved of the steps that the commands take, and the second assumes that no draft was edited by hand.
 - **Moves.** A move that's made puts the chosen case in the chosen slot. It moves nothing else but that case's co-defendants and, if the slot is full, one hearing that takes the case's old slot. Once it's settled which cases would move, the move is refused only if that breaks a rule or overfills a slot.
 - **Refusals.** A move that's canceled, or any command that's refused, leaves the cases, the morning, the hours and the calendar as they were.
 - **Interpreters.** Every case that needs an interpreter has a booking in its language that covers its slot, even if its block starts earlier so as to end in time. No fewer hours could serve the cases in the slots that they have. A block never starts before its interpreter's hours, and only runs past them if it starts when they do.
@@ -91,7 +91,7 @@ Only tested:
 - That a yes takes all of a case's co-defendants along and a full slot offers a trade, so that a move that could be made isn't refused.
 - All that's printed: the calendar's text, the reason for a refusal or for cases that don't fit, and telling the clerk which cases moved.
 - That a block starts no earlier than it has to, and that blocks that then touch are printed as one.
-- That no hearing moves without need after any other change, or when anything else brings a withdrawn calendar back. That the fewest hearings give way if some have to, and which ones, which is compared with every possible calendar on thousands of small dockets. Where they go.
+- That no hearing moves without need after any other change, or when anything else brings a withdrawn calendar back. That the fewest hearings give way if some have to, and which ones, which is compared with every possible calendar on a sample of small dockets. Where they go.
 - That the other hearings keep their places in the morning when a delay clashes with a deadline or an interpreter's hours.
 - That a delay does just what `morning` would before grouping.
 - Saying when the published calendar is out of date.
