@@ -1,24 +1,17 @@
 // These tests run the real main on a simulated machine.
 import random
 import unicode
-import extra/tui
 import server/scenarios {
-  CommandResult, HostProcess, becomes_true, check_all_or_nothing, read_file, run_command,
-  set_disk_fault, start_command, write_file,
+  CommandResult, check_all_or_nothing, read_file, run_command, set_disk_fault, start_command,
+  write_file,
+}
+import ./end_to_end/driver {
+  after_grouping, busy_calendar, busy_morning, drafting, enter, expect_ending, pasted, press,
+  screen, start_at_terminal, typing, with_tool,
 }
 import ./model {
   Deadline, Delay, Hours, Model, Number, Spoken, Step, random_step, random_step_with_delays,
   random_step_with_hours,
-}
-
-fn with_tool(scene: fn()) { scenarios.run(main, autostart: false, scene) }
-
-// Pipes these lines to the program.
-fn typing(lines: [Str]) -> CommandResult { run_command("", input: lines.join("\n")) }
-
-fn expect_ending(result: CommandResult, ending: Str) {
-  expect result.stderr == "" and result.exit_code == 0
-  expect result.stdout.last_bytes(ending.size + 1) == "{ending}\n"
 }
 
 test "cases are added, marked and listed" with scenarios {
@@ -125,38 +118,6 @@ test "help lists every command, and morning prints the hours" with scenarios {
     )
   })
 }
-
-const busy_morning = """
-  morning 9:00 10:30 2
-  add A Spanish
-  add B Korean
-  add C Spanish
-  add D Korean
-  add E
-  join A B
-  custody C 9:45
-  custody E 9:30
-  group
-  """
-
-fn after_grouping(lines: [Str]) -> CommandResult { typing([busy_morning, lines.join("\n")]) }
-
-const busy_calendar = """
-  Morning calendar, 09:00-10:30
-
-  09:00-09:30  interpreters: Spanish
-    C  Spanish  in custody, by 09:45
-    E  English  in custody, by 09:30
-  09:30-10:00  interpreters: Korean, Spanish
-    A  Spanish  co-defendant in A et al.
-    B  Korean   co-defendant in A et al.
-    D  Korean
-  10:00-10:30  open
-
-  Interpreter blocks: 2 hours
-    09:00-10:00  Spanish  1 hour
-    09:30-10:30  Korean   1 hour
-  """
 
 test "group prints the calendar" with scenarios {
   with_tool(() => expect_ending(after_grouping([]), busy_calendar))
@@ -460,7 +421,7 @@ test "nothing else publishes it" with scenarios {
 }
 
 test "at a terminal, Enter alone doesn't publish, and nor does a pasted yes" with scenarios {
-  keys = each("publish\r", "\u{1b}[200~publish\ry\u{1b}[201~\r")
+  keys = each("publish\r", pasted("publish\ry") + "\r")
   with_tool(() => {
     app = start_at_terminal("")
     press(app, "add A\rgroup\r{keys}", "Publish this calendar")
@@ -529,7 +490,7 @@ test "a withdrawn calendar isn't published" with scenarios {
 
 test "the session goes on if the file can't be saved" with scenarios {
   with_tool(() => {
-    result = run_command("--out nowhere/monday.txt", input: "{busy_morning}\npublish\ny\nshow")
+    result = typing([busy_morning, "publish", "y", "show"], "--out nowhere/monday.txt")
     expect result.exit_code == 1 and result.stderr.starts_with("Couldn't publish: ")
     expect result.stdout.ends_with("[y/N]\n{busy_calendar}\n")
   })
@@ -540,25 +501,6 @@ test "whatever fails, the file holds the old calendar or the new one" with scena
     write_file("monday.txt", "yesterday's")
     check_all_or_nothing("--out monday.txt", input: "add A Thai\ngroup\npublish\ny\n")
   })
-}
-
-fn screen(app: HostProcess) -> Text {
-  var pane = tui.Pane.new(80, 24, 0)
-  _ = pane.push(app.terminal_output().bytes)
-  pane.frame(0).text()
-}
-
-// Types the keys, and waits for the screen to show the text.
-fn press(app: HostProcess, keys: Str, expected: Str) {
-  app.type_text(keys)
-  _ = becomes_true(1s, () => screen(app).contains(expected))
-  expect screen(app).contains(expected)
-}
-
-fn start_at_terminal(arguments: Str) -> HostProcess {
-  app = start_command(arguments, has_terminal: true)
-  press(app, "", "docket>")
-  app
 }
 
 test "at a terminal, names complete, a menu moves a case, and a yes publishes" with scenarios {
@@ -614,8 +556,6 @@ test "a co-defendant's number picks its hearing in the menu of trades" with scen
     )
   })
 }
-
-fn pasted(text: Str) -> Text { "\u{1b}[200~{text}\u{1b}[201~" }
 
 test "a menu finds a number in mixed capitals, or pasted with a space after it" with scenarios {
   keys = each("Cr-12", pasted("CR-12\u{200b}"), pasted("CR-12\u{a0}"))
@@ -702,14 +642,8 @@ test "the number of a case in another slot picks no hearing to trade with" with 
   })
 }
 
-table Spelling | keys: Str {
-  en_dash      | "cr\u{2013}é1"
-  minus        | "cr\u{2212}é1"
-  pasted       | "\u{1b}[200~CR\u{2011}É1\u{1b}[201~"
-}
-
 test "a dash is a hyphen wherever a number is read" with scenarios {
-  typed = each(Spelling.all).keys
+  typed = each("cr\u{2013}é1", "cr\u{2212}é1", pasted("CR\u{2011}É1"))
   with_tool(() => {
     write_file("today.txt", "CR\u{2014}É10\nCR\u{2014}É11\n")
     app = start_at_terminal("--cases today.txt")
@@ -790,7 +724,7 @@ test "Esc cancels a menu, even after a dash" with scenarios {
 test "each line of a paste is a command" with scenarios {
   with_tool(() => {
     app = start_at_terminal("")
-    press(app, "\u{1b}[200~add A Thai\radd B\rlist\u{1b}[201~\r", "2 cases on the docket.")
+    press(app, pasted("add A Thai\radd B\rlist") + "\r", "2 cases on the docket.")
   })
 }
 
@@ -847,16 +781,16 @@ test "an empty line between two quits means that they aren't in a row" with scen
 }
 
 // What a clerk might do at the prompt, short of publishing.
-table Gesture | keys: Str                      | is_quit: Bool {
-  quit        | "quit\r"                       | true
-  ctrl_d      | "\u{4}"                        | true
-  enter       | "\r"                           | false
-  spaces      | "  \r"                         | false
-  typo        | "pubish\r"                     | false
-  command     | "list\r"                       | false
-  abandoned   | "publ\u{3}"                    | false
-  canceled    | "publish\r\u{4}"               | false
-  empty_paste | "\u{1b}[200~\r\r\u{1b}[201~\r" | false
+table Gesture | keys: Text            | is_quit: Bool {
+  quit        | "quit\r"              | true
+  ctrl_d      | "\u{4}"               | true
+  enter       | "\r"                  | false
+  spaces      | "  \r"                | false
+  typo        | "pubish\r"            | false
+  command     | "list\r"              | false
+  abandoned   | "publ\u{3}"           | false
+  canceled    | "publish\r\u{4}"      | false
+  empty_paste | pasted("\r\r") + "\r" | false
 }
 
 test "whatever the clerk does, unpublished work is only discarded by two quits in a row" (
@@ -897,7 +831,7 @@ test "the day's list completes new cases, and shows those left out" with scenari
 test "the day's list doesn't limit what's added or published" with scenarios {
   with_tool(() => {
     write_file("today.txt", "CR-107\nTR-9\n")
-    result = run_command("--cases today.txt", input: "add tr-9\nadd X\nlist\ngroup\npublish\ny")
+    result = typing(["add tr-9", "add X", "list", "group", "publish", "y"], "--cases today.txt")
     expect result.stdout.contains(
       "2 cases on the docket.\nOn the day's list, but not added: CR-107\n"
     )
@@ -911,7 +845,7 @@ test "a case's title on the day's list isn't taken for more numbers" with scenar
   with_tool(() => {
     write_file("day.txt", "CR-1 People v. Ruiz\n\n  CR\u{2011}2\tPeople v. Smith\n")
     expect_ending(
-      run_command("--cases day.txt", input: "add CR\u{2013}1 Spanish\nlist"),
+      typing(["add CR\u{2013}1 Spanish", "list"], "--cases day.txt"),
       "1 case on the docket.\nOn the day's list, but not added: CR-2",
     )
   })
@@ -931,10 +865,6 @@ test "a list that can't be used stops the program at the start" with scenarios {
     expect run_command("-c nothing")
       == CommandResult { exit_code: 2, stderr: "docket: \"nothing\": no such file or folder\n" }
   })
-}
-
-fn drafting(lines: [Str]) -> CommandResult {
-  run_command("--draft day.draft", input: lines.join("\n"))
 }
 
 test "a draft carries on as if the console had never closed" with scenarios {
@@ -979,7 +909,7 @@ test "a file that isn't a draft stops the program at the start, and is untouched
   contents = each("Call the interpreters' office.\n", "", "\{}")
   with_tool(() => {
     write_file("notes.txt", contents)
-    expect run_command("--draft notes.txt", input: "add A Spanish\n") == CommandResult {
+    expect typing(["add A Spanish"], "--draft notes.txt") == CommandResult {
       exit_code: 2,
       stderr: "docket: can't use notes.txt as a draft: it isn't a whole draft\n",
     }
@@ -999,13 +929,11 @@ test "a draft can't be the published file or the list, even before it exists" wi
   (clash, exists) = (each(Clash.all), each(false, true))
   name = clash.options.words().get(1) else panic("it's the second word")
   with_tool(() => {
-    if exists {
-      _ = run_command("--draft {name} --out elsewhere", input: "add A")
-    }
+    if exists { _ = typing(["add A"], "--draft {name} --out elsewhere") }
 
     before = read_file(name.trim_prefix("./"))
     expect (before is not none) == exists
-    expect run_command(clash.options, input: "add B\ngroup\npublish\ny") == CommandResult {
+    expect typing(["add B", "group", "publish", "y"], clash.options) == CommandResult {
       exit_code: 2,
       stderr: "docket: can't use {name} as a draft: it is also the published file or the list of cases\n",
     }
@@ -1030,11 +958,6 @@ test "a change that isn't saved stands, and the next one tries again" with scena
     expect app.wait_for_exit(1s) == 1
     expect drafting([]).stdout == "Opened day.draft: 3 cases.\n"
   })
-}
-
-fn enter(app: HostProcess, lines: Str) {
-  app.type_text(lines)
-  expect app.wait_for_exit(1s) is none
 }
 
 test "whatever fails while saving, the draft is the old one or the new one" with scenarios {
@@ -1122,7 +1045,7 @@ test "a language is grouped within its interpreter's hours" with scenarios {
         10:00-12:00  Mam      2 hours
 
       """
-    expect run_command("", input: input) == CommandResult { stdout }
+    expect typing([input]) == CommandResult { stdout }
   })
 }
 
@@ -1175,7 +1098,7 @@ test "a move or a trade outside the hours is refused" with scenarios {
       Refused: A needs the Mam interpreter, who is available 09:30-10:30. The calendar is unchanged.
 
       """
-    expect run_command("", input: input) == CommandResult { exit_code: 1, stdout, stderr }
+    expect typing([input]) == CommandResult { exit_code: 1, stdout, stderr }
   })
 }
 
@@ -1224,7 +1147,7 @@ test "co-defendants get a slot that suits all of their interpreters, or none" wi
       B is now in the 09:00-09:30 slot.
 
       """
-    expect run_command("", input: input) == CommandResult { stdout }
+    expect typing([input]) == CommandResult { stdout }
   })
 }
 
@@ -1287,7 +1210,7 @@ test "setting hours says who moved, and when the published calendar is out of da
       Every interpreter is available all morning.
 
       """
-    expect run_command("", input: input) == CommandResult { stdout }
+    expect typing([input]) == CommandResult { stdout }
   })
 }
 
@@ -1342,7 +1265,7 @@ test "a calendar is withdrawn while too many hearings need the same slots" with 
         09:30-11:30  Mam  2 hours
 
       """
-    expect run_command("", input: input) == CommandResult { stdout }
+    expect typing([input]) == CommandResult { stdout }
   })
 }
 
@@ -1375,7 +1298,7 @@ test "hours that make no sense are refused, and so is grouping if no slot suits"
       To change the hours, use: interpreter LANGUAGE START END
 
       """
-    expect run_command("", input: input) == CommandResult { exit_code: 1, stdout, stderr }
+    expect typing([input]) == CommandResult { exit_code: 1, stdout, stderr }
   })
 }
 
