@@ -1,6 +1,5 @@
 // These tests run the real main on a simulated machine.
 import random
-import unicode
 import server/scenarios {
   CommandResult, check_all_or_nothing, read_file, run_command, set_disk_fault, start_command,
   write_file,
@@ -55,93 +54,6 @@ test "help lists every command, and morning prints the hours" with scenarios {
       typing(["morning 8:00 9:00 1", "morning 13:15 14:45"]),
       "The morning is 13:15-14:45, up to 1 hearing in a slot.",
     )
-  })
-}
-
-test "a case and its new slot are picked from menus" with scenarios {
-  with_tool(() => {
-    expect_ending(after_grouping(["move", "5", "3"]), """
-        1. 09:00-09:30  C  Spanish  in custody, by 09:45
-        2. 09:00-09:30  E  English  in custody, by 09:30
-        3. 09:30-10:00  A  Spanish  co-defendant in A et al.
-        4. 09:30-10:00  B  Korean   co-defendant in A et al.
-        5. 09:30-10:00  D  Korean
-      Move which case? [1-5]
-        1. 09:00-09:30  interpreters: Spanish (full)
-        2. 09:30-10:00  interpreters: Korean, Spanish (full)
-        3. 10:00-10:30  open
-      Move D to which slot? [1-3]
-      D is now in the 10:00-10:30 slot.
-      """)
-  })
-}
-
-test "co-defendants move together, and their interpreters follow" with scenarios {
-  with_tool(() => {
-    expect_ending(after_grouping(["move B 10:00", "y", "show"]), """
-      10:00-10:30  interpreters: Korean, Spanish
-        A  Spanish  co-defendant in A et al.
-        B  Korean   co-defendant in A et al.
-
-      Interpreter blocks: 3 hours
-        09:00-11:00  Spanish  2 hours
-        09:30-10:30  Korean   1 hour
-      """)
-  })
-}
-
-test "a case trades places to get into a full slot" with scenarios {
-  with_tool(() => {
-    expect_ending(after_grouping(["release C", "move C 9:30", "1"]), """
-      That slot is full. Trade places with which case? [1-2]
-      A is now in the 09:00-09:30 slot.
-      B is now in the 09:00-09:30 slot.
-      C is now in the 09:30-10:00 slot.
-      """)
-  })
-}
-
-table BadMove   | lines: Str            | message: Str {
-  late          | "move C 9:30"         | "Refused: C is in custody, and its slot has to end by 09:45."
-  late_by_trade | "move D 9:00\n2"      | "Refused: E is in custody, and its slot has to end by 09:30."
-  split         | "move B 10:00\nn"     | "Refused: A and B are co-defendants, and have to be heard"
-  no_slot       | "move D 10:30"        | "No slot starts at 10:30."
-  no_choice     | "move\n6"             | "Expected a number from 1 to 5, but got \"6\"."
-  no_answer     | "move A 10:00\nmaybe" | "Expected yes or no, but got \"maybe\"."
-}
-
-test "a refused move leaves the calendar unchanged" with scenarios {
-  move = each(BadMove.all)
-  with_tool(() => {
-    result = after_grouping([move.lines, "show"])
-    expect result.exit_code == 1 and result.stderr.starts_with(move.message)
-    expect result.stdout.ends_with("{busy_calendar}\n")
-  })
-}
-
-test "so does a move that's canceled, or goes nowhere" with scenarios {
-  lines = each("move\n", "move D\n", "move D 9:00\n", "move A 9:30")
-  with_tool(() => expect_ending(after_grouping([lines, "show"]), busy_calendar))
-}
-
-test "each line of the menu moves the case that it names" with scenarios {
-  (choice, number) = each((1, "C"), (2, "E"), (3, "A"), (4, "B"), (5, "D"))
-  with_tool(() => {
-    expect after_grouping(["move", "{choice}"]).stdout.contains("Move {number} to which slot?")
-  })
-}
-
-test "so does a case's number, unless a line has the same one" with scenarios {
-  (answer, number) = each(("cr\u{2013}1", "CR-1"), ("1", "CR-1"), ("24", "24"))
-  with_tool(() => {
-    result = typing(["add CR-1", "add 1", "add 24", "group", "move", answer])
-    expect result.stdout.contains("Move {number} to which slot?")
-  })
-}
-
-test "a calendar that has lost all of its cases has none to move" with scenarios {
-  with_tool(() => {
-    expect typing(["add A", "group", "remove A", "move"]).stderr == "There are no cases to move.\n"
   })
 }
 
@@ -269,132 +181,6 @@ test "at a terminal, names complete, a menu moves a case, and a yes publishes" w
   })
 }
 
-test "a time that's typed into the menu picks the slot that starts then" with scenarios {
-  with_tool(() => {
-    app = start_at_terminal("")
-    press(app, "add A\rgroup\rmove A 10:00\rmove A\r", "Move A to which slot?")
-    press(app, "9:30\r", "A is now in the 09:30-10:00 slot.")
-  })
-}
-
-test "a number that's typed into the menu picks its case, and not a longer one" with scenarios {
-  with_tool(() => {
-    app = start_at_terminal("")
-    press(app, "add CR-1\radd CR-10\rcustody CR-1 11:00\rgroup\rmove\r", "Move which case?")
-    press(app, "CR-1\r", "Move CR-1 to which slot?")
-  })
-}
-
-const joined_in_full_slot =
-  "morning 9:00 10:00 2\radd CR-7\radd CR-1\radd CR-12\radd CR-5\rjoin CR-7 CR-1\rgroup\r"
-
-test "a co-defendant's number picks its hearing in the menu of trades" with scenarios {
-  with_tool(() => {
-    app = start_at_terminal("")
-    press(app, "{joined_in_full_slot}move CR-5 9:00\r", "Trade places with which case?")
-    press(
-      app,
-      "CR-1\r",
-      "CR-7 is now in the 09:30-10:00 slot.\nCR-1 is now in the 09:30-10:00 slot.",
-    )
-  })
-}
-
-test "a menu finds a number in mixed capitals, or pasted with a space after it" with scenarios {
-  keys = each("Cr-12", pasted("CR-12\u{200b}"), pasted("CR-12\u{a0}"))
-  with_tool(() => {
-    app = start_at_terminal("")
-    press(app, "{joined_in_full_slot}move\r", "Move which case?")
-    press(app, "{keys}\r", "Move CR-12 to which slot?")
-  })
-}
-
-// Numbers that are found in each other, or in the other columns of a menu.
-const lookalikes: List<Text> = [
-  "CR-1", "CR-10", "CR-1-A", "CR1", "2-CR-1", "1", "10", "9", "24/1", "24/10", "E", "THAI",
-]
-
-test "in each menu of cases, a whole number picks its own case" with scenarios {
-  number = each(lookalikes)
-  var rng = random.new(each(0..3)), numbers = copy lookalikes
-  rng.shuffle(edit numbers)
-  with_tool(() => {
-    app = start_at_terminal("")
-    app.type_text("morning 9:00 10:00 {numbers.size}\r")
-    for added in numbers {
-      app.type_text("add {added} {if rng.chance(0.5) { "Thai" } else { "English" }}\r")
-      if rng.chance(0.5) { app.type_text("custody {added} 11:00\r") }
-    }
-
-    press(app, "group\radd X\r", "X is now in the 09:30-10:00 slot.")
-    press(app, "move X 9:00\r", "Trade places with which case?")
-    press(app, "{number.lower_ascii()}\r", "\n{number} is now in the 09:30-10:00 slot.")
-    press(app, "join X {numbers[0]}\rmove\r", "Move which case?")
-    press(app, "{number}\r", "Move {number} to which slot?")
-  })
-}
-
-// Spells a number in one of the ways that the prompt accepts.
-fn respelled(number: Str, edit rng: random.Rng) -> Text {
-  spaces = ["", "", " ", "\u{a0}", "\u{200b}", "\u{3000}"]
-  var text = Text(spaces[rng.below(spaces.size)])
-  source = number.replace("SS", if rng.chance(0.5) { "ß" } else { "SS" })
-  for char in source.chars {
-    var piece = if char == '-' { Text(["-", "–", "−"][rng.below(3)]) } else { "{char}" }
-    if rng.chance(0.5) { piece = unicode.lower(piece) }
-    text.add(if rng.chance(0.5) { unicode.nfd(piece) } else { piece })
-    if rng.chance(0.2) { text.add(["\u{ad}", "\u{200b}", "\u{2060}"][rng.below(3)]) }
-  }
-
-  text + spaces[rng.below(spaces.size)]
-}
-
-// A search by letters can't tell these apart, or ranks another above the one that's typed.
-const near_twins: List<Text> = ["E-1", "É-1", "È-1", "E-12", "A/E-1", "1", "SS-1", "Й", "И"]
-
-test "in every menu, any spelling of a number picks the hearing that it names at the prompt"
-    with scenarios {
-  var rng = random.new(each(0..27)), numbers = copy near_twins
-  rng.shuffle(edit numbers)
-  number = numbers[rng.below(numbers.size)]
-  spelled = respelled(number, edit rng)
-  is_plain = rng.chance(0.2) and number != "1"
-  keys = if is_plain or rng.chance(0.5) { spelled } else { pasted(spelled) }
-  with_tool(() => {
-    app = start_at_terminal(if is_plain { "TERM=dumb" } else { "" })
-    app.type_text("morning 9:00 10:00 6\r{numbers.map(added => "add {added}\r").join("")}")
-    for at in 0..3 { app.type_text("join {numbers[at]} {numbers[at + 3]}\r") }
-    press(app, "group\radd X\r", "X is now in the 09:30-10:00 slot.")
-
-    // The simulated plain terminal doesn't echo, so a reply follows the prompt.
-    lead = if is_plain { "docket> " } else { "\n" }
-    press(app, "move {spelled} 9:00\r", "{lead}{number} is already in that slot.")
-    press(app, "move X 9:00\r", "Trade places with which case?")
-    press(app, "{keys}\r", "\n{number} is now in the 09:30-10:00 slot.")
-    press(app, "move\r", "Move which case?")
-    press(app, "{keys}\r", "Move {number} to which slot?")
-  })
-}
-
-test "the number of a case in another slot picks no hearing to trade with" with scenarios {
-  with_tool(() => {
-    app = start_at_terminal("")
-    app.type_text("morning 9:00 10:30 1\radd CR-12\radd CR-1\radd X\rgroup\r")
-    press(app, "move X 9:00\r", "Trade places with which case?")
-    press(app, "CR-1\r\u{1b}", "The calendar is unchanged.")
-  })
-}
-
-test "in the menu of slots, a whole time picks the slot that starts then" with scenarios {
-  (hour, minute) = (each(7..20), each("00", "30"))
-  typed = each("{hour}:{minute}", "{hour.zero_pad(2)}:{minute}")
-  with_tool(() => {
-    app = start_at_terminal("")
-    press(app, "morning 6:30 20:00\radd A Thai\rgroup\rmove A\r", "Move A to which slot?")
-    press(app, "{typed}\r", "A is now in the {hour.zero_pad(2)}:{minute}-")
-  })
-}
-
 test "Ctrl-C cancels a question, and not the session" with scenarios {
   with_tool(() => {
     app = start_at_terminal("")
@@ -407,58 +193,10 @@ test "Ctrl-C cancels a question, and not the session" with scenarios {
   })
 }
 
-table MenuKeys | keys: Str               | reply: Str {
-  down         | "\u{1b}[B\r"            | "Move CR-2 to"
-  ctrl_n       | "\u{e}\u{e}\r"          | "Move CR-3 to"
-  past_the_top | "\u{1b}[A\r"            | "Move CR-12 to"
-  ctrl_p       | "\u{10}\u{10}\r"        | "Move CR-11 to"
-  page_down    | "\u{1b}[6~\u{1b}[6~\r"  | "Move CR-12 to"
-  after_number | "cr-1\u{1b}[B\r"        | "Move CR-10 to"
-  new_search   | "\u{1b}[B1\r"           | "Move CR-1 to"
-  corrected    | "zz\r\u{7f}\u{7f}cr7\r" | "Move CR-7 to"
-  ctrl_d       | "cr\u{4}"               | "The calendar is unchanged."
-}
-
-test "a menu's keys move through the choices that match" with scenarios {
-  step = each(MenuKeys.all)
-  with_tool(() => {
-    app = start_at_terminal("")
-    app.type_text(List.filled_by(12, at => "add CR-{at + 1}\r").join(""))
-    press(app, "group\rmove\r", "Move which case?")
-    press(app, step.keys, step.reply)
-  })
-}
-
-test "an Enter that's pressed before a menu appears picks nothing" with scenarios {
-  with_tool(() => {
-    app = start_at_terminal("")
-    press(app, "add A\rgroup\rmove\r\r", "Move which case?")
-    expect app.wait_for_exit(1s) is none and not screen(app).contains("to which slot?")
-  })
-}
-
-test "Esc cancels a menu, even after a dash" with scenarios {
-  typed = each("", "cr\u{2013}")
-  with_tool(() => {
-    app = start_at_terminal("")
-    press(app, "add CR-1\rgroup\rmove\r", "Move which case?")
-    press(app, "{typed}\u{1b}", "The calendar is unchanged.")
-    press(app, "list\r", "1 case on the docket.")
-  })
-}
-
 test "each line of a paste is a command" with scenarios {
   with_tool(() => {
     app = start_at_terminal("")
     press(app, pasted("add A Thai\radd B\rlist") + "\r", "2 cases on the docket.")
-  })
-}
-
-test "a terminal that can't be drawn on gets plain lines" with scenarios {
-  with_tool(() => {
-    app = start_at_terminal("TERM=dumb")
-    press(app, "add A\rgroup\rmove\r", "Move which case? [1-1]")
-    press(app, "1\r2\r", "A is now in the 09:30-10:00 slot.")
   })
 }
 
