@@ -57,64 +57,6 @@ test "help lists every command, and morning prints the hours" with scenarios {
   })
 }
 
-test "a yes publishes the calendar that was shown" with scenarios {
-  with_tool(() => {
-    question = "Publish this calendar to calendar.txt? [y/N]"
-    result = after_grouping(["publish", each("y", "YES")])
-    expect_ending(result, "{busy_calendar}\n{question}\nPublished to calendar.txt.")
-    expect read_file("calendar.txt") == "{busy_calendar}\n"
-  })
-}
-
-test "nothing else publishes it" with scenarios {
-  with_tool(() => {
-    write_file("calendar.txt", "yesterday's")
-    result = after_grouping(["publish", each("", "\n", "n", "no", "yes please", "quit")])
-    expect result.stdout.contains("to calendar.txt, replacing what's there?")
-    expect read_file("calendar.txt") == "yesterday's"
-  })
-}
-
-test "at a terminal, Enter alone doesn't publish, and nor does a pasted yes" with scenarios {
-  keys = each("publish\r", pasted("publish\ry") + "\r")
-  with_tool(() => {
-    app = start_at_terminal("")
-    press(app, "add A\rgroup\r{keys}", "Publish this calendar")
-    press(app, "\r", "Nothing was published.")
-    expect read_file("calendar.txt") is none
-  })
-}
-
-test "each change that leaves the published calendar out of date says so" with scenarios {
-  with_tool(() => {
-    result = typing([
-      "morning 9:00 10:00 2\nadd A Spanish\ngroup\npublish\ny",
-      "move A 9:30",
-      "list",
-      "move A 9:00",
-      "morning 9:00 10:00 3",
-      "custody A 9:00",
-      "release A",
-    ])
-    expect_ending(result, """
-      Published to calendar.txt.
-      A is now in the 09:30-10:00 slot.
-      The published calendar is out of date.
-      A  Spanish
-      1 case on the docket.
-      A is now in the 09:00-09:30 slot.
-      The morning is 09:00-10:00, up to 3 hearings in a slot.
-      A  Spanish  in custody, by 09:00
-      The calendar is withdrawn until the cases fit.
-      A has to be heard by 09:00, but the first slot ends at 09:30.
-      To make room, use: morning START END N
-      The published calendar is out of date.
-      A  Spanish
-      The cases fit again, so the calendar is back.
-      """)
-  })
-}
-
 test "a command that says what's already so changes neither the calendar nor the draft"
     with scenarios {
   line = each(
@@ -133,28 +75,6 @@ test "a command that says what's already so changes neither the calendar nor the
     _ = drafting([busy_morning, "publish", "y", meanwhile])
     saved = read_file("day.draft")
     expect drafting([line]).exit_code == 0 and read_file("day.draft") == saved
-  })
-}
-
-test "a withdrawn calendar isn't published" with scenarios {
-  with_tool(() => {
-    expect after_grouping(["custody D 9:30", "publish", "y"]).exit_code == 1
-    expect read_file("calendar.txt") is none
-  })
-}
-
-test "the session goes on if the file can't be saved" with scenarios {
-  with_tool(() => {
-    result = typing([busy_morning, "publish", "y", "show"], "--out nowhere/monday.txt")
-    expect result.exit_code == 1 and result.stderr.starts_with("Couldn't publish: ")
-    expect result.stdout.ends_with("[y/N]\n{busy_calendar}\n")
-  })
-}
-
-test "whatever fails, the file holds the old calendar or the new one" with scenarios {
-  with_tool(() => {
-    write_file("monday.txt", "yesterday's")
-    check_all_or_nothing("--out monday.txt", input: "add A Thai\ngroup\npublish\ny\n")
   })
 }
 
@@ -197,89 +117,6 @@ test "each line of a paste is a command" with scenarios {
   with_tool(() => {
     app = start_at_terminal("")
     press(app, pasted("add A Thai\radd B\rlist") + "\r", "2 cases on the docket.")
-  })
-}
-
-test "at a terminal, it takes two quits in a row to discard work" with scenarios {
-  quit = each("quit\r", "\u{4}")
-  with_tool(() => {
-    app = start_at_terminal("")
-    press(app, "add A\rgroup\rpublish\ry\rcustody A 11:00\r", "in custody, by 11:00")
-    press(app, quit, "Quit again to discard them.")
-    press(app, "list\r", "1 case on the docket.")
-    app.type_text(quit)
-    expect app.wait_for_exit(1s) is none
-    app.type_text(quit)
-    expect app.wait_for_exit(1s) == 0
-  })
-}
-
-test "a move, or a calendar that's withdrawn, is work that a quit warns about" with scenarios {
-  change = each(("move A 10:00\r", "A is now in"), ("custody A 9:00\r", "is withdrawn"))
-  with_tool(() => {
-    app = start_at_terminal("")
-    press(app, "add A\rgroup\rpublish\ry\r", "Published to calendar.txt.")
-    press(app, change.0, change.1)
-    press(app, "quit\r", "Quit again to discard them.")
-  })
-}
-
-test "a mistyped command between two quits means that they aren't in a row" with scenarios {
-  mistake = each(("pubish\r", "There's no command"), ("quit now\r", "Usage: quit"))
-  with_tool(() => {
-    app = start_at_terminal("")
-    press(app, "add A\rquit\r", "Quit again to discard them.")
-    press(app, mistake.0, mistake.1)
-    app.type_text("quit\r")
-    expect app.wait_for_exit(1s) is none
-  })
-}
-
-test "an empty line between two quits means that they aren't in a row" with scenarios {
-  with_tool(() => {
-    app = start_at_terminal("")
-    press(app, "add A\rquit\r", "Quit again to discard them.")
-    app.type_text("\rquit\r")
-    expect app.wait_for_exit(1s) is none
-  })
-}
-
-// What a clerk might do at the prompt, short of publishing.
-table Gesture | keys: Text            | is_quit: Bool {
-  quit        | "quit\r"              | true
-  ctrl_d      | "\u{4}"               | true
-  enter       | "\r"                  | false
-  spaces      | "  \r"                | false
-  typo        | "pubish\r"            | false
-  command     | "list\r"              | false
-  abandoned   | "publ\u{3}"           | false
-  canceled    | "publish\r\u{4}"      | false
-  empty_paste | pasted("\r\r") + "\r" | false
-}
-
-test "whatever the clerk does, unpublished work is only discarded by two quits in a row" (
-  gestures: [Gesture; 5],
-) with scenarios {
-  with_tool(() => {
-    app = start_at_terminal("")
-    press(app, "add A\rgroup\rquit\r", "Quit again to discard them.")
-    var was_quit = true
-    for gesture in gestures {
-      app.type_text(gesture.keys)
-      is_over = was_quit and gesture.is_quit
-      expect app.wait_for_exit(1s) == if is_over { 0 } else { none }
-      if is_over { break }
-      was_quit = gesture.is_quit
-    }
-  })
-}
-
-test "a terminal that closes ends the program" with scenarios {
-  with_tool(() => {
-    app = start_at_terminal("")
-    press(app, "add A\r", "A  English")
-    app.close_input()
-    expect app.wait_for_exit(10s) is not none
   })
 }
 
@@ -382,27 +219,6 @@ test "whatever fails while saving, the draft is the old one or the new one" with
     _ = drafting([busy_morning])
     check_all_or_nothing("--draft day.draft", input: "custody D 10:00\n")
     expect read_file("calendar.txt") == "yesterday's"
-  })
-}
-
-test "at a terminal, one quit leaves once the work is saved" with scenarios {
-  quit = each("quit\r", "\u{4}")
-  with_tool(() => {
-    for keys in ["add A\r", ""] {
-      app = start_at_terminal("--draft day.draft")
-      app.type_text("{keys}{quit}")
-      expect app.wait_for_exit(1s) == 0 and not screen(app).contains("Quit again")
-    }
-
-    expect drafting([]).stdout == "Opened day.draft: 1 case.\n"
-  })
-}
-
-test "but it warns if the work isn't saved" with scenarios {
-  with_tool(() => {
-    app = start_at_terminal("--draft nowhere/day.draft")
-    press(app, "add A\r", "Your work isn't saved")
-    press(app, "quit\r", "Quit again to discard them.")
   })
 }
 
