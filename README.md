@@ -146,4 +146,4 @@ Random runs of commands, on up to five cases, are also compared after every step
 
 ## Working on the program
 
-SPEC.md is the owner's brief. `stet test --scripts` runs the tests, and `stet prove` checks the proofs. The model is in src/model.tests, and the longer proofs are in src/proofs/.
+SPEC.md is the owner's brief. `stet test --scripts` runs the tests, and `stet prove` checks the proofs. The tests that run the whole program are in src/main.tests and src/end_to_end/, which has a file for each subject and the model. The longer proofs are in src/proofs/.

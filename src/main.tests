@@ -1,5 +1,4 @@
-// These tests run the real main on a simulated machine.
-import random
+// The prompt itself. The tests of each subject are in end_to_end/.
 import server/scenarios {
   CommandResult, check_all_or_nothing, read_file, run_command, set_disk_fault, start_command,
   write_file,
@@ -7,10 +6,6 @@ import server/scenarios {
 import ./end_to_end/driver {
   after_grouping, busy_calendar, busy_morning, drafting, enter, expect_ending, pasted, press,
   screen, start_at_terminal, typing, with_tool,
-}
-import ./model {
-  Deadline, Delay, Hours, Model, Number, Spoken, Step, random_step, random_step_with_delays,
-  random_step_with_hours,
 }
 
 table Mistake  | line: Str              | message: Str {
@@ -96,109 +91,5 @@ test "each line of a paste is a command" with scenarios {
   with_tool(() => {
     app = start_at_terminal("")
     press(app, pasted("add A Thai\radd B\rlist") + "\r", "2 cases on the docket.")
-  })
-}
-
-fn check_against_model(first_cases: [Spoken], steps: [Step]) {
-  with_tool(() => {
-    var model = Model.start(Hours { quarters_after_nine: 0, slot_count: 4, capacity: 2 })
-    for at, spoken in first_cases { model.take_step(:add(Number.all[at], spoken)) }
-    model.take_step(:group(:yes))
-    for step in steps { model.take_step(step) }
-    model.take_step(:publish(:yes))
-  })
-}
-
-test "whatever the clerk does, each step agrees with the model" (
-  first_cases: [Spoken; 4],
-  steps: List<Step>,
-) with scenarios {
-  check_against_model(first_cases, steps)
-}
-
-// A random run seldom severs a case in a full slot, so these begin with co-defendants in one.
-test "whoever is severed, and whatever the deadlines, it agrees with the model" with scenarios {
-  var rng = random.new(each(0..60)), numbers = List.filled_by(5, at => Number.all[at])
-  rng.shuffle(edit numbers)
-  var steps: List<Step> = [:join(numbers[0], numbers[1])]
-  if rng.chance(0.3) { steps.push(:join(numbers[0], numbers[2])) }
-  for number in numbers {
-    if rng.chance(0.5) { steps.push(:custody(number, Deadline.all[rng.below(4)])) }
-  }
-
-  steps.append([:group(:yes), :sever(numbers[0])])
-  check_against_model([:thai, :korean, :english, :thai, :korean], steps)
-}
-
-test "long, crowded runs agree with the model too" with scenarios {
-  var rng = random.new(each(0..30)), steps = List<Step>()
-  for _ in 0..60 { steps.push(random_step(edit rng)) }
-  check_against_model([:thai, :korean, :english, :thai, :korean], steps)
-}
-
-test "so do runs that are killed and opened again from a draft" with scenarios {
-  var rng = random.new(each(0..30))
-  with_tool(() => {
-    hours = Hours { quarters_after_nine: 0, slot_count: 4, capacity: 2 }
-    var model = Model.start(hours, "--draft day.draft")
-    for number in Number.all { model.take_step(:add(number, Spoken.all[rng.below(3)])) }
-    model.take_step(:group(:yes))
-    for _ in 0..60 {
-      model.take_step(random_step(edit rng))
-      if rng.chance(0.5) { model.reopen() }
-    }
-  })
-}
-
-test "and runs in which the interpreters' hours keep changing" with scenarios {
-  var rng = random.new(each(0..60))
-  with_tool(() => {
-    hours = Hours { quarters_after_nine: 0, slot_count: 4, capacity: 2 }
-    var model = Model.start(hours, "--draft day.draft")
-    for number in Number.all { model.take_step(:add(number, Spoken.all[rng.below(3)])) }
-    model.take_step(:group(:yes))
-    for _ in 0..60 {
-      model.take_step(random_step_with_hours(edit rng))
-      if rng.chance(0.1) { model.reopen() }
-    }
-  })
-}
-
-test "and runs in which the judge keeps being late" with scenarios {
-  var rng = random.new(each(0..60))
-  with_tool(() => {
-    hours = Hours { quarters_after_nine: 0, slot_count: 4, capacity: 2 }
-    var model = Model.start(hours, "--draft day.draft")
-    for number in Number.all { model.take_step(:add(number, Spoken.all[rng.below(3)])) }
-    model.take_step(:group(:yes))
-    for _ in 0..60 {
-      model.take_step(random_step_with_delays(edit rng))
-      if rng.chance(0.1) { model.reopen() }
-    }
-  })
-}
-
-// A random run seldom brings a calendar back, so these withdraw one and then lift the cause.
-test "whatever happens while the calendar is withdrawn, it comes back as the model says"
-    with scenarios {
-  var rng = random.new(each(0..60))
-  with_tool(() => {
-    hours = Hours { quarters_after_nine: 0, slot_count: 4, capacity: 2 }
-    var model = Model.start(hours, "--draft day.draft")
-    for number in Number.all { model.take_step(:add(number, Spoken.all[rng.below(3)])) }
-    for step in [
-      Step.custody(:a, :first_slot),
-      :group(:yes),
-      :delay(Delay.all[rng.between(1, 4)]),
-    ] {
-      model.take_step(step)
-    }
-
-    for _ in 0..rng.below(6) {
-      model.take_step(random_step_with_delays(edit rng))
-      if rng.chance(0.3) { model.reopen() }
-    }
-
-    for number in Number.all { model.take_step(:release(number)) }
   })
 }
