@@ -1,11 +1,7 @@
 // The prompt itself. The tests of each subject are in end_to_end/.
-import server/scenarios {
-  CommandResult, check_all_or_nothing, read_file, run_command, set_disk_fault, start_command,
-  write_file,
-}
+import server/scenarios { CommandResult, read_file, run_command }
 import ./end_to_end/driver {
-  after_grouping, busy_calendar, busy_morning, drafting, enter, expect_ending, pasted, press,
-  screen, start_at_terminal, typing, with_tool,
+  expect_ending, pasted, press, screen, start_at_terminal, typing, with_tool,
 }
 
 table Mistake  | line: Str              | message: Str {

@@ -1,7 +1,7 @@
 // The menus of cases, slots and trades, in a pipe and at a terminal.
 import random
 import unicode
-import server/scenarios
+import server/scenarios { HostProcess }
 import ./driver {
   after_grouping, expect_ending, pasted, press, screen, start_at_terminal, typing, with_tool,
 }
@@ -87,7 +87,7 @@ test "Esc cancels a menu, even after a dash" with scenarios {
   })
 }
 
-test "a time that's typed into the menu picks the slot that starts then" with scenarios {
+test "a time that's typed into the menu doesn't pick the slot that ends then" with scenarios {
   with_tool(() => {
     app = start_at_terminal("")
     press(app, "add A\rgroup\rmove A 10:00\rmove A\r", "Move A to which slot?")
@@ -105,71 +105,58 @@ test "in the menu of slots, a whole time picks the slot that starts then" with s
   })
 }
 
-test "a number that's typed into the menu picks its case, and not a longer one" with scenarios {
-  with_tool(() => {
-    app = start_at_terminal("")
-    press(app, "add CR-1\radd CR-10\rcustody CR-1 11:00\rgroup\rmove\r", "Move which case?")
-    press(app, "CR-1\r", "Move CR-1 to which slot?")
-  })
-}
+// The `commands` open a menu that asks the `question`, and the `keys` are typed into it.
+data Pick { commands: Text, question: Text, keys: Text, reply: Text }
 
 const joined_in_full_slot =
   "morning 9:00 10:00 2\radd CR-7\radd CR-1\radd CR-12\radd CR-5\rjoin CR-7 CR-1\rgroup\r"
 
-test "a co-defendant's number picks its hearing in the menu of trades" with scenarios {
+test "a whole number that's typed into a menu is never taken for another case" with scenarios {
+  longer_number_first = Pick {
+    commands: "add CR-1\radd CR-10\rcustody CR-1 11:00\rgroup\rmove\r",
+    question: "Move which case?",
+    keys: "CR-1\r",
+    reply: "Move CR-1 to which slot?",
+  }
+
+  co_defendant = Pick {
+    commands: "{joined_in_full_slot}move CR-5 9:00\r",
+    question: "Trade places with which case?",
+    keys: "CR-1\r",
+    reply: "CR-7 is now in the 09:30-10:00 slot.\nCR-1 is now in the 09:30-10:00 slot.",
+  }
+
+  in_another_slot = Pick {
+    commands: "morning 9:00 10:30 1\radd CR-12\radd CR-1\radd X\rgroup\rmove X 9:00\r",
+    question: "Trade places with which case?",
+    keys: "CR-1\r\u{1b}",
+    reply: "The calendar is unchanged.",
+  }
+
+  spellings: List<Text> = ["Cr-12", pasted("CR-12\u{200b}"), pasted("CR-12\u{a0}")]
+  spelled_apart = spellings.map(keys => Pick {
+    commands: "{joined_in_full_slot}move\r",
+    question: "Move which case?",
+    keys: "{keys}\r",
+    reply: "Move CR-12 to which slot?",
+  })
+
+  pick = each([longer_number_first, co_defendant, in_another_slot] + spelled_apart)
   with_tool(() => {
     app = start_at_terminal("")
-    press(app, "{joined_in_full_slot}move CR-5 9:00\r", "Trade places with which case?")
-    press(
-      app,
-      "CR-1\r",
-      "CR-7 is now in the 09:30-10:00 slot.\nCR-1 is now in the 09:30-10:00 slot.",
-    )
+    press(app, pick.commands, pick.question)
+    press(app, pick.keys, pick.reply)
   })
 }
 
-test "a menu finds a number in mixed capitals, or pasted with a space after it" with scenarios {
-  keys = each("Cr-12", pasted("CR-12\u{200b}"), pasted("CR-12\u{a0}"))
-  with_tool(() => {
-    app = start_at_terminal("")
-    press(app, "{joined_in_full_slot}move\r", "Move which case?")
-    press(app, "{keys}\r", "Move CR-12 to which slot?")
-  })
-}
-
-test "the number of a case in another slot picks no hearing to trade with" with scenarios {
-  with_tool(() => {
-    app = start_at_terminal("")
-    app.type_text("morning 9:00 10:30 1\radd CR-12\radd CR-1\radd X\rgroup\r")
-    press(app, "move X 9:00\r", "Trade places with which case?")
-    press(app, "CR-1\r\u{1b}", "The calendar is unchanged.")
-  })
-}
-
-// Numbers that are found in each other, or in the other columns of a menu.
+// These numbers are found in each other, or in the other columns of a menu, or differ only in ways
+// that a search by letters ignores.
 const lookalikes: List<Text> = [
   "CR-1", "CR-10", "CR-1-A", "CR1", "2-CR-1", "1", "10", "9", "24/1", "24/10", "E", "THAI",
+  "E-1", "É-1", "È-1", "E-12", "A/E-1", "SS-1", "Й", "И",
 ]
 
-test "in each menu of cases, a whole number picks its own case" with scenarios {
-  number = each(lookalikes)
-  var rng = random.new(each(0..3)), numbers = copy lookalikes
-  rng.shuffle(edit numbers)
-  with_tool(() => {
-    app = start_at_terminal("")
-    app.type_text("morning 9:00 10:00 {numbers.size}\r")
-    for added in numbers {
-      app.type_text("add {added} {if rng.chance(0.5) { "Thai" } else { "English" }}\r")
-      if rng.chance(0.5) { app.type_text("custody {added} 11:00\r") }
-    }
-
-    press(app, "group\radd X\r", "X is now in the 09:30-10:00 slot.")
-    press(app, "move X 9:00\r", "Trade places with which case?")
-    press(app, "{number.lower_ascii()}\r", "\n{number} is now in the 09:30-10:00 slot.")
-    press(app, "join X {numbers[0]}\rmove\r", "Move which case?")
-    press(app, "{number}\r", "Move {number} to which slot?")
-  })
-}
+type Entry = as_printed | in_lower_case | respelled | respelled_and_pasted | at_plain_terminal
 
 // Spells a number in one of the ways that the prompt accepts.
 fn respelled(number: Str, edit rng: random.Rng) -> Text {
@@ -186,22 +173,40 @@ fn respelled(number: Str, edit rng: random.Rng) -> Text {
   text + spaces[rng.below(spaces.size)]
 }
 
-// A search by letters can't tell these apart, or ranks another above the one that's typed.
-const near_twins: List<Text> = ["E-1", "É-1", "È-1", "E-12", "A/E-1", "1", "SS-1", "Й", "И"]
+// Fills the 9:00 slot with the lookalikes, of which some are co-defendants, and puts X after them.
+fn fill_first_slot(app: HostProcess, edit rng: random.Rng) {
+  var numbers = copy lookalikes
+  rng.shuffle(edit numbers)
+  pairs = rng.below(8)
+  app.type_text("morning 9:00 10:00 {numbers.size - pairs}\r")
+  for added in numbers {
+    language = if rng.chance(0.5) { "Thai" } else { "English" }
+    press(app, "add {added} {language}\r", "{added}  {language}")
+    if rng.chance(0.5) { app.type_text("custody {added} 11:00\r") }
+  }
+
+  for at in 0..pairs { app.type_text("join {numbers[at]} {numbers[at + pairs]}\r") }
+  press(app, "group\radd X\r", "X is now in the 09:30-10:00 slot.")
+}
 
 test "in every menu, any spelling of a number picks the hearing that it names at the prompt"
     with scenarios {
-  var rng = random.new(each(0..27)), numbers = copy near_twins
-  rng.shuffle(edit numbers)
-  number = numbers[rng.below(numbers.size)]
-  spelled = respelled(number, edit rng)
-  is_plain = rng.chance(0.2) and number != "1"
-  keys = if is_plain or rng.chance(0.5) { spelled } else { pasted(spelled) }
+  (at, entry) = (each(0..lookalikes.size), each(Entry.all))
+  var rng = random.stream(at, Int(entry))
+  number = lookalikes[at]
+  spelled = match entry {
+    :as_printed => number
+    :in_lower_case => unicode.lower(number)
+    :respelled | :respelled_and_pasted | :at_plain_terminal => respelled(number, edit rng)
+  }
+
+  keys = if entry is :respelled_and_pasted { pasted(spelled) } else { spelled }
+
+  // A plain terminal would take a case's number that's all digits for a line's.
+  is_plain = entry is :at_plain_terminal and number.to_int() is none
   with_tool(() => {
     app = start_at_terminal(if is_plain { "TERM=dumb" } else { "" })
-    app.type_text("morning 9:00 10:00 6\r{numbers.map(added => "add {added}\r").join("")}")
-    for at in 0..3 { app.type_text("join {numbers[at]} {numbers[at + 3]}\r") }
-    press(app, "group\radd X\r", "X is now in the 09:30-10:00 slot.")
+    fill_first_slot(app, edit rng)
 
     // The simulated plain terminal doesn't echo, so a reply follows the prompt.
     lead = if is_plain { "docket> " } else { "\n" }
