@@ -77,7 +77,7 @@ test "any number and language that can be typed reads back" (number: Text, langu
   expect decode(encode(work)) == work
 }
 
-test "so does every character" {
+test "every character that can be typed is accepted in a draft" {
   for code in 0..0x110000 {
     char = Char.of(u32(code)) else continue
     words = commands.read_words("{char}") catch Refusal(_) { continue }

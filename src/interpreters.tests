@@ -56,12 +56,12 @@ test "a block that would run past its interpreter's hours starts just enough ear
   expect mam_visits(480, 630, [0, 2]) == [(510, 2)]
 }
 
-test "but never before they start, so it may still run over" {
+test "a block never starts before its interpreter's hours, so it may still run over" {
   expect mam_visits(530, 570, [0]) == [(530, 1)]
   expect mam_visits(540, 630, [0, 2]) == [(540, 2)]
 }
 
-test "blocks that then touch are one" {
+test "blocks that touch once one starts earlier are one" {
   expect mam_visits(540, 660, [0, 3]) == [(540, 2)]
   expect mam_visits(540, 661, [0, 3]) == [(540, 1), (601, 1)]
 }

@@ -20,7 +20,7 @@ test "a new language is known once a case needs it" {
   expect read_language("zapotec", cases, []) == "Zapotec"
 }
 
-test "so is one that has hours" {
+test "a new language is known once it has hours" {
   hours = [Hours { language: "Zapotec", start: 540, end: 600 }]
   expect read_language(each("zapotec", "+ZAPOTEC"), [], hours) == "Zapotec"
 }
@@ -82,7 +82,7 @@ test "however a language is spelled, it's read and completed as it was first spe
   expect completion.complete("interpreter {typed}ya a", docket, hours, roster).candidates.is_empty()
 }
 
-test "just those apostrophes match each other, and just the dashes that match in a case number" {
+test "a language matches just four apostrophes, and just the dashes that a case number does" {
   hours = ["A'a", "A-a"].map(language => Hours { language, start: 540, end: 600 })
   for code in 0..0x10000 {
     char = Char.of(u32(code)) else continue

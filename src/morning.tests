@@ -7,7 +7,7 @@ test "every time reads back as it was printed" {
   expect parse_time(format_time(minute)) == minute
 }
 
-test "anything else isn't a time" {
+test "only hours and minutes on the 24-hour clock are a time" {
   text =
     each("", "9", "9:5", "9:60", "24:00", "-1:00", "9:+5", ":30", "009:00", "9:00pm", "9:00:00")
   expect parse_time(text) is none

@@ -61,7 +61,7 @@ test "if another hearing has to move, the severed case stays if it then can" {
   expect session.slots() == [0, 0, 2, 1, 1]
 }
 
-test "but it moves if that spares a second hearing" {
+test "a severed case moves if that spares a second hearing" {
   var session = crowded()
   session.edit_docket((edit docket) => docket.set_deadline(2, 10 * 60))
   session.sever(1)
@@ -101,7 +101,7 @@ test "new hours make room for themselves, and the hearing that was entered last 
   expect session.slots() == [3, 0, 3]
 }
 
-test "but not if its own interpreter keeps it there" {
+test "the hearing that was entered last doesn't give way if its interpreter keeps it there" {
   var session = arranged()
   session.move_cases([3, 3, 4])
   session.edit_docket((edit docket) => docket.set_language(1, "Mam"))
