@@ -1,3 +1,5 @@
+import ./helpers { set_hours }
+
 // A and B are co-defendants, B is due by 9:30, and the clerk has moved C since publishing.
 fn sample() -> Work {
   var session = Session.new()
@@ -73,7 +75,7 @@ test "any number and language that can be typed reads back" (number: Text, langu
   })
 
   expect decode(encode(work)) == work
-  if spoken is some(name) { work.set_hours(name, 0, 1439) }
+  if spoken is some(name) { set_hours(edit work.session, name, 0, 1439) }
   expect decode(encode(work)) == work
 }
 
@@ -117,16 +119,10 @@ test "a draft that's been edited into something wrong is refused" {
   expect flaw_in(sample_text.replace(change.from, change.to)) == change.flaw
 }
 
-fn Work.set_hours(edit self, language: Str, start: Int, end: Int) {
-  var morning = copy @session.morning
-  morning.set_hours(language, Hours { language, start, end })
-  @session.set_morning(morning)
-}
-
 fn sample_with_hours() -> Work {
   var work = sample()
-  work.set_hours("Thai", 600, 660)
-  work.set_hours("Haitian Creole", 530, 580)
+  set_hours(edit work.session, "Thai", 600, 660)
+  set_hours(edit work.session, "Haitian Creole", 530, 580)
   work
 }
 
@@ -135,7 +131,7 @@ test "hours read back, even if the cases don't fit them" {
   expect work.session.stage is :current(_) and decode(encode(work)) == work
 
   work.published = work.session.latest_calendar()
-  work.set_hours("Haitian Creole", 570, 600)
+  set_hours(edit work.session, "Haitian Creole", 570, 600)
   expect work.session.stage is :withdrawn(_, _, _) and decode(encode(work)) == work
 }
 

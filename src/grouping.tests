@@ -1,6 +1,7 @@
 import random
+import ./helpers { with_hours }
 import ./interpreters
-import ./morning { Hours, Minute, usual_morning }
+import ./morning { Minute, usual_morning }
 
 // There are few of each, so that cases often share a language, a hearing or a deadline.
 table Language | text: Str? {
@@ -11,8 +12,11 @@ table Language | text: Str? {
 }
 
 type Small = Int where 1 <= it <= 3
+
 type HearingId = Int where 0 <= it <= 5
+
 type QuarterHours = Int where 1 <= it <= 9
+
 data Entry { language: Language, hearing: HearingId, due_after: QuarterHours? }
 
 fn cases_of(entries: [Entry]) -> List<Case> {
@@ -164,14 +168,6 @@ test "a full morning is packed so that no language needs a second hour" {
   }
 
   expect hours_of(group(usual_morning, cases)) == sizes.size
-}
-
-fn with_hours(take morning: Morning, periods: [(Str, Int, Int)]) -> Morning {
-  for (language, start, end) in periods {
-    morning.set_hours(language, Hours { language, start, end })
-  }
-
-  morning
 }
 
 test "small dockets get the fewest hours that their interpreters' hours allow" {

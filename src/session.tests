@@ -1,4 +1,4 @@
-import ./morning { Hours }
+import ./helpers { set_hours }
 
 fn Session.add(edit self, number: Str, language: Text?) {
   @edit_docket((edit docket) => { _ = docket.add(number, language) })
@@ -88,16 +88,10 @@ test "a calendar is withdrawn while a deadline can't be met, and then comes back
   expect session.slots() == [0, 0, 4]
 }
 
-fn Session.set_hours(edit self, language: Str, start: Int, end: Int) {
-  var morning = copy @morning
-  morning.set_hours(language, Hours { language, start, end })
-  @set_morning(morning)
-}
-
 test "new hours make room for themselves, and the hearing that was entered last gives way" {
   var session = arranged()
   session.move_cases([3, 3, 4])
-  session.set_hours("Spanish", 10 * 60 + 30, 11 * 60)
+  set_hours(edit session, "Spanish", 10 * 60 + 30, 11 * 60)
   expect session.slots() == [3, 0, 3]
 }
 
@@ -105,14 +99,14 @@ test "the hearing that was entered last doesn't give way if its interpreter keep
   var session = arranged()
   session.move_cases([3, 3, 4])
   session.edit_docket((edit docket) => docket.set_language(1, "Mam"))
-  for language in ["Mam", "Spanish"] { session.set_hours(language, 10 * 60 + 30, 11 * 60) }
+  for language in ["Mam", "Spanish"] { set_hours(edit session, language, 10 * 60 + 30, 11 * 60) }
   expect session.slots() == [0, 3, 3]
 }
 
 test "a severed case stays if its interpreter keeps it there, and its former co-defendant moves" {
   var session = arranged()
   session.edit_docket((edit docket) => docket.join(1, 2))
-  session.set_hours("Spanish", 9 * 60, 9 * 60 + 30)
+  set_hours(edit session, "Spanish", 9 * 60, 9 * 60 + 30)
   session.sever(2)
   expect session.slots() == [0, 1, 0]
 }
@@ -139,7 +133,7 @@ test "a hearing that a delay would make late is heard sooner, and the last one e
 
 test "a hearing that a delay would take past its interpreter's hours is the only one to move" {
   var session = arranged()
-  session.set_hours("Spanish", 11 * 60, 11 * 60 + 30)
+  set_hours(edit session, "Spanish", 11 * 60, 11 * 60 + 30)
   session.delay_by(30)
   expect session.slots() == [0, 0, 3]
 }
@@ -157,7 +151,7 @@ test "a delay that leaves no calendar withdraws it, and it comes back delayed" {
 test "a delay can bring a withdrawn calendar back, and takes its hearings along" {
   var session = arranged()
   session.move_cases([2, 3, 4])
-  session.set_hours("Spanish", 12 * 60, 13 * 60)
+  set_hours(edit session, "Spanish", 12 * 60, 13 * 60)
   expect session.stage is :withdrawn(_, _, _)
   session.delay_by(30)
   expect session.slots() == [2, 3, 5]
