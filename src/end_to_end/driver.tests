@@ -19,7 +19,7 @@ pub fn expect_ending(result: CommandResult, ending: Str) {
   expect result.stdout.last_bytes(ending.size + 1) == "{ending}\n"
 }
 
-// Pipes more lines to a program that's still running, and waits for it to carry them out.
+// Gives more lines to a program that's still running, and waits for it to carry them out.
 pub fn enter(app: HostProcess, lines: Str) {
   app.type_text(lines)
   expect app.wait_for_exit(1s) is none

@@ -3,7 +3,7 @@ import random
 import unicode
 import server/scenarios { HostProcess }
 import ./driver {
-  after_grouping, expect_ending, pasted, press, screen, start_at_terminal, typing, with_tool,
+  after_grouping, enter, expect_ending, pasted, press, screen, start_at_terminal, typing, with_tool,
 }
 
 test "a case and its new slot are picked from menus" with scenarios {
@@ -180,8 +180,7 @@ fn fill_first_slot(app: HostProcess, edit rng: random.Rng) {
   pairs = rng.below(8)
   app.type_text("morning 9:00 10:00 {numbers.size - pairs}\r")
   for added in numbers {
-    language = if rng.chance(0.5) { "Thai" } else { "English" }
-    press(app, "add {added} {language}\r", "{added}  {language}")
+    enter(app, "add {added} {if rng.chance(0.5) { "Thai" } else { "English" }}\r")
     if rng.chance(0.5) { app.type_text("custody {added} 11:00\r") }
   }
 
