@@ -89,3 +89,35 @@ test "each line of a paste is a command" with scenarios {
     press(app, pasted("add A Thai\radd B\rlist") + "\r", "2 cases on the docket.")
   })
 }
+
+test "help gives each command's usage, and a misspelled language gets a hint" with scenarios {
+  with_tool(() => {
+    input = ["help", "add A Spansh", "list"]
+    stdout = """
+      add CASE [LANGUAGE]                   add a case, and the language that it needs
+      language CASE LANGUAGE                change a case's language; English needs no interpreter
+      join CASE CASE...                     mark cases as co-defendants
+      sever CASE                            part a case from its co-defendants
+      custody CASE TIME                     mark a case as in custody, to be heard by TIME
+      release CASE                          mark a case as not in custody
+      remove CASE                           take a case off the docket
+      list                                  print the cases
+      morning [START END [N]]               set the morning's hours, and N hearings to a slot
+      delay MINUTES                         start the morning and its hearings MINUTES later
+      interpreter [LANGUAGE START END|any]  set or clear an interpreter's hours, or print them all
+      group                                 make a calendar, with the cases grouped by language
+      show                                  print the calendar
+      move [CASE [TIME]]                    move a case to another slot; menus ask for the rest
+      publish                               save the calendar to its file, after asking
+      help                                  print this list
+      quit                                  leave
+      0 cases on the docket.
+
+      """
+    stderr = """
+      "Spansh" isn't a known language. Did you mean Spanish? For a new one, type +Spansh.
+
+      """
+    expect typing(input) == CommandResult { exit_code: 1, stdout, stderr }
+  })
+}

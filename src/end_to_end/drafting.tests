@@ -182,3 +182,45 @@ test "whatever fails while saving, the draft is the old one or the new one" with
     expect read_file("calendar.txt") == "yesterday's"
   })
 }
+
+test "an older draft's two spellings of a language stay apart until one is entered again"
+    with scenarios {
+  with_tool(() => {
+    cases = `"cases":[{"number":"A","language":"K'iche'","hearing":0},`
+      + `{"number":"B","language":"K’iche’","hearing":1}]`
+    morning = `"morning":{"start":540,"slot_count":3,"capacity":4,`
+      + `"hours":[{"language":"K'iche'","start":600,"end":660}]}`
+    docket = "\"docket\":\{{cases},\"next_hearing\":2}"
+    calendar = "\"calendar\":\{{morning},{cases},\"slots\":[2,0]}"
+    write_file("old.draft", "\{{docket},{morning},{calendar},\"has_moves\":false}")
+    input = ["show", "language B K’iche’", "show"]
+    stdout = """
+      Opened old.draft: 2 cases.
+      Morning calendar, 09:00-10:30
+
+      09:00-09:30  interpreters: K’iche’
+        B  K’iche’
+      09:30-10:00  open
+      10:00-10:30  interpreters: K'iche'
+        A  K'iche'
+
+      Interpreter blocks: 2 hours
+        09:00-10:00  K’iche’  1 hour
+        10:00-11:00  K'iche'  1 hour
+      B  K'iche'
+      B is now in the 10:00-10:30 slot.
+      Morning calendar, 09:00-10:30
+
+      09:00-09:30  open
+      09:30-10:00  open
+      10:00-10:30  interpreters: K'iche'
+        A  K'iche'
+        B  K'iche'
+
+      Interpreter blocks: 1 hour
+        10:00-11:00  K'iche'  1 hour
+
+      """
+    expect typing(input, "--draft old.draft") == CommandResult { stdout }
+  })
+}

@@ -392,3 +392,79 @@ test "a known language that ends in a time gets hours" with scenarios {
     )
   })
 }
+
+test "a block that starts earlier to end in time only joins one that it touches" with scenarios {
+  with_tool(() => {
+    input = [
+      "morning 9:00 11:00 1",
+      "interpreter Mam 9:00 11:00",
+      "add A Mam",
+      "add B Mam",
+      "custody A 9:30",
+      "group",
+      "move B 10:30",
+      "show",
+      "interpreter Mam 9:00 11:10",
+      "show",
+      "group",
+      "y",
+    ]
+    stdout = """
+      The morning is 09:00-11:00, up to 1 hearing in a slot.
+      The Mam interpreter is available 09:00-11:00.
+      A  Mam
+      B  Mam
+      A  Mam  in custody, by 09:30
+      Morning calendar, 09:00-11:00
+
+      09:00-09:30  interpreters: Mam
+        A  Mam  in custody, by 09:30
+      09:30-10:00  interpreters: Mam
+        B  Mam
+      10:00-10:30  open
+      10:30-11:00  open
+
+      Interpreter blocks: 1 hour
+        09:00-10:00  Mam  1 hour
+      B is now in the 10:30-11:00 slot.
+      Morning calendar, 09:00-11:00
+
+      09:00-09:30  interpreters: Mam
+        A  Mam  in custody, by 09:30
+      09:30-10:00  open
+      10:00-10:30  open
+      10:30-11:00  interpreters: Mam
+        B  Mam
+
+      Interpreter blocks: 2 hours
+        09:00-11:00  Mam  2 hours
+      The Mam interpreter is available 09:00-11:10.
+      Morning calendar, 09:00-11:00
+
+      09:00-09:30  interpreters: Mam
+        A  Mam  in custody, by 09:30
+      09:30-10:00  open
+      10:00-10:30  open
+      10:30-11:00  interpreters: Mam
+        B  Mam
+
+      Interpreter blocks: 2 hours
+        09:00-10:00  Mam  1 hour
+        10:10-11:10  Mam  1 hour
+      Group again, and undo your moves? [y/N]
+      Morning calendar, 09:00-11:00
+
+      09:00-09:30  interpreters: Mam
+        A  Mam  in custody, by 09:30
+      09:30-10:00  interpreters: Mam
+        B  Mam
+      10:00-10:30  open
+      10:30-11:00  open
+
+      Interpreter blocks: 1 hour
+        09:00-10:00  Mam  1 hour
+
+      """
+    expect typing(input) == CommandResult { stdout }
+  })
+}

@@ -1,7 +1,7 @@
 // The menus of cases, slots and trades, in a pipe and at a terminal.
 import random
 import unicode
-import server/scenarios { HostProcess }
+import server/scenarios { CommandResult, HostProcess }
 import ./driver {
   after_grouping, enter, expect_ending, pasted, press, screen, start_at_terminal, typing, with_tool,
 }
@@ -36,6 +36,66 @@ test "a piped menu takes a case's number, unless a line has the same one" with s
   with_tool(() => {
     result = typing(["add CR-1", "add 1", "add 24", "group", "move", answer])
     expect result.stdout.contains("Move {number} to which slot?")
+  })
+}
+
+test "a piped trade can be canceled, or picked by a co-defendant's number" with scenarios {
+  with_tool(() => {
+    input = [
+      "morning 9:00 10:00 2",
+      "add CR-7 Thai",
+      "add CR-1 Thai",
+      "add CR-2 Thai",
+      "add CR-5 Urdu",
+      "join CR-7 CR-1",
+      "group",
+      "move CR-1 9:30",
+      "n",
+      "move CR-5 9:00",
+      "",
+      "move CR-5 9:00",
+      "cr–1",
+      "move CR-5 9:00",
+    ]
+    stdout = """
+      The morning is 09:00-10:00, up to 2 hearings in a slot.
+      CR-7  Thai
+      CR-1  Thai
+      CR-2  Thai
+      CR-5  Urdu
+      CR-7  Thai  co-defendant in CR-7 et al.
+      CR-1  Thai  co-defendant in CR-7 et al.
+      Morning calendar, 09:00-10:00
+
+      09:00-09:30  interpreters: Thai
+        CR-7  Thai  co-defendant in CR-7 et al.
+        CR-1  Thai  co-defendant in CR-7 et al.
+        CR-2  Thai
+      09:30-10:00  interpreters: Urdu
+        CR-5  Urdu
+
+      Interpreter blocks: 2 hours
+        09:00-10:00  Thai  1 hour
+        09:30-10:30  Urdu  1 hour
+      Move its co-defendants too (CR-7)? [y/N]
+        1. CR-7  Thai  co-defendant in CR-7 et al.
+        2. CR-2  Thai
+      That slot is full. Trade places with which case? [1-2]
+      The calendar is unchanged.
+        1. CR-7  Thai  co-defendant in CR-7 et al.
+        2. CR-2  Thai
+      That slot is full. Trade places with which case? [1-2]
+      CR-7 is now in the 09:30-10:00 slot.
+      CR-1 is now in the 09:30-10:00 slot.
+      CR-5 is now in the 09:00-09:30 slot.
+      CR-5 is already in that slot.
+
+      """
+    stderr = """
+      Refused: CR-7 and CR-1 are co-defendants, and have to be heard in one slot. The calendar is unchanged.
+
+      """
+    expect typing(input) == CommandResult { exit_code: 1, stdout, stderr }
   })
 }
 

@@ -1,5 +1,5 @@
 // Moving a case by hand.
-import server/scenarios
+import server/scenarios { CommandResult }
 import ./driver { after_grouping, busy_calendar, expect_ending, typing, with_tool }
 
 test "co-defendants move together, and their interpreters follow" with scenarios {
@@ -53,5 +53,84 @@ test "a move that's canceled, or goes nowhere, leaves the calendar unchanged" wi
 test "a calendar that has lost all of its cases has none to move" with scenarios {
   with_tool(() => {
     expect typing(["add A", "group", "remove A", "move"]).stderr == "There are no cases to move.\n"
+  })
+}
+
+test "a case is moved from the menus, and then co-defendants by name" with scenarios {
+  with_tool(() => {
+    input = [
+      "morning 9:00 10:30 2",
+      "add A Spanish",
+      "add B Korean",
+      "add C Spanish",
+      "add D Korean",
+      "add E",
+      "join A B",
+      "custody C 9:45",
+      "custody E 9:30",
+      "group",
+      "move",
+      "d",
+      "3",
+      "move B 10:00",
+      "y",
+      "show",
+    ]
+    stdout = """
+      The morning is 09:00-10:30, up to 2 hearings in a slot.
+      A  Spanish
+      B  Korean
+      C  Spanish
+      D  Korean
+      E  English
+      A  Spanish  co-defendant in A et al.
+      B  Korean   co-defendant in A et al.
+      C  Spanish  in custody, by 09:45
+      E  English  in custody, by 09:30
+      Morning calendar, 09:00-10:30
+
+      09:00-09:30  interpreters: Spanish
+        C  Spanish  in custody, by 09:45
+        E  English  in custody, by 09:30
+      09:30-10:00  interpreters: Korean, Spanish
+        A  Spanish  co-defendant in A et al.
+        B  Korean   co-defendant in A et al.
+        D  Korean
+      10:00-10:30  open
+
+      Interpreter blocks: 2 hours
+        09:00-10:00  Spanish  1 hour
+        09:30-10:30  Korean   1 hour
+        1. 09:00-09:30  C  Spanish  in custody, by 09:45
+        2. 09:00-09:30  E  English  in custody, by 09:30
+        3. 09:30-10:00  A  Spanish  co-defendant in A et al.
+        4. 09:30-10:00  B  Korean   co-defendant in A et al.
+        5. 09:30-10:00  D  Korean
+      Move which case? [1-5]
+        1. 09:00-09:30  interpreters: Spanish (full)
+        2. 09:30-10:00  interpreters: Korean, Spanish (full)
+        3. 10:00-10:30  open
+      Move D to which slot? [1-3]
+      D is now in the 10:00-10:30 slot.
+      Move its co-defendants too (A)? [y/N]
+      A is now in the 10:00-10:30 slot.
+      B is now in the 10:00-10:30 slot.
+      Morning calendar, 09:00-10:30
+
+      09:00-09:30  interpreters: Spanish
+        C  Spanish  in custody, by 09:45
+        E  English  in custody, by 09:30
+      09:30-10:00  open
+      10:00-10:30  interpreters: Korean, Spanish
+        A  Spanish  co-defendant in A et al.
+        B  Korean   co-defendant in A et al.
+        D  Korean
+
+      Interpreter blocks: 3 hours
+        09:00-11:00  Spanish  2 hours
+        10:00-11:00  Korean   1 hour
+
+      """
+    expect typing(input) == CommandResult { stdout }
   })
 }

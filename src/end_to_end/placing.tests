@@ -1,5 +1,5 @@
 // Grouping, and how the calendar follows later changes to the cases or the morning.
-import server/scenarios
+import server/scenarios { CommandResult }
 import ./driver { after_grouping, busy_calendar, expect_ending, typing, with_tool }
 
 test "group prints the calendar" with scenarios {
@@ -111,5 +111,53 @@ test "a withdrawn calendar comes back with its times, if the morning starts earl
       after_grouping(["custody D 9:00", "morning 8:30 10:30"]),
       "The cases fit again, so the calendar is back.\nD is now in the 08:30-09:00 slot.",
     )
+  })
+}
+
+test "a calendar is withdrawn for one reason and then another, and comes back each time"
+    with scenarios {
+  with_tool(() => {
+    input = [
+      "morning 9:00 10:00 1",
+      "interpreter Mam 9:00 9:30",
+      "add A",
+      "add B",
+      "custody A 9:30",
+      "group",
+      "custody B 9:45",
+      "release B",
+      "add C Mam",
+      "remove A",
+    ]
+    stdout = """
+      The morning is 09:00-10:00, up to 1 hearing in a slot.
+      The Mam interpreter is available 09:00-09:30.
+      A  English
+      B  English
+      A  English  in custody, by 09:30
+      Morning calendar, 09:00-10:00
+
+      09:00-09:30  no interpreter
+        A  English  in custody, by 09:30
+      09:30-10:00  no interpreter
+        B  English
+
+      Interpreter blocks: 0 hours
+      B  English  in custody, by 09:45
+      The calendar is withdrawn until the cases fit.
+      A, B have to be heard by 09:30, but there's only room for 1 hearing by then.
+      To make room, use: morning START END N
+      B  English
+      The cases fit again, so the calendar is back.
+      C  Mam
+      The calendar is withdrawn until the cases fit.
+      There are 3 hearings, but the morning only has room for 2.
+      To make room, use: morning START END N
+      A is off the docket.
+      The cases fit again, so the calendar is back.
+      C is now in the 09:00-09:30 slot.
+
+      """
+    expect typing(input) == CommandResult { stdout }
   })
 }

@@ -1,5 +1,5 @@
 // Publishing, and saying when the published calendar is out of date.
-import server/scenarios { check_all_or_nothing, read_file, write_file }
+import server/scenarios { CommandResult, check_all_or_nothing, read_file, write_file }
 import ./driver {
   after_grouping, busy_calendar, busy_morning, expect_ending, pasted, press, start_at_terminal,
   typing, with_tool,
@@ -82,5 +82,49 @@ test "whatever fails, the file holds the old calendar or the new one" with scena
   with_tool(() => {
     write_file("monday.txt", "yesterday's")
     check_all_or_nothing("--out monday.txt", input: "add A Thai\ngroup\npublish\ny\n")
+  })
+}
+
+test "publishing names the cases left out, and the file that it would replace" with scenarios {
+  with_tool(() => {
+    write_file("day.txt", "CR-1 People v. Vang\nCR-2\nCR-3\n")
+    write_file("monday.txt", "Last week's calendar\n")
+    input = [
+      "morning 9:00 9:30", "add cr-1 lao", "group", "publish", "no", "publish", "YES", "quit",
+      "add CR-2",
+    ]
+    stdout = """
+      The morning is 09:00-09:30, up to 4 hearings in a slot.
+      CR-1  Lao
+      Morning calendar, 09:00-09:30
+
+      09:00-09:30  interpreters: Lao
+        CR-1  Lao
+
+      Interpreter blocks: 1 hour
+        09:00-10:00  Lao  1 hour
+      Morning calendar, 09:00-09:30
+
+      09:00-09:30  interpreters: Lao
+        CR-1  Lao
+
+      Interpreter blocks: 1 hour
+        09:00-10:00  Lao  1 hour
+      On the day's list, but not added: CR-2, CR-3
+      Publish this calendar to monday.txt, replacing what's there? [y/N]
+      Nothing was published.
+      Morning calendar, 09:00-09:30
+
+      09:00-09:30  interpreters: Lao
+        CR-1  Lao
+
+      Interpreter blocks: 1 hour
+        09:00-10:00  Lao  1 hour
+      On the day's list, but not added: CR-2, CR-3
+      Publish this calendar to monday.txt, replacing what's there? [y/N]
+      Published to monday.txt.
+
+      """
+    expect typing(input, "--cases day.txt --out monday.txt") == CommandResult { stdout }
   })
 }

@@ -1,5 +1,5 @@
 // Who moves when a case is severed from its co-defendants.
-import server/scenarios
+import server/scenarios { CommandResult }
 import ./driver { expect_ending, typing, with_tool }
 
 // With A and B as one hearing, they and C fill the first slot.
@@ -85,5 +85,54 @@ test "a case that has a new hearing for another reason isn't taken for a severed
       typing([full_slot, "morning 9:00 9:30", "group\nsever B", meanwhile, "morning 9:00 10:00"])
     expect result.stdout.contains("is back.\nB is now in the 09:30-10:00 slot.\n")
     expect not result.stdout.contains("C is now in the 09:30")
+  })
+}
+
+test "the slots that a severing leaves shift with the morning" with scenarios {
+  with_tool(() => {
+    input = [
+      "morning 9:00 10:30 2",
+      "add A Spanish",
+      "add B Korean",
+      "add C Spanish",
+      "join A B",
+      "custody A 9:30",
+      "custody B 9:30",
+      "group",
+      "sever B",
+      "morning 8:45 10:15",
+    ]
+    stdout = """
+      The morning is 09:00-10:30, up to 2 hearings in a slot.
+      A  Spanish
+      B  Korean
+      C  Spanish
+      A  Spanish  co-defendant in A et al.
+      B  Korean   co-defendant in A et al.
+      A  Spanish  co-defendant in A et al.; in custody, by 09:30
+      B  Korean   co-defendant in A et al.
+      A  Spanish  co-defendant in A et al.; in custody, by 09:30
+      B  Korean   co-defendant in A et al.; in custody, by 09:30
+      Morning calendar, 09:00-10:30
+
+      09:00-09:30  interpreters: Korean, Spanish
+        A  Spanish  co-defendant in A et al.; in custody, by 09:30
+        B  Korean   co-defendant in A et al.; in custody, by 09:30
+        C  Spanish
+      09:30-10:00  open
+      10:00-10:30  open
+
+      Interpreter blocks: 2 hours
+        09:00-10:00  Korean   1 hour
+        09:00-10:00  Spanish  1 hour
+      B  Korean  in custody, by 09:30
+      C is now in the 09:30-10:00 slot.
+      The morning is 08:45-10:15, up to 2 hearings in a slot.
+      A is now in the 08:45-09:15 slot.
+      B is now in the 08:45-09:15 slot.
+      C is now in the 09:15-09:45 slot.
+
+      """
+    expect typing(input) == CommandResult { stdout }
   })
 }
