@@ -34,8 +34,8 @@ pub table Answer | text: Str {
 }
 
 pub type Position = Int where 0 <= it <= 3
+
 pub type Count = Int where 1 <= it <= 4
-pub data Hours { quarters_after_nine: Position, slot_count: Count, capacity: Count }
 
 // The longest ends a morning of four slots from 9:00 just at midnight.
 pub table Delay  | minutes: Int {
@@ -49,7 +49,8 @@ pub table Delay  | minutes: Int {
 
 // An interpreter's hours, which may start before the morning and needn't line up with its slots.
 pub type Tens = Int where 0 <= it <= 11
-pub data Shift { tens_after_half_past_eight: Tens, extra_tens: Tens }
+
+pub data Hours { tens_after_half_past_eight: Tens, extra_tens: Tens }
 
 // A move answers whether co-defendants go too, and picks from the menu of trades, where 0 cancels.
 pub type Step =
@@ -60,12 +61,15 @@ pub type Step =
   | custody(Number, Deadline)
   | release(Number)
   | remove(Number)
-  | morning(Hours)
+  | morning(quarters_after_nine: Position, slot_count: Count, capacity: Count)
   | delay(Delay)
-  | interpreter(Spoken, Shift?)
+  | interpreter(Spoken, Hours?)
   | move(Number, slot: Position, Answer, trade: Position)
   | group(Answer)
   | publish(Answer)
+
+// Every run starts with a morning from 9:00, which holds eight hearings.
+const first_step = Step.morning(0, 4, 2)
 
 // Generated lists of steps are short, and seldom fill a slot. This is for long and crowded runs.
 pub fn random_step(edit rng: random.Rng) -> Step {
@@ -80,11 +84,8 @@ pub fn random_step(edit rng: random.Rng) -> Step {
     6 | 7 => :custody(case, Deadline.all[rng.below(4)])
     8 => :release(case)
     9 => :remove(case)
-    10 | 11 => :morning(Hours {
-      quarters_after_nine: if rng.chance(0.6) { 0 } else { rng.below(4) },
-      slot_count: rng.between(2, 4),
-      capacity: rng.between(1, 2),
-    })
+    10 | 11 =>
+      :morning(if rng.chance(0.6) { 0 } else { rng.below(4) }, rng.between(2, 4), rng.between(1, 2))
     12 => :group(answer)
     13 => :publish(answer)
     else => :move(case, rng.below(4), answer, if rng.chance(0.6) { 1 } else { rng.below(4) })
@@ -94,8 +95,8 @@ pub fn random_step(edit rng: random.Rng) -> Step {
 // The same, but some of the steps set or clear an interpreter's hours.
 pub fn random_step_with_hours(edit rng: random.Rng) -> Step {
   if rng.chance(0.7) { return random_step(edit rng) }
-  shift = Shift { tens_after_half_past_eight: rng.below(12), extra_tens: rng.below(12) }
-  :interpreter(Spoken.all[rng.between(1, 2)], if rng.chance(0.2) { none } else { shift })
+  hours = Hours { tens_after_half_past_eight: rng.below(12), extra_tens: rng.below(12) }
+  :interpreter(Spoken.all[rng.between(1, 2)], if rng.chance(0.2) { none } else { hours })
 }
 
 // The same, but some of the steps are delays. Others start the morning early again, since no
@@ -103,19 +104,19 @@ pub fn random_step_with_hours(edit rng: random.Rng) -> Step {
 pub fn random_step_with_delays(edit rng: random.Rng) -> Step {
   match rng.below(10) {
     0 | 1 => :delay(Delay.all[rng.below(Delay.all.size)])
-    2 => :morning(Hours { quarters_after_nine: 0, slot_count: 4, capacity: 2 })
+    2 => first_step
     else => random_step_with_hours(edit rng)
   }
 }
 
 // The morning as it stands, after any delays.
-data Sitting { start: Int, slot_count: Count, capacity: Count }
+data Morning { start: Int, slot_count: Int, capacity: Int }
 
 // What the clerk has said about a case. `party` is shared by co-defendants.
 data Facts { number: Text, language: Text, deadline: Int? = none, party: Int }
 
 // A calendar that the clerk has seen. `slots` has each case's slot, by its number.
-data Seen { text: Text, hours: Sitting, slots: Map<Text, Int> }
+data Seen { text: Text, morning: Morning, slots: Map<Text, Int> }
 
 // `output` leaves out a last line that says that the published calendar is out of date.
 data Reply { output: Text, error: Text, says_out_of_date: Bool }
@@ -124,8 +125,8 @@ pub type Model {
   app: HostProcess,
   options: Text,
   cases: List<Facts> = [],
-  hours: Sitting,
-  shifts: Map<Text, Shift> = Map(),
+  morning: Morning = Morning { start: 9 * 60, slot_count: 6, capacity: 4 },
+  hours: Map<Text, Hours> = Map(),  // by language
   parties: Int = 0,
   latest: Seen? = none,
   delay: Int = 0,  // the minutes that have yet to reach the `latest` calendar
@@ -138,30 +139,24 @@ fn clock(minute: Int) -> Text {
   "{(minute / 60 % 24).zero_pad(2)}:{(minute % 60).zero_pad(2)}"
 }
 
-fn Hours.sitting(self) -> Sitting {
-  Sitting {
-    start: 9 * 60 + 15 * @quarters_after_nine,
-    slot_count: @slot_count,
-    capacity: @capacity,
-  }
-}
+fn Morning.start_of(self, slot: Int) -> Int { @start + 30 * slot }
 
-fn Sitting.start_of(self, slot: Int) -> Int { @start + 30 * slot }
-
-fn Sitting.period(self, from: Int, to: Int) -> Text {
+fn Morning.period(self, from: Int, to: Int) -> Text {
   "{clock(@start_of(from))}-{clock(@start_of(to))}"
 }
 
-fn Shift.start(self) -> Int { 8 * 60 + 30 + 10 * @tens_after_half_past_eight }
-fn Shift.end(self) -> Int { @start() + 40 + 10 * @extra_tens }
-fn Shift.period(self) -> Text { "{clock(@start())}-{clock(@end())}" }
+fn Hours.start(self) -> Int { 8 * 60 + 30 + 10 * @tens_after_half_past_eight }
+
+fn Hours.end(self) -> Int { @start() + 40 + 10 * @extra_tens }
+
+fn Hours.period(self) -> Text { "{clock(@start())}-{clock(@end())}" }
 
 // The columns' widths don't matter here.
 fn squeezed(text: Str) -> List<Text> { text.lines().map(line => line.words().list().join(" ")) }
 
-pub fn Model.start(hours: Hours, options: Str = "") -> Model {
-  var model = Model { app: start_command(options), options, hours: hours.sitting() }
-  model.take_step(:morning(hours))
+pub fn Model.start(options: Str) -> Model {
+  var model = Model { app: start_command(options), options }
+  model.take_step(first_step)
   model
 }
 
@@ -196,12 +191,12 @@ fn Model.reply_from(self, output_size: Size, error_size: Size) -> Reply {
 fn Model.find(self, case: Number) -> Size? { @cases.find_where(known => known.number == case.text) }
 
 fn Model.is_in_time(self, case: Facts, slot: Int) -> Bool {
-  slot < @hours.slot_count and @hours.start_of(slot + 1) <= (case.deadline else (24 * 60))
+  slot < @morning.slot_count and @morning.start_of(slot + 1) <= (case.deadline else (24 * 60))
 }
 
 fn Model.has_interpreter(self, case: Facts, slot: Int) -> Bool {
-  shift = @shifts.get(case.language) else return true
-  shift.start() <= @hours.start_of(slot) and @hours.start_of(slot + 1) <= shift.end()
+  hours = @hours.get(case.language) else return true
+  hours.start() <= @morning.start_of(slot) and @morning.start_of(slot + 1) <= hours.end()
 }
 
 fn Model.suits(self, case: Facts, slot: Int) -> Bool {
@@ -212,7 +207,7 @@ fn Model.all_parties(self) -> List<Int> { Set.of(@cases.map(case => case.party))
 
 // Returns the slots that suit a party, and leave any of its cases that are staying where they are.
 fn Model.choices(self, party: Int, staying: Map<Text, Int>) -> List<Int> {
-  List.filled_by(@hours.slot_count, slot => Int(slot)).filter(slot => @cases.all(case => {
+  List.filled_by(@morning.slot_count, slot => Int(slot)).filter(slot => @cases.all(case => {
     case.party != party or (@suits(case, slot) and (staying.get(case.number) else slot) == slot)
   }))
 }
@@ -227,7 +222,7 @@ fn can_choose(choices: [List<Int>], taken: [Int], capacity: Int) -> Bool {
 
 // Whether some calendar leaves these cases in these slots.
 fn Model.can_stay(self, staying: Map<Text, Int>) -> Bool {
-  can_choose(@all_parties().map(party => @choices(party, staying)), [], @hours.capacity)
+  can_choose(@all_parties().map(party => @choices(party, staying)), [], @morning.capacity)
 }
 
 fn Model.numbers_in(self, parties: [Int]) -> Text {
@@ -241,13 +236,13 @@ fn Model.hours_problem(self) -> Text {
     return "No slot suits {@numbers_in([party])} within the interpreters' hours."
   }
 
-  for size in 1..=@hours.slot_count {
-    for from in 0..=@hours.slot_count - size {
+  for size in 1..=@morning.slot_count {
+    for from in 0..=@morning.slot_count - size {
       stuck =
         parties.filter(party => @choices(party, Map()).all(slot => from <= slot < from + size))
-      room = size * @hours.capacity
+      room = size * @morning.capacity
       if stuck.size <= room { continue }
-      return "{@numbers_in(stuck)} have to be heard in {@hours.period(from, from + size)}, "
+      return "{@numbers_in(stuck)} have to be heard in {@morning.period(from, from + size)}, "
         + "but there's only room for {room.with_noun("hearing", "hearings")} then."
     }
   }
@@ -256,9 +251,9 @@ fn Model.hours_problem(self) -> Text {
 }
 
 fn Model.expect_reason(edit self, text: Str) {
-  shifts = replace(edit @shifts, Map())
+  hours = replace(edit @hours, Map())
   fits_without_hours = @can_fit()
-  @shifts = shifts
+  @hours = hours
   if fits_without_hours {
     expect text == "{@hours_problem()}\nTo change the hours, use: interpreter LANGUAGE START END\n"
   } else {
@@ -281,7 +276,7 @@ fn Model.keeps_rules(self, slots: Map<Text, Int>) -> Bool {
   @cases.all(case => {
     slot = slots.get(case.number) else return true
     @suits(case, slot)
-      and @parties_in(slots, slot).size <= @hours.capacity
+      and @parties_in(slots, slot).size <= @morning.capacity
       and @cases.all(other => other.party != case.party or slots.get(other.number) == slot)
   })
 }
@@ -310,10 +305,10 @@ fn Model.read_calendar(self, text: Str) -> Seen {
   }
 
   expect slots.size == @cases.size and @keeps_rules(slots)
-  expect headings == List.filled_by(@hours.slot_count, slot => @heading(slots, slot))
+  expect headings == List.filled_by(@morning.slot_count, slot => @heading(slots, slot))
   (hours, blocks) = @blocks(slots)
   expect squeezed(block_part) == [hours.with_noun("hour", "hours")] + blocks
-  Seen { text, hours: @hours, slots }
+  Seen { text, morning: @morning, slots }
 }
 
 fn Model.languages_in(self, slots: Map<Text, Int>, slot: Int) -> List<Text> {
@@ -322,7 +317,7 @@ fn Model.languages_in(self, slots: Map<Text, Int>, slot: Int) -> List<Text> {
 }
 
 fn Model.heading(self, slots: Map<Text, Int>, slot: Int) -> Text {
-  period = @hours.period(slot, slot + 1)
+  period = @morning.period(slot, slot + 1)
   languages = @languages_in(slots, slot)
   if @parties_in(slots, slot).is_empty() { return "{period} open" }
   if languages.is_empty() { return "{period} no interpreter" }
@@ -333,7 +328,7 @@ fn Model.heading(self, slots: Map<Text, Int>, slot: Int) -> Text {
 // lines.
 fn Model.blocks(self, slots: Map<Text, Int>) -> (Int, List<Text>) {
   var blocks = List<(Text, Int, Int)>(), hours = 0
-  for slot in 0..@hours.slot_count {
+  for slot in 0..@morning.slot_count {
     for language in @languages_in(slots, slot) {
       if blocks.any(((booked, _, end)) => booked == language and end > slot) { continue }
       hours += 1
@@ -347,8 +342,8 @@ fn Model.blocks(self, slots: Map<Text, Int>) -> (Int, List<Text>) {
   // A block is then brought forward a minute at a time, and joined to any that it touches.
   var printed = List<(Text, Int, Int)>()
   for (language, from, to) in blocks {
-    var start = @hours.start_of(from), end = @hours.start_of(to)
-    while @shifts.get(language) is some(shift) and end > shift.end() and start > shift.start() {
+    var start = @morning.start_of(from), end = @morning.start_of(to)
+    while @hours.get(language) is some(given) and end > given.end() and start > given.start() {
       (start, end) = (start - 1, end - 1)
     }
 
@@ -390,10 +385,10 @@ fn Model.move(
   answer: Answer,
   trade: Int,
 ) -> (Reply, Map<Text, Int>?) {
-  var lines: List<Text> = ["move {case.text} {clock(@hours.start_of(slot))}"]
+  var lines: List<Text> = ["move {case.text} {clock(@morning.start_of(slot))}"]
   before = @current()?.slots
   var is_refused = true, after = before
-  if before is some(slots) and @find(case) is some(at) and slot < @hours.slot_count {
+  if before is some(slots) and @find(case) is some(at) and slot < @morning.slot_count {
     (is_refused, after) = @decide_move(slots, @cases[at], slot, answer, trade, edit lines)
   }
 
@@ -425,7 +420,7 @@ fn Model.decide_move(
   var after = copy before
   for member in party { after[member.number] = slot }
   there = @parties_in(before, slot)
-  if there.size == @hours.capacity {
+  if there.size == @morning.capacity {
     lines.push(if trade == 0 { "" } else { "{trade}" })
     if trade == 0 { return (false, before) }
     traded = there.get(trade - 1) else return (true, before)
@@ -489,13 +484,13 @@ fn Model.sever(edit self, case: Number, new_party: Int) {
 
 // A delay takes the hearings along, whether or not the calendar is withdrawn.
 fn Model.delay_by(edit self, minutes: Int) -> Reply {
-  is_valid = minutes >= 1 and @hours.start_of(@hours.slot_count) + minutes <= 23 * 60 + 59
+  is_valid = minutes >= 1 and @morning.start_of(@morning.slot_count) + minutes <= 23 * 60 + 59
   reply = @change("delay {minutes}", is_valid, (edit model) => {
-    model.hours.start += minutes
+    model.morning.start += minutes
     model.delay += minutes
   })
 
-  expect reply.output.starts_with("The morning is {@hours.period(0, @hours.slot_count)},")
+  expect reply.output.starts_with("The morning is {@morning.period(0, @morning.slot_count)},")
     == is_valid
   reply
 }
@@ -537,18 +532,18 @@ pub fn Model.take_step(edit self, step: Step) {
     :remove(case) => @change("remove {case.text}", @find(case) is not none, (edit model) => {
       model.cases.retain(facts => facts.number != case.text)
     })
-    :morning(given) => {
-      hours = given.sitting()
-      period = "{clock(hours.start_of(0))} {clock(hours.start_of(hours.slot_count))}"
-      if hours.start != @hours.start { @delay = 0 }
-      @change("morning {period} {hours.capacity}", true, (edit model) => model.hours = hours)
+    :morning(quarters, slot_count, capacity) => {
+      morning = Morning { start: 9 * 60 + 15 * quarters, slot_count, capacity }
+      period = "{clock(morning.start)} {clock(morning.start_of(slot_count))}"
+      if morning.start != @morning.start { @delay = 0 }
+      @change("morning {period} {capacity}", true, (edit model) => model.morning = morning)
     }
     :delay(by) => @delay_by(by.minutes)
-    :interpreter(spoken, shift) => {
-      period = shift?.period().replace("-", " ") else "any"
+    :interpreter(spoken, hours) => {
+      period = hours?.period().replace("-", " ") else "any"
       @change("interpreter {spoken.text} {period}", spoken is not :english, (edit model) => {
-        _ = model.shifts.swap_remove(spoken.text)
-        if shift is some(given) { model.shifts[spoken.text] = given }
+        _ = model.hours.swap_remove(spoken.text)
+        if hours is some(given) { model.hours[spoken.text] = given }
       })
     }
     :move(case, slot, answer, trade) => {
@@ -576,10 +571,10 @@ fn Model.check(edit self, reply: Reply, had_calendar: Bool, required: Map<Text, 
   expect squeezed(listed.output) == @cases.map(case => @case_line(case)) + [count]
   expect read_file("calendar.txt") == @published
 
-  shifts = @enter(["interpreter"]).output
+  listed_hours = @enter(["interpreter"]).output
   lines: List<Text> =
-    @shifts.map((language, shift) => "The {language} interpreter is available {shift.period()}.\n")
-  expect shifts
+    @hours.map((language, hours) => "The {language} interpreter is available {hours.period()}.\n")
+  expect listed_hours
     == if lines.is_empty() {
       "Every interpreter is available all morning.\n"
     } else {
@@ -594,7 +589,7 @@ fn Model.check(edit self, reply: Reply, had_calendar: Bool, required: Map<Text, 
   if @latest is not none and not has_calendar { @expect_reason(shown.error) }
 
   // Just the steps that change something say when the published calendar is out of date.
-  view = "{listed.output}{shown.output}{@hours}{shifts}"
+  view = "{listed.output}{shown.output}{@morning}{listed_hours}"
   is_changed = replace(edit @last_view, view) != view
   is_out_of_date = @published is some(text) and text != shown.output
   expect reply.says_out_of_date == (is_changed and is_out_of_date)
@@ -610,9 +605,9 @@ fn Model.check(edit self, reply: Reply, had_calendar: Bool, required: Map<Text, 
   // The clerk is told of each case that has a new time, and of no other.
   news = @cases.filter_map(case => {
     slot = after.slots[case.number]
-    was = before.slots.get(case.number).map(earlier => before.hours.start_of(earlier))
-    if was == @hours.start_of(slot) { return none }
-    "{case.number} is now in the {@hours.period(slot, slot + 1)} slot."
+    was = before.slots.get(case.number).map(earlier => before.morning.start_of(earlier))
+    if was == @morning.start_of(slot) { return none }
+    "{case.number} is now in the {@morning.period(slot, slot + 1)} slot."
   })
 
   expect squeezed(reply.output).filter(line => line.contains("is now in")) == news
@@ -622,14 +617,14 @@ fn Model.check(edit self, reply: Reply, had_calendar: Bool, required: Map<Text, 
 // Each case should keep its time, plus any delay, if a slot starts then. When those times fall
 // between the new ones, it should keep its place in the morning.
 fn Model.slots_to_keep(self, before: Seen) -> Map<Text, Int> {
-  is_between = (@hours.start - before.hours.start - @delay) % 30 != 0
+  is_between = (@morning.start - before.morning.start - @delay) % 30 != 0
   var slots = Map<Text, Int>()
   for number, was in before.slots {
-    for slot in 0..@hours.slot_count {
+    for slot in 0..@morning.slot_count {
       is_same = if is_between {
         slot == was
       } else {
-        @hours.start_of(slot) == before.hours.start_of(was) + @delay
+        @morning.start_of(slot) == before.morning.start_of(was) + @delay
       }
 
       if is_same { slots[number] = slot }
@@ -650,6 +645,6 @@ fn Model.expect_no_needless_move(self, before: Map<Text, Int>, after: Map<Text, 
     party = @cases.filter(other => other.party == case.party)
     expect party.any(other => before.get(other.number) == after[case.number])
       or party.any(other => not @suits(other, was))
-      or @parties_in(after, was).size == @hours.capacity
+      or @parties_in(after, was).size == @morning.capacity
   }
 }

@@ -3,15 +3,15 @@ import random
 import server/scenarios
 import ./driver { with_tool }
 import ./model {
-  Deadline, Delay, Hours, Model, Number, Spoken, Step, random_step, random_step_with_delays,
+  Deadline, Delay, Model, Number, Spoken, Step, random_step, random_step_with_delays,
   random_step_with_hours,
 }
 
 const five_cases: List<Spoken> = [:thai, :korean, :english, :thai, :korean]
 
-// Starts a console with a case in each of these languages, in a morning that holds eight hearings.
+// Starts a console with a case in each of these languages.
 fn start_with(first_cases: [Spoken], options: Str = "") -> Model {
-  var model = Model.start(Hours { quarters_after_nine: 0, slot_count: 4, capacity: 2 }, options)
+  var model = Model.start(options)
   for at, spoken in first_cases { model.take_step(:add(Number.all[at], spoken)) }
   model
 }
