@@ -71,41 +71,60 @@ pub type Step =
 // Every run starts with a morning from 9:00, which holds eight hearings.
 const first_step = Step.morning(0, 4, 2)
 
+// What a long run mostly tries. Delays need some interpreters' hours to run into.
+pub type Focus = moves | hours | delays
+
+// How often each kind of step is drawn, for each focus. No deadline can be met after a few delays,
+// so a `restart` makes the morning early again.
+table Kind    | for_moves: F64 | for_hours: F64 | for_delays: F64 {
+  add         | 3              | 3              | 3
+  language    | 1              | 1              | 1
+  join        | 1              | 1              | 1
+  sever       | 1              | 1              | 1
+  custody     | 2              | 2              | 2
+  release     | 1              | 1              | 1
+  remove      | 1              | 1              | 1
+  morning     | 2              | 2              | 2
+  restart     | 0              | 0              | 4
+  delay       | 0              | 0              | 8
+  interpreter | 0              | 8.5            | 8.5
+  move        | 6              | 6              | 6
+  group       | 1              | 1              | 1
+  publish     | 1              | 1              | 1
+}
+
 // Generated lists of steps are short, and seldom fill a slot. This is for long and crowded runs.
-pub fn random_step(edit rng: random.Rng) -> Step {
+pub fn random_step(edit rng: random.Rng, focus: Focus) -> Step {
+  weights = Kind.all.map(kind => match focus {
+    :moves => kind.for_moves
+    :hours => kind.for_hours
+    :delays => kind.for_delays
+  })
+
   case = Number.all[rng.below(5)]
   spoken = Spoken.all[rng.below(3)]
   answer = if rng.chance(0.6) { Answer.yes } else { Answer.all[rng.below(4)] }
-  match rng.below(20) {
-    0..=2 => :add(case, spoken)
-    3 => :language(case, spoken)
-    4 => :join(case, Number.all[rng.below(5)])
-    5 => :sever(case)
-    6 | 7 => :custody(case, Deadline.all[rng.below(4)])
-    8 => :release(case)
-    9 => :remove(case)
-    10 | 11 =>
-      :morning(if rng.chance(0.6) { 0 } else { rng.below(4) }, rng.between(2, 4), rng.between(1, 2))
-    12 => :group(answer)
-    13 => :publish(answer)
-    else => :move(case, rng.below(4), answer, if rng.chance(0.6) { 1 } else { rng.below(4) })
-  }
-}
-
-// The same, but some of the steps set or clear an interpreter's hours.
-pub fn random_step_with_hours(edit rng: random.Rng) -> Step {
-  if rng.chance(0.7) { return random_step(edit rng) }
-  hours = Hours { tens_after_half_past_eight: rng.below(12), extra_tens: rng.below(12) }
-  :interpreter(Spoken.all[rng.between(1, 2)], if rng.chance(0.2) { none } else { hours })
-}
-
-// The same, but some of the steps are delays. Others start the morning early again, since no
-// deadline can be met after a few of those.
-pub fn random_step_with_delays(edit rng: random.Rng) -> Step {
-  match rng.below(10) {
-    0 | 1 => :delay(Delay.all[rng.below(Delay.all.size)])
-    2 => first_step
-    else => random_step_with_hours(edit rng)
+  match Kind.all[rng.weighted(weights) else panic("some weights are positive")] {
+    :add => :add(case, spoken)
+    :language => :language(case, spoken)
+    :join => :join(case, Number.all[rng.below(5)])
+    :sever => :sever(case)
+    :custody => :custody(case, Deadline.all[rng.below(4)])
+    :release => :release(case)
+    :remove => :remove(case)
+    :morning => {
+      quarters_after_nine = if rng.chance(0.6) { 0 } else { rng.below(4) }
+      :morning(quarters_after_nine, rng.between(2, 4), rng.between(1, 2))
+    }
+    :restart => first_step
+    :delay => :delay(Delay.all[rng.below(Delay.all.size)])
+    :interpreter => {
+      hours = Hours { tens_after_half_past_eight: rng.below(12), extra_tens: rng.below(12) }
+      :interpreter(Spoken.all[rng.between(1, 2)], if rng.chance(0.2) { none } else { hours })
+    }
+    :move => :move(case, rng.below(4), answer, if rng.chance(0.6) { 1 } else { rng.below(4) })
+    :group => :group(answer)
+    :publish => :publish(answer)
   }
 }
 

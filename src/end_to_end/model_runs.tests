@@ -2,10 +2,7 @@
 import random
 import server/scenarios
 import ./driver { with_tool }
-import ./model {
-  Deadline, Delay, Model, Number, Spoken, Step, random_step, random_step_with_delays,
-  random_step_with_hours,
-}
+import ./model { Deadline, Delay, Focus, Model, Number, Spoken, Step, random_step }
 
 const five_cases: List<Spoken> = [:thai, :korean, :english, :thai, :korean]
 
@@ -30,13 +27,13 @@ fn check_against_model(first_cases: [Spoken], steps: [Step]) {
 }
 
 // After each step, there's a chance that the console is killed and opened again from its draft.
-fn check_with_kills(seed: Int, kill_chance: F64, next_step: fn(edit random.Rng) -> Step) {
+fn check_with_kills(seed: Int, focus: Focus, kill_chance: F64) {
   var rng = random.new(seed)
   with_tool(() => {
     var model = start_drafting(edit rng)
     model.take_step(:group(:yes))
     for _ in 0..60 {
-      model.take_step(next_step(edit rng))
+      model.take_step(random_step(edit rng, focus))
       if rng.chance(kill_chance) { model.reopen() }
     }
   })
@@ -66,20 +63,20 @@ test "severing agrees with the model, whoever is severed and whatever the deadli
 
 test "long, crowded runs agree with the model" with scenarios {
   var rng = random.new(each(0..30)), steps = List<Step>()
-  for _ in 0..60 { steps.push(random_step(edit rng)) }
+  for _ in 0..60 { steps.push(random_step(edit rng, :moves)) }
   check_against_model(five_cases, steps)
 }
 
 test "runs that are killed and opened again from a draft agree with the model" with scenarios {
-  check_with_kills(each(0..30), 0.5, random_step)
+  check_with_kills(each(0..30), :moves, kill_chance: 0.5)
 }
 
 test "runs in which the interpreters' hours keep changing agree with the model" with scenarios {
-  check_with_kills(each(0..60), 0.1, random_step_with_hours)
+  check_with_kills(each(0..60), :hours, kill_chance: 0.1)
 }
 
 test "runs in which the judge keeps being late agree with the model" with scenarios {
-  check_with_kills(each(0..60), 0.1, random_step_with_delays)
+  check_with_kills(each(0..60), :delays, kill_chance: 0.1)
 }
 
 // A random run seldom brings a calendar back, so these withdraw one and then lift the cause.
@@ -92,7 +89,7 @@ test "whatever happens while the calendar is withdrawn, it comes back as the mod
     model.take_step(:group(:yes))
     model.take_step(:delay(Delay.all[rng.between(1, 4)]))
     for _ in 0..rng.below(6) {
-      model.take_step(random_step_with_delays(edit rng))
+      model.take_step(random_step(edit rng, :delays))
       if rng.chance(0.3) { model.reopen() }
     }
 
