@@ -140,6 +140,18 @@ data Seen { text: Text, morning: Morning, slots: Map<Text, Int> }
 // `output` leaves out a last line that says that the published calendar is out of date.
 data Reply { output: Text, error: Text, says_out_of_date: Bool }
 
+// Where a step has to leave the cases, if there's a calendar after it. The program chooses how to
+// adjust one, so the model only holds it to the rules for that.
+type Slots =
+  | as_last_seen
+  | moved_to(Map<Text, Int>)
+  | adjusted
+  | severed(party: Int, left_behind: Int)
+
+data Outcome { reply: Reply, slots: Slots }
+
+type Stage = ungrouped | current | withdrawn
+
 pub type Model {
   app: HostProcess,
   options: Text,
@@ -188,7 +200,10 @@ pub fn Model.reopen(edit self) {
   expect reply.output == "Opened day.draft: {@cases.size.with_noun("case", "cases")}.\n"
   expect reply.error.is_empty()
   expect reply.says_out_of_date == (@published is some(text) and text != @current()?.text)
-  @check(Reply { ..reply, says_out_of_date: false }, @current() is not none, @current()?.slots)
+
+  // Opening changes nothing, so the rest of the reply is judged without that warning.
+  rest = Reply { ..reply, says_out_of_date: false }
+  @check(@stage(), Outcome { reply: rest, slots: :as_last_seen })
 }
 
 // Returns what the program prints in reply to some lines.
@@ -284,6 +299,10 @@ fn Model.can_fit(self) -> Bool { @can_stay(Map()) }
 
 fn Model.current(self) -> Seen? {
   if @can_fit() { @latest } else { none }
+}
+
+fn Model.stage(self) -> Stage {
+  if @latest is none { :ungrouped } else if @can_fit() { :current } else { :withdrawn }
 }
 
 fn Model.parties_in(self, slots: Map<Text, Int>, slot: Int) -> List<Int> {
@@ -382,28 +401,21 @@ fn Model.blocks(self, slots: Map<Text, Int>) -> (Int, List<Text>) {
 }
 
 // Enters a change to the cases or the morning, which is recorded whether or not they then fit.
-fn Model.change(edit self, line: Str, is_valid: Bool, record: fn(edit Model)) -> Reply {
+fn Model.change(edit self, line: Str, is_valid: Bool, record: fn(edit Model)) -> Outcome {
   if is_valid { record(edit self) }
   reply = @enter([line])
   expect reply.error.is_empty() == is_valid
-  reply
+  Outcome { reply, slots: if is_valid { :adjusted } else { :as_last_seen } }
 }
 
-fn Model.change_case(edit self, line: Str, case: Number, record: fn(edit Facts)) -> Reply {
+fn Model.change_case(edit self, line: Str, case: Number, record: fn(edit Facts)) -> Outcome {
   at = @find(case)
   @change(line, at is not none, (edit model) => if at is some(found) {
     record(edit model.cases[found])
   })
 }
 
-// Returns the reply, and the slots that the move has to leave.
-fn Model.move(
-  edit self,
-  case: Number,
-  slot: Int,
-  answer: Answer,
-  trade: Int,
-) -> (Reply, Map<Text, Int>?) {
+fn Model.move(edit self, case: Number, slot: Int, answer: Answer, trade: Int) -> Outcome {
   var lines: List<Text> = ["move {case.text} {clock(@morning.start_of(slot))}"]
   before = @current()?.slots
   var is_refused = true, after = before
@@ -414,7 +426,7 @@ fn Model.move(
   reply = @enter(lines.map(line => line[..]))
   expect reply.error.is_empty() == not is_refused
   if after != before { @has_moves = true }
-  (reply, after)
+  Outcome { reply, slots: if after is some(slots) { :moved_to(slots) } else { :as_last_seen } }
 }
 
 // Adds the answers to the questions that should be asked. Returns whether the move is refused, and
@@ -451,6 +463,7 @@ fn Model.decide_move(
   if @keeps_rules(after) { (false, after) } else { (true, before) }
 }
 
+// The calendar that this prints becomes the last one seen.
 fn Model.group(edit self, answer: Answer) -> Reply {
   is_asked = @has_moves and not @cases.is_empty()
   reply = if is_asked { @enter(["group", answer.text]) } else { @enter(["group"]) }
@@ -479,68 +492,74 @@ fn Model.publish(edit self, answer: Answer) -> Reply {
   reply
 }
 
-// The severed case is the first to give way, then its former co-defendants, and then anyone.
-fn Model.sever(edit self, case: Number, new_party: Int) {
-  before = @current()?.slots
-  old_party = @find(case).map(at => @cases[at].party)
-  reply = @change_case("sever {case.text}", case, (edit facts) => facts.party = new_party)
-  @check(reply, before is not none, none)
+fn Model.sever(edit self, case: Number) -> Outcome {
+  (old_party, new_party) = (@find(case).map(at => @cases[at].party), @new_party())
+  outcome = @change_case("sever {case.text}", case, (edit facts) => facts.party = new_party)
+  left_behind = old_party else return outcome
+  Outcome { ..outcome, slots: :severed(new_party, left_behind) }
+}
 
-  slots = before else return
-  after = @current()?.slots else return
-  for party in [new_party, old_party else return] {
-    var staying = copy slots
-    staying.retain((number, _) => {
-      @cases.any(facts => facts.number == number and facts.party != party)
-    })
-
-    if @can_stay(staying) {
-      expect staying.all((number, slot) => after[number] == slot)
-      return
-    }
-  }
+fn Model.set_morning(edit self, morning: Morning) -> Outcome {
+  period = "{clock(morning.start)} {clock(morning.start_of(morning.slot_count))}"
+  if morning.start != @morning.start { @delay = 0 }
+  @change("morning {period} {morning.capacity}", true, (edit model) => model.morning = morning)
 }
 
 // A delay takes the hearings along, whether or not the calendar is withdrawn.
-fn Model.delay_by(edit self, minutes: Int) -> Reply {
+fn Model.delay_by(edit self, minutes: Int) -> Outcome {
   is_valid = minutes >= 1 and @morning.start_of(@morning.slot_count) + minutes <= 23 * 60 + 59
-  reply = @change("delay {minutes}", is_valid, (edit model) => {
+  outcome = @change("delay {minutes}", is_valid, (edit model) => {
     model.morning.start += minutes
     model.delay += minutes
   })
 
-  expect reply.output.starts_with("The morning is {@morning.period(0, @morning.slot_count)},")
-    == is_valid
-  reply
+  expect outcome.reply.output.starts_with(
+    "The morning is {@morning.period(0, @morning.slot_count)},"
+  ) == is_valid
+  outcome
 }
 
-pub fn Model.take_step(edit self, step: Step) {
-  had_calendar = @current() is not none
+fn Model.new_party(edit self) -> Int {
   @parties += 1
-  party = @parties
-  var required = @current()?.slots, is_adjusted = true
-  reply = match step {
-    :add(case, spoken) => @change(
-      "add {case.text} {spoken.text}",
-      @find(case) is none,
-      (edit model) => {
-        model.cases.push(Facts { number: case.text, language: spoken.text, party })
-      },
-    )
+  @parties
+}
+
+fn Model.add(edit self, case: Number, spoken: Spoken) -> Outcome {
+  facts = Facts { number: case.text, language: spoken.text, party: @new_party() }
+  line = "add {case.text} {spoken.text}"
+  @change(line, @find(case) is none, (edit model) => model.cases.push(facts))
+}
+
+fn Model.join(edit self, case: Number, other: Number) -> Outcome {
+  named = [case, other].filter_map(number => @find(number)).map(at => @cases[at].party)
+  party = @new_party()
+  @change("join {case.text} {other.text}", named.size == 2 and case != other, (edit model) => {
+    for edit facts in model.cases {
+      if named.has(facts.party) { facts.party = party }
+    }
+  })
+}
+
+fn Model.set_hours(edit self, spoken: Spoken, hours: Hours?) -> Outcome {
+  period = hours?.period().replace("-", " ") else "any"
+  @change("interpreter {spoken.text} {period}", spoken is not :english, (edit model) => {
+    _ = model.hours.swap_remove(spoken.text)
+    if hours is some(given) { model.hours[spoken.text] = given }
+  })
+}
+
+// Enters a step, and then checks all that the clerk can see.
+pub fn Model.take_step(edit self, step: Step) {
+  stage = @stage()
+  outcome = match step {
+    :add(case, spoken) => @add(case, spoken)
     :language(case, spoken) => @change_case(
       "language {case.text} {spoken.text}",
       case,
       (edit facts) => facts.language = spoken.text,
     )
-    :join(case, other) => {
-      named = [case, other].filter_map(number => @find(number)).map(at => @cases[at].party)
-      @change("join {case.text} {other.text}", named.size == 2 and case != other, (edit model) => {
-        for edit facts in model.cases {
-          if named.has(facts.party) { facts.party = party }
-        }
-      })
-    }
-    :sever(case) => return @sever(case, party)
+    :join(case, other) => @join(case, other)
+    :sever(case) => @sever(case)
     :custody(case, by) => @change_case(
       "custody {case.text} {clock(by.minute)}",
       case,
@@ -551,61 +570,36 @@ pub fn Model.take_step(edit self, step: Step) {
     :remove(case) => @change("remove {case.text}", @find(case) is not none, (edit model) => {
       model.cases.retain(facts => facts.number != case.text)
     })
-    :morning(quarters, slot_count, capacity) => {
-      morning = Morning { start: 9 * 60 + 15 * quarters, slot_count, capacity }
-      period = "{clock(morning.start)} {clock(morning.start_of(slot_count))}"
-      if morning.start != @morning.start { @delay = 0 }
-      @change("morning {period} {capacity}", true, (edit model) => model.morning = morning)
-    }
+    :morning(quarters, slot_count, capacity) =>
+      @set_morning(Morning { start: 9 * 60 + 15 * quarters, slot_count, capacity })
     :delay(by) => @delay_by(by.minutes)
-    :interpreter(spoken, hours) => {
-      period = hours?.period().replace("-", " ") else "any"
-      @change("interpreter {spoken.text} {period}", spoken is not :english, (edit model) => {
-        _ = model.hours.swap_remove(spoken.text)
-        if hours is some(given) { model.hours[spoken.text] = given }
-      })
-    }
-    :move(case, slot, answer, trade) => {
-      (moved, slots) = @move(case, slot, answer, trade)
-      (required, is_adjusted) = (slots, false)
-      moved
-    }
-    :group(answer) => {
-      grouped = @group(answer)
-      return @check(grouped, @current() is not none, @current()?.slots)
-    }
-    :publish(answer) => {
-      is_adjusted = false
-      @publish(answer)
-    }
+    :interpreter(spoken, hours) => @set_hours(spoken, hours)
+    :move(case, slot, answer, trade) => @move(case, slot, answer, trade)
+    :group(answer) => Outcome { reply: @group(answer), slots: :as_last_seen }
+    :publish(answer) => Outcome { reply: @publish(answer), slots: :as_last_seen }
   }
 
-  @check(reply, had_calendar, if is_adjusted and reply.error.is_empty() { none } else { required })
+  @check(stage, outcome)
 }
 
-// Looks at everything after a step. `required` has the slots, unless the program may adjust them.
-fn Model.check(edit self, reply: Reply, had_calendar: Bool, required: Map<Text, Int>?) {
+// Looks at everything after a step, which began at the `earlier` stage.
+fn Model.check(edit self, earlier: Stage, outcome: Outcome) {
+  reply = outcome.reply
   count = "{@cases.size.with_noun("case", "cases")} on the docket."
   listed = @enter(["list"])
   expect squeezed(listed.output) == @cases.map(case => @case_line(case)) + [count]
   expect read_file("calendar.txt") == @published
 
   listed_hours = @enter(["interpreter"]).output
-  lines: List<Text> =
-    @hours.map((language, hours) => "The {language} interpreter is available {hours.period()}.\n")
-  expect listed_hours
-    == if lines.is_empty() {
-      "Every interpreter is available all morning.\n"
-    } else {
-      lines.sorted().join("")
-    }
+  expect listed_hours == @hours_text()
 
   shown = @enter(["show"])
-  has_calendar = @current() is not none
+  stage = @stage()
+  has_calendar = stage is :current
   expect shown.error.is_empty() == has_calendar and shown.output.is_empty() != has_calendar
-  expect reply.output.contains("is withdrawn") == (had_calendar and not has_calendar)
-  expect reply.output.contains("is back") == (has_calendar and not had_calendar)
-  if @latest is not none and not has_calendar { @expect_reason(shown.error) }
+  expect reply.output.contains("is withdrawn") == (earlier is :current and stage is :withdrawn)
+  expect reply.output.contains("is back") == (earlier is :withdrawn and stage is :current)
+  if stage is :withdrawn { @expect_reason(shown.error) }
 
   // Just the steps that change something say when the published calendar is out of date.
   view = "{listed.output}{shown.output}{@morning}{listed_hours}"
@@ -614,23 +608,60 @@ fn Model.check(edit self, reply: Reply, had_calendar: Bool, required: Map<Text, 
   expect reply.says_out_of_date == (is_changed and is_out_of_date)
   expect not listed.says_out_of_date and not shown.says_out_of_date
 
-  before = @current() else return
-  after = @read_calendar(shown.output)
-  match required {
-    some(slots) => expect after.slots == slots
-    none => @expect_no_needless_move(@slots_to_keep(before), after.slots)
+  if @current() is some(before) {
+    after = @read_calendar(shown.output)
+    @expect_slots(outcome.slots, earlier, before, after.slots)
+    @expect_news(reply, before, after.slots)
+    (@latest, @delay) = (after, 0)
   }
+}
 
-  // The clerk is told of each case that has a new time, and of no other.
+fn Model.hours_text(self) -> Text {
+  if @hours.is_empty() { return "Every interpreter is available all morning.\n" }
+  lines: List<Text> =
+    @hours.map((language, hours) => "The {language} interpreter is available {hours.period()}.\n")
+  lines.sorted().join("")
+}
+
+fn Model.expect_slots(self, expected: Slots, earlier: Stage, before: Seen, after: Map<Text, Int>) {
+  match expected {
+    :as_last_seen => expect after == before.slots
+    :moved_to(slots) => expect after == slots
+    :adjusted => @expect_no_needless_move(@slots_to_keep(before), after)
+    :severed(party, left_behind) => {
+      @expect_no_needless_move(@slots_to_keep(before), after)
+      if earlier is :current {
+        @expect_to_give_way([party, left_behind], before.slots, after)
+      }
+    }
+  }
+}
+
+// The clerk is told of each case that has a new time, and of no other.
+fn Model.expect_news(self, reply: Reply, before: Seen, after: Map<Text, Int>) {
   news = @cases.filter_map(case => {
-    slot = after.slots[case.number]
+    slot = after[case.number]
     was = before.slots.get(case.number).map(earlier => before.morning.start_of(earlier))
     if was == @morning.start_of(slot) { return none }
     "{case.number} is now in the {@morning.period(slot, slot + 1)} slot."
   })
 
   expect squeezed(reply.output).filter(line => line.contains("is now in")) == news
-  (@latest, @delay) = (after, 0)
+}
+
+// The first of these parties that can make room alone is the only one to move.
+fn Model.expect_to_give_way(self, parties: [Int], before: Map<Text, Int>, after: Map<Text, Int>) {
+  for party in parties {
+    var staying = copy before
+    staying.retain((number, _) => {
+      @cases.any(facts => facts.number == number and facts.party != party)
+    })
+
+    if @can_stay(staying) {
+      expect staying.all((number, slot) => after[number] == slot)
+      return
+    }
+  }
 }
 
 // Each case should keep its time, plus any delay, if a slot starts then. When those times fall
