@@ -6,26 +6,25 @@ import ./calendar { Calendar }
 import ./docket
 import ./morning { Hours, Morning, Slot, slots_per_hour }
 
-// An unbroken run of booked hours.
-pub data Block { first_slot: Slot, hours: Int }
-pub data Booking { language: Text, blocks: List<Block> }
+// An unbroken run of booked hours, counted from the start of a slot.
+pub data Span { first_slot: Slot, hours: Int }
+pub data Booking { language: Text, spans: List<Span> }
 
-// A block as it's printed, with its start in minutes since midnight.
-pub data Visit { start: Int, hours: Int }
+// A span as the clerk sees it, once it's fitted to its interpreter's hours. Its start is in minutes
+// since midnight.
+pub data Block { start: Int, hours: Int }
 
-pub spec fn covers(blocks: [Block], slot: Int) -> Bool {
-  any block in blocks {
-    block.first_slot <= slot < block.first_slot + 2 * block.hours
-  }
+pub spec fn covers(spans: [Span], slot: Int) -> Bool {
+  any span in spans { span.first_slot <= slot < span.first_slot + 2 * span.hours }
 }
 
-pub spec fn hours_in(blocks: [Block]) -> Int { blocks.sum(block => block.hours) }
+pub spec fn hours_in(spans: [Span]) -> Int { spans.sum(span => span.hours) }
 
-// Whether each block is at least an hour long, and starts some time after the earlier ones end.
-pub spec fn are_apart(blocks: [Block]) -> Bool {
-  blocks.all(block => block.hours >= 1) and every i in 0..blocks.size {
+// Whether each span is at least an hour long, and starts some time after the earlier ones end.
+pub spec fn are_apart(spans: [Span]) -> Bool {
+  spans.all(span => span.hours >= 1) and every i in 0..spans.size {
     every j in 0..i {
-      blocks[j].first_slot + 2 * blocks[j].hours < blocks[i].first_slot
+      spans[j].first_slot + 2 * spans[j].hours < spans[i].first_slot
     }
   }
 }
@@ -34,11 +33,11 @@ pub spec fn needs(calendar: Calendar, language: Str, slot: Int) -> Bool {
   any at, case in calendar.cases { case.language == language and calendar.slots[at] == slot }
 }
 
-fn Block.end_slot(self) -> Int { @first_slot + @hours * slots_per_hour }
+fn Span.end_slot(self) -> Int { @first_slot + @hours * slots_per_hour }
 
-// Returns the blocks that cover the slots in which one language is needed. Each hour starts as late
+// Returns the spans that cover the slots in which one language is needed. Each hour starts as late
 // as it can, which takes the fewest hours.
-pub fn blocks_for(is_needed: [Bool]) -> List<Block> {
+pub fn spans_for(is_needed: [Bool]) -> List<Span> {
   require is_needed.size <= 48  // the slots in a day
   claim never panics
   claim terminates
@@ -48,16 +47,16 @@ pub fn blocks_for(is_needed: [Bool]) -> List<Block> {
   }
 
   claim are_apart(result)
-  claim every block in result {
-    every hour in 0..block.hours { is_needed.get(block.first_slot + 2 * hour) == true }
+  claim every span in result {
+    every hour in 0..span.hours { is_needed.get(span.first_slot + 2 * hour) == true }
   }
 
-  var blocks = List<Block>(), slot = 0
+  var spans = List<Span>(), slot = 0
   while slot < is_needed.size {
-    invariant 0 <= slot <= is_needed.size + 1 and 2 * hours_in(blocks) <= slot
-    invariant every block in blocks {
-      block.first_slot + 2 * block.hours < slot
-        or (block.first_slot + 2 * block.hours == slot and is_needed.get(slot) != true)
+    invariant 0 <= slot <= is_needed.size + 1 and 2 * hours_in(spans) <= slot
+    invariant every span in spans {
+      span.first_slot + 2 * span.hours < slot
+        or (span.first_slot + 2 * span.hours == slot and is_needed.get(slot) != true)
     }
 
     if not is_needed[slot] {
@@ -65,13 +64,13 @@ pub fn blocks_for(is_needed: [Bool]) -> List<Block> {
       continue
     }
 
-    var block = Block { first_slot: slot, hours: 1 }
-    while block.end_slot() < is_needed.size and is_needed[block.end_slot()] { block.hours += 1 }
-    slot = block.end_slot()
-    blocks.push(block)
+    var span = Span { first_slot: slot, hours: 1 }
+    while span.end_slot() < is_needed.size and is_needed[span.end_slot()] { span.hours += 1 }
+    slot = span.end_slot()
+    spans.push(span)
   }
 
-  blocks
+  spans
 }
 
 fn slots_needing(calendar: Calendar, language: Str) -> List<Bool> {
@@ -92,75 +91,75 @@ pub fn book(calendar: Calendar) -> List<Booking> {
   claim every at, case in calendar.cases {
     if case.language is some(language) {
       any booking in result {
-        booking.language == language and covers(booking.blocks, calendar.slots[at])
+        booking.language == language and covers(booking.spans, calendar.slots[at])
       }
     }
   }
 
   // Each language is booked once, and each of its hours starts with a case that needs it.
   claim result.all_distinct(booking => booking.language)
-  claim every booking in result { not booking.blocks.is_empty() and are_apart(booking.blocks) }
+  claim every booking in result { not booking.spans.is_empty() and are_apart(booking.spans) }
   claim every booking in result {
-    every block in booking.blocks {
-      every hour in 0..block.hours {
-        needs(calendar, booking.language, block.first_slot + 2 * hour)
+    every span in booking.spans {
+      every hour in 0..span.hours {
+        needs(calendar, booking.language, span.first_slot + 2 * hour)
       }
     }
   }
 
   docket.languages_needed(calendar.cases).map(language => {
-    Booking { language, blocks: blocks_for(slots_needing(calendar, language)) }
+    Booking { language, spans: spans_for(slots_needing(calendar, language)) }
   })
 }
 
-pub fn Visit.end(self) -> Int { @start + 60 * @hours }
+pub fn Block.end(self) -> Int { @start + 60 * @hours }
 
-// Whether a visit lasts for all of the half-hour from `start`.
-pub spec fn is_present(visits: [Visit], start: Int) -> Bool {
-  visits.any(visit => visit.start <= start and start + 30 <= visit.start + 60 * visit.hours)
+// Whether a block lasts for all of the half-hour from `start`.
+pub spec fn is_present(blocks: [Block], start: Int) -> Bool {
+  blocks.any(block => block.start <= start and start + 30 <= block.start + 60 * block.hours)
 }
 
 pub spec fn is_available(hours: Hours?, start: Int) -> Bool {
   if hours is some(given) { given.start <= start and start + 30 <= given.end } else { true }
 }
 
-// A visit never starts early, and only runs over if it starts as early as it can.
-pub spec fn keeps_to(visit: Visit, hours: Hours) -> Bool {
-  visit.start == hours.start
-    or (visit.start > hours.start and visit.start + 60 * visit.hours <= hours.end)
+// A block never starts early, and only runs over if it starts as early as it can.
+pub spec fn keeps_to(block: Block, hours: Hours) -> Bool {
+  block.start == hours.start
+    or (block.start > hours.start and block.start + 60 * block.hours <= hours.end)
 }
 
-// Returns when a booking's interpreter comes. A block that would run past the end of their hours
+// Returns when a booking's interpreter comes. A span that would run past the end of their hours
 // starts earlier, though not before they're available, and joins the one before if they then touch.
-pub fn visits(morning: Morning, booking: Booking) -> List<Visit> {
-  claim result.sum(visit => visit.hours) == hours_in(booking.blocks)
-  claim if are_apart(booking.blocks) and morning.hours_of(booking.language) is some(hours) {
-    every visit in result { keeps_to(visit, hours) }
+pub fn blocks(morning: Morning, booking: Booking) -> List<Block> {
+  claim result.sum(block => block.hours) == hours_in(booking.spans)
+  claim if are_apart(booking.spans) and morning.hours_of(booking.language) is some(hours) {
+    every block in result { keeps_to(block, hours) }
   }
 
   // No slot that the interpreter is available for is left uncovered.
   claim every slot: Slot {
-    if are_apart(booking.blocks)
-        and covers(booking.blocks, slot)
+    if are_apart(booking.spans)
+        and covers(booking.spans, slot)
         and is_available(morning.hours_of(booking.language), morning.start + 30 * slot) {
       is_present(result, morning.start + 30 * slot)
     }
   }
 
   available = morning.hours_of(booking.language)
-  var found = List<Visit>()
-  for block in booking.blocks {
-    invariant if are_apart(booking.blocks) { found.all(visit => visit.hours >= 1) }
+  var found = List<Block>()
+  for span in booking.spans {
+    invariant if are_apart(booking.spans) { found.all(block => block.hours >= 1) }
 
-    var start = morning.start_of(block.first_slot)
+    var start = morning.start_of(span.first_slot)
     if available is some(hours) {
-      start = max(hours.start, min(start, hours.end - 60 * block.hours))
+      start = max(hours.start, min(start, hours.end - 60 * span.hours))
     }
 
     if edit found.last() is some(previous) and previous.end() == start {
-      previous.hours += block.hours
+      previous.hours += span.hours
     } else {
-      found.push(Visit { start, hours: block.hours })
+      found.push(Block { start, hours: span.hours })
     }
   }
 
@@ -172,7 +171,7 @@ pub proof fn is_there_for_every_case(calendar: Calendar, at: Size, booking: Book
   require at < calendar.cases.size, calendar.cases[at].language == booking.language
   require book(calendar).has(booking)
   claim is_present(
-    visits(calendar.morning, booking),
+    blocks(calendar.morning, booking),
     calendar.morning.start + 30 * calendar.slots[at],
   )
 }
@@ -190,14 +189,14 @@ pub proof fn books_the_fewest_hours(calendar: Calendar, booking: Booking, starts
     if case.language == booking.language { is_within_an_hour(starts, calendar.slots[at]) }
   }
 
-  claim hours_in(booking.blocks) <= starts.size
+  claim hours_in(booking.spans) <= starts.size
 
-  last = booking.blocks[booking.blocks.size - 1]
-  blocks_need_their_hours(booking.blocks, starts, last.first_slot + 2 * last.hours)
+  last = booking.spans[booking.spans.size - 1]
+  spans_need_their_hours(booking.spans, starts, last.first_slot + 2 * last.hours)
 }
 
 pub fn total_hours(bookings: [Booking]) -> Int {
-  claim result == bookings.sum(booking => hours_in(booking.blocks))
+  claim result == bookings.sum(booking => hours_in(booking.spans))
 
-  bookings.sum(booking => booking.blocks.sum(block => block.hours))
+  bookings.sum(booking => booking.spans.sum(span => span.hours))
 }

@@ -381,7 +381,7 @@ fn Plan.cost_of(self, languages: [Size], extra: Slot?) -> Cost {
     if extra is some(slot) { is_needed[slot] = true }
     first = is_needed.find(true) else continue
     last = is_needed.find_last_where(needed => needed) else panic("there's a first")
-    cost.hours += interpreters.blocks_for(is_needed).sum(block => block.hours)
+    cost.hours += interpreters.spans_for(is_needed).sum(span => span.hours)
     cost.spread += last - first + 1
   }
 

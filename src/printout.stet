@@ -66,16 +66,16 @@ pub fn slot_heading(calendar: Calendar, slot: Slot) -> Text {
 fn format_hours(hours: Int) -> Text { hours.with_noun("hour", "hours") }
 
 fn block_lines(morning: Morning, bookings: [Booking]) -> List<Text> {
-  var blocks = List<(Int, List<Text>)>()
+  var rows = List<(Int, List<Text>)>()
   for booking in bookings {
-    for visit in interpreters.visits(morning, booking) {
-      period = format_period(visit.start, visit.end())
-      blocks.push((visit.start, [period, booking.language, format_hours(visit.hours)]))
+    for block in interpreters.blocks(morning, booking) {
+      period = format_period(block.start, block.end())
+      rows.push((block.start, [period, booking.language, format_hours(block.hours)]))
     }
   }
 
-  blocks.sort_by(block => block.0)
-  unicode.format_table(blocks.map(block => block.1), []).lines().map(line => "  {line}")
+  rows.sort_by(row => row.0)
+  unicode.format_table(rows.map(row => row.1), []).lines().map(line => "  {line}")
 }
 
 // The text doesn't end with a newline.

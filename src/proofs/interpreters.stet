@@ -12,17 +12,17 @@ proof fn run_needs_its_hours(first: Int, hours: Int, starts: [Int]) {
   if hours > 0 { run_needs_its_hours(first, hours - 1, starts) }
 }
 
-proof fn blocks_need_their_hours(blocks: [Block], starts: [Int], end: Int) {
-  require are_apart(blocks)
-  require every block in blocks {
-    block.first_slot + 2 * block.hours <= end
-      and every hour in 0..block.hours { is_within_an_hour(starts, block.first_slot + 2 * hour) }
+proof fn spans_need_their_hours(spans: [Span], starts: [Int], end: Int) {
+  require are_apart(spans)
+  require every span in spans {
+    span.first_slot + 2 * span.hours <= end
+      and every hour in 0..span.hours { is_within_an_hour(starts, span.first_slot + 2 * hour) }
   }
 
-  claim starts.count(start => start < end - 1) >= hours_in(blocks)
+  claim starts.count(start => start < end - 1) >= hours_in(spans)
 
-  if blocks.last() is some(last) {
-    blocks_need_their_hours(blocks[..blocks.size - 1], starts, last.first_slot)
+  if spans.last() is some(last) {
+    spans_need_their_hours(spans[..spans.size - 1], starts, last.first_slot)
     run_needs_its_hours(last.first_slot, last.hours, starts)
   }
 }
