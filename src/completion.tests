@@ -1,6 +1,6 @@
 fn sample() -> Docket {
   var docket = Docket.new()
-  for number in ["CR-107", "CR-170", "TR-9"] { _ = docket.add(number, none) }
+  for number in ["CR-107", "CR-170", "TR-9"] { docket.add(number, none) }
   docket.set_language(2, "Zapotec")
   docket
 }

@@ -272,7 +272,7 @@ fn Desk.add(edit self, typed: Str, language: Text?) {
     fail Refusal { reason: "{number} is already on the docket." }
   }
 
-  @session.edit_docket((edit docket) => { _ = docket.add(number, language) })
+  @session.edit_docket((edit docket) => docket.add(number, language))
   @print_hearing(@session.docket.cases.size - 1)
 }
 

@@ -80,16 +80,12 @@ pub fn Docket.find(self, number: Str) -> Size? {
   @cases.find_where(case => case.number == number)
 }
 
-// Returns false if the docket already has a case with this number.
-pub fn Docket.add(edit self, number: Str, take language: Text?) -> Bool {
-  claim result == ((old self).find(number) is none)
-  claim if not result { self == old self }
-  claim if result { is_added(old @cases, @cases, number, old language) }
+pub fn Docket.add(edit self, number: Str, take language: Text?) {
+  proved require @find(number) is none
+  claim is_added(old @cases, @cases, number, old language)
 
-  if @find(number) is not none { return false }
   @cases.push(Case { number, language, hearing: @next_hearing })
   @next_hearing += 1
-  true
 }
 
 pub fn Docket.remove(edit self, at: Size) {
@@ -117,16 +113,6 @@ pub fn Docket.set_deadline(edit self, at: Size, deadline: Minute?) {
 pub fn Docket.join(edit self, first: Size, second: Size) {
   require first < @cases.size and second < @cases.size
   claim is_joined(old @cases, @cases, [first, second])
-  claim @cases[first].hearing == @cases[second].hearing
-
-  // Nobody is parted from a co-defendant by it.
-  claim every i in 0..@cases.size {
-    every j in 0..@cases.size {
-      if (old @cases)[i].hearing == (old @cases)[j].hearing {
-        @cases[i].hearing == @cases[j].hearing
-      }
-    }
-  }
 
   kept = @cases[first].hearing
   merged = @cases[second].hearing

@@ -1,16 +1,17 @@
 fn docket_of(numbers: [Str]) -> Docket {
   var docket = Docket.new()
-  for number in numbers { expect docket.add(number, none) }
+  for number in numbers { docket.add(number, none) }
   docket
 }
 
-test "a case number is entered once" {
+test "a case number is taken until its case is removed" {
   var docket = docket_of(["A", "B"])
-  expect not docket.add("A", "Spanish")
+  expect docket.find("A") == 0
   expect docket.cases.map(case => case.language) == [none, none]
   docket.remove(0)
   expect docket.find("A") is none and docket.find("B") == 0
-  expect docket.add("A", "Spanish")
+  docket.add("A", "Spanish")
+  expect docket.find("A") == 1
 }
 
 test "a co-defendant's co-defendants share the hearing" {

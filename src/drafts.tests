@@ -5,7 +5,7 @@ fn sample() -> Work {
   var session = Session.new()
   session.set_morning(Morning { start: 9 * 60, slot_count: 2, capacity: 2 })
   session.edit_docket((edit docket) => {
-    for number in ["A", "B", "C", "D"] { _ = docket.add(number, none) }
+    for number in ["A", "B", "C", "D"] { docket.add(number, none) }
     docket.set_language(0, "Haitian Creole")
     docket.join(0, 1)
     docket.set_deadline(1, 9 * 60 + 30)
@@ -70,9 +70,10 @@ test "any number and language that can be typed reads back" (number: Text, langu
   words = commands.read_words("{number} +{language}") catch Refusal(_) { return }
   spoken = languages.read_language(words[1..].join(" "), [], []) catch Refusal(_) { return }
   var work = sample()
-  work.session.edit_docket((edit docket) => {
-    _ = docket.add(commands.case_number(words[0]), spoken)
-  })
+  case_number = commands.case_number(words[0])
+  if work.session.docket.find(case_number) is none {
+    work.session.edit_docket((edit docket) => docket.add(case_number, spoken))
+  }
 
   expect decode(encode(work)) == work
   if spoken is some(name) { set_hours(edit work.session, name, 0, 1439) }

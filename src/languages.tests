@@ -64,7 +64,7 @@ test "however a language is spelled, it's read and completed as it was first spe
 
   var docket = Docket.new(), hours = List<Hours>()
   if is_on_docket {
-    _ = docket.add("A", name)
+    docket.add("A", name)
   } else {
     hours.push(Hours { language: name, start: 540, end: 600 })
   }

@@ -111,7 +111,8 @@ pub fn propose(edit clerk: Clerk, calendar: Calendar, at: Size, target: Slot) ->
 
   proof overfills_only_a_full_slot(calendar, at, target, slots)
 
-  // No trade could save a move that misses a deadline, so there's no point in asking for one.
+  // No trade could save a move that misses a deadline or an interpreter's hours, so there's no
+  // point in asking for one.
   if calendar.would_refuse(slots) is some(:overfull(_)) {
     traded = try pick_hearing(edit clerk, calendar, target)
     spec untraded = slots

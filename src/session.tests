@@ -1,7 +1,7 @@
 import ./helpers { set_hours }
 
 fn Session.add(edit self, number: Str, language: Text?) {
-  @edit_docket((edit docket) => { _ = docket.add(number, language) })
+  @edit_docket((edit docket) => docket.add(number, language))
 }
 
 fn Session.slots(self) -> List<Slot>? {
