@@ -1,4 +1,5 @@
 import ./helpers { set_hours }
+import ./plan { Shortage }
 
 // A and B are co-defendants, B is due by 9:30, and the clerk has moved C since publishing.
 fn sample() -> Work {
@@ -63,7 +64,8 @@ test "a withdrawn calendar's delay reads back, unless it's more than the morning
 test "a calendar that was withdrawn before drafts had delays opens with none" {
   later = `"next_hearing":4},"morning":{"start":570`
   work = decode(sample_text.replace(`"next_hearing":4},"morning":{"start":540`, later))
-  expect work.session.stage is :withdrawn(_, 0, :too_early(1))
+  expect work.session.stage
+    is :withdrawn(_, 0, Shortage { misfit: :no_slot_suits([0, 1]), blames_hours: false })
 }
 
 test "any number and language that can be typed reads back" (number: Text, language: Text) {

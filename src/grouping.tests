@@ -100,10 +100,21 @@ test "a deadline comes before the grouping" {
 test "a shortage says which cases don't fit" {
   morning = Morning { start: 9 * 60, slot_count: 2, capacity: 1 }
   free = List.filled_by(3, at => Case { number: "C{at}", hearing: at })
-  expect group(morning, free) fails :morning_full(3)
-  expect group(morning, [free[0], Case { ..free[1], deadline: 569 }]) fails :too_early(1)
+  expect group(morning, free) fails Shortage {
+    misfit: :too_many_in([[0], [1], [2]], 0, 1),
+    blames_hours: false,
+  }
+
+  expect group(morning, [free[0], Case { ..free[1], deadline: 569 }]) fails Shortage {
+    misfit: :no_slot_suits([1]),
+    blames_hours: false,
+  }
+
   urgent = free.map(case => Case { ..case, deadline: 599 })
-  expect group(morning, [free[0], urgent[1], urgent[2]]) fails :too_many_due([1, 2], 0)
+  expect group(morning, [free[0], urgent[1], urgent[2]]) fails Shortage {
+    misfit: :too_many_in([[1], [2]], 0, 0),
+    blames_hours: false,
+  }
 }
 
 expect group(usual_morning, []).cases.is_empty()
@@ -199,24 +210,42 @@ const single_file = Morning { start: 9 * 60, slot_count: 6, capacity: 1 }
 test "the hours are only blamed if the cases would fit without them" {
   morning = with_hours(Morning { ..single_file, slot_count: 2 }, [("Mam", 0, 1)])
   var cases = speaking(["Mam", "Thai", "Thai"])
-  expect group(morning, cases) fails :morning_full(3)
-  expect group(morning, cases[..2]) fails :no_slot_suits([0])
+  expect group(morning, cases) fails Shortage {
+    misfit: :too_many_in([[0], [1], [2]], 0, 1),
+    blames_hours: false,
+  }
+
+  expect group(morning, cases[..2]) fails Shortage {
+    misfit: :no_slot_suits([0]),
+    blames_hours: true,
+  }
+
   for edit case in cases { case.deadline = 599 }
-  expect group(morning, cases[..2]) fails :too_many_due([0, 1], 0)
+  expect group(morning, cases[..2]) fails Shortage {
+    misfit: :too_many_in([[0], [1]], 0, 0),
+    blames_hours: false,
+  }
+
   cases[1].deadline = 569
-  expect group(morning, cases[..2]) fails :too_early(1)
+  expect group(morning, cases[..2]) fails Shortage {
+    misfit: :no_slot_suits([1]),
+    blames_hours: false,
+  }
 }
 
 test "the first hearing that no slot suits is named, before any run that's too crowded" {
   morning = with_hours(single_file, [("Lao", 540, 570), ("Mam", 570, 600), ("Thai", 0, 1)])
   var cases = speaking(["Lao", "Lao", "Lao", "Thai", "Mam"])
   cases[4].hearing = 2
-  expect group(morning, cases) fails :no_slot_suits([2, 4])
+  expect group(morning, cases) fails Shortage { misfit: :no_slot_suits([2, 4]), blames_hours: true }
 }
 
 test "the shortest run that's too crowded is named, and then the earliest" {
   morning = with_hours(single_file, [("Lao", 540, 600), ("Mam", 630, 660), ("Thai", 690, 720)])
   var cases = speaking(["Thai", "Thai", "Lao", "Lao", "Lao", "Mam", "Mam", "Urdu"])
   cases[7].hearing = 5
-  expect group(Morning { ..morning, slot_count: 7 }, cases) fails :too_many_in([5, 6, 7], 3, 3)
+  expect group(Morning { ..morning, slot_count: 7 }, cases) fails Shortage {
+    misfit: :too_many_in([[5, 7], [6]], 3, 3),
+    blames_hours: true,
+  }
 }

@@ -41,6 +41,9 @@ pub fn Morning.start_of(self, slot: Slot) -> Int { @start + slot * slot_minutes 
 pub fn Morning.end_of(self, slot: Slot) -> Int { @start_of(slot) + slot_minutes }
 pub fn Morning.end(self) -> Int { @start_of(@slot_count) }
 
+// Returns how many hearings a run of slots holds.
+pub fn Morning.room_in(self, first: Slot, last: Slot) -> Int { Int(@capacity) * (last + 1 - first) }
+
 // Returns none if the morning would end at midnight or later. The interpreters' hours don't move.
 pub fn Morning.later_by(self, minutes: Size) -> Morning? {
   claim (result is not none) == (@start + 30 * @slot_count + minutes <= 23 * 60 + 59)

@@ -10,14 +10,14 @@ import ./docket { Case, are_together, is_hearing }
 import ./interpreters
 import ./morning { Morning, Slot, slots_per_day }
 
-// Why the cases can't have a calendar. Cases are named by their positions. The last two are for
-// cases that would fit if no interpreter had hours.
-pub type Shortage =
-  | too_early(case: Size)                             // It's due before the first slot ends.
-  | too_many_due(cases: List<Size>, last_slot: Slot)  // They don't all fit by that slot.
-  | morning_full(hearings: Size)
-  | no_slot_suits(cases: List<Size>)
-  | too_many_in(cases: List<Size>, first_slot: Slot, last_slot: Slot)
+// What doesn't fit in the morning. A hearing is given as the positions of its cases.
+pub type Misfit =
+  | no_slot_suits(hearing: List<Size>)
+  | too_many_in(hearings: List<List<Size>>, first_slot: Slot, last_slot: Slot)
+
+// Why the cases can't have a calendar. The interpreters' hours are only to blame if the cases would
+// fit without them, and otherwise the `misfit` is the one that there would be with no hours set.
+pub data Shortage { misfit: Misfit, blames_hours: Bool }
 
 // One case, or a set of co-defendants. Languages are numbered from 0. The slots that suit it are
 // those from its first to its last, since each deadline or interpreter allows one unbroken period.
@@ -148,9 +148,7 @@ fn slots_for(morning: Morning, cases: [Case], members: [Size]) -> (Slot, Slot) {
       last -= 1
     }
 
-    if not can_hear(morning, cases[at], last) {
-      fail if morning.hours.is_empty() { Shortage.too_early(at) } else { :no_slot_suits(members) }
-    }
+    if not can_hear(morning, cases[at], last) { fail Misfit.no_slot_suits(members) }
   }
 
   (first, last)
@@ -164,14 +162,19 @@ pub fn Plan.new(morning: Morning, cases: [Case]) -> Plan fails Shortage {
 
   claim if fails { not can_fit(morning, cases) }
 
-  Plan.start(morning, cases) catch shortage {
-    // The interpreters' hours are only to blame if the cases would fit without them.
-    if not morning.hours.is_empty() { _ = Plan.start(Morning { ..morning, hours: [] }, cases) }
-    fail shortage
-  }
+  Plan.start(morning, cases) catch misfit { fail shortage_of(morning, cases, misfit) }
 }
 
-fn Plan.start(morning: Morning, cases: [Case]) -> Plan fails Shortage {
+fn shortage_of(morning: Morning, cases: [Case], take misfit: Misfit) -> Shortage {
+  if morning.hours.is_empty() { return Shortage { misfit, blames_hours: false } }
+  _ = Plan.start(Morning { ..morning, hours: [] }, cases) catch without_hours {
+    return Shortage { misfit: without_hours, blames_hours: false }
+  }
+
+  Shortage { misfit, blames_hours: true }
+}
+
+fn Plan.start(morning: Morning, cases: [Case]) -> Plan fails Misfit {
   claim if succeeds {
     result.morning == morning and result.is_for(cases) and result.slots.all(slot => slot is none)
   }
@@ -207,7 +210,8 @@ fn Plan.start(morning: Morning, cases: [Case]) -> Plan fails Shortage {
   crowded = runs.filter(run => run.slack < 0)
   if crowded.min_by(run => (run.last_slot - run.first_slot, run.first_slot)) is some(run) {
     proof too_many_are_confined(morning, cases, hearings, run)
-    fail shortage_in(morning, hearings, run)
+    confined = hearings.filter(hearing => hearing.is_confined_to(run))
+    fail Misfit.too_many_in(confined.map(hearing => hearing.cases), run.first_slot, run.last_slot)
   }
 
   slots = List<Slot?>.filled(hearings.size, none)
@@ -244,24 +248,13 @@ fn find_runs(morning: Morning, hearings: [Hearing]) -> List<Run> {
 
       invariant has_runs_from(runs, first_slot, last_slot)
 
-      room = Int(morning.capacity) * (last_slot + 1 - first_slot)
+      room = morning.room_in(first_slot, last_slot)
       run = Run { first_slot, last_slot, slack: room }
       runs.push(Run { ..run, slack: room - hearings.count(hearing => hearing.is_confined_to(run)) })
     }
   }
 
   runs
-}
-
-// Describes the hearings that can only be in a run, which doesn't hold them all.
-fn shortage_in(morning: Morning, hearings: [Hearing], run: Run) -> Shortage {
-  cases = hearings.filter(hearing => hearing.is_confined_to(run)).flat_map(hearing => hearing.cases)
-  if not morning.hours.is_empty() {
-    return :too_many_in(cases.sorted(), run.first_slot, run.last_slot)
-  }
-
-  if run.last_slot == morning.slot_count - 1 { return :morning_full(hearings.size) }
-  :too_many_due(cases, run.last_slot)
 }
 
 // Returns the slots where an unplaced hearing may go. There's always at least one.
@@ -389,6 +382,7 @@ fn Plan.cost_of(self, languages: [Size], extra: Slot?) -> Cost {
 }
 
 pub fn Plan.languages(self) -> List<Size> { List.filled_by(@demand.size, language => language) }
+
 pub fn Plan.cost(self) -> Cost { @cost_of(@languages(), none) }
 
 // Places a hearing in the open slot that costs the least, and of those, the nearest to `near`.

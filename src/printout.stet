@@ -1,10 +1,10 @@
 // The docket and the calendar as text, for the console and for the published file.
 import unicode
-import ./calendar { Breach, Calendar }
+import ./calendar { Breach, Calendar, is_in_time }
 import ./docket { Case }
 import ./interpreters { Booking }
 import ./morning { Hours, Morning, Slot, format_period, format_time }
-import ./plan { Shortage }
+import ./plan { Misfit, Shortage }
 
 // Returns a row of cells for each case. Co-defendants are named after the first of them.
 fn case_rows(cases: [Case]) -> List<List<Text>> {
@@ -106,39 +106,49 @@ pub fn case_numbers(cases: [Case], positions: [Size]) -> Text {
 fn format_deadline(case: Case) -> Text { format_time(case.deadline else panic("it's in custody")) }
 
 pub fn explain_shortage(morning: Morning, cases: [Case], shortage: Shortage) -> Text {
-  problem = match shortage {
-    :too_early(at) => {
-      due = "{cases[at].number} has to be heard by {format_deadline(cases[at])}"
+  if shortage.blames_hours {
+    problem = explain_by_hours(morning, cases, shortage.misfit)
+    return "{problem}\nTo change the hours, use: interpreter LANGUAGE START END"
+  }
+
+  problem = explain_by_deadlines(morning, cases, shortage.misfit)
+  "{problem}\nTo make room, use: morning START END N"
+}
+
+fn explain_by_hours(morning: Morning, cases: [Case], misfit: Misfit) -> Text {
+  match misfit {
+    :no_slot_suits(hearing) =>
+      "No slot suits {case_numbers(cases, hearing)} within the interpreters' hours."
+    :too_many_in(hearings, first_slot, last_slot) => {
+      numbers = case_numbers(cases, hearings.flat_map(hearing => hearing).sorted())
+      period = format_period(morning.start_of(first_slot), morning.end_of(last_slot))
+      room = format_hearings(morning.room_in(first_slot, last_slot))
+      "{numbers} have to be heard in {period}, but there's only room for {room} then."
+    }
+  }
+}
+
+// Without interpreters' hours, only a deadline rules out a slot. So a hearing that no slot suits is
+// too late even for the first, and a run that's too crowded starts with the first.
+fn explain_by_deadlines(morning: Morning, cases: [Case], misfit: Misfit) -> Text {
+  match misfit {
+    :no_slot_suits(hearing) => {
+      late = hearing.first_where(at => not is_in_time(morning, cases[at], 0))
+        else panic("a deadline rules out the first slot")
+      due = "{cases[late].number} has to be heard by {format_deadline(cases[late])}"
       "{due}, but the first slot ends at {format_time(morning.end_of(0))}."
     }
-    :too_many_due(urgent, last_slot) => {
-      room = format_hearings(Int(morning.capacity) * (last_slot + 1))
-      due =
-        "{case_numbers(cases, urgent)} have to be heard by {format_time(morning.end_of(last_slot))}"
-      "{due}, but there's only room for {room} by then."
-    }
-    :morning_full(hearings) => {
-      room = Int(morning.capacity) * morning.slot_count
-      "There are {hearings} hearings, but the morning only has room for {room}."
-    }
-    :no_slot_suits(members) =>
-      "No slot suits {case_numbers(cases, members)} within the interpreters' hours."
-    :too_many_in(confined, first_slot, last_slot) => {
-      room = format_hearings(Int(morning.capacity) * (last_slot + 1 - first_slot))
-      period = format_period(morning.start_of(first_slot), morning.end_of(last_slot))
-      due = "{case_numbers(cases, confined)} have to be heard in {period}"
-      "{due}, but there's only room for {room} then."
+    :too_many_in(hearings, first_slot, last_slot) => {
+      room = morning.room_in(first_slot, last_slot)
+      if last_slot == morning.slot_count - 1 {
+        return "There are {hearings.size} hearings, but the morning only has room for {room}."
+      }
+
+      numbers = case_numbers(cases, hearings.flat_map(hearing => hearing))
+      due = "{numbers} have to be heard by {format_time(morning.end_of(last_slot))}"
+      "{due}, but there's only room for {format_hearings(room)} by then."
     }
   }
-
-  advice = match shortage {
-    :too_early(_) | :too_many_due(_, _) | :morning_full(_) =>
-      "To make room, use: morning START END N"
-    :no_slot_suits(_) | :too_many_in(_, _, _) =>
-      "To change the hours, use: interpreter LANGUAGE START END"
-  }
-
-  "{problem}\n{advice}"
 }
 
 pub fn explain_breach(calendar: Calendar, breach: Breach) -> Text {

@@ -32,3 +32,26 @@ test "a block may run past midnight" {
   calendar = Calendar.new(morning, [Case { number: "A", language: "Thai", hearing: 0 }], [0])
   expect calendar_text(calendar).ends_with("23:15-00:15  Thai  1 hour")
 }
+
+// A, C and D are co-defendants, and the last two are due before the first slot ends.
+fn explained(misfit: Misfit, blames_hours: Bool) -> Text {
+  cases = [
+    Case { number: "A", deadline: 600, hearing: 0 },
+    Case { number: "B", hearing: 1 },
+    Case { number: "C", deadline: 569, hearing: 0 },
+    Case { number: "D", deadline: 500, hearing: 0 },
+  ]
+  morning = Morning { start: 9 * 60, slot_count: 2, capacity: 1 }
+  explain_shortage(morning, cases, Shortage { misfit, blames_hours }).lines()[0]
+}
+
+test "a hearing that's due too early is named by the first of its cases that is" {
+  expect explained(:no_slot_suits([0, 2, 3]), false)
+    == "C has to be heard by 09:29, but the first slot ends at 09:30."
+}
+
+test "crowded cases are listed by hearing, or as they were entered if the hours are to blame" {
+  crowded = Misfit.too_many_in([[0, 2, 3], [1]], 0, 0)
+  expect explained(crowded, false).starts_with("A, C, D, B have to be heard by 09:30,")
+  expect explained(crowded, true).starts_with("A, B, C, D have to be heard in 09:00-09:30,")
+}

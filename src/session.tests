@@ -83,7 +83,8 @@ test "the slots shift with a start that changes by part of a slot" {
 test "a calendar is withdrawn while a deadline can't be met, and then comes back" {
   var session = arranged()
   session.edit_docket((edit docket) => docket.set_deadline(2, 90))
-  expect session.stage is :withdrawn(_, _, :too_early(2))
+  expect session.stage
+    is :withdrawn(_, _, Shortage { misfit: :no_slot_suits([2]), blames_hours: false })
   session.edit_docket((edit docket) => docket.set_deadline(2, 13 * 60 + 30))
   expect session.slots() == [0, 0, 4]
 }
@@ -142,7 +143,8 @@ test "a delay that leaves no calendar withdraws it, and it comes back delayed" {
   var session = arranged()
   session.edit_docket((edit docket) => docket.set_deadline(0, 9 * 60 + 30))
   session.delay_by(30)
-  expect session.stage is :withdrawn(_, 30, :too_early(0))
+  expect session.stage
+    is :withdrawn(_, 30, Shortage { misfit: :no_slot_suits([0]), blames_hours: false })
 
   session.edit_docket((edit docket) => docket.set_deadline(0, none))
   expect session.slots() == [0, 0, 4]
