@@ -210,12 +210,12 @@ fn choose_places(plan: Plan, places: [Place?], role: Role) -> List<Place?> {
   claim result.size == places.size
   claim every at, place in result { place is none or place == places[at] }
 
-  homes = plan.hearings.map(hearing => hearing.cases.filter_map(at => {
+  had = plan.hearings.map(hearing => hearing.cases.filter_map(at => {
     if places[at] is some(place) and place.role == role { place.slot } else { none }
   }))
 
   var chosen = List<Place?>.filled(places.size, none)
-  for index, slot in making_room.propose(plan, homes) {
+  for index, slot in making_room.propose(plan, had) {
     for at in plan.hearings[index].cases {
       if places[at]?.slot == slot { chosen[at] = places[at] }
     }

@@ -6,7 +6,7 @@ import ./morning { Hours }
 data Day { morning: Morning, cases: List<Case>, delay: Minute = 0 }
 
 // The slots that suit a hearing, and those of them that one of its cases had.
-data Party { hearing: Int, suitable: List<Int>, homes: List<Int> }
+data Party { hearing: Int, suitable: List<Int>, places: List<Int> }
 
 fn Day.suits(self, case: Case, slot: Int) -> Bool {
   start = @morning.start + 30 * slot
@@ -30,7 +30,7 @@ fn Day.parties(self, earlier: Calendar) -> List<Party> {
     Party {
       hearing,
       suitable,
-      homes: suitable.filter(slot => times.has(@morning.start + 30 * slot)),
+      places: suitable.filter(slot => times.has(@morning.start + 30 * slot)),
     }
   })
 }
@@ -38,7 +38,7 @@ fn Day.parties(self, earlier: Calendar) -> List<Party> {
 // Less is better: fewer hearings leave a slot that suits them, and then the earlier ones stay.
 fn movers(parties: [Party], slots: [Int]) -> (Int, List<Bool>) {
   moved = List.filled_by(parties.size, at => {
-    not parties[at].homes.is_empty() and not parties[at].homes.has(slots[at])
+    not parties[at].places.is_empty() and not parties[at].places.has(slots[at])
   })
 
   (moved.count(has_moved => has_moved), moved)
@@ -144,7 +144,7 @@ test "a severing moves the fewest other hearings, and the parted cases only to s
     calendar = adjust(earlier, 0, day.morning, day.cases) catch _ { continue }
     parted = [at, alone.cases.size]
     var free = day.parties(earlier), staying = copy free
-    for index in parted { (free[index].homes, staying[index].suitable) = ([], [slot]) }
+    for index in parted { (free[index].places, staying[index].suitable) = ([], [slot]) }
     fewest = fewest_movers(free, [], day.morning.capacity)?.0
     expect movers(free, slots_of(free, calendar)).0 == fewest
     expect parted.all(index => calendar.slots[index] == slot)
