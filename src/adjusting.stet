@@ -199,8 +199,8 @@ fn keep_places(edit plan: Plan, cases: [Case], places: [Place?], role: Role) {
   }
 }
 
-// Returns the places of the cases in one role that should stay, so that the fewest hearings move.
-fn choose_places(plan: Plan, places: [Place?], role: Role) -> List<Place?> {
+// Returns the places of the unrelated cases that should stay, so that the fewest hearings move.
+fn choose_places(plan: Plan, places: [Place?]) -> List<Place?> {
   proved require every hearing in plan.hearings {
     every at in hearing.cases { at < places.size }
   }
@@ -211,7 +211,7 @@ fn choose_places(plan: Plan, places: [Place?], role: Role) -> List<Place?> {
   claim every at, place in result { place is none or place == places[at] }
 
   had = plan.hearings.map(hearing => hearing.cases.filter_map(at => {
-    if places[at] is some(place) and place.role == role { place.slot } else { none }
+    if places[at] is some(place) and place.role is :unrelated { place.slot } else { none }
   }))
 
   var chosen = List<Place?>.filled(places.size, none)
@@ -222,33 +222,6 @@ fn choose_places(plan: Plan, places: [Place?], role: Role) -> List<Place?> {
   }
 
   chosen
-}
-
-// Just keeping places in turn could send a later hearing where it pushes out another, and so on.
-// But parted cases do just that, since severing has its own order.
-fn keep_most_places(edit plan: Plan, cases: [Case], places: [Place?], role: Role) {
-  proved require plan.is_for(cases) and places.size == cases.size
-  claim never panics
-  claim terminates
-  claim plan.hearings == old plan.hearings and plan.morning == old plan.morning
-  claim every index, slot in old plan.slots {
-    if slot is not none { plan.slots[index] == slot }
-  }
-
-  claim every slots: List<Slot> {
-    if is_calendar(plan.morning, cases, slots)
-        and (old plan).agrees_with(slots)
-        and all_stay(places, [role], slots) {
-      plan.agrees_with(slots) and are_placed(plan, places, [role], plan.hearings.size)
-    }
-  }
-
-  if role is :unrelated {
-    keep_places(edit plan, cases, choose_places(plan, places, role), role)
-  }
-
-  // Everyone else is offered their place too, so the claims hold whatever was chosen.
-  keep_places(edit plan, cases, places, role)
 }
 
 // The roles keep their places in this order. Whoever is left is placed as a new case would be.
@@ -289,7 +262,15 @@ fn settle(morning: Morning, cases: [Case], places: [Place?], order: [Role]) -> C
       }
     }
 
-    keep_most_places(edit plan, cases, places, role)
+    // Keeping places in turn could leave a later hearing only a slot where it pushes out another,
+    // and so on. So the places that move the fewest are kept first. Parted cases skip this, since
+    // severing has its own order.
+    if role is :unrelated {
+      keep_places(edit plan, cases, choose_places(plan, places), role)
+    }
+
+    // Everyone else is offered their place too, so the claims hold whatever was chosen.
+    keep_places(edit plan, cases, places, role)
   }
 
   plan.place_the_rest()
