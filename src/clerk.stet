@@ -8,6 +8,7 @@ import extra/prompt
 import extra/term_ui { Completions }
 import ./commands { Refusal }
 import ./menu { Menu }
+import ./spelling
 
 // `pending` has the lines of a pasted list of commands that have yet to run.
 pub type Clerk {
@@ -74,7 +75,7 @@ pub fn Clerk.confirm(edit self, question: Str) -> Bool {
 // Returns "" at the end of the input, which cancels as an empty line does.
 fn Clerk.read_answer(edit self) -> Text {
   line = @read_line() else return ""
-  commands.read_words(line).join(" ")
+  spelling.read_phrase(line)
 }
 
 // A line's number comes first, if a case's is the same.

@@ -1,4 +1,4 @@
-// The commands that the clerk can type, and how their words are read.
+// The commands that the clerk can type, and how their operands are read.
 import unicode
 import ./morning { Capacity, Hours, Minute }
 
@@ -26,6 +26,7 @@ pub table Command | operands: Str              | summary: Str {
 }
 
 pub fn Command.usage(self) -> Text { Text("{@name} {@operands}".trim_end()) }
+
 pub fn Command.misused(self) -> Refusal { Refusal { reason: "Usage: {@usage()}" } }
 
 pub fn help_text() -> Text {
@@ -36,44 +37,6 @@ pub fn help_text() -> Text {
 pub fn read_command(word: Str) -> Command {
   Command.from_name(word.lower_ascii())
     else fail Refusal { reason: "There's no command \"{word}\". Type help for a list." }
-}
-
-// Splits a line into words, which are all safe to print. Characters that can't be seen are left
-// out, since a pasted name may have one that the typed name doesn't.
-pub fn read_words(line: [u8]) -> List<Text> {
-  text = line.utf8() else fail Refusal { reason: "That line isn't UTF-8 text." }
-  var visible = Text()
-  for char in text.chars {
-    if char.is_unsafe_to_print() and not char.is_space() {
-      fail Refusal { reason: "That line has a control character in it." }
-    }
-
-    if not unicode.is_default_ignorable(char) { visible.push_char(char) }
-  }
-
-  unicode.words(visible).map(word => Text(word))
-}
-
-// Unicode files these dashes and minus signs apart from its dash punctuation.
-const other_dashes = "\u{2d7}\u{2043}\u{2052}\u{2053}\u{207b}\u{208b}\u{2212}\u{2796}"
-
-pub fn is_dash(char: Char) -> Bool {
-  unicode.category(char).label == "Pd" or other_dashes.chars.has(char)
-}
-
-pub fn with_hyphens(text: Str) -> Text {
-  var plain = Text()
-  for char in text.chars {
-    plain.push_char(if is_dash(char) { '-' } else { char })
-  }
-
-  plain
-}
-
-// Case numbers are kept in capitals, so that cr-1 and CR-1 are one case, with a hyphen for any
-// dash, and with their accents in one encoding.
-pub fn case_number(word: Str) -> Text {
-  unicode.nfc(unicode.upper(unicode.nfd(with_hyphens(word))))
 }
 
 pub fn read_time(word: Str) -> Minute {

@@ -1,18 +1,16 @@
 // Completes the command, case number or language name that the clerk is typing.
 import unicode
-import extra/fuzzy
 import extra/term_ui { Completions }
 import ./commands { Command }
 import ./docket { Docket }
-import ./languages { with_plain_marks }
+import ./languages
 import ./morning { Hours }
 import ./roster { Roster }
+import ./spelling
 
 // Returns the names that match what's typed from `start` on, with the best first.
 fn ranked(typed: Str, start: Size, names: [Text]) -> Completions {
-  query = fuzzy.query(unicode.lower(with_plain_marks(typed[start..])))
-  best = query.best_match_indexes(names.map(name => with_plain_marks(name)), names.size)
-  Completions { start, candidates: best.map(at => names[at]) }
+  Completions { start, candidates: spelling.completions(typed[start..], names) }
 }
 
 // The same for a language, whose name starts after any plus sign.
@@ -36,9 +34,9 @@ fn word_starts(typed: Str) -> List<Size> {
 // Returns the names that might still be being typed after these words. Hours follow a whole name,
 // and mustn't be taken for more letters of it.
 fn unfinished(names: [Text], words: Str) -> List<Text> {
-  key = languages.key(languages.without_plus(words))
-  if names.all(name => languages.key(name) != key) { return names }
-  names.filter(name => languages.key(name).starts_with("{key} "))
+  key = spelling.language_key(languages.without_plus(words))
+  if names.all(name => spelling.language_key(name) != key) { return names }
+  names.filter(name => spelling.language_key(name).starts_with("{key} "))
 }
 
 // `typed` is the text before the cursor.
@@ -66,7 +64,7 @@ pub fn complete(typed: Str, docket: Docket, hours: [Hours], roster: Roster) -> C
       unfinished(languages.known(docket.cases, hours), words[1..].join(" ")),
     )
     (:join, _) => {
-      named = words[1..].map(word => commands.case_number(word))
+      named = words[1..].map(word => spelling.case_number(word))
       ranked(typed, start, numbers.filter(number => not named.has(number)))
     }
     (:language | :sever | :custody | :release | :remove | :move, 1) => ranked(typed, start, numbers)

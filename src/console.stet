@@ -17,6 +17,7 @@ import ./printout
 import ./publishing
 import ./roster { Roster }
 import ./session { Stage, Session }
+import ./spelling
 
 const unchanged = "The calendar is unchanged."
 
@@ -61,7 +62,7 @@ pub fn Desk.run(edit self, edit clerk: Clerk, line: [u8]) {
   claim if fails { @session == old @session and not @was_warned }
 
   was_warned = replace(edit @was_warned, false)
-  words = commands.read_words(line)
+  words = spelling.read_words(line)
   first = words.first() else return
   command = commands.read_command(first)
   if command is :quit and words.size == 1 { @was_warned = was_warned }
@@ -90,14 +91,14 @@ spec fn is_changed_by(command: Command, before: [Case], after: [Case], at: Size)
 }
 
 spec fn is_named(cases: [Case], at: Int, typed: Str) -> Bool {
-  cases.get(at) is some(case) and case.number == commands.case_number(typed)
+  cases.get(at) is some(case) and case.number == spelling.case_number(typed)
 }
 
 spec fn is_carried_out(command: Command, operands: [Text], before: [Case], after: [Case]) -> Bool {
   match command {
     :add => operands.first() is some(typed)
       and after.last() is some(added)
-      and is_added(before, after, commands.case_number(typed), added.language)
+      and is_added(before, after, spelling.case_number(typed), added.language)
     :join => any named: List<Size> {
       named.size == operands.size
         and (every i, at in named { is_named(before, at, operands[i]) })
@@ -222,12 +223,12 @@ fn Desk.calendar(self) -> Calendar {
 spec fn Desk.cases(self) -> [Case] { @session.docket.cases }
 
 fn Desk.find(self, typed: Str) -> Size {
-  claim succeeds == @cases().any(case => case.number == commands.case_number(typed))
+  claim succeeds == @cases().any(case => case.number == spelling.case_number(typed))
   claim if succeeds {
-    result < @cases().size and @cases()[result].number == commands.case_number(typed)
+    result < @cases().size and @cases()[result].number == spelling.case_number(typed)
   }
 
-  number = commands.case_number(typed)
+  number = spelling.case_number(typed)
   @session.docket.find(number) else fail Refusal { reason: "There's no case {number}." }
 }
 
@@ -251,7 +252,8 @@ fn Desk.read_interpreter(self, words: [Text]) -> Text {
     fail Command.interpreter.misused()
   }
 
-  @read_language(words) else fail Refusal { reason: "English needs no interpreter." }
+  @read_language(words)
+    else fail Refusal { reason: "{languages.court_language} needs no interpreter." }
 }
 
 // Prints a case and its co-defendants as they now stand.
@@ -262,12 +264,12 @@ fn Desk.print_hearing(self, at: Size) {
 }
 
 fn Desk.add(edit self, typed: Str, language: Text?) {
-  claim fails == (old @cases()).any(case => case.number == commands.case_number(typed))
+  claim fails == (old @cases()).any(case => case.number == spelling.case_number(typed))
   claim if succeeds {
-    is_added(old @cases(), @cases(), commands.case_number(typed), language)
+    is_added(old @cases(), @cases(), spelling.case_number(typed), language)
   }
 
-  number = commands.case_number(typed)
+  number = spelling.case_number(typed)
   if @session.docket.find(number) is not none {
     fail Refusal { reason: "{number} is already on the docket." }
   }

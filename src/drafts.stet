@@ -2,11 +2,11 @@
 // read from one is checked as a move is.
 import json { Json }
 import ./calendar { Calendar }
-import ./commands { Refusal }
 import ./docket { Case, Docket }
 import ./languages { court_language }
 import ./morning { Hours, Minute, Morning, Slot }
 import ./session { Session }
+import ./spelling { is_case_number, is_phrase }
 
 // All that the console needs to carry on as if it had never been closed.
 pub data Work { session: Session, published: Calendar? }
@@ -66,15 +66,10 @@ fn restored_work(saved: SavedWork) -> Work {
 
 // Whether the console could have read this case, so that it's safe to print and can be named again.
 fn could_be_typed(case: Case) -> Bool {
-  line = "{case.number} {case.language else "English"}"
-  words = commands.read_words(line) catch Refusal(_) { return false }
-  words.size >= 2 and words.join(" ") == line and commands.case_number(words[0]) == case.number
+  is_case_number(case.number) and (case.language.map(language => is_phrase(language)) else true)
 }
 
-fn is_interpreted(language: Str) -> Bool {
-  words = commands.read_words(language) catch Refusal(_) { return false }
-  not words.is_empty() and words.join(" ") == language and language != court_language
-}
+fn is_interpreted(language: Str) -> Bool { is_phrase(language) and language != court_language }
 
 // Whether the console could have set these hours, which it keeps in order, one to a language.
 fn could_be_set(hours: [Hours]) -> Bool {

@@ -1,3 +1,4 @@
+import ./commands { Refusal }
 import ./helpers { set_hours }
 import ./plan { Shortage }
 
@@ -69,10 +70,10 @@ test "a calendar that was withdrawn before drafts had delays opens with none" {
 }
 
 test "any number and language that can be typed reads back" (number: Text, language: Text) {
-  words = commands.read_words("{number} +{language}") catch Refusal(_) { return }
+  words = spelling.read_words("{number} +{language}") catch Refusal(_) { return }
   spoken = languages.read_language(words[1..].join(" "), [], []) catch Refusal(_) { return }
   var work = sample()
-  case_number = commands.case_number(words[0])
+  case_number = spelling.case_number(words[0])
   if work.session.docket.find(case_number) is none {
     work.session.edit_docket((edit docket) => docket.add(case_number, spoken))
   }
@@ -85,9 +86,9 @@ test "any number and language that can be typed reads back" (number: Text, langu
 test "every character that can be typed is accepted in a draft" {
   for code in 0..0x110000 {
     char = Char.of(u32(code)) else continue
-    words = commands.read_words("{char}") catch Refusal(_) { continue }
+    words = spelling.read_words("{char}") catch Refusal(_) { continue }
     word = words.first() else continue
-    expect could_be_typed(Case { number: commands.case_number(word), language: word, hearing: 0 })
+    expect could_be_typed(Case { number: spelling.case_number(word), language: word, hearing: 0 })
   }
 }
 

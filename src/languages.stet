@@ -1,9 +1,8 @@
 // Language names. Each language has one spelling, or a typo would book a second interpreter.
-import unicode
-import extra/fuzzy
 import ./commands { Refusal }
 import ./docket { Case }
 import ./morning { Hours }
+import ./spelling { language_key }
 
 pub const court_language = "English"
 
@@ -19,7 +18,7 @@ const common_languages: List<Text> = [
   "Cantonese",
   "Croatian",
   "Dari",
-  "English",
+  court_language,
   "Farsi",
   "French",
   "German",
@@ -76,29 +75,13 @@ pub fn known(cases: [Case], hours: [Hours]) -> List<Text> {
   names
 }
 
-const curly_apostrophes = "\u{2bc}\u{2018}\u{2019}"
-
-// A word processor curls apostrophes and lengthens hyphens, which doesn't make another name.
-pub fn with_plain_marks(text: Str) -> Text {
-  if text.bytes.is_ascii() { return text }
-  var plain = Text()
-  for char in commands.with_hyphens(text).chars {
-    plain.push_char(if curly_apostrophes.chars.has(char) { '\'' } else { char })
-  }
-
-  plain
-}
-
-// Two spellings are one language if they have the same key.
-pub fn key(name: Str) -> Text { with_plain_marks(unicode.name_key(name)) }
-
 // Returns the spelling that a name is known by. An older draft can have several, and then one that
 // has hours is taken, so that a new case keeps to them.
 pub fn find(name: Str, cases: [Case], hours: [Hours]) -> Text? {
   with_hours = hours.map(given => given.language)
   if with_hours.has(name) { return name }
-  wanted = key(name)
-  (with_hours + known(cases, hours)).first_where(spelled => key(spelled) == wanted)
+  wanted = language_key(name)
+  (with_hours + known(cases, hours)).first_where(spelled => language_key(spelled) == wanted)
 }
 
 pub fn without_plus(typed: Str) -> Str { typed.trim_prefix("+").trim() }
@@ -116,9 +99,7 @@ pub fn read_language(typed: Str, cases: [Case], hours: [Hours]) -> Text? {
   }
 
   if typed.starts_with("+") { return name }
-  names = known(cases, hours)
-  plain_names = names.map(spelled => with_plain_marks(spelled))
-  similar = fuzzy.query(key(name)).best_match_indexes(plain_names, 3).map(at => names[at])
+  similar = spelling.similar_languages(name, known(cases, hours))
   hint = if similar.is_empty() { "" } else { " Did you mean {similar.join(" or ")}?" }
   fail Refusal { reason: "\"{name}\" isn't a known language.{hint} For a new one, type +{name}." }
 }

@@ -1,3 +1,4 @@
+import unicode
 import ./completion
 import ./docket { Docket }
 import ./roster { Roster }
@@ -89,7 +90,7 @@ test "a language matches just four apostrophes, and just the dashes that a case 
     if unicode.is_letter(char) and char != '\u{2bc}' { continue }
     name = read_language("+a{char}a", [], hours)
     expect (name == "A'a") == Apostrophe.all.any(mark => mark.text == "{char}")
-    expect (name == "A-a") == (commands.case_number("{char}") == "-")
+    expect (name == "A-a") == (spelling.case_number("{char}") == "-")
   }
 }
 

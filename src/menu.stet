@@ -6,6 +6,7 @@ import extra/fuzzy
 import extra/term_ui as ui
 import extra/tui
 import ./commands { Refusal }
+import ./spelling
 
 // Typing searches the `name`, and the `line` describes it. `numbers` are the cases that it stands
 // for, if any.
@@ -18,8 +19,7 @@ const page_rows = 10
 
 // Spells what's typed as a case number is kept. Returns none if the prompt would refuse it.
 fn as_number(typed: Str) -> Text? {
-  words = commands.read_words(typed) catch Refusal(_) { return none }
-  commands.case_number(words.join(" "))
+  spelling.case_number(spelling.read_phrase(typed)) catch Refusal(_) { return none }
 }
 
 // Returns the choice that stands for a case, given its whole number.

@@ -3,6 +3,7 @@ import unicode
 import ./calendar { Breach, Calendar, is_in_time }
 import ./docket { Case }
 import ./interpreters { Booking }
+import ./languages { court_language }
 import ./morning { Hours, Morning, Slot, format_period, format_time }
 import ./plan { Misfit, Shortage }
 
@@ -18,7 +19,7 @@ fn case_rows(cases: [Case]) -> List<List<Text>> {
       }
 
       if case.deadline is some(deadline) { notes.push("in custody, by {format_time(deadline)}") }
-      rows[at] = [case.number, case.language else "English", notes.join("; ")]
+      rows[at] = [case.number, case.language else court_language, notes.join("; ")]
     }
   }
 

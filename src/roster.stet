@@ -3,6 +3,7 @@
 import unicode
 import ./commands { Refusal }
 import ./docket { Docket }
+import ./spelling
 
 pub type Roster { numbers: Set<Text> }
 
@@ -13,7 +14,7 @@ pub fn Roster.parse(contents: [u8]) -> Roster {
   text = contents.utf8() else fail Refusal { reason: "The list isn't UTF-8 text." }
   var numbers = Set<Text>()
   for line in unicode.split_where(text, is_line_break) {
-    if commands.read_words(line).first() is some(word) { numbers.add(commands.case_number(word)) }
+    if spelling.read_words(line).first() is some(word) { numbers.add(spelling.case_number(word)) }
   }
 
   Roster { numbers }

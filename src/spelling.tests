@@ -37,3 +37,20 @@ test "every dash or minus sign is a hyphen, and nothing else is" {
     expect (case_number("cr{char}1") == "CR-1") == is_dash_or_minus(char)
   }
 }
+
+test is_case_number {
+  "CR-1"         => true
+  ""             => false
+  "cr-1"         => false
+  "CR\u{2013}1"  => false
+  "CR 1"         => false
+  "CR-1\u{200b}" => false
+}
+
+test is_phrase {
+  "Haitian Creole"      => true
+  ""                    => false
+  " Thai"               => false
+  "Haitian\u{a0}Creole" => false
+  "Thai\u{1b}"          => false
+}
