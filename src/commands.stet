@@ -1,6 +1,5 @@
-// The commands that the clerk can type, and how their operands are read.
+// The commands that the clerk can type.
 import unicode
-import ./morning { Capacity, Hours, Minute }
 
 // Why a command wasn't carried out, in words for the clerk.
 pub data Refusal { reason: Text }
@@ -37,33 +36,4 @@ pub fn help_text() -> Text {
 pub fn read_command(word: Str) -> Command {
   Command.from_name(word.lower_ascii())
     else fail Refusal { reason: "There's no command \"{word}\". Type help for a list." }
-}
-
-pub fn read_time(word: Str) -> Minute {
-  morning.parse_time(word) else fail Refusal {
-    reason: "\"{word}\" isn't a time. Use the 24-hour clock, as in 9:30 or 13:00.",
-  }
-}
-
-pub fn read_hours(language: Str, start_word: Str, end_word: Str) -> Hours {
-  (start, end) = (read_time(start_word), read_time(end_word))
-  if end <= start {
-    fail Refusal { reason: "An interpreter's hours have to end after they start." }
-  }
-
-  Hours { language, start, end }
-}
-
-pub fn read_capacity(word: Str) -> Capacity {
-  if word.parse_digits(10) is some(number) and Capacity.of(number) is some(capacity) {
-    return capacity
-  }
-
-  fail Refusal { reason: "\"{word}\" isn't a number of hearings that a slot can hold." }
-}
-
-// A number that's too large to hold is still a number, and ends the morning too late.
-pub fn read_minutes(word: Str) -> Size {
-  if word.parse_size_clamped() is some(minutes) and minutes >= 1 { return minutes }
-  fail Refusal { reason: "\"{word}\" isn't a number of minutes." }
 }

@@ -2,16 +2,17 @@
 import extra/term_ui { Completions }
 import ./calendar { Calendar, is_calendar }
 import ./clerk { Clerk }
-import ./commands { Command, Refusal, read_capacity, read_hours, read_minutes, read_time }
+import ./commands { Command, Refusal }
 import ./completion
 import ./docket { Case, is_added, is_joined, is_severed }
 import ./draft_file { DraftFile }
 import ./drafts { Work }
-import ./languages
-import ./morning {
-  Capacity, Hours, Minute, Morning, Slot, are_hours_set, format_time, parse_time, slot_minutes,
-}
+import ./morning { Capacity, Hours, Minute, Morning, Slot, are_hours_set, slot_minutes }
 import ./moves
+import ./operands {
+  read_capacity, read_case, read_hours, read_interpreter, read_language, read_minutes, read_slot,
+  read_time,
+}
 import ./plan { Shortage }
 import ./printout
 import ./publishing
@@ -154,13 +155,14 @@ fn Desk.dispatch(edit self, edit clerk: Clerk, command: Command, operands: [Text
 
   match (command, operands) {
     (:add, [number]) => @add(number, none)
-    (:add, [number, _, ..]) => @add(number, @read_language(operands[1..]))
-    (:language, [number, _, ..]) => @set_language(@find(number), @read_language(operands[1..]))
-    (:join, [_, _, ..]) => @join(operands.map(number => @find(number)))
-    (:sever, [number]) => @sever(@find(number))
-    (:custody, [number, time]) => @set_deadline(@find(number), read_time(time))
-    (:release, [number]) => @set_deadline(@find(number), none)
-    (:remove, [number]) => @remove(@find(number))
+    (:add, [number, _, ..]) => @add(number, read_language(@session, operands[1..]))
+    (:language, [number, _, ..]) =>
+      @set_language(read_case(@session.docket, number), read_language(@session, operands[1..]))
+    (:join, [_, _, ..]) => @join(operands.map(number => read_case(@session.docket, number)))
+    (:sever, [number]) => @sever(read_case(@session.docket, number))
+    (:custody, [number, time]) => @set_deadline(read_case(@session.docket, number), read_time(time))
+    (:release, [number]) => @set_deadline(read_case(@session.docket, number), none)
+    (:remove, [number]) => @remove(read_case(@session.docket, number))
     (:list, []) => @list()
     (:morning, []) => @print_morning()
     (:morning, [start, end]) => @set_morning(start, end, @session.morning.capacity)
@@ -168,16 +170,17 @@ fn Desk.dispatch(edit self, edit clerk: Clerk, command: Command, operands: [Text
     (:delay, [minutes]) => @delay(read_minutes(minutes))
     (:interpreter, []) => for line in printout.hours_lines(@session.morning) { Console.print(line) }
     (:interpreter, [_, .., last]) if last.lower_ascii() == "any" =>
-      @set_hours(@read_interpreter(operands[..operands.size - 1]), none)
+      @set_hours(read_interpreter(@session, operands[..operands.size - 1]), none)
     (:interpreter, [_, .., start, end]) => {
-      language = @read_interpreter(operands[..operands.size - 2])
+      language = read_interpreter(@session, operands[..operands.size - 2])
       @set_hours(language, read_hours(language, start, end))
     }
     (:group, []) => @group(edit clerk)
     (:show, []) => @show()
     (:move, []) => @move(edit clerk, none, none)
-    (:move, [number]) => @move(edit clerk, @find(number), none)
-    (:move, [number, time]) => @move(edit clerk, @find(number), @find_slot(time))
+    (:move, [number]) => @move(edit clerk, read_case(@session.docket, number), none)
+    (:move, [number, time]) =>
+      @move(edit clerk, read_case(@session.docket, number), read_slot(@session.morning, time))
     (:publish, []) => @publish(edit clerk)
     (:help, []) => Console.print(commands.help_text())
     (:quit, []) => @quit(clerk)
@@ -221,40 +224,6 @@ fn Desk.calendar(self) -> Calendar {
 }
 
 spec fn Desk.cases(self) -> [Case] { @session.docket.cases }
-
-fn Desk.find(self, typed: Str) -> Size {
-  claim succeeds == @cases().any(case => case.number == spelling.case_number(typed))
-  claim if succeeds {
-    result < @cases().size and @cases()[result].number == spelling.case_number(typed)
-  }
-
-  number = spelling.case_number(typed)
-  @session.docket.find(number) else fail Refusal { reason: "There's no case {number}." }
-}
-
-fn Desk.find_slot(self, typed: Str) -> Slot {
-  time = read_time(typed)
-  @session.morning.slot_starting(time)
-    else fail Refusal { reason: "No slot starts at {format_time(time)}." }
-}
-
-fn Desk.read_language(self, words: [Text]) -> Text? {
-  languages.read_language(words.join(" "), @session.docket.cases, @session.morning.hours)
-}
-
-// Reads the language that the interpreter command names. If a new name ends in a time, that's one
-// time too many, and not part of the name.
-fn Desk.read_interpreter(self, words: [Text]) -> Text {
-  typed = words.join(" ")
-  name = languages.without_plus(typed)
-  if parse_time(name.words().last() else name) is not none
-      and languages.find(name, @session.docket.cases, @session.morning.hours) is none {
-    fail Command.interpreter.misused()
-  }
-
-  @read_language(words)
-    else fail Refusal { reason: "{languages.court_language} needs no interpreter." }
-}
 
 // Prints a case and its co-defendants as they now stand.
 fn Desk.print_hearing(self, at: Size) {
