@@ -4,7 +4,8 @@ import file_details
 import io
 import system
 import ./commands { Refusal }
-import ./drafts { Flaw, Work }
+import ./drafts { Flaw }
+import ./work { Work }
 
 // `others` are the clerk's other files, which a save mustn't replace.
 pub type DraftFile {
@@ -66,15 +67,15 @@ fn not_saved(reason: Str) -> Refusal {
 }
 
 // Does nothing unless the work has changed.
-pub fn DraftFile.save(edit self, take work: Work) {
+pub fn DraftFile.save(edit self, work: Work) {
   // It writes this work to the draft's own file, and only when that's none of the others.
   claim never uses files except [files.read, io.save]
-  claim before io.save(path, saved) { path == old @path and saved == drafts.encode(old work).bytes }
+  claim before io.save(path, saved) { path == old @path and saved == drafts.encode(work).bytes }
   claim before io.save(_, _) { last DraftFile.is_another_file returned false }
 
   // A change is either saved or reported.
-  claim if old work != old @latest { succeeds == io.save returned _ and @is_saved == succeeds }
-  claim @latest == old work
+  claim if work != old @latest { succeeds == io.save returned _ and @is_saved == succeeds }
+  claim @latest == work
 
   if work == @latest { return }
   (@latest, @is_saved) = (work, false)

@@ -7,11 +7,7 @@ import ./languages { court_language }
 import ./morning { Hours, Minute, Morning, Slot }
 import ./session { Session }
 import ./spelling { is_case_number, is_phrase }
-
-// All that the console needs to carry on as if it had never been closed.
-pub data Work { session: Session, published: Calendar? }
-
-pub fn Work.empty() -> Work { Work { session: Session.new(), published: none } }
+import ./work { Work }
 
 pub table Flaw | message: Str {
   not_whole    | "it isn't a whole draft"
