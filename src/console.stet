@@ -1,4 +1,6 @@
-// Carries out the clerk's commands, and prints what came of them.
+// Carries out the clerk's commands.
+part proofs/console
+
 import extra/term_ui { Completions }
 import ./calendar { Calendar, is_calendar }
 import ./clerk { Clerk }
@@ -12,11 +14,11 @@ import ./operands {
   read_capacity, read_case, read_hours, read_interpreter, read_language, read_minutes, read_slot,
   read_time,
 }
-import ./plan { Shortage }
 import ./printout
 import ./publishing
+import ./report
 import ./roster { Roster }
-import ./session { Stage, Session }
+import ./session { Session }
 import ./spelling
 import ./work { Work }
 
@@ -38,8 +40,7 @@ pub fn Desk.new(take roster: Roster, take out: Path, take draft: DraftFile?) -> 
 // Carries on with the work that was opened from `file`.
 pub fn Desk.resume(edit self, file: Path, take work: Work) {
   @work = work
-  Console.print("Opened {file}: {@work.session.docket.cases.size.with_noun("case", "cases")}.")
-  @warn_if_out_of_date()
+  report.opened(file, @work)
 }
 
 // Saves any change to the draft, if there is one.
@@ -68,58 +69,10 @@ pub fn Desk.run(edit self, edit clerk: Clerk, line: [u8]) {
   // A large docket takes time to copy, and nothing can be out of date until it's published.
   earlier: Session? = if @work.published is none { none } else { @work.session }
   @dispatch(edit clerk, command, words[1..])
-  if command is not :group { @report_changes(before) }
-  if earlier is some(was) and @work.session.has_changed_since(was) { @warn_if_out_of_date() }
-}
-
-// Whether a command that names one case has made its change to the case `at`, and no other change.
-spec fn is_changed_by(command: Command, before: [Case], after: [Case], at: Size) -> Bool {
-  at < before.size and after.size <= before.size and match command {
-    :language => at < after.size
-      and after == before.with_item_at(at, Case { ..before[at], language: after[at].language })
-    :custody => at < after.size
-      and after[at].deadline is not none
-      and after == before.with_item_at(at, Case { ..before[at], deadline: after[at].deadline })
-    :release => after == before.with_item_at(at, Case { ..before[at], deadline: none })
-    :sever => is_severed(before, after, at)
-    :remove => after == before.without(at)
-    else => false
+  if command is not :group { report.changes(before, @work.session) }
+  if earlier is some(was) and @work.session.has_changed_since(was) {
+    report.warn_if_out_of_date(@work)
   }
-}
-
-spec fn is_named(cases: [Case], at: Int, typed: Str) -> Bool {
-  cases.get(at) is some(case) and case.number == spelling.case_number(typed)
-}
-
-spec fn is_carried_out(command: Command, operands: [Text], before: [Case], after: [Case]) -> Bool {
-  match command {
-    :add => operands.first() is some(typed)
-      and after.last() is some(added)
-      and is_added(before, after, spelling.case_number(typed), added.language)
-    :join => any named: List<Size> {
-      named.size == operands.size
-        and (every i, at in named { is_named(before, at, operands[i]) })
-        and is_joined(before, after, named)
-    }
-    :language | :custody | :release | :sever | :remove => operands.first() is some(typed)
-      and any at in 0..before.size {
-        is_named(before, at, typed) and is_changed_by(command, before, after, at)
-      }
-    else => after == before
-  }
-}
-
-// Whether the morning is that much later, and so is every hearing unless that would break a rule.
-spec fn is_delayed(before: Session, after: Session, minutes: Size) -> Bool {
-  after.morning.start == before.morning.start + minutes
-    and after.morning.slot_count == before.morning.slot_count
-    and after.morning.capacity == before.morning.capacity
-    and after.morning.hours == before.morning.hours
-    and if before.stage is :current(was) and is_calendar(after.morning, was.cases, was.slots) {
-      after.stage is :current(now) and now.slots == was.slots
-    } else {
-      true
-    }
 }
 
 fn Desk.dispatch(edit self, edit clerk: Clerk, command: Command, operands: [Text]) {
@@ -168,14 +121,12 @@ fn Desk.dispatch(edit self, edit clerk: Clerk, command: Command, operands: [Text
       @set_deadline(read_case(@work.session.docket, number), read_time(time))
     (:release, [number]) => @set_deadline(read_case(@work.session.docket, number), none)
     (:remove, [number]) => @remove(read_case(@work.session.docket, number))
-    (:list, []) => @list()
-    (:morning, []) => @print_morning()
+    (:list, []) => report.cases(@work.session.docket, @roster)
+    (:morning, []) => report.morning(@work.session)
     (:morning, [start, end]) => @set_morning(start, end, @work.session.morning.capacity)
     (:morning, [start, end, capacity]) => @set_morning(start, end, read_capacity(capacity))
     (:delay, [minutes]) => @delay(read_minutes(minutes))
-    (:interpreter, []) => for line in printout.hours_lines(@work.session.morning) {
-      Console.print(line)
-    }
+    (:interpreter, []) => report.hours(@work.session)
     (:interpreter, [_, .., last]) if last.lower_ascii() == "any" =>
       @set_hours(read_interpreter(@work.session, operands[..operands.size - 1]), none)
     (:interpreter, [_, .., start, end]) => {
@@ -198,44 +149,12 @@ fn Desk.dispatch(edit self, edit clerk: Clerk, command: Command, operands: [Text
   }
 }
 
-// Tells the clerk what a command did to the calendar, so that no case moves unnoticed.
-fn Desk.report_changes(self, before: Stage) {
-  match (before, @work.session.stage) {
-    (:current(was), :current(now)) => for line in printout.changes(was, now) { Console.print(line) }
-    (:current(_), :withdrawn(_, _, shortage)) => {
-      Console.print("The calendar is withdrawn until the cases fit.\n{@explain(shortage)}")
-    }
-    (:withdrawn(was, _, _), :current(now)) => {
-      Console.print("The cases fit again, so the calendar is back.")
-      for line in printout.changes(was, now) { Console.print(line) }
-    }
-    else => {}
-  }
-}
-
-fn Desk.warn_if_out_of_date(self) {
-  if @work.is_published_out_of_date() { Console.print("The published calendar is out of date.") }
-}
-
-fn Desk.explain(self, shortage: Shortage) -> Text {
-  printout.explain_shortage(@work.session.morning, @work.session.docket.cases, shortage)
-}
-
 fn Desk.calendar(self) -> Calendar {
   match @work.session.stage {
     :current(calendar) => calendar
     :ungrouped => fail Refusal { reason: "There's no calendar yet. Type group to make one." }
-    :withdrawn(_, _, shortage) => fail Refusal { reason: @explain(shortage) }
+    :withdrawn(_, _, shortage) => fail Refusal { reason: report.explain(@work.session, shortage) }
   }
-}
-
-spec fn Desk.cases(self) -> [Case] { @work.session.docket.cases }
-
-// Prints a case and its co-defendants as they now stand.
-fn Desk.print_hearing(self, at: Size) {
-  cases = @work.session.docket.cases
-  members = docket.heard_with(cases, at).map(member => cases[member])
-  for line in printout.case_lines(members) { Console.print(line) }
 }
 
 fn Desk.add(edit self, typed: Str, language: Text?) {
@@ -250,14 +169,14 @@ fn Desk.add(edit self, typed: Str, language: Text?) {
   }
 
   @work.session.edit_docket((edit docket) => docket.add(number, language))
-  @print_hearing(@work.session.docket.cases.size - 1)
+  report.hearing(@work.session.docket, @work.session.docket.cases.size - 1)
 }
 
 fn Desk.set_language(edit self, at: Size, language: Text?) {
   claim @cases() == (old @cases()).with_item_at(at, Case { ..(old @cases())[at], language })
 
   @work.session.edit_docket((edit docket) => docket.set_language(at, language))
-  @print_hearing(at)
+  report.hearing(@work.session.docket, at)
 }
 
 fn Desk.join(edit self, members: [Size]) {
@@ -269,21 +188,21 @@ fn Desk.join(edit self, members: [Size]) {
   }
 
   @work.session.edit_docket((edit docket) => docket.join_all(members))
-  @print_hearing(members[0])
+  report.hearing(@work.session.docket, members[0])
 }
 
 fn Desk.sever(edit self, at: Size) {
   claim is_severed(old @cases(), @cases(), at)
 
   @work.session.sever(at)
-  @print_hearing(at)
+  report.hearing(@work.session.docket, at)
 }
 
 fn Desk.set_deadline(edit self, at: Size, deadline: Minute?) {
   claim @cases() == (old @cases()).with_item_at(at, Case { ..(old @cases())[at], deadline })
 
   @work.session.edit_docket((edit docket) => docket.set_deadline(at, deadline))
-  @print_hearing(at)
+  report.hearing(@work.session.docket, at)
 }
 
 fn Desk.remove(edit self, at: Size) {
@@ -293,27 +212,11 @@ fn Desk.remove(edit self, at: Size) {
   @work.session.edit_docket((edit docket) => docket.remove(at))
 }
 
-fn Desk.list(self) {
-  cases = @work.session.docket.cases
-  for line in printout.case_lines(cases) { Console.print(line) }
-  Console.print("{cases.size.with_noun("case", "cases")} on the docket.")
-  if @reminder() is some(reminder) { Console.print(reminder) }
-}
-
-fn Desk.reminder(self) -> Text? {
-  missing = @roster.missing_from(@work.session.docket)
-  if missing.is_empty() { none } else { "On the day's list, but not added: {missing.join(", ")}" }
-}
-
-fn Desk.print_morning(self) {
-  Console.print("The morning is {printout.describe_morning(@work.session.morning)}.")
-}
-
 fn Desk.set_morning(edit self, start: Str, end: Str, capacity: Capacity) {
   morning = Morning.between(read_time(start), read_time(end), capacity)
     else fail Refusal { reason: "The morning has to be one or more {slot_minutes}-minute slots." }
   @work.session.set_morning(Morning { ..morning, hours: @work.session.morning.hours })
-  @print_morning()
+  report.morning(@work.session)
 }
 
 fn Desk.delay(edit self, minutes: Size) {
@@ -337,7 +240,7 @@ fn Desk.delay(edit self, minutes: Size) {
   later = @work.session.morning.later_by(minutes)
     else fail Refusal { reason: "The morning can't end after 23:59." }
   @work.session.delay(later)
-  @print_morning()
+  report.morning(@work.session)
 }
 
 fn Desk.set_hours(edit self, language: Str, hours: Hours?) {
@@ -358,7 +261,10 @@ fn Desk.group(edit self, edit clerk: Clerk) {
     return Console.print(unchanged)
   }
 
-  @work.session.group() catch shortage { fail Refusal { reason: @explain(shortage) } }
+  @work.session.group() catch shortage {
+    fail Refusal { reason: report.explain(@work.session, shortage) }
+  }
+
   @show()
 }
 
@@ -407,7 +313,7 @@ fn Desk.publish(edit self, edit clerk: Clerk) {
   }
 
   calendar = @calendar()
-  if not publishing.publish(edit clerk, calendar, @out, @reminder()) {
+  if not publishing.publish(edit clerk, calendar, @out, @roster.reminder(@work.session.docket)) {
     return Console.print("Nothing was published.")
   }
 

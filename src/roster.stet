@@ -24,3 +24,9 @@ pub fn Roster.missing_from(self, docket: Docket) -> List<Text> {
   added = Set.of(docket.cases.map(case => case.number))
   @numbers.keys().filter(number => not added.has(number))
 }
+
+// Names the cases that have been left out, if any have.
+pub fn Roster.reminder(self, docket: Docket) -> Text? {
+  missing = @missing_from(docket)
+  if missing.is_empty() { none } else { "On the day's list, but not added: {missing.join(", ")}" }
+}
