@@ -59,23 +59,28 @@ pub fn Desk.complete(self, typed: Str) -> Completions {
 pub fn Desk.run(edit self, edit clerk: Clerk, line: [u8]) {
   claim if fails { @work.session == old @work.session and not @was_warned }
 
-  was_warned = replace(edit @was_warned, false)
+  // Only the very next line can confirm a quit. The warning is cleared before anything can refuse
+  // this line or return early, so that a blank or mistyped one starts the count again too.
+  follows_warning = replace(edit @was_warned, false)
   words = spelling.read_words(line)
   first = words.first() else return
   command = commands.read_command(first)
-  if command is :quit and words.size == 1 { @was_warned = was_warned }
-  before = @work.session.stage
-
-  // A large docket takes time to copy, and nothing can be out of date until it's published.
-  earlier: Session? = if @work.published is none { none } else { @work.session }
-  @dispatch(edit clerk, command, words[1..])
-  if command is not :group { report.changes(before, @work.session) }
-  if earlier is some(was) and @work.session.has_changed_since(was) {
-    report.warn_if_out_of_date(@work)
-  }
+  before = @work.snapshot()
+  @dispatch(edit clerk, command, words[1..], follows_warning)
+  if command is not :group { report.changes(before.stage(), @work.session) }
+  if @work.has_changed_after_publishing(before) { report.warn_if_out_of_date(@work) }
 }
 
-fn Desk.dispatch(edit self, edit clerk: Clerk, command: Command, operands: [Text]) {
+// The end of the input counts as a quit.
+pub fn Desk.end_input(edit self, clerk: Clerk) { @quit(clerk, @was_warned) }
+
+fn Desk.dispatch(
+  edit self,
+  edit clerk: Clerk,
+  command: Command,
+  operands: [Text],
+  follows_warning: Bool,
+) {
   // A command that's refused changes nothing, and only the commands for cases change the docket.
   claim if fails { @work.session == old @work.session }
   claim if command is not (:add | :language | :join | :sever | :custody | :release | :remove) {
@@ -108,43 +113,38 @@ fn Desk.dispatch(edit self, edit clerk: Clerk, command: Command, operands: [Text
 
   claim if command is not :publish { publishing.publish never called }
 
+  session = @work.session
   match (command, operands) {
     (:add, [number]) => @add(number, none)
-    (:add, [number, _, ..]) => @add(number, read_language(@work.session, operands[1..]))
-    (:language, [number, _, ..]) => @set_language(
-      read_case(@work.session.docket, number),
-      read_language(@work.session, operands[1..]),
-    )
-    (:join, [_, _, ..]) => @join(operands.map(number => read_case(@work.session.docket, number)))
-    (:sever, [number]) => @sever(read_case(@work.session.docket, number))
-    (:custody, [number, time]) =>
-      @set_deadline(read_case(@work.session.docket, number), read_time(time))
-    (:release, [number]) => @set_deadline(read_case(@work.session.docket, number), none)
-    (:remove, [number]) => @remove(read_case(@work.session.docket, number))
-    (:list, []) => report.cases(@work.session.docket, @roster)
-    (:morning, []) => report.morning(@work.session)
-    (:morning, [start, end]) => @set_morning(start, end, @work.session.morning.capacity)
+    (:add, [number, _, ..]) => @add(number, read_language(session, operands[1..]))
+    (:language, [number, _, ..]) =>
+      @set_language(read_case(session.docket, number), read_language(session, operands[1..]))
+    (:join, [_, _, ..]) => @join(operands.map(number => read_case(session.docket, number)))
+    (:sever, [number]) => @sever(read_case(session.docket, number))
+    (:custody, [number, time]) => @set_deadline(read_case(session.docket, number), read_time(time))
+    (:release, [number]) => @set_deadline(read_case(session.docket, number), none)
+    (:remove, [number]) => @remove(read_case(session.docket, number))
+    (:list, []) => report.cases(session.docket, @roster)
+    (:morning, []) => report.morning(session)
+    (:morning, [start, end]) => @set_morning(start, end, session.morning.capacity)
     (:morning, [start, end, capacity]) => @set_morning(start, end, read_capacity(capacity))
     (:delay, [minutes]) => @delay(read_minutes(minutes))
-    (:interpreter, []) => report.hours(@work.session)
+    (:interpreter, []) => report.hours(session)
     (:interpreter, [_, .., last]) if last.lower_ascii() == "any" =>
-      @set_hours(read_interpreter(@work.session, operands[..operands.size - 1]), none)
+      @set_hours(read_interpreter(session, operands[..operands.size - 1]), none)
     (:interpreter, [_, .., start, end]) => {
-      language = read_interpreter(@work.session, operands[..operands.size - 2])
+      language = read_interpreter(session, operands[..operands.size - 2])
       @set_hours(language, read_hours(language, start, end))
     }
     (:group, []) => @group(edit clerk)
     (:show, []) => @show()
     (:move, []) => @move(edit clerk, none, none)
-    (:move, [number]) => @move(edit clerk, read_case(@work.session.docket, number), none)
-    (:move, [number, time]) => @move(
-      edit clerk,
-      read_case(@work.session.docket, number),
-      read_slot(@work.session.morning, time),
-    )
+    (:move, [number]) => @move(edit clerk, read_case(session.docket, number), none)
+    (:move, [number, time]) =>
+      @move(edit clerk, read_case(session.docket, number), read_slot(session.morning, time))
     (:publish, []) => @publish(edit clerk)
     (:help, []) => Console.print(commands.help_text())
-    (:quit, []) => @quit(clerk)
+    (:quit, []) => @quit(clerk, follows_warning)
     else => fail command.misused()
   }
 }
@@ -322,9 +322,12 @@ fn Desk.publish(edit self, edit clerk: Clerk) {
 }
 
 // This warns and doesn't ask, since a terminal that has closed could never answer.
-pub fn Desk.quit(edit self, clerk: Clerk) {
+fn Desk.quit(edit self, clerk: Clerk, follows_warning: Bool) {
   is_saved = @draft is some(file) and file.is_saved
-  if clerk.is_at_terminal and not is_saved and @work.has_unpublished_changes() and not @was_warned {
+  if clerk.is_at_terminal
+      and not is_saved
+      and @work.has_unpublished_changes()
+      and not follows_warning {
     @was_warned = true
     Console.print("Your latest changes aren't published. Quit again to discard them.")
   } else {

@@ -68,7 +68,7 @@ fn serve(options: Options) -> Bool {
   var clerk = Clerk.new(), desk = open_desk(options, clerk), all_done = true
   while not desk.is_closed {
     line = clerk.next_command(typed => desk.complete(typed)) else {
-      desk.quit(clerk)
+      desk.end_input(clerk)
       continue
     }
 

@@ -1,7 +1,7 @@
 // The clerk's work, and how it stands against what was last published.
 import ./calendar { Calendar }
 import ./printout { calendar_text }
-import ./session { Session }
+import ./session { Session, Stage }
 
 // All that the console needs to carry on as if it had never been closed.
 pub data Work { session: Session, published: Calendar? }
@@ -21,4 +21,24 @@ pub fn Work.is_published_out_of_date(self) -> Bool {
 pub fn Work.has_unpublished_changes(self) -> Bool {
   if @session.stage is :current(calendar) { return @published != calendar }
   not @session.docket.cases.is_empty() or not @session.morning.hours.is_empty()
+}
+
+// The work as it was before a command. A large docket takes time to copy, and until something is
+// published, only changes to the calendar are reported.
+pub type Snapshot = unpublished(Stage) | published(Session)
+
+pub fn Work.snapshot(self) -> Snapshot {
+  if @published is none { :unpublished(@session.stage) } else { :published(@session) }
+}
+
+pub fn Snapshot.stage(self) -> read Stage {
+  match self {
+    :unpublished(stage) => stage
+    :published(session) => session.stage
+  }
+}
+
+// Whether something had been published by the time of the snapshot, and the work has changed since.
+pub fn Work.has_changed_after_publishing(self, before: Snapshot) -> Bool {
+  before is :published(earlier) and @session.has_changed_since(earlier)
 }
