@@ -81,7 +81,7 @@ pub fn Docket.find(self, number: Str) -> Size? {
 }
 
 pub fn Docket.add(edit self, number: Str, take language: Text?) {
-  proved require @find(number) is none
+  require @find(number) is none
   claim is_added(old @cases, @cases, number, old language)
 
   @cases.push(Case { number, language, hearing: @next_hearing })
