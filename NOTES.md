@@ -19,7 +19,7 @@
 - A case needs at most one language. Wherever a language is typed or completed, with or without a plus sign, capitals don't count, ’, ‘ and ʼ match ', and any dash matches a hyphen. A new language keeps its first spelling.
 - Characters that can't be seen, such as a zero-width space, are left out of what's typed or on the `--cases` list. Control characters are refused, and U+200E counts as one.
 - Each line of a paste is a command. U+000B and U+2028 don't end a line there, and count as spaces.
-- In a menu, a case's whole number picks its hearing, in any spelling that the prompt accepts. It's never taken for part of another number, so it finds nothing to trade with if that case is in another slot.
+- In a menu, a case's whole number picks its hearing, in any spelling that the prompt accepts. It's never taken for part of another number, so it finds nothing to trade with if that case is in another slot. Wherever a menu's lines are numbered, a line's number comes before a case's that's the same.
 - A delay's minutes may have leading zeros. However many digits they have, too many minutes are refused for ending the morning after 23:59.
 
 ### Cases and interpreters

@@ -92,7 +92,7 @@ A withdrawn calendar comes back with the delay that withdrew it, and any since. 
 
 **After you publish.** Each change that leaves the calendar printing differently from the one that you published, or leaves it withdrawn, ends with `The published calendar is out of date.` The file stays as it is until you publish again.
 
-**Leaving.** If your work is neither published nor saved in a draft, the first `quit` warns you, and a second one leaves.
+**Leaving.** At a terminal, if your work is neither published nor saved in a draft, the first `quit` warns you, and a second one leaves.
 
 ## Piping commands in
 

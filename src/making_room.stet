@@ -7,8 +7,8 @@
 import ./morning { Slot, slots_per_day }
 import ./plan { Hearing, Plan }
 
-// One Size less another. A loss is a difference of seniorities, and a chain's `moved` is one of
-// counts, so neither can overflow when a step is added.
+// One Size less another, as a step's `loss` is for two seniorities and a chain's `moved` is for two
+// counts. This limits nothing, but shows the prover that arithmetic on them can't overflow.
 type SizeDifference = Int where -Size.largest() <= it <= Size.largest()
 
 // One of the plan's hearings, and the `slot` that's proposed for it. It has stayed if that's one of
