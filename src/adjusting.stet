@@ -262,6 +262,8 @@ fn settle(morning: Morning, cases: [Case], places: [Place?], order: [Role]) -> C
       }
     }
 
+    spec earlier_slots = plan.slots
+
     // Keeping places in turn could leave a later hearing only a slot where it pushes out another,
     // and so on. So the places that move the fewest are kept first. Parted cases skip this, since
     // severing has its own order.
@@ -271,6 +273,18 @@ fn settle(morning: Morning, cases: [Case], places: [Place?], order: [Role]) -> C
 
     // Everyone else is offered their place too, so the claims hold whatever was chosen.
     keep_places(edit plan, cases, places, role)
+
+    // Neither pass takes an earlier role out of its place.
+    prove every index, slot in earlier_slots {
+      if slot is not none { plan.slots[index] == slot }
+    }
+
+    // If any calendar lets the roles so far all stay, this role has stayed too.
+    prove every slots: List<Slot> {
+      if is_calendar(morning, cases, slots) and all_stay(places, order[..done + 1], slots) {
+        are_kept(plan, places, [role])
+      }
+    }
   }
 
   plan.place_the_rest()

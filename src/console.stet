@@ -168,6 +168,7 @@ fn Desk.add(edit self, typed: Str, language: Text?) {
     fail Refusal { reason: "{number} is already on the docket." }
   }
 
+  // allow(slow-guard): it only compares numbers, and is quick beside the rest of the command.
   @work.session.edit_docket((edit docket) => docket.add(number, language))
   report.hearing(@work.session.docket, @work.session.docket.cases.size - 1)
 }
