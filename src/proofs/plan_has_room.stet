@@ -11,8 +11,6 @@ spec fn slack_in(plan: Plan, from: Int, to: Int) -> Int {
 proof fn slack_is_not_negative(plan: Plan, from: Int, to: Int) {
   require is_start(plan.hearings, from), from <= to <= plan.morning.slot_count
   claim slack_in(plan, from, to) >= 0
-
-  if from < to { prove has_run(plan.runs, from, to - 1) }
 }
 
 // This counts just the first `count` hearings, for the induction.
